@@ -1,0 +1,36 @@
+// The list of claims that are ready for review, and of what the others lack.
+import ./inspection { Inspection }
+import ./picture { Need, Picture }
+
+pub fn describe(inspections: [Inspection]) -> Text {
+  var ready = List<Text>(), others = List<Text>()
+  for inspection in inspections {
+    if inspection.is_ready() {
+      ready.push("  {inspection.id}\n")
+    } else {
+      gaps = inspection.lacking().map(need => describe_gap(inspection, need))
+      others.push("  {inspection.id} lacks\n{gaps.join("")}")
+    }
+  }
+
+  "Ready for review: {ready.size}\n{ready.join("")}Not ready: {others.size}\n{others.join("")}"
+}
+
+fn describe_gap(inspection: Inspection, need: Need) -> Text {
+  "    {need.view} at quality {need.quality}: {explain(inspection, need)}\n"
+}
+
+fn explain(inspection: Inspection, need: Need) -> Text {
+  showing = inspection.pictures.filter(picture => picture.label.shows.has(need.view))
+  if showing.is_empty() { return "no photograph shows it" }
+  showing.map(picture => "{picture.label.file} {obstacle(picture, need)}").join("; ")
+}
+
+// Says why a picture of the right view doesn't meet a need.
+fn obstacle(picture: Picture, need: Need) -> Text {
+  match picture.status {
+    :unreadable(reason) if picture.covers(need) => "can't be read ({reason})"
+    :open if picture.covers(need) => "hasn't been sent"
+    :open | :accepted | :unreadable(_) => "only has quality {picture.label.quality}"
+  }
+}
