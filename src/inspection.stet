@@ -1,18 +1,23 @@
 // An insurance claim's evidence. It's called an inspection here, as `claim` is a word of Stet's.
 import ./picture { Need, Picture }
+import ./plan { Role }
 
 pub type Inspection {
   pub readonly id: Text,
   pub readonly needs: List<Need>,
   pub readonly pictures: List<Picture>,
+  pub readonly roles: List<Role>,
 }
+  // Every view that can still be covered has a picture that's acknowledged or required.
+  claim plan.is_sufficient(@needs, @pictures, @roles)
 
 pub fn Inspection.new(
   take id: Text,
   take needs: List<Need>,
   take pictures: List<Picture>,
 ) -> Inspection {
-  Inspection { id, needs, pictures }
+  roles = plan.roles(needs, pictures)
+  Inspection { id, needs, pictures, roles }
 }
 
 // The first rule, in SPEC.md's words.

@@ -50,7 +50,7 @@ test "status says why each view is lacking" with scenarios {
         Ready for review: 0
         Not ready: 1
           A lacks
-            roof at quality 800: roof hasn't been sent
+            roof at quality 800: roof has 100 bytes left to send
             wall at quality 800: tiny only has quality 799; empty can't be read (it's empty)
             door at quality 800: gone can't be read (it's missing); ../up can't be read (it's outside the folder)
             shed at quality 800: no photograph shows it

@@ -27,6 +27,8 @@ pub fn Picture.unreadable(take label: Label, take reason: Text) -> Picture {
   }
 }
 
+pub fn Picture.bytes_left(self) -> Size { @stamp.size }
+
 // A view that a claim requires, and the lowest quality that will do.
 pub data Need { view: Text, quality: Int }
 

@@ -21,6 +21,12 @@ fn describe_gap(inspection: Inspection, need: Need) -> Text {
 }
 
 fn explain(inspection: Inspection, need: Need) -> Text {
+  for at, picture in inspection.pictures {
+    if inspection.roles[at] is :required and picture.covers(need) {
+      return "{picture.label.file} has {picture.bytes_left().with_commas()} bytes left to send"
+    }
+  }
+
   showing = inspection.pictures.filter(picture => picture.label.shows.has(need.view))
   if showing.is_empty() { return "no photograph shows it" }
   showing.map(picture => "{picture.label.file} {obstacle(picture, need)}").join("; ")
@@ -30,7 +36,6 @@ fn explain(inspection: Inspection, need: Need) -> Text {
 fn obstacle(picture: Picture, need: Need) -> Text {
   match picture.status {
     :unreadable(reason) if picture.covers(need) => "can't be read ({reason})"
-    :open if picture.covers(need) => "hasn't been sent"
     :open | :accepted | :unreadable(_) => "only has quality {picture.label.quality}"
   }
 }
