@@ -1,5 +1,5 @@
 // An insurance claim's evidence. It's called an inspection here, as `claim` is a word of Stet's.
-import ./picture { Need, Picture }
+import ./picture { Need, Outcome, Picture }
 import ./plan { Role }
 
 pub type Inspection {
@@ -16,6 +16,7 @@ pub fn Inspection.new(
   take needs: List<Need>,
   take pictures: List<Picture>,
 ) -> Inspection {
+  heed_rejections(edit pictures)
   roles = plan.roles(needs, pictures)
   Inspection { id, needs, pictures, roles }
 }
@@ -45,4 +46,44 @@ pub fn Inspection.is_ready(self) -> Bool {
   claim result == every need in @needs { is_acknowledged(need, @pictures) }
 
   @needs.all(need => is_met(need, @pictures))
+}
+
+pub fn Inspection.can_be_completed(self) -> Bool {
+  @needs.all(need => plan.is_possible(need, @pictures))
+}
+
+pub fn Inspection.begin(edit self, picture: Size, piece: Size) { @pictures[picture].begin(piece) }
+
+pub fn Inspection.finish(edit self, picture: Size, piece: Size, outcome: Outcome) {
+  // No picture becomes accepted but the one that the office has just accepted.
+  claim @needs == old @needs and @pictures.size == old @pictures.size
+  claim every at, now in @pictures {
+    now.label == old @pictures[at].label
+      and if now.status is :accepted and old @pictures[at].status is not :accepted {
+        at == picture and outcome is :answered(:accepted)
+      }
+  }
+
+  before = copy @pictures[picture].status
+  @pictures[picture].finish(piece, outcome)
+
+  // Mere progress only makes the planned pictures cheaper, so the plan stands.
+  if @pictures[picture].status == before { return }
+  heed_rejections(edit @pictures)
+  @roles = plan.roles(@needs, @pictures)
+}
+
+// Gives the pictures that were set aside another chance.
+pub fn Inspection.reopen(edit self) {
+  if not @pictures.any(picture => picture.status is :set_aside(_)) { return }
+  for edit picture in @pictures { picture.reopen() }
+  @roles = plan.roles(@needs, @pictures)
+}
+
+fn heed_rejections(edit pictures: [Picture]) {
+  for at in 0..pictures.size {
+    :rejected(reason) = pictures[at].status else continue
+    label = copy pictures[at].label
+    for edit other in pictures { other.heed(label, reason) }
+  }
 }

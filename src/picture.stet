@@ -1,5 +1,12 @@
 // One file that could be sent to the office, and how far it has got.
+import json { Json }
 import system
+
+// A file goes in pieces, so that a dropped connection loses little and both links can share it.
+pub const piece_size = 65_536
+
+// How often in a row the office may refuse a picture's pieces before others are tried instead.
+const max_refusals = 3
 
 // What the adjuster says about a file. Pictures with the same `photo` are sizes of one photograph.
 pub data Label { file: Text, photo: Size, quality: Int, shows: List<Text> }
@@ -7,19 +14,48 @@ pub data Label { file: Text, photo: Size, quality: Int, shows: List<Text> }
 // Tells whether a file is still the one that was planned for, without reading it.
 pub data Stamp { size: Size, modified: system.FileTime }
 
-pub type Status = open | accepted | unreadable(Text)
+// A larger size may mend `too_small`. `unusable` is about the photograph, in any size.
+pub type Reason = too_small | unusable
+
+// What the office says of a piece. It gives its verdict once it has the whole picture.
+pub type Answer = stored | accepted | rejected(Reason)
+pub Answer is Json
+
+// How a try at sending a piece ended. `lost` says nothing about the picture, while `refused` has
+// an HTTP status that may be the picture's fault.
+pub type Outcome = answered(Answer) | lost | refused(u16) | unreadable(Text)
+
+pub type Status =
+  | open
+  | accepted
+  | rejected(Reason)
+  | ruled_out  // by the rejection of another size
+  | set_aside(Trouble)
+  | unreadable(Text)
+
+pub type Trouble = refused(u16) | no_verdict
+pub type Progress = unsent | sending | stored
 
 pub type Picture {
   pub readonly label: Label,
   pub readonly stamp: Stamp,
   pub readonly status: Status,
+  pub readonly pieces: List<Progress> = [],
+  refusals: Size = 0,
+  was_restarted: Bool = false,
 }
 
 pub fn Picture.new(take label: Label, stamp: Stamp) -> Picture {
-  Picture { label, stamp, status: if stamp.size == 0 { :unreadable("it's empty") } else { :open } }
+  claim result.status is not :accepted
+
+  if stamp.size == 0 { return Picture.unreadable(label, "it's empty") }
+  pieces = List.filled(stamp.size.ceil_div(piece_size), Progress.unsent)
+  Picture { label, stamp, status: :open, pieces }
 }
 
 pub fn Picture.unreadable(take label: Label, take reason: Text) -> Picture {
+  claim result.status is not :accepted
+
   Picture {
     label,
     stamp: Stamp { size: 0, modified: system.FileTime.from_seconds(0) },
@@ -27,11 +63,78 @@ pub fn Picture.unreadable(take label: Label, take reason: Text) -> Picture {
   }
 }
 
-pub fn Picture.bytes_left(self) -> Size { @stamp.size }
+pub fn Picture.size_of_piece(self, piece: Size) -> Size {
+  min(piece_size, @stamp.size - piece * piece_size)
+}
+
+// The bytes that the office hasn't confirmed, including those that are on their way.
+pub fn Picture.bytes_left(self) -> Size {
+  var total: Size = 0
+  for piece, progress in @pieces {
+    if progress is not :stored { total += @size_of_piece(piece) }
+  }
+
+  total
+}
 
 // A view that a claim requires, and the lowest quality that will do.
 pub data Need { view: Text, quality: Int }
 
 pub fn Picture.covers(self, need: Need) -> Bool {
   @label.quality >= need.quality and @label.shows.has(need.view)
+}
+
+pub fn Picture.begin(edit self, piece: Size) { @pieces[piece] = :sending }
+
+pub fn Picture.finish(edit self, piece: Size, outcome: Outcome) {
+  // Only the office's word makes a picture accepted, and its first verdict is final.
+  claim if old @status is :accepted | :rejected(_) {
+    @status == old @status
+  } else {
+    (@status is :accepted) == (outcome is :answered(:accepted))
+  }
+
+  claim @label == old @label
+
+  if @status is :accepted | :rejected(_) { return }
+  @pieces[piece] = if outcome is :answered(_) { :stored } else { :unsent }
+  match outcome {
+    :answered(:accepted) => @status = :accepted
+    :answered(:rejected(reason)) => @status = :rejected(reason)
+    :answered(:stored) => {
+      @refusals = 0
+      if @pieces.all(progress => progress is :stored) { @restart() }
+    }
+    :lost => {}
+    :refused(code) => {
+      @refusals += 1
+      if @refusals >= max_refusals { @set_aside(:refused(code)) }
+    }
+    :unreadable(reason) => @status = :unreadable(reason)
+  }
+}
+
+// Every piece was stored and no verdict came, so the office must have lost some of them.
+fn Picture.restart(edit self) {
+  @pieces = List.filled(@pieces.size, Progress.unsent)
+  if @was_restarted { @set_aside(:no_verdict) }
+  @was_restarted = true
+}
+
+fn Picture.set_aside(edit self, trouble: Trouble) {
+  if @status is :open { @status = :set_aside(trouble) }
+}
+
+// Gives a picture that was set aside another chance.
+pub fn Picture.reopen(edit self) {
+  if @status is :set_aside(_) { @status = :open }
+  @refusals = 0
+}
+
+// Takes note that the office has rejected the picture with this label.
+pub fn Picture.heed(edit self, rejected: Label, reason: Reason) {
+  is_no_better = reason is :unusable or @label.quality <= rejected.quality
+  if @status is :open | :set_aside(_) and @label.photo == rejected.photo and is_no_better {
+    @status = :ruled_out
+  }
 }

@@ -34,8 +34,15 @@ fn explain(inspection: Inspection, need: Need) -> Text {
 
 // Says why a picture of the right view doesn't meet a need.
 fn obstacle(picture: Picture, need: Need) -> Text {
+  quality = picture.label.quality
+  if quality < need.quality { return "only has quality {quality}" }
   match picture.status {
-    :unreadable(reason) if picture.covers(need) => "can't be read ({reason})"
-    :open | :accepted | :unreadable(_) => "only has quality {picture.label.quality}"
+    :rejected(:too_small) => "was rejected as too small"
+    :rejected(:unusable) => "was rejected as unusable"
+    :ruled_out => "is no better than the size that was rejected"
+    :set_aside(:refused(code)) => "was refused with HTTP status {code}"
+    :set_aside(:no_verdict) => "was sent twice and got no verdict"
+    :unreadable(reason) => "can't be read ({reason})"
+    :open | :accepted => panic("a view that this picture could meet has been met or planned")
   }
 }
