@@ -52,6 +52,20 @@ pub fn Inspection.can_be_completed(self) -> Bool {
   @needs.all(need => plan.is_possible(need, @pictures))
 }
 
+// What the required pictures still have to send.
+pub fn Inspection.bytes_left(self) -> Int {
+  var total = 0
+  for at, picture in @pictures {
+    if @roles[at] is :required { total += picture.bytes_left() }
+  }
+
+  total
+}
+
+pub fn Inspection.has_set_aside(self) -> Bool {
+  @pictures.any(picture => picture.status is :set_aside(_))
+}
+
 pub fn Inspection.begin(edit self, picture: Size, piece: Size) { @pictures[picture].begin(piece) }
 
 pub fn Inspection.finish(edit self, picture: Size, piece: Size, outcome: Outcome) {
@@ -75,7 +89,7 @@ pub fn Inspection.finish(edit self, picture: Size, piece: Size, outcome: Outcome
 
 // Gives the pictures that were set aside another chance.
 pub fn Inspection.reopen(edit self) {
-  if not @pictures.any(picture => picture.status is :set_aside(_)) { return }
+  if not @has_set_aside() { return }
   for edit picture in @pictures { picture.reopen() }
   @roles = plan.roles(@needs, @pictures)
 }
