@@ -1,5 +1,7 @@
 // Reads the adjuster's folder: claims.json, and the pictures that it names.
+import codec
 import io
+import sha256
 import system
 import ./inspection { Inspection }
 import ./manifest
@@ -39,3 +41,31 @@ fn look_at(folder: Path, take label: Label) -> Picture {
 }
 
 fn stamp_of(stat: system.Stat) -> Stamp { Stamp { size: stat.size, modified: stat.modified } }
+
+// Reads pieces of pictures, and hashes each file only when it's first sent.
+pub type Reader { folder: Path, digests: Map<Text, Text> = Map() }
+
+pub fn Reader.new(take folder: Path) -> Reader { Reader { folder } }
+
+// Returns the whole file's SHA-256 and some of its bytes. Fails if it's no longer the file that was
+// planned for, since the office mustn't be sent pieces of two different pictures.
+pub fn Reader.read(
+  edit self,
+  name: Str,
+  stamp: Stamp,
+  offset: Size,
+  size: Size,
+) -> (Text, List<u8>) {
+  file = io.open(@folder.resolve_inside(name) catch _ { panic("`look_at` has checked this name") })
+  digest = @digests.get(name) else digest_of(file)
+  bytes = file.read_exact(offset, size) else fail file.error(:changed)
+  if stamp_of(file.stat()) != stamp { fail file.error(:changed) }
+  @digests[name] = digest
+  (digest, bytes)
+}
+
+fn digest_of(file: io.File) -> Text {
+  var hash = sha256.Sha256.new()
+  file.read_with(chunk => hash.add(chunk))
+  codec.hex(hash.digest())
+}

@@ -1,18 +1,31 @@
+// wholeclaims send FOLDER
 // wholeclaims status FOLDER
 //
 // Uploads an adjuster's photographs, whole claims first. README.md describes the folder.
 import cli
+import client
+import error
 import io
+import settings
 import system
 import ./folder
 import ./inspection { Inspection }
+import ./office { Office }
 import ./report
+import ./uploader
 
 // Uploads storm evidence over weak links, whole claims first.
 data Options { command: Command }
 
 type Command =
-  | status(folder: cli.File)  // list what's ready and what's lacking, and send nothing
+  | send(folder: cli.File, Send)  // upload, and then list what's ready and what's lacking
+  | status(folder: cli.File)      // only list, and send nothing
+
+data Send is cli.Cli {
+  timeout: Span = 60s,  // how long a link may be silent before its piece is tried again
+}
+
+type Span = Duration where it > 0s, "has to be longer than 0s"
 
 Options is cli.Cli { command as "COMMAND" }
 
@@ -36,12 +49,24 @@ fn print_report(inspections: [Inspection]) -> u8 {
   ending.code
 }
 
+fn send(path: Path, options: Send) -> u8 {
+  url = settings.url("PHONE_URL") else fail error.other("PHONE_URL isn't set")
+  phone = Office(url, options.timeout)
+  inspections = folder.load(path)
+
+  // A link's failures are told once, and not at every try.
+  with Http = client.new_pool(quiet: true) {
+    print_report(uploader.upload(path, inspections, phone))
+  }
+}
+
 fn status(path: Path) -> u8 { print_report(folder.load(path)) }
 
 fn main() -> u8 {
   options = cli.read<Options>("wholeclaims") catch e { return cli.report(e) }
   {
     match options.command {
+      :send(named, how) => send(named.path(), how)
       :status(named) => status(named.path())
     }
   } catch e {

@@ -1,9 +1,17 @@
 // These tests run the real main on a simulated machine.
 import json
-import server/scenarios { CommandResult, run_command, start_command, write_file }
+import server/scenarios {
+  CommandResult, Peers, peer_address, run_command, set_peer, start_command, wait, write_file,
+}
+import ./fake_office { FakeOffice }
 import ./manifest { Entry, Manifest, Photo, Rendition }
 
-fn with_tool(story: fn()) { scenarios.run(main, autostart: false, story) }
+with Peers = FakeOffice {}
+
+fn with_tool(story: fn()) {
+  settings: [Str] = ["PHONE_URL={peer_address("phone")}", "OFFICE_TOKEN=secret"]
+  scenarios.run(main, autostart: false, settings: settings, story)
+}
 
 // Writes a photograph's files, each given as its name, quality and size, and returns its entry.
 fn photo(shows: [Str], sizes: [(Str, Int, Int)]) -> Photo {
@@ -79,5 +87,86 @@ test "a report that nobody gets ends with 3" with scenarios {
     process = start_command("status storm")
     process.close_output()
     expect process.wait_for_exit(1m) == 3
+  })
+}
+
+const send_storm = "send storm"
+const both_ready = "Ready for review: 2\n  A\n  B\nNot ready: 0\n"
+
+// B is the smaller claim. A has a picture of two pieces, a larger size of it, and an optional one.
+fn write_two_claims() {
+  write_claims([
+    entry(
+      "A",
+      ["roof", "wall"],
+      [
+        photo(["roof", "wall"], [("wide", 800, 70_000), ("wide-large", 1600, 80_000)]),
+        photo([], [("street", 800, 50)]),
+      ],
+    ),
+    entry("B", ["door"], [photo(["door"], [("door", 800, 900)])]),
+  ])
+}
+
+test "whole claims are sent first, and optional pictures last" with scenarios {
+  with_tool(() => {
+    write_two_claims()
+    expect run_command(send_storm) == CommandResult {
+      stdout: both_ready,
+      stderr: "wholeclaims: B is ready for review\nwholeclaims: A is ready for review\n",
+    }
+
+    expect Peers.calls.map(call => call.1) == ["door", "wide", "wide", "street"]
+  })
+}
+
+test "a rejected picture is replaced, or else reported"
+    with scenarios,
+      Peers = FakeOffice { verdicts: Map.of_pairs([("wide", "too_small"), ("door", "unusable")]) } {
+  with_tool(() => {
+    write_two_claims()
+    result = run_command(send_storm)
+    expect Peers.judged == ["door", "wide", "wide-large", "street"]
+    expect result.exit_code == 1 and result.stdout == """
+      Ready for review: 1
+        A
+      Not ready: 1
+        B lacks
+          door at quality 800: door was rejected as unusable
+
+      """
+  })
+}
+
+test "an outage is waited out" with scenarios {
+  with_tool(() => {
+    write_two_claims()
+    set_peer("phone", each(:down, :stall, :drop, :status(503), :status(200)))
+    process = start_command(send_storm)
+    wait(5m)
+    expect process.exit_code() is none
+    set_peer("phone", :ok)
+    expect process.wait_for_exit(2m) == 0 and process.stdout() == both_ready
+  })
+}
+
+test "a token that's refused ends the run" with scenarios {
+  with_tool(() => {
+    write_two_claims()
+    set_peer("phone", :status(401))
+    result = run_command(send_storm)
+    expect result.exit_code == 1 and result.stdout.starts_with("Ready for review: 0")
+    expect result.stderr == "wholeclaims: giving up on the phone: HTTP status 401\n"
+  })
+}
+
+test "a file that changes during the run gives way to another" with scenarios {
+  with_tool(() => {
+    write_two_claims()
+    set_peer("phone", :slow(10s))
+    process = start_command(send_storm)
+    wait(15s)
+    write_file("storm/wide", "x".repeat(70_000))
+    expect process.wait_for_exit(2m) == 0 and Peers.judged == ["door", "wide-large", "street"]
   })
 }

@@ -7,7 +7,11 @@ import ./plan { Role }
 // The positions of a claim, of one of its pictures, and of one of that picture's pieces.
 pub data Job { inspection: Size, picture: Size, piece: Size }
 
-pub type Schedule { pub readonly inspections: List<Inspection>, may_reopen: Bool = true }
+pub type Schedule {
+  pub readonly inspections: List<Inspection>,
+  is_phone_open: Bool = true,
+  may_reopen: Bool = true,
+}
 
 pub fn Schedule.new(take inspections: List<Inspection>) -> Schedule { Schedule { inspections } }
 
@@ -81,6 +85,10 @@ fn Schedule.optional_piece(self) -> Job? {
 }
 
 fn Schedule.pick(self) -> Job? { @required_piece() else @optional_piece() }
+
+pub fn Schedule.has_work(self) -> Bool { @is_phone_open and @pick() is not none }
+
+pub fn Schedule.close(edit self) { @is_phone_open = false }
 
 // Returns the piece to send now, and keeps it from other links until `finish`.
 pub fn Schedule.begin(edit self) -> Job? {

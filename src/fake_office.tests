@@ -1,0 +1,46 @@
+// The office on a good day, for the tests that run main.
+import codec
+import sha256
+import server/scenarios { FakeResponse, PeerRequest, Peers }
+
+// `verdicts` has the files that it won't accept. `judged` lists the files that it has had in full,
+// in order, and `calls` has the link and the file of every request.
+pub shared type FakeOffice {
+  pub verdicts: Map<Text, Text> = Map(),
+  pub judged: List<Text> = [],
+  pub calls: List<(Text, Text)> = [],
+  pub delay_ms: Int = 0,
+  pub pieces: Map<Text, Map<Int, List<u8>>> = Map(),
+}
+
+pub FakeOffice is Peers {
+  fn respond(edit self, request: PeerRequest) -> FakeResponse {
+    ["PUT", "pictures", digest] = request.route else return FakeResponse { status: 404 }
+    name = parameter(request, "name")
+    @calls.push((request.peer, name))
+
+    edit pieces = @pieces.get_or_insert(digest, Map())
+    pieces[number(request, "offset")] = request.binary_body else copy request.body.bytes
+    whole = pieces.keys().sorted().flat_map(offset => pieces.get(offset) else [])
+
+    var status = "stored"
+    if whole.size == number(request, "size") {
+      expect codec.hex(sha256.sha256(whole)) == digest
+      @judged.push_unique(name)
+      status = @verdicts.get(name) else "accepted"
+    }
+
+    FakeResponse {
+      body: "\{\"picture\":\"{digest}\",\"status\":\"{status}\"\}",
+      delay_ms: @delay_ms,
+    }
+  }
+}
+
+fn parameter(request: PeerRequest, name: Str) -> Text {
+  request.query.get(name) else panic("a parameter is missing")
+}
+
+fn number(request: PeerRequest, name: Str) -> Int {
+  parameter(request, name).to_int() else panic("a parameter isn't a number")
+}

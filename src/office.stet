@@ -1,0 +1,99 @@
+// The office's side of an upload, which README.md describes.
+import json { Json }
+import settings
+import streams
+import web
+import ./picture { Answer, Label, Outcome }
+
+const max_reply_head = 4096
+const max_reply_body = 1024
+
+// The office, as it's reached over one link.
+pub type Office { api: web.Client }
+
+// The client never retries by itself, since the schedule decides what's worth another try.
+pub fn Office.new(url: Url, timeout: Duration) -> Office {
+  auth = if settings.has("OFFICE_TOKEN") { web.bearer_from_env("OFFICE_TOKEN", url) } else { none }
+  network = web.Network { max_header_bytes: max_reply_head }
+  Office { api: web.Client { site: web.site(url), auth, timeout, network } }
+}
+
+// `digest` is the SHA-256 of the whole file in hex, and `size` is the whole file's.
+pub data Piece {
+  claim_id: Text,
+  label: Label,
+  digest: Text,
+  size: Size,
+  offset: Size,
+  bytes: List<u8>,
+}
+
+// Why a link should wait before its next try, or give up if the fault is `lasting`.
+pub data Fault { message: Text, is_lasting: Bool = false, wait: Duration = 0s }
+
+pub data Attempt { outcome: Outcome, fault: Fault? = none }
+
+table Word  | answer: Answer {
+  stored    | :stored
+  accepted  | :accepted
+  too_small | :rejected(:too_small)
+  unusable  | :rejected(:unusable)
+}
+
+data Reply is Json { picture: Text, status: Word }
+
+pub fn Office.send(self, piece: Piece) -> Attempt {
+  Piece { claim_id, label, digest, size, offset, bytes } = piece
+  views = json.encode(label.shows)
+  sent = @api.upload(
+    "/pictures/{digest}?claim={claim_id}&name={label.file}&views={views}&size={size}&offset={offset}",
+    web.Request {
+      method: "PUT",
+      headers: [("content-type", "application/octet-stream")],
+      max_body: max_reply_body,
+      truncate_body: true,
+    },
+    bytes.size,
+    source: (edit at) => streams.next_from(bytes, edit at),
+  )
+  interpret(sent, digest, Clock.now())
+}
+
+fn interpret(sent: web.SendResult, digest: Str, now: Moment) -> Attempt {
+  // A 200 alone acknowledges nothing, as a hotel's sign-in page answers everything with one.
+  claim (result.outcome is :answered(:accepted))
+    == (sent is :response(response)
+      and response.status == 200
+      and json.try_decode<Reply>(response.body.utf8_lossy()) is some(reply)
+      and reply.picture == digest
+      and reply.status is :accepted)
+
+  :response(response) = sent else {
+    is_lasting = sent is :not_sent(reason) and reason.is_lasting()
+    return Attempt { outcome: :lost, fault: Fault { message: sent.describe(), is_lasting } }
+  }
+
+  if response.status == 200 {
+    if json.try_decode<Reply>(response.body.utf8_lossy()) is some(reply)
+        and reply.picture == digest {
+      return Attempt { outcome: :answered(reply.status.answer) }
+    }
+
+    return Attempt { outcome: :lost, fault: Fault { message: "the reply isn't the office's" } }
+  }
+
+  fault = Fault {
+    message: "HTTP status {response.status}",
+    is_lasting: response.status is 401 | 403,
+    wait: response.retry_after(now) else 0s,
+  }
+
+  Attempt { outcome: outcome_of(response.status), fault }
+}
+
+// Only some statuses could be about the picture. The rest are about the link or the whole office.
+table outcome_of(status: u16) -> Outcome {
+  401 or 403 or 407 or 408 or 429 => :lost
+  400..=500                       => :refused(status)
+  else                            => :lost
+}
