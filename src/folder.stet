@@ -4,11 +4,16 @@ import io
 import sha256
 import system
 import ./inspection { Inspection }
+import ./journal
 import ./manifest
 import ./picture { Label, Need, Picture, Stamp }
 
+// Where the program keeps what it has to remember between runs.
+pub fn state_of(folder: Path) -> Path { "{folder}/upload-state" }
+
 // This only looks at each file's size and date, since reading them all would drain the battery.
 pub fn load(folder: Path) -> List<Inspection> {
+  history = journal.read(state_of(folder))
   manifest.parse(io.read("{folder}/claims.json")).claims.map(entry => {
     var pictures = List<Picture>()
     for index, photo in entry.photos {
@@ -20,7 +25,7 @@ pub fn load(folder: Path) -> List<Inspection> {
           shows: photo.shows.map(view => view),
         }
 
-        pictures.push(look_at(folder, label))
+        pictures.push(history.restore(entry.id, look_at(folder, label)))
       }
     }
 

@@ -49,9 +49,19 @@ fn print_report(inspections: [Inspection]) -> u8 {
   ending.code
 }
 
+fn lock(path: Path) -> io.Lock {
+  _ = io.open("{path}/claims.json")  // A mistyped folder isn't created.
+  state = folder.state_of(path)
+  io.make_folders(state)
+  io.lock("{state}/lock", 0s) catch io.Error { reason: :busy, .. } {
+    fail error.other("another run is already sending this folder")
+  }
+}
+
 fn send(path: Path, options: Send) -> u8 {
   url = settings.url("PHONE_URL") else fail error.other("PHONE_URL isn't set")
   phone = Office(url, options.timeout)
+  _lock = lock(path)
   inspections = folder.load(path)
 
   // A link's failures are told once, and not at every try.

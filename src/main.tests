@@ -1,7 +1,8 @@
 // These tests run the real main on a simulated machine.
 import json
 import server/scenarios {
-  CommandResult, Peers, peer_address, run_command, set_peer, start_command, wait, write_file,
+  CommandResult, Peers, peer_address, run_command, set_peer, set_disk_fault, start_command, wait,
+  write_file,
 }
 import ./fake_office { FakeOffice }
 import ./manifest { Entry, Manifest, Photo, Rendition }
@@ -168,5 +169,49 @@ test "a file that changes during the run gives way to another" with scenarios {
     wait(15s)
     write_file("storm/wide", "x".repeat(70_000))
     expect process.wait_for_exit(2m) == 0 and Peers.judged == ["door", "wide-large", "street"]
+  })
+}
+
+test "a later run sends only what's left" with scenarios {
+  with_tool(() => {
+    write_two_claims()
+    set_peer("phone", :slow(10s))
+    first = start_command(send_storm)
+    wait(25s)
+    first.signal(:kill)
+    wait(1m)
+    expect run_command("status storm").stdout.contains("wide has 4,464 bytes left to send")
+
+    expect run_command(send_storm).stdout == both_ready
+    expect run_command(send_storm) == CommandResult { stdout: both_ready }
+    expect run_command("status storm") == CommandResult { stdout: both_ready }
+    expect Peers.calls.map(call => call.1) == ["door", "wide", "wide", "wide", "street"]
+  })
+}
+
+test "a second run on the same folder is turned away" with scenarios {
+  with_tool(() => {
+    write_two_claims()
+    set_peer("phone", :slow(10s))
+    first = start_command(send_storm)
+    wait(1s)
+    expect run_command(send_storm) == CommandResult {
+      exit_code: 2,
+      stderr: "wholeclaims: another run is already sending this folder\n",
+    }
+
+    expect first.wait_for_exit(2m) == 0 and Peers.calls.size == 4
+  })
+}
+
+test "a disk that fills doesn't stop the phone" with scenarios {
+  with_tool(() => {
+    write_two_claims()
+    set_peer("phone", :slow(10s))
+    process = start_command(send_storm)
+    wait(1s)
+    set_disk_fault(:full)
+    expect process.wait_for_exit(2m) == 0 and process.stdout() == both_ready
+    expect process.stderr().contains("a later run may send some of door again")
   })
 }

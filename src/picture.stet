@@ -114,6 +114,12 @@ pub fn Picture.finish(edit self, piece: Size, outcome: Outcome) {
   }
 }
 
+// Applies an answer from an earlier run, whose troubles don't count against this one.
+pub fn Picture.replay(edit self, piece: Size, answer: Answer) {
+  @finish(piece, :answered(answer))
+  @was_restarted = false
+}
+
 // Every piece was stored and no verdict came, so the office must have lost some of them.
 fn Picture.restart(edit self) {
   @pieces = List.filled(@pieces.size, Progress.unsent)

@@ -3,6 +3,7 @@ import backoff
 import tasks
 import ./folder { Reader }
 import ./inspection { Inspection }
+import ./journal
 import ./news
 import ./office { Attempt, Office, Piece }
 import ./picture { Label, Outcome, Stamp, piece_size }
@@ -46,26 +47,23 @@ fn Dispatcher.close(edit self) {
 fn Dispatcher.inspections(self) -> List<Inspection> { @schedule.inspections }
 
 // Sends until nothing more can be sent or the task is canceled, and returns how the claims stand.
-pub fn upload(folder: Path, take inspections: List<Inspection>, phone: Office) -> List<Inspection> {
+pub fn upload(path: Path, take inspections: List<Inspection>, phone: Office) -> List<Inspection> {
   with Board = Dispatcher { schedule: Schedule(inspections) } {
-    run_link(folder, piece => phone.send(piece))
+    run_link(path, piece => phone.send(piece))
     Board.inspections()
   }
 }
 
-fn run_link(folder: Path, send: fn(Piece) -> Attempt) {
-  var reader = Reader(folder), is_down = false
+fn run_link(path: Path, send: fn(Piece) -> Attempt) {
+  var reader = Reader(path), is_down = false
   var retries = backoff.Backoff.new(max_attempts: Int.max_value(), first_delay: 1s, max_delay: 30s)
   while not tasks.is_canceled() and changed.wait_for_item(() => Board.next()) is :ok(:ok(work)) {
     attempt = send(read_piece(edit reader, work)) catch e {
-      _ = Board.finish(
-        work.job,
-        if tasks.is_canceled() { :lost } else { :unreadable("{e.reason}") },
-      )
+      record(path, work, if tasks.is_canceled() { :lost } else { :unreadable("{e.reason}") })
       continue
     }
 
-    record(work, attempt.outcome)
+    record(path, work, attempt.outcome)
 
     fault = attempt.fault else {
       if is_down { news.tell("the phone is working again") }
@@ -96,9 +94,28 @@ fn read_piece(edit reader: Reader, work: Work) -> Piece {
   Piece { claim_id, label, digest, size: stamp.size, offset, bytes }
 }
 
-fn record(work: Work, outcome: Outcome) {
-  if Board.finish(work.job, outcome) { news.tell("{work.claim_id} is ready for review") }
-  if outcome is :answered(:rejected(reason)) {
-    news.tell("{work.claim_id}: the office rejected {work.label.file} ({reason.name})")
+fn record(path: Path, work: Work, outcome: Outcome) {
+  Work { job, claim_id, label, stamp } = work
+  if Board.finish(job, outcome) { news.tell("{claim_id} is ready for review") }
+  match outcome {
+    :answered(answer) => {
+      if answer is :rejected(reason) {
+        news.tell("{claim_id}: the office rejected {label.file} ({reason.name})")
+      }
+
+      // A full disk is no reason to waste the battery, as the office has the piece either way.
+      line = journal.Line {
+        subject: journal.subject(claim_id, label),
+        stamp,
+        piece: job.piece,
+        answer,
+      }
+
+      as_cleanup(() => journal.add(folder.state_of(path), line)) catch e {
+        news.tell("a later run may send some of {label.file} again: {e}")
+      }
+    }
+    :unreadable(reason) => news.tell("{claim_id}: {label.file} can't be read ({reason})")
+    :lost | :refused(_) => {}
   }
 }
