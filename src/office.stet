@@ -3,10 +3,8 @@ import json { Json }
 import settings
 import streams
 import web
+import ./cost { max_reply_body, max_reply_head }
 import ./picture { Answer, Label, Outcome }
-
-const max_reply_head = 4096
-const max_reply_body = 1024
 
 // The office, as it's reached over one link.
 pub type Office { api: web.Client }
@@ -42,7 +40,13 @@ table Word  | answer: Answer {
 
 data Reply is Json { picture: Text, status: Word }
 
-pub fn Office.send(self, piece: Piece) -> Attempt {
+pub fn Piece.most_bytes(self) -> Size { cost.at_most(@claim_id, @label, @bytes.size) }
+
+// Makes one try. Also returns the bytes that it took on the link, or the most that it may have.
+pub fn Office.send(self, piece: Piece) -> (Attempt, Size) {
+  claim result.1 <= piece.most_bytes()
+
+  var has_body_begun = false
   Piece { claim_id, label, digest, size, offset, bytes } = piece
   views = json.encode(label.shows)
   sent = @api.upload(
@@ -54,9 +58,31 @@ pub fn Office.send(self, piece: Piece) -> Attempt {
       truncate_body: true,
     },
     bytes.size,
-    source: (edit at) => streams.next_from(bytes, edit at),
+    source: (edit at) => {
+      has_body_begun = true
+      streams.next_from(bytes, edit at)
+    },
   )
-  interpret(sent, digest, Clock.now())
+  (interpret(sent, digest, Clock.now()), bytes_taken(piece, sent, has_body_begun))
+}
+
+// A try that broke off counts in full, since there's no telling how much of it got out.
+fn bytes_taken(piece: Piece, sent: web.SendResult, has_body_begun: Bool) -> Size {
+  head = cost.request_head(piece.claim_id, piece.label)
+  match sent {
+    :not_sent(:refused(_) | :denied) if not has_body_begun => cost.connecting
+    :not_sent(_) if not has_body_begun => cost.exchange(head, 0, true)
+    :response(response) if reply_size(response) is some(reply) => {
+      cost.exchange(head + piece.bytes.size, reply, not response.timing.reused_connection)
+    }
+    else => piece.most_bytes()
+  }
+}
+
+// Returns none unless the reply was read to its end, and was within the limits.
+fn reply_size(response: web.Response) -> Size? {
+  size = response.headers.head.size + response.body.size
+  if response.truncated or size > max_reply_head + max_reply_body { none } else { size }
 }
 
 fn interpret(sent: web.SendResult, digest: Str, now: Moment) -> Attempt {

@@ -28,3 +28,25 @@ test "a status counts against the picture, the link or neither" {
   expect read_reply(each(401, 403))
     is Attempt { outcome: :lost, fault: some(Fault { is_lasting: true, .. }), .. }
 }
+
+fn piece_of(size: Size) -> Piece {
+  label = Label { file: "roof.jpg", photo: 0, quality: 1, shows: ["roof"] }
+  Piece { claim_id: "A", label, digest: "abc", size, offset: 0, bytes: List.filled(size, u8(0)) }
+}
+
+test "a try counts for less than its most only when that's known" {
+  piece = piece_of(60_000)
+  expect bytes_taken(piece, each(:timed_out, :canceled(none), :not_sent(:peer_closed)), true)
+    == piece.most_bytes()
+  expect bytes_taken(piece, :response(web.Response { status: 502, truncated: true }), true)
+    == piece.most_bytes()
+  expect bytes_taken(piece, :not_sent(:denied), false) == 1024
+  expect 12_000 < bytes_taken(piece, :not_sent(:timed_out), false) < 20_000
+}
+
+test "an answered try counts its body and its reply, and a handshake if it had one" {
+  fresh = web.Response { status: 200, body: List.filled(1200, u8(' ')) }
+  reused = web.Response { ..fresh, timing: web.Timing { reused_connection: true } }
+  expect 66_300 < bytes_taken(piece_of(60_000), :response(reused), true) < 70_000
+  expect 79_000 < bytes_taken(piece_of(60_000), :response(fresh), true) < 83_000
+}

@@ -49,7 +49,7 @@ fn Dispatcher.inspections(self) -> List<Inspection> { @schedule.inspections }
 // Sends until nothing more can be sent or the task is canceled, and returns how the claims stand.
 pub fn upload(path: Path, take inspections: List<Inspection>, phone: Office) -> List<Inspection> {
   with Board = Dispatcher { schedule: Schedule(inspections) } {
-    run_link(path, piece => phone.send(piece))
+    run_link(path, piece => phone.send(piece).0)
     Board.inspections()
   }
 }

@@ -1,0 +1,39 @@
+// How many bytes a try at sending a piece takes on a link, in both directions. The program can't
+// see TLS or packets, so each figure is meant to be above the truth.
+import json
+import ./picture { Label }
+
+// The longest reply that's read. The office's own is tiny, but a gateway may send an error page.
+pub const max_reply_head = 4096
+pub const max_reply_body = 16_384
+
+// The link's URL and the token together.
+pub const max_settings_bytes = 2048
+
+// The request line and the headers, apart from the settings and the names.
+const request_frame = 512
+
+// A name lookup, and opening and closing a TCP connection.
+pub const connecting = 1024
+
+// A TLS handshake, with a long chain of certificates.
+const handshake = 12_288
+
+// Packet headers, acknowledgments and TLS records add up to about 7.5%.
+fn in_packets(bytes: Size) -> Int { bytes + bytes.ceil_div(12) }
+
+// Percent-encoding may triple the names.
+pub fn request_head(claim_id: Str, label: Label) -> Size {
+  request_frame
+    + max_settings_bytes
+    + 3 * (claim_id.size + label.file.size + json.encode(label.shows).size)
+}
+
+pub fn exchange(request: Size, reply: Size, is_new_connection: Bool) -> Size {
+  in_packets(request + reply) + if is_new_connection { connecting + handshake } else { 0 }
+}
+
+// The most that a try can take, however it ends.
+pub fn at_most(claim_id: Str, label: Label, piece_size: Size) -> Size {
+  exchange(request_head(claim_id, label) + piece_size, max_reply_head + max_reply_body, true)
+}
