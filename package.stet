@@ -4,4 +4,5 @@ stet 55 sha384:26ddffcae810c9e652173bd82c143449b901fbec22662ef3d37be99e9c436ea6b
 limits src/main.stet
   may read $1
   may edit $1/upload-state
-  may connect to $PHONE_URL with OFFICE_TOKEN
+  may connect to $PHONE_URL with OFFICE_TOKEN, $SATELLITE_URL with OFFICE_TOKEN
+  only src/office may use web.Auth.any_secrets

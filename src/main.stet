@@ -1,4 +1,4 @@
-// wholeclaims send FOLDER
+// wholeclaims send FOLDER [--allowance BYTES]
 // wholeclaims status FOLDER
 //
 // Uploads an adjuster's photographs, whole claims first. README.md describes the folder.
@@ -8,10 +8,12 @@ import error
 import io
 import settings
 import system
+import ./cost
 import ./folder
 import ./inspection { Inspection }
 import ./office { Office }
 import ./report
+import ./satellite { Satellite }
 import ./uploader
 
 // Uploads storm evidence over weak links, whole claims first.
@@ -22,6 +24,8 @@ type Command =
   | status(folder: cli.File)      // only list, and send nothing
 
 data Send is cli.Cli {
+  // the satellite bytes that all runs on this folder may use together, as in 20MB
+  allowance: Text?,
   timeout: Span = 60s,  // how long a link may be silent before its piece is tried again
 }
 
@@ -40,8 +44,8 @@ fn complain(ending: Ending, message: Str) -> u8 {
   io.report(ending.code, "wholeclaims: {system.unquoted_line(message)}")
 }
 
-fn print_report(inspections: [Inspection]) -> u8 {
-  io.write_stdout(report.describe(inspections)) catch e {
+fn print_report(inspections: [Inspection], footer: Str) -> u8 {
+  io.write_stdout(report.describe(inspections) + footer) catch e {
     return complain(:output_lost, "the report is incomplete: {e}")
   }
 
@@ -58,19 +62,59 @@ fn lock(path: Path) -> io.Lock {
   }
 }
 
+fn phone_office(options: Send) -> Office? { Office(try settings.url("PHONE_URL"), options.timeout) }
+
+// Returns the office as the satellite reaches it, and the allowance.
+fn satellite_settings(options: Send) -> (Office, Size)? {
+  url = settings.url("SATELLITE_URL") else {
+    if options.allowance is not none { fail error.other("--allowance needs SATELLITE_URL") }
+    return none
+  }
+
+  text = options.allowance else fail error.other("SATELLITE_URL needs --allowance")
+  allowance = settings.SizeBase.decimal.parse_size(text)
+    else fail error.other("--allowance has to be a size, such as 20MB")
+  office = Office(url, options.timeout)
+  if url.size + office.token_size() > cost.max_settings_bytes {
+    fail error.other(
+      "SATELLITE_URL and OFFICE_TOKEN are over {cost.max_settings_bytes} bytes together"
+    )
+  }
+
+  (office, Size.of(allowance) else fail error.other("--allowance is too large"))
+}
+
 fn send(path: Path, options: Send) -> u8 {
-  url = settings.url("PHONE_URL") else fail error.other("PHONE_URL isn't set")
-  phone = Office(url, options.timeout)
+  phone = phone_office(options)
+  metered = satellite_settings(options)
+  if phone is none and metered is none { fail error.other("set PHONE_URL, SATELLITE_URL or both") }
+  if phone is some(one) and metered is some((other, _)) and one.origin() == other.origin() {
+    fail error.other(
+      "PHONE_URL and SATELLITE_URL have the same host and port, so they'd use the same link"
+    )
+  }
+
   _lock = lock(path)
-  inspections = folder.load(path)
+  var link: Satellite? = none
+  if metered is some((office, allowance)) {
+    link = Satellite(office, folder.state_of(path), allowance)
+  }
 
   // A link's failures are told once, and not at every try.
   with Http = client.new_pool(quiet: true) {
-    print_report(uploader.upload(path, inspections, phone))
+    inspections = uploader.upload(path, folder.load(path), phone, edit link)
+    print_report(
+      inspections,
+      link.map(used => report.satellite_use(used.spent, used.allowance)) else "",
+    )
   }
 }
 
-fn status(path: Path) -> u8 { print_report(folder.load(path)) }
+fn status(path: Path) -> u8 {
+  inspections = folder.load(path)
+  spent = satellite.read_meter(folder.state_of(path))
+  print_report(inspections, if spent > 0 { report.satellite_use(spent, none) } else { "" })
+}
 
 fn main() -> u8 {
   options = cli.read<Options>("wholeclaims") catch e { return cli.report(e) }

@@ -10,6 +10,7 @@ import ./manifest { Entry, Manifest, Photo, Rendition }
 with Peers = FakeOffice {}
 
 fn with_tool(story: fn()) {
+  _ = peer_address("satellite")
   settings: [Str] = ["PHONE_URL={peer_address("phone")}", "OFFICE_TOKEN=secret"]
   scenarios.run(main, autostart: false, settings: settings, story)
 }
@@ -213,5 +214,90 @@ test "a disk that fills doesn't stop the phone" with scenarios {
     set_disk_fault(:full)
     expect process.wait_for_exit(2m) == 0 and process.stdout() == both_ready
     expect process.stderr().contains("a later run may send some of door again")
+  })
+}
+
+fn send_by_both(allowance: Int) -> Text {
+  "SATELLITE_URL={peer_address("satellite")} {send_storm} --allowance {allowance}"
+}
+
+// Counts every request that reached the office by satellite, whether or not it was answered.
+fn satellite_bytes() -> Int {
+  scenarios.Checkpoint {}.outgoing_calls("")
+    .filter(call => call.peer == "satellite")
+    .sum(call => call.text.size)
+}
+
+test "the two links send at the same time, and only the phone sends optional pictures"
+    with scenarios, Peers = FakeOffice { delay_ms: 10_000 } {
+  with_tool(() => {
+    write_two_claims()
+    process = start_command(send_by_both(1_000_000))
+    expect process.wait_for_exit(35s) == 0 and process.stdout().starts_with(both_ready)
+    expect Peers.calls.size == 4 and Peers.calls.has(("phone", "street"))
+  })
+}
+
+test "the satellite stops at the allowance, which all runs share" with scenarios {
+  with_tool(() => {
+    write_two_claims()
+    for _ in 0..3 {
+      result = run_command("PHONE_URL= {send_by_both(100_000)}")
+      expect result.exit_code == 1 and result.stdout.starts_with("Ready for review: 1\n  B\n")
+      expect result.stdout.ends_with(" of 100,000\n") and Peers.calls == [("satellite", "door")]
+    }
+
+    expect run_command("PHONE_URL= {send_by_both(200_000)}").exit_code == 0
+    expect run_command("status storm").stdout.contains("Satellite bytes used: 1")
+  })
+}
+
+test "retries use up the allowance too" with scenarios {
+  with_tool(() => {
+    write_claims([entry("A", ["roof"], [photo(["roof"], [("roof", 800, 60_000)])])])
+    set_peer("satellite", each(:drop, :stall, :status(503)))
+    expect run_command("PHONE_URL= {send_by_both(400_000)}").exit_code == 1
+    expect 180_000 < satellite_bytes() <= 400_000
+  })
+}
+
+test "the satellite takes over from a phone that's dead" with scenarios {
+  with_tool(() => {
+    write_claims([entry("A", ["roof"], [photo(["roof"], [("roof", 800, 140_000)])])])
+    set_peer("phone", each(:down, :stall, :status(403)))
+    expect run_command(send_by_both(400_000)).exit_code == 0
+  })
+}
+
+test "nothing goes by satellite unless it can be counted" with scenarios {
+  with_tool(() => {
+    write_two_claims()
+    write_file("storm/upload-state/satellite.json", "\{\"spe")
+    expect run_command(send_by_both(400_000)).stderr.contains("satellite.json is damaged")
+
+    write_file("storm/upload-state/satellite.json", `{"spent":0}`)
+    write_file("storm/upload-state/lock", "")
+    set_disk_fault(:full)
+    expect run_command(send_by_both(400_000)).exit_code == 0 and satellite_bytes() == 0
+  })
+}
+
+test "settings that would leave the satellite uncounted are refused" with scenarios {
+  with_tool(() => {
+    write_two_claims()
+    url = "SATELLITE_URL={peer_address("satellite")}"
+    for (command, message) in [
+      ("PHONE_URL= {send_storm}", "set PHONE_URL, SATELLITE_URL or both"),
+      ("{url} {send_storm}", "SATELLITE_URL needs --allowance"),
+      ("{send_storm} --allowance 1MB", "--allowance needs SATELLITE_URL"),
+      ("{url} {send_storm} --allowance lots", "has to be a size"),
+      ("PHONE_URL={peer_address("satellite")}/other {send_by_both(1)}", "the same link"),
+      ("OFFICE_TOKEN={"x".repeat(2048)} {send_by_both(1)}", "over 2048 bytes"),
+    ] {
+      result = run_command(command)
+      expect result.exit_code == 2 and result.stderr.contains(message)
+    }
+
+    expect Peers.calls.is_empty()
   })
 }

@@ -16,6 +16,14 @@ pub fn Office.new(url: Url, timeout: Duration) -> Office {
   Office { api: web.Client { site: web.site(url), auth, timeout, network } }
 }
 
+// The origin that's connected to, which is all that the system has to choose a link by.
+pub fn Office.origin(self) -> Text? { @api.site.destination().map(to => "{to.host}:{to.port}") }
+
+// Only the token's length is looked at, because it counts toward every request.
+pub fn Office.token_size(self) -> Int {
+  if @api.auth is some(auth) { auth.any_secrets().headers.sum(header => header.1.size) } else { 0 }
+}
+
 // `digest` is the SHA-256 of the whole file in hex, and `size` is the whole file's.
 pub data Piece {
   claim_id: Text,

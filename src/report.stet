@@ -16,6 +16,11 @@ pub fn describe(inspections: [Inspection]) -> Text {
   "Ready for review: {ready.size}\n{ready.join("")}Not ready: {others.size}\n{others.join("")}"
 }
 
+pub fn satellite_use(spent: Size, allowance: Size?) -> Text {
+  out_of = allowance.map(bytes => " of {bytes.with_commas()}") else ""
+  "Satellite bytes used: {spent.with_commas()}{out_of}\n"
+}
+
 fn describe_gap(inspection: Inspection, need: Need) -> Text {
   "    {need.view} at quality {need.quality}: {explain(inspection, need)}\n"
 }

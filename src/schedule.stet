@@ -1,5 +1,6 @@
 // Decides which piece a link sends next. A link asks again after every piece, so a picture that
 // has become urgent never waits for more than one.
+import ./cost
 import ./inspection { Inspection }
 import ./picture { Outcome }
 import ./plan { Role }
@@ -7,13 +8,23 @@ import ./plan { Role }
 // The positions of a claim, of one of its pictures, and of one of that picture's pieces.
 pub data Job { inspection: Size, picture: Size, piece: Size }
 
+pub type Link = phone | satellite
+
 pub type Schedule {
   pub readonly inspections: List<Inspection>,
-  is_phone_open: Bool = true,
+  is_phone_open: Bool,
+  satellite_budget: Size,
+  in_flight: List<Job> = [],
   may_reopen: Bool = true,
 }
 
-pub fn Schedule.new(take inspections: List<Inspection>) -> Schedule { Schedule { inspections } }
+pub fn Schedule.new(
+  take inspections: List<Inspection>,
+  has_phone: Bool = true,
+  satellite_budget: Size = 0,
+) -> Schedule {
+  Schedule { inspections, is_phone_open: has_phone, satellite_budget }
+}
 
 // Whether a required picture has a piece that's neither at the office nor on its way.
 spec fn has_required_piece(inspection: Inspection) -> Bool {
@@ -84,27 +95,71 @@ fn Schedule.optional_piece(self) -> Job? {
   best
 }
 
-fn Schedule.pick(self) -> Job? { @required_piece() else @optional_piece() }
+fn Schedule.cost_of(self, job: Job) -> Size {
+  inspection = @inspections[job.inspection]
+  picture = inspection.pictures[job.picture]
+  cost.at_most(inspection.id, picture.label, picture.size_of_piece(job.piece))
+}
 
-pub fn Schedule.has_work(self) -> Bool { @is_phone_open and @pick() is not none }
+// The satellite is only for claims that can be completed. Before it turns to the next, it keeps
+// back enough for a piece of another that the phone is carrying. If the phone then drops that
+// piece, the allowance hasn't gone on two claims and completed neither.
+fn Schedule.is_worth_satellite(self, job: Job) -> Bool {
+  kept_back = @in_flight
+    .filter(
+      other => other.inspection != job.inspection
+        and @inspections[other.inspection].roles[other.picture] is :required
+    )
+    .sum(other => @cost_of(other))
+  @inspections[job.inspection].can_be_completed() and @cost_of(job) + kept_back <= @satellite_budget
+}
 
-pub fn Schedule.close(edit self) { @is_phone_open = false }
+fn Schedule.pick(self, link: Link) -> Job? {
+  match link {
+    :phone => if @is_phone_open { @required_piece() else @optional_piece() } else { none }
+    :satellite => if @required_piece() is some(job) and @is_worth_satellite(job) {
+      job
+    } else {
+      none
+    }
+  }
+}
 
-// Returns the piece to send now, and keeps it from other links until `finish`.
-pub fn Schedule.begin(edit self) -> Job? {
-  // While any required piece could be sent, one is. Otherwise it's an optional piece or nothing.
-  claim if any inspection in old @inspections { has_required_piece(inspection) } {
-    result is some(job) and (old self).is_unsent(job, :required)
+// An idle link stays while a piece is in flight, since its outcome may bring more work.
+pub fn Schedule.is_over(self) -> Bool {
+  @in_flight.is_empty() and Link.all.all(link => @pick(link) is none)
+}
+
+pub fn Schedule.set_satellite_budget(edit self, bytes: Size) { @satellite_budget = bytes }
+
+pub fn Schedule.close(edit self, link: Link) {
+  match link {
+    :phone => @is_phone_open = false
+    :satellite => @satellite_budget = 0
+  }
+}
+
+// Returns the piece for this link to send now, and keeps it from the other until `finish`.
+pub fn Schedule.begin(edit self, link: Link) -> Job? {
+  // While any required piece could be sent, the phone sends one. Only then is it free for others.
+  claim if link is :phone and old @is_phone_open {
+    if any inspection in old @inspections { has_required_piece(inspection) } {
+      result is some(job) and (old self).is_unsent(job, :required)
+    } else {
+      if result is some(job) { (old self).is_unsent(job, :optional) }
+    }
   } else {
-    if result is some(job) { (old self).is_unsent(job, :optional) }
+    if result is some(job) { link is :satellite and (old self).is_unsent(job, :required) }
   }
 
-  job = try @pick()
+  job = try @pick(link)
   @inspections[job.inspection].begin(job.picture, job.piece)
+  @in_flight.push(job)
   job
 }
 
 pub fn Schedule.finish(edit self, job: Job, outcome: Outcome) {
+  @in_flight.retain(other => other != job)
   @inspections[job.inspection].finish(job.picture, job.piece, outcome)
   if outcome is :answered(:accepted | :rejected(_)) { @may_reopen = true }
   @reopen_if_stuck()

@@ -10,7 +10,7 @@ fn job(inspection: Size, picture: Size, piece: Size = 0) -> Job {
 // Gives every piece the same outcome, and returns the order in which they were sent.
 fn Schedule.drain(edit self, outcome: Outcome) -> List<Job> {
   var order = List<Job>()
-  while @begin() is some(next) {
+  while @begin(:phone) is some(next) {
     order.push(next)
     @finish(next, outcome)
   }
@@ -44,8 +44,8 @@ test "a rejection interrupts an optional picture at its next piece" {
       sample(1, "", 2, 2 * piece_size),
     ]),
   ])
-  expect schedule.begin() == job(0, 0)
-  expect schedule.begin() == job(0, 2)
+  expect schedule.begin(:phone) == job(0, 0)
+  expect schedule.begin(:phone) == job(0, 2)
   schedule.finish(job(0, 0), :answered(:rejected(:too_small)))
   schedule.finish(job(0, 2), :answered(:stored))
   expect schedule.drain(accepted) == [job(0, 1), job(0, 2, 1)]
@@ -57,11 +57,50 @@ test "a picture that's always refused holds up no other claim, and gets one more
     Inspection("fine", needs_of("a"), [sample(0, "a", 2, 20)]),
   ])
   for _ in 0..3 {
-    expect schedule.begin() == job(0, 0)
+    expect schedule.begin(:phone) == job(0, 0)
     schedule.finish(job(0, 0), :refused(500))
   }
 
-  expect schedule.begin() == job(1, 0)
+  expect schedule.begin(:phone) == job(1, 0)
   schedule.finish(job(1, 0), accepted)
   expect schedule.drain(:refused(500)) == [job(0, 0), job(0, 0), job(0, 0)]
+}
+
+test "both links work on the nearest claim, each on a piece of its own" {
+  var schedule = Schedule(
+    [
+      Inspection("far", needs_of("a"), [sample(0, "a", 2, 3 * piece_size)]),
+      Inspection("near", needs_of("a"), [sample(0, "a", 2, 2 * piece_size)]),
+    ],
+    satellite_budget: 1_000_000,
+  )
+  expect schedule.begin(:phone) == job(1, 0, 0) and schedule.begin(:satellite) == job(1, 0, 1)
+  schedule.finish(job(1, 0, 0), :lost)
+  schedule.finish(job(1, 0, 1), :answered(:stored))
+  expect schedule.begin(:satellite) == job(1, 0, 0)
+}
+
+test "the satellite carries neither an optional picture nor a claim that can't be completed" {
+  var schedule = Schedule(
+    [Inspection("hopeless", needs_of("az"), [sample(0, "a", 2, 5), sample(1, "", 2, 5)])],
+    satellite_budget: 1_000_000,
+  )
+  expect schedule.begin(:satellite) is none and schedule.begin(:phone) == job(0, 0)
+  schedule.finish(job(0, 0), accepted)
+  expect schedule.begin(:satellite) is none and not schedule.is_over()
+  schedule.close(:phone)
+  expect schedule.is_over()
+}
+
+test "the satellite's last bytes are kept for a claim whose last piece the phone may drop" {
+  var schedule = Schedule(
+    [
+      Inspection("near", needs_of("a"), [sample(0, "a", 2, piece_size)]),
+      Inspection("far", needs_of("a"), [sample(0, "a", 2, 3 * piece_size)]),
+    ],
+    satellite_budget: 2 * piece_size,
+  )
+  expect schedule.begin(:phone) == job(0, 0) and schedule.begin(:satellite) is none
+  schedule.finish(job(0, 0), :lost)
+  expect schedule.begin(:satellite) == job(0, 0)
 }

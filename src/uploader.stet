@@ -1,4 +1,4 @@
-// Sends what the schedule picks, and waits out a link's failures.
+// Runs a task for each link, which sends what the schedule picks and waits out its failures.
 import backoff
 import tasks
 import ./folder { Reader }
@@ -7,24 +7,23 @@ import ./journal
 import ./news
 import ./office { Attempt, Office, Piece }
 import ./picture { Label, Outcome, Stamp, piece_size }
-import ./schedule { Job, Schedule }
+import ./satellite { Satellite }
+import ./schedule { Job, Link, Schedule }
 
 const changed = tasks.Notify.new()
 
-shared port Board = Dispatcher { next, finish, close, is_over, inspections }
+shared port Board = Dispatcher { next, finish, set_satellite_budget, close, is_over, inspections }
 
 // A job, with all that a link needs to do it.
 data Work { job: Job, claim_id: Text, label: Label, stamp: Stamp }
 
-type Dispatcher { schedule: Schedule, in_flight: Size = 0 }
+type Dispatcher { schedule: Schedule }
 
-// An idle link stays while a piece is in flight, since its outcome may bring more work.
-fn Dispatcher.is_over(self) -> Bool { @in_flight == 0 and not @schedule.has_work() }
+fn Dispatcher.is_over(self) -> Bool { @schedule.is_over() }
 
 // Returns none if the link should wait.
-fn Dispatcher.next(edit self) -> tasks.Next<Work>? {
-  job = @schedule.begin() else return if @is_over() { :done } else { none }
-  @in_flight += 1
+fn Dispatcher.next(edit self, link: Link) -> tasks.Next<Work>? {
+  job = @schedule.begin(link) else return if @is_over() { :done } else { none }
   inspection = @schedule.inspections[job.inspection]
   picture = inspection.pictures[job.picture]
   :ok(Work { job, claim_id: inspection.id, label: picture.label, stamp: picture.stamp })
@@ -34,30 +33,51 @@ fn Dispatcher.next(edit self) -> tasks.Next<Work>? {
 fn Dispatcher.finish(edit self, job: Job, outcome: Outcome) -> Bool {
   was_ready = @schedule.inspections[job.inspection].is_ready()
   @schedule.finish(job, outcome)
-  @in_flight -= 1
   changed.wake_all()
   not was_ready and @schedule.inspections[job.inspection].is_ready()
 }
 
-fn Dispatcher.close(edit self) {
-  @schedule.close()
+fn Dispatcher.set_satellite_budget(edit self, bytes: Size) { @schedule.set_satellite_budget(bytes) }
+
+fn Dispatcher.close(edit self, link: Link) {
+  @schedule.close(link)
   changed.wake_all()
 }
 
 fn Dispatcher.inspections(self) -> List<Inspection> { @schedule.inspections }
 
 // Sends until nothing more can be sent or the task is canceled, and returns how the claims stand.
-pub fn upload(path: Path, take inspections: List<Inspection>, phone: Office) -> List<Inspection> {
-  with Board = Dispatcher { schedule: Schedule(inspections) } {
-    run_link(path, piece => phone.send(piece).0)
+pub fn upload(
+  path: Path,
+  take inspections: List<Inspection>,
+  phone: Office?,
+  edit satellite: Satellite?,
+) -> List<Inspection> {
+  schedule = Schedule(inspections, phone is not none, satellite?.left() else 0)
+  with Board = Dispatcher { schedule } {
+    _ = tasks.all(
+      () => if edit satellite is some(link) { run_satellite(path, edit link) },
+      () => if phone is some(link) { run_phone(path, link) },
+    )
     Board.inspections()
   }
 }
 
-fn run_link(path: Path, send: fn(Piece) -> Attempt) {
+fn run_phone(path: Path, phone: Office) { run_link(path, :phone, piece => phone.send(piece).0) }
+
+fn run_satellite(path: Path, edit satellite: Satellite) {
+  run_link(path, :satellite, piece => {
+    attempt = satellite.send(piece)
+    Board.set_satellite_budget(satellite.left())
+    attempt
+  })
+}
+
+fn run_link(path: Path, link: Link, send: fn(Piece) -> Attempt) {
   var reader = Reader(path), is_down = false
   var retries = backoff.Backoff.new(max_attempts: Int.max_value(), first_delay: 1s, max_delay: 30s)
-  while not tasks.is_canceled() and changed.wait_for_item(() => Board.next()) is :ok(:ok(work)) {
+  while not tasks.is_canceled()
+      and changed.wait_for_item(() => Board.next(link)) is :ok(:ok(work)) {
     attempt = send(read_piece(edit reader, work)) catch e {
       record(path, work, if tasks.is_canceled() { :lost } else { :unreadable("{e.reason}") })
       continue
@@ -66,7 +86,7 @@ fn run_link(path: Path, send: fn(Piece) -> Attempt) {
     record(path, work, attempt.outcome)
 
     fault = attempt.fault else {
-      if is_down { news.tell("the phone is working again") }
+      if is_down { news.tell("the {link.name} is working again") }
       is_down = false
       retries.reset()
       continue
@@ -74,12 +94,12 @@ fn run_link(path: Path, send: fn(Piece) -> Attempt) {
 
     if tasks.is_canceled() { return }
     if fault.is_lasting {
-      news.tell("giving up on the phone: {fault.message}")
-      return Board.close()
+      news.tell("giving up on the {link.name}: {fault.message}")
+      return Board.close(link)
     }
 
     if not is_down {
-      news.tell("the phone failed, and will be tried again: {fault.message}")
+      news.tell("the {link.name} failed, and will be tried again: {fault.message}")
     }
 
     is_down = true

@@ -1,0 +1,70 @@
+// The only way to the satellite link, and the count of what it has carried.
+import error
+import io
+import json { Json }
+import ./office { Attempt, Fault, Office, Piece }
+
+// `spent` includes earlier runs. It's above `allowance` only if that has since been lowered.
+pub type Satellite {
+  office: Office,
+  state: Path,
+  pub readonly allowance: Size,
+  pub readonly spent: Size,
+}
+
+data Meter { spent: Size }
+Meter is Json { is_saved = true }
+
+// A damaged meter stops the run, since taking it for zero would spend the allowance again.
+pub fn read_meter(state: Path) -> Size {
+  saved = io.read("{state}/satellite.json") catch io.Error { reason: :missing, .. } { return 0 }
+  meter = json.decode<Meter>(saved) catch e {
+    fail error.other("upload-state/satellite.json is damaged: {e}")
+  }
+
+  meter.spent
+}
+
+fn save_meter(state: Path, spent: Size) {
+  claim if succeeds { io.save returned _ }
+
+  io.save("{state}/satellite.json", json.encode(Meter { spent }))
+}
+
+pub fn Satellite.new(take office: Office, take state: Path, allowance: Size) -> Satellite {
+  spent = read_meter(state)
+  Satellite { office, state, allowance, spent }
+}
+
+pub fn Satellite.left(self) -> Size { max(@allowance - @spent, 0) }
+
+// Pays the most that the try could take, makes it, and then takes back what it didn't use. So the
+// meter is never too low, even if the battery dies in between.
+pub fn Satellite.send(edit self, piece: Piece) -> Attempt {
+  require piece.most_bytes() <= @allowance - @spent
+  claim before Office.send(_, sent) {
+    last save_meter(_, total) returned _
+      and total == old @spent + sent.most_bytes()
+      and total <= old @allowance
+  }
+
+  claim Office.send.calls.size <= 1
+  claim every Office.send(_, _) returned tried { @spent == old @spent + tried.1 }
+  claim every Office.send(_, _) returned tried {
+    every save_meter(_, total) returned _ { total >= old @spent + tried.1 }
+  }
+
+  claim old @spent <= @spent <= @allowance == old @allowance
+
+  save_meter(@state, @spent + piece.most_bytes()) catch e {
+    message = "its bytes can't be counted: {e}"
+    return Attempt { outcome: :lost, fault: Fault { message, is_lasting: true } }
+  }
+
+  (attempt, taken) = @office.send(piece)
+  @spent += taken
+
+  // If this fails, the meter stays too high until the next save, which is the safe way to be wrong.
+  as_cleanup(() => save_meter(@state, @spent)) catch _ {}
+  attempt
+}
