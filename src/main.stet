@@ -1,4 +1,4 @@
-// wholeclaims send FOLDER [--allowance BYTES]
+// wholeclaims send FOLDER [--allowance BYTES] [--battery TIME]
 // wholeclaims status FOLDER
 //
 // Uploads an adjuster's photographs, whole claims first. README.md describes the folder.
@@ -7,10 +7,13 @@ import client
 import error
 import io
 import settings
+import sockets
 import system
+import tasks
 import ./cost
 import ./folder
 import ./inspection { Inspection }
+import ./news
 import ./office { Office }
 import ./report
 import ./satellite { Satellite }
@@ -26,6 +29,7 @@ type Command =
 data Send is cli.Cli {
   // the satellite bytes that all runs on this folder may use together, as in 20MB
   allowance: Text?,
+  battery: Span?,       // stop and report after this long, as in 40m
   timeout: Span = 60s,  // how long a link may be silent before its piece is tried again
 }
 
@@ -102,11 +106,27 @@ fn send(path: Path, options: Send) -> u8 {
 
   // A link's failures are told once, and not at every try.
   with Http = client.new_pool(quiet: true) {
-    inspections = uploader.upload(path, folder.load(path), phone, edit link)
-    print_report(
-      inspections,
-      link.map(used => report.satellite_use(used.spent, used.allowance)) else "",
-    )
+    loaded = folder.load(path)
+    (inspections, signal) = sockets.until_signal([:int, :term, :hup], 10s, () => {
+      while_battery_lasts(options.battery, () => uploader.upload(path, loaded, phone, edit link))
+    })
+
+    footer = link.map(used => report.satellite_use(used.spent, used.allowance)) else ""
+    code = print_report(inspections, footer)
+
+    // Shells expect a program to end by the signal that it received.
+    if signal is some(received) { Signals.exit_with_signal(received) }
+    code
+  }
+}
+
+fn while_battery_lasts(battery: Span?, upload: fn() -> List<Inspection>) -> List<Inspection> {
+  match tasks.within(battery else forever, upload) {
+    :whole(inspections) => inspections
+    :cut_short(inspections) => {
+      news.tell(if tasks.is_canceled() { "stopped by a signal" } else { "stopped for the battery" })
+      inspections
+    }
   }
 }
 

@@ -301,3 +301,55 @@ test "settings that would leave the satellite uncounted are refused" with scenar
     expect Peers.calls.is_empty()
   })
 }
+
+const only_b_ready = """
+  Ready for review: 1
+    B
+  Not ready: 1
+    A lacks
+      roof at quality 800: wide has 4,464 bytes left to send
+      wall at quality 800: wide has 4,464 bytes left to send
+
+  """
+
+test "when the battery's time is up, it stops and reports" with scenarios {
+  with_tool(() => {
+    write_two_claims()
+    set_peer("phone", :slow(10s))
+    process = start_command("{send_storm} --battery 25s")
+    expect process.wait_for_exit(26s) == 1 and process.stdout() == only_b_ready
+    expect process.stderr().ends_with("stopped for the battery\n")
+  })
+}
+
+test "the battery also ends the wait for a link that's down" with scenarios {
+  with_tool(() => {
+    write_two_claims()
+    set_peer("phone", each(:down, :stall))
+    set_peer("satellite", :down)
+    expect start_command("{send_by_both(400_000)} --battery 5m").wait_for_exit(301s) == 1
+  })
+}
+
+test "Ctrl-C stops it, with a report" with scenarios {
+  with_tool(() => {
+    write_two_claims()
+    set_peer("phone", :slow(10s))
+    process = start_command(send_storm)
+    wait(25s)
+    process.signal(:int)
+    expect process.wait_for_exit(1s) == 130 and process.stdout() == only_b_ready
+    expect process.stderr().ends_with("stopped by a signal\n")
+  })
+}
+
+test "a run that outlasts a timeout doesn't blame the battery" with scenarios {
+  with_tool(() => {
+    write_two_claims()
+    set_peer("phone", :stall)
+    process = start_command("{send_storm} --battery 1h")
+    wait(2m)
+    set_peer("phone", :ok)
+    expect process.wait_for_exit(5m) == 0 and not process.stderr().contains("battery")
+  })
+}
