@@ -19,6 +19,9 @@ import ./report
 import ./satellite { Satellite }
 import ./uploader
 
+// Nothing reaches the office but through the phone's task or the satellite's meter.
+claim never uses Office.send except [uploader.run_phone, Satellite.send]
+
 // Uploads storm evidence over weak links, whole claims first.
 data Options { command: Command }
 

@@ -353,3 +353,44 @@ test "a run that outlasts a timeout doesn't blame the battery" with scenarios {
     expect process.wait_for_exit(5m) == 0 and not process.stderr().contains("battery")
   })
 }
+
+// Checks a report against what the office really has.
+fn expect_honest(report: Str) {
+  if report.contains("\n  A\n") { expect Peers.judged.has("wide-large") }
+  if report.contains("\n  B\n") { expect Peers.judged.has("door") }
+}
+
+test "whatever fails, the report is honest, the allowance holds and the next run finishes"
+    with scenarios, Peers = FakeOffice { verdicts: Map.of_pairs([("wide", "too_small")]) } {
+  set_time_limit(120s)
+  with_tool(() => {
+    write_two_claims()
+    expect_honest(simulate(() => run_command("{send_by_both(250_000)} --battery 10m")).stdout)
+    expect_honest(run_command("status storm").stdout)
+
+    result = run_command(send_by_both(250_000))
+    expect result.stdout.starts_with(both_ready) and satellite_bytes() <= 250_000
+    expect_honest(result.stdout)
+  })
+}
+
+test "whatever fails, the meter is never below what the satellite has carried" with scenarios {
+  set_time_limit(120s)
+  with_tool(() => {
+    write_two_claims()
+    _ = simulate(() => run_command("PHONE_URL= {send_by_both(200_000)} --battery 10m"))
+    scenarios.power_loss()
+    meter = scenarios.read_file("storm/upload-state/satellite.json") else `{"spent":0}`
+    expect satellite_bytes() <= json.parse(meter).at("spent").int() <= 200_000
+  })
+}
+
+test "two flaky links still get every claim through" with scenarios {
+  set_time_limit(120s)
+  with_tool(() => {
+    write_two_claims()
+    for link in ["phone", "satellite"] { set_peer(link, :flaky(30), optional: true) }
+    result = simulate(only: [], () => run_command(send_by_both(300_000)))
+    expect result.stdout.starts_with(both_ready) and satellite_bytes() <= 300_000
+  })
+}

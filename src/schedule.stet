@@ -2,7 +2,7 @@
 // has become urgent never waits for more than one.
 import ./cost
 import ./inspection { Inspection }
-import ./picture { Outcome }
+import ./picture { Need, Outcome, Picture }
 import ./plan { Role }
 
 // The positions of a claim, of one of its pictures, and of one of that picture's pieces.
@@ -31,6 +31,17 @@ spec fn has_required_piece(inspection: Inspection) -> Bool {
   any at, picture in inspection.pictures {
     inspection.roles[at] is :required and picture.status is :open and picture.pieces.has(:unsent)
   }
+}
+
+// Whether a view is lacking, and nothing for it is on its way, though something could be. This
+// doesn't look at the plan, so it would catch a plan that called a needed picture optional.
+spec fn is_neglected(need: Need, pictures: [Picture]) -> Bool {
+  (any picture in pictures { picture.status is :open and picture.covers(need) })
+    and not any picture in pictures {
+      picture.covers(need)
+        and (picture.status is :accepted
+          or (picture.status is :open and not picture.pieces.has(:unsent)))
+    }
 }
 
 // The order of the claims. Taking the one with the least left to send makes the most of them ready
@@ -150,6 +161,13 @@ pub fn Schedule.begin(edit self, link: Link) -> Job? {
     }
   } else {
     if result is some(job) { link is :satellite and (old self).is_unsent(job, :required) }
+  }
+
+  // No link turns to an optional picture while any view of any claim is neglected.
+  claim if result is some(job) and (old self).is_unsent(job, :optional) {
+    every inspection in old @inspections {
+      every need in inspection.needs { not is_neglected(need, inspection.pictures) }
+    }
   }
 
   job = try @pick(link)

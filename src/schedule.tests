@@ -1,4 +1,5 @@
-import ./picture { piece_size }
+import ./picture { Reason, piece_size }
+import ./report
 import ./samples { needs_of, sample }
 
 const accepted = Outcome.answered(:accepted)
@@ -103,4 +104,110 @@ test "the satellite's last bytes are kept for a claim whose last piece the phone
   expect schedule.begin(:phone) == job(0, 0) and schedule.begin(:satellite) is none
   schedule.finish(job(0, 0), :lost)
   expect schedule.begin(:satellite) == job(0, 0)
+}
+
+type Small = Int where 1 <= it <= 3
+type Views = a | b | c | ab | bc | abc
+
+// A photograph in two sizes, and what the office will say of each.
+data Shot { views: Views, quality: Small, pieces: Small, verdicts: [Reason?; 2] }
+
+fn inspection_of(shots: [Shot]) -> Inspection {
+  var pictures = List<Picture>()
+  for photo, shot in shots {
+    for larger in 0..2 {
+      pictures.push(
+        sample(photo, shot.views.name, shot.quality + larger, shot.pieces * piece_size + larger)
+      )
+    }
+  }
+
+  Inspection("A", needs_of("abc"), pictures)
+}
+
+// Each step starts a piece on a link, or ends the one that it has, which may be lost.
+test "in any order and with any losses, a claim ends ready if the office would take enough" (
+  claims: [[Shot; 3]; 2],
+  steps: List<(Link, Bool)>,
+) {
+  var schedule =
+    Schedule([inspection_of(claims[0]), inspection_of(claims[1])], satellite_budget: 1 << 30)
+  var carried: [Job?; 2] = [none, none], arrived = Set<Job>(), judged = Set<(Size, Size)>()
+  for (link, is_lost) in steps + List.filled(200, (Link.phone, false))
+      .flat_map(step => [step, (Link.satellite, false)].map(each => each)) {
+    done = carried[Int(link)].take() else {
+      carried[Int(link)] = schedule.begin(link)
+      if carried[Int(link)] is some(begun) {
+        expect not arrived.has(begun) and not judged.has((begun.inspection, begun.picture))
+        expect carried[0] != carried[1]
+      }
+
+      continue
+    }
+
+    if is_lost {
+      schedule.finish(done, :lost)
+      continue
+    }
+
+    arrived.add(done)
+    shot = claims[done.inspection][done.picture / 2]
+    count =
+      arrived.count(other => other.inspection == done.inspection and other.picture == done.picture)
+    if count < shot.pieces + done.picture % 2 {
+      schedule.finish(done, :answered(:stored))
+    } else {
+      judged.add((done.inspection, done.picture))
+      schedule.finish(
+        done,
+        if shot.verdicts[done.picture % 2] is some(reason) {
+          :answered(:rejected(reason))
+        } else {
+          accepted
+        },
+      )
+    }
+
+    expect report.describe(schedule.inspections).starts_with("Ready for review")
+  }
+
+  expect schedule.is_over()
+  for at, shots in claims {
+    lacking = schedule.inspections[at].lacking().map(need => need.view)
+    for view in ["a", "b", "c"] {
+      showing = shots.filter(shot => shot.views.name.contains(view))
+      if showing.any(shot => is_sure_to_pass(shot)) { expect not lacking.has(view) }
+      if not showing.any(shot => could_pass(shot)) { expect lacking.has(view) }
+    }
+  }
+}
+
+fn could_pass(shot: Shot) -> Bool {
+  (shot.quality >= 2 and shot.verdicts[0] is none) or shot.verdicts[1] is none
+}
+
+// The smaller size is tried first, and the larger isn't if that one shows it to be unusable.
+fn is_sure_to_pass(shot: Shot) -> Bool {
+  (shot.quality >= 2 and shot.verdicts[0] is none)
+    or (shot.verdicts[1] is none and shot.verdicts[0] != Reason.unusable)
+}
+
+test "whenever the battery dies, no other order would have made more claims ready" (
+  sizes: [[u8; 2]; 5],
+) {
+  totals = sizes.map(pair => Int(pair[0]) + pair[1] + 2)
+  var schedule = Schedule(sizes.map(pair => Inspection("A", needs_of("ab"), [
+    sample(0, "a", 2, Int(pair[0]) + 1),
+    sample(1, "b", 2, Int(pair[1]) + 1),
+  ])))
+  var sent = 0
+  while schedule.begin(:phone) is some(next) {
+    sent += Int(sizes[next.inspection][next.picture]) + 1
+    schedule.finish(next, accepted)
+    ready = schedule.inspections.count(each => each.is_ready())
+    for mask in 0..32 {
+      set = [0, 1, 2, 3, 4].filter(at => ((mask >> at) & 1) == 1)
+      if set.sum(at => totals[at]) <= sent { expect set.size <= ready }
+    }
+  }
 }
