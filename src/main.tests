@@ -394,3 +394,13 @@ test "two flaky links still get every claim through" with scenarios {
     expect result.stdout.starts_with(both_ready) and satellite_bytes() <= 300_000
   })
 }
+
+test "optional pictures don't keep it waiting for a dead phone" with scenarios {
+  with_tool(() => {
+    write_two_claims()
+    set_peer("phone", :down)
+    process = start_command(send_by_both(400_000))
+    expect process.wait_for_exit(5m) == 0 and not Peers.judged.has("street")
+    expect process.stderr().ends_with("leaving the optional pictures for a later run\n")
+  })
+}

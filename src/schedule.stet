@@ -15,6 +15,7 @@ pub type Schedule {
   is_phone_open: Bool,
   satellite_budget: Size,
   in_flight: List<Job> = [],
+  sends_optional: Bool = true,
   may_reopen: Bool = true,
 }
 
@@ -94,6 +95,7 @@ fn Schedule.required_piece(self) -> Job? {
 fn Schedule.optional_piece(self) -> Job? {
   claim if result is some(job) { @is_unsent(job, :optional) }
 
+  if not @sends_optional { return none }
   var best: Job? = none, least = 0
   for at, inspection in @inspections {
     for picture in 0..inspection.pictures.size {
@@ -142,6 +144,8 @@ pub fn Schedule.is_over(self) -> Bool {
 }
 
 pub fn Schedule.set_satellite_budget(edit self, bytes: Size) { @satellite_budget = bytes }
+
+pub fn Schedule.drop_optional(edit self) { @sends_optional = false }
 
 pub fn Schedule.close(edit self, link: Link) {
   match link {

@@ -10,12 +10,24 @@ import ./picture { Label, Outcome, Stamp, piece_size }
 import ./satellite { Satellite }
 import ./schedule { Job, Link, Schedule }
 
+// Optional pictures aren't worth draining the battery for, so they only get this many tries in a
+// row.
+const max_optional_failures = 10
+
 const changed = tasks.Notify.new()
 
-shared port Board = Dispatcher { next, finish, set_satellite_budget, close, is_over, inspections }
+shared port Board = Dispatcher {
+  next,
+  finish,
+  set_satellite_budget,
+  drop_optional,
+  close,
+  is_over,
+  inspections,
+}
 
 // A job, with all that a link needs to do it.
-data Work { job: Job, claim_id: Text, label: Label, stamp: Stamp }
+data Work { job: Job, claim_id: Text, label: Label, stamp: Stamp, is_optional: Bool }
 
 type Dispatcher { schedule: Schedule }
 
@@ -26,7 +38,14 @@ fn Dispatcher.next(edit self, link: Link) -> tasks.Next<Work>? {
   job = @schedule.begin(link) else return if @is_over() { :done } else { none }
   inspection = @schedule.inspections[job.inspection]
   picture = inspection.pictures[job.picture]
-  :ok(Work { job, claim_id: inspection.id, label: picture.label, stamp: picture.stamp })
+  is_optional = inspection.roles[job.picture] is :optional
+  :ok(Work {
+    job,
+    claim_id: inspection.id,
+    label: picture.label,
+    stamp: picture.stamp,
+    is_optional,
+  })
 }
 
 // Returns true if this has made the claim ready.
@@ -38,6 +57,11 @@ fn Dispatcher.finish(edit self, job: Job, outcome: Outcome) -> Bool {
 }
 
 fn Dispatcher.set_satellite_budget(edit self, bytes: Size) { @schedule.set_satellite_budget(bytes) }
+
+fn Dispatcher.drop_optional(edit self) {
+  @schedule.drop_optional()
+  changed.wake_all()
+}
 
 fn Dispatcher.close(edit self, link: Link) {
   @schedule.close(link)
@@ -67,6 +91,7 @@ fn run_phone(path: Path, phone: Office) { run_link(path, :phone, piece => phone.
 
 fn run_satellite(path: Path, edit satellite: Satellite) {
   run_link(path, :satellite, piece => {
+    // allow(slow-guard): it only measures one picture's names, once for each piece.
     attempt = satellite.send(piece)
     Board.set_satellite_budget(satellite.left())
     attempt
@@ -74,7 +99,7 @@ fn run_satellite(path: Path, edit satellite: Satellite) {
 }
 
 fn run_link(path: Path, link: Link, send: fn(Piece) -> Attempt) {
-  var reader = Reader(path), is_down = false
+  var reader = Reader(path), failures = 0
   var retries = backoff.Backoff.new(max_attempts: Int.max_value(), first_delay: 1s, max_delay: 30s)
   while not tasks.is_canceled()
       and changed.wait_for_item(() => Board.next(link)) is :ok(:ok(work)) {
@@ -86,8 +111,8 @@ fn run_link(path: Path, link: Link, send: fn(Piece) -> Attempt) {
     record(path, work, attempt.outcome)
 
     fault = attempt.fault else {
-      if is_down { news.tell("the {link.name} is working again") }
-      is_down = false
+      if failures > 0 { news.tell("the {link.name} is working again") }
+      failures = 0
       retries.reset()
       continue
     }
@@ -98,24 +123,29 @@ fn run_link(path: Path, link: Link, send: fn(Piece) -> Attempt) {
       return Board.close(link)
     }
 
-    if not is_down {
+    if failures == 0 {
       news.tell("the {link.name} failed, and will be tried again: {fault.message}")
     }
 
-    is_down = true
+    failures += 1
+    if work.is_optional and failures >= max_optional_failures {
+      news.tell("leaving the optional pictures for a later run")
+      Board.drop_optional()
+    }
+
     if changed.wait_until(max(retries.next_delay(), fault.wait), () => Board.is_over()) { return }
   }
 }
 
 fn read_piece(edit reader: Reader, work: Work) -> Piece {
-  Work { job, claim_id, label, stamp } = work
+  Work { job, claim_id, label, stamp, .. } = work
   offset = job.piece * piece_size
   (digest, bytes) = reader.read(label.file, stamp, offset, min(piece_size, stamp.size - offset))
   Piece { claim_id, label, digest, size: stamp.size, offset, bytes }
 }
 
 fn record(path: Path, work: Work, outcome: Outcome) {
-  Work { job, claim_id, label, stamp } = work
+  Work { job, claim_id, label, stamp, .. } = work
   if Board.finish(job, outcome) { news.tell("{claim_id} is ready for review") }
   match outcome {
     :answered(answer) => {
