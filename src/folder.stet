@@ -1,5 +1,6 @@
 // Reads the adjuster's folder: claims.json, and the pictures that it names.
 import codec
+import error
 import io
 import sha256
 import system
@@ -14,7 +15,12 @@ pub fn state_of(folder: Path) -> Path { "{folder}/upload-state" }
 // This only looks at each file's size and date, since reading them all would drain the battery.
 pub fn load(folder: Path) -> List<Inspection> {
   history = journal.read(state_of(folder))
-  manifest.parse(io.read("{folder}/claims.json")).claims.map(entry => {
+  text = io.read("{folder}/claims.json")
+  listed = manifest.parse(text) catch e {
+    fail error.other("claims.json: {system.unquoted_line("{e}")}")
+  }
+
+  listed.claims.map(entry => {
     var pictures = List<Picture>()
     for index, photo in entry.photos {
       for size in photo.sizes {

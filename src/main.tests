@@ -78,8 +78,10 @@ test "a missing or mistaken manifest is refused" with scenarios {
     }
 
     write_claims([entry("A", ["roof"], []), entry("A", ["roof"], [])])
-    expect run_command("status storm")
-      == CommandResult { exit_code: 2, stderr: "wholeclaims: claim A is listed twice\n" }
+    expect run_command("status storm") == CommandResult {
+      exit_code: 2,
+      stderr: "wholeclaims: claims.json: claim A is listed twice\n",
+    }
   })
 }
 
@@ -402,5 +404,16 @@ test "optional pictures don't keep it waiting for a dead phone" with scenarios {
     process = start_command(send_by_both(400_000))
     expect process.wait_for_exit(5m) == 0 and not Peers.judged.has("street")
     expect process.stderr().ends_with("leaving the optional pictures for a later run\n")
+  })
+}
+
+test "names that mean something in a URL reach the office as they are" with scenarios {
+  with_tool(() => {
+    odd = photo(["toit/é, &view=+"], [("a b/100%&size=1#?.jpg", 800, 50)])
+    dotted = Photo { shows: [".."], sizes: [Rendition { file: "./dotted", quality: 800 }] }
+    write_file("storm/dotted", "picture")
+    write_claims([entry("..", ["toit/é, &view=+", ".."], [odd, dotted])])
+    expect run_command("{send_storm} --battery 1m").exit_code == 0
+    expect Peers.judged == ["a b/100%&size=1#?.jpg", "./dotted"]
   })
 }

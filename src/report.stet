@@ -44,7 +44,7 @@ fn obstacle(picture: Picture, need: Need) -> Text {
   match picture.status {
     :rejected(:too_small) => "was rejected as too small"
     :rejected(:unusable) => "was rejected as unusable"
-    :ruled_out => "is no better than the size that was rejected"
+    :ruled_out => "is ruled out by the rejection of another size"
     :set_aside(:refused(code)) => "was refused with HTTP status {code}"
     :set_aside(:no_verdict) => "was sent twice and got no verdict"
     :unreadable(reason) => "can't be read ({reason})"

@@ -1,5 +1,6 @@
 #!/usr/bin/env python3
 """Sends forty claims with the built program, over real sockets that count bytes and break."""
+import contextlib
 import os
 import pathlib
 import re
@@ -36,16 +37,15 @@ class Link:
                 threading.Thread(target=self.relay, args=ends, daemon=True).start()
 
     def relay(self, source, sink):
-        try:
+        with contextlib.suppress(OSError):
             while data := source.recv(1 << 17):
                 with self.lock:
                     before, self.carried = self.carried, self.carried + len(data)
                     if before // self.lasts != self.carried // self.lasts:
                         break
                 sink.sendall(data)
+        with contextlib.suppress(OSError):
             sink.shutdown(socket.SHUT_RDWR)
-        except OSError:
-            pass
 
 
 claims = storm.make("storm", 40)
