@@ -22,3 +22,28 @@ SPEC.md is a brief, so these are decided for now, and the owner may want otherwi
 5. When the office rejects a picture, a larger or another one is sent if there is one, and the
    rejected one isn't sent again.
 6. Every claim that isn't ready is listed with exactly the views that it lacks.
+
+## Other rules
+- "Nearest to complete" means the fewest bytes left to send. Claims that can't be completed come
+  after all that can, and what can be covered of them is still sent before optional pictures.
+- The satellite works on the nearest claim even if the allowance won't finish it, since the phone or
+  a later run can do the rest.
+- A satellite try needs room for its worst case, so up to about 110 KB of the allowance goes unused.
+  A try that broke off counts in full, and one that couldn't connect counts 1 to 17 KB.
+- A damaged meter stops the run. If the meter can't be saved, the satellite is given up. If answers
+  can't be saved, sending goes on with a warning.
+- With the satellite, its URL and the token may have 2,048 bytes together, as that's what is counted.
+- An optional picture is the smallest size of a photograph that has no size required or accepted.
+  One piece of it that's already on its way isn't broken off for a required picture.
+- `too_small` also rules out that photograph's sizes of no higher quality, and `unusable` all of them.
+- A failing link is tried again after waits that grow to 30 s, or after the office's Retry-After. A
+  401, a 403 or a bad certificate gives that link up for the run. After ten failures in a row,
+  optional pictures are left for a later run.
+- A picture is set aside after three responses in a row of 500 or a 4xx that could be its fault, or
+  after being sent twice with no verdict. It gets another chance when no other claim can be
+  finished, and in the next run.
+- A file that's missing, empty, outside the folder or changed during the run is planned around.
+- A file whose size, date or views have changed is a new picture, even if it had been rejected. A
+  verdict stands if the file is removed.
+- A claim with no needs, a repeated claim, or a file that's listed twice in one claim is refused.
+- Only one `send` runs on a folder at a time.
