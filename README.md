@@ -80,5 +80,5 @@ instead: `accepted`, `too_small` or `unusable`. demo/office.py is a small one.
   below any hard cap.
 - That the chosen set is the smallest. The search is exact for up to nine views, and bounded beyond.
 - The order of claims, replacing rejected pictures, retries, stopping and the report's text.
-- Passing each answer to the right picture, and reading answers and the meter back in a later run.
-  Those are tested under simulated kills, power cuts, disk faults and lost replies.
+- Passing each answer to the right picture, and carrying answers and the meter over to a later run
+  in their files. Those are tested under simulated kills, power cuts, disk faults and lost replies.

@@ -10,12 +10,24 @@ pub type Inspection {
 }
   // Every view that can still be covered has a picture that's acknowledged or required.
   claim plan.is_sufficient(@needs, @pictures, @roles)
+  // Only the end of a try can make a picture accepted, and nothing changes what a claim needs.
+  claim every method except [finish] {
+    @needs == old @needs and has_no_new_acceptance(old @pictures, @pictures)
+  }
+
+spec fn has_no_new_acceptance(before: [Picture], after: [Picture]) -> Bool {
+  after.size == before.size and every at, now in after {
+    now.label == before[at].label and if now.status is :accepted { before[at].status is :accepted }
+  }
+}
 
 pub fn Inspection.new(
   take id: Text,
   take needs: List<Need>,
   take pictures: List<Picture>,
 ) -> Inspection {
+  claim result.needs == old needs and has_no_new_acceptance(old pictures, result.pictures)
+
   heed_rejections(edit pictures)
   roles = plan.roles(needs, pictures)
   Inspection { id, needs, pictures, roles }

@@ -53,6 +53,9 @@ pub fn Piece.most_bytes(self) -> Size { cost.at_most(@claim_id, @label, @bytes.s
 // Makes one try. Also returns the bytes that it took on the link, or the most that it may have.
 pub fn Office.send(self, piece: Piece) -> (Attempt, Size) {
   claim result.1 <= piece.most_bytes()
+  claim last interpret(_, named, _) returned attempt
+    and named == piece.digest
+    and result.0 == attempt
 
   var has_body_begun = false
   Piece { claim_id, label, digest, size, offset, bytes } = piece
