@@ -75,9 +75,10 @@ instead: `accepted`, `too_small` or `unusable`. demo/office.py is a small one.
 ## What's only tested
 
 - That the reckoning is above the real bytes. It covers both directions, with margins for headers,
-  TLS and packets, and a script compares it with what crosses real sockets by plain http. It can't
-  see packets that the system sends again, or a reply's bytes past 20 KiB, so set the allowance
-  below any hard cap.
+  TLS and packets. Scripts compare it with what crosses real sockets by http and https, with long
+  and non-ASCII names, many views, the longest token and a gateway's error pages. It can't see
+  packets that the system sends again, or a reply's bytes past 20 KiB, so set the allowance below
+  any hard cap.
 - That the chosen set is the smallest. The search is exact for up to nine views, and bounded beyond.
 - The order of claims, replacing rejected pictures, retries, stopping and the report's text.
 - Passing each answer to the right picture, and carrying answers and the meter over to a later run

@@ -1,52 +1,19 @@
 #!/usr/bin/env python3
 """Sends forty claims with the built program, over real sockets that count bytes and break."""
-import contextlib
 import os
 import pathlib
 import re
-import socket
 import subprocess
 import sys
-import threading
 import time
 
 sys.dont_write_bytecode = True
 sys.path.insert(0, str(pathlib.Path(__file__).resolve().parent.parent / "demo"))
 import storm
+from link import Link
 from office import Office
 
 ALLOWANCE = 8_000_000
-
-
-class Link:
-    """Relays to the office, and cuts the connection each time that it has carried `lasts` bytes."""
-
-    def __init__(self, office_port, lasts):
-        self.office_port, self.lasts, self.carried = office_port, lasts, 0
-        self.lock = threading.Lock()
-        self.listener = socket.create_server(("127.0.0.1", 0))
-        self.url = f"http://127.0.0.1:{self.listener.getsockname()[1]}"
-        threading.Thread(target=self.accept, daemon=True).start()
-
-    def accept(self):
-        while True:
-            near, _ = self.listener.accept()
-            far = socket.create_connection(("127.0.0.1", self.office_port))
-            for ends in [(near, far), (far, near)]:
-                ends[0].setsockopt(socket.IPPROTO_TCP, socket.TCP_NODELAY, 1)
-                threading.Thread(target=self.relay, args=ends, daemon=True).start()
-
-    def relay(self, source, sink):
-        with contextlib.suppress(OSError):
-            while data := source.recv(1 << 17):
-                with self.lock:
-                    before, self.carried = self.carried, self.carried + len(data)
-                    if before // self.lasts != self.carried // self.lasts:
-                        break
-                sink.sendall(data)
-        with contextlib.suppress(OSError):
-            sink.shutdown(socket.SHUT_RDWR)
-
 
 claims = storm.make("storm", 40)
 office = Office("received")

@@ -1,0 +1,146 @@
+#!/usr/bin/env python3
+"""Compares the satellite's meter with real sockets, for unusual requests and replies."""
+import contextlib
+import json
+import os
+import pathlib
+import re
+import shutil
+import socket
+import ssl
+import subprocess
+import sys
+import tempfile
+import threading
+from concurrent.futures import ThreadPoolExecutor
+from dataclasses import dataclass
+from typing import Callable
+
+sys.dont_write_bytecode = True
+from link import Link
+
+CLAIMS = 40  # So many that the margin for one handshake can't hide a shortfall in each try.
+PACKET_HEADERS = 1500 / 1448  # The relay only sees what's inside the packets.
+
+
+def whole(body, status=b"200 OK", headers=b""):
+    return b"HTTP/1.1 %s\r\n%scontent-length: %d\r\n\r\n%s" % (status, headers, len(body), body)
+
+
+def page(size):
+    return b"<p>Bad gateway</p>".ljust(size)
+
+
+@dataclass
+class Case:
+    name: str
+    claim_id: str = "H"
+    file: str = "roof.jpg"
+    views: tuple = ("roof",)
+    size: int = 100
+    path: str = ""
+    reply: Callable = whole  # makes the reply from the office's answer
+    allowance: int = 10_000_000
+    exit_code: int = 0
+
+
+def failing(name, reply):
+    """A case whose allowance runs out after a few tries."""
+    return Case(name, reply=lambda _: reply, allowance=120_000, exit_code=1)
+
+
+CASES = [
+    Case("plain names"),
+    Case("full pieces", size=65_536),
+    Case("a long id that isn't ASCII", claim_id="é🌀" * 1000),
+    Case("a long file name that isn't ASCII", file="/".join(["屋" * 80] * 3)),
+    Case("many views", views=tuple(f"屋根の写真 {n}" for n in range(400))),
+    Case("a view that JSON has to escape", views=('"\\' * 1000,)),
+    Case("a long URL", path="/" + "{|}" * 600),
+    Case("long headers", reply=lambda body: whole(body, headers=b"via: %s\r\n" % page(3900))),
+    failing("an error page", whole(page(16_000), b"502 Bad Gateway")),
+    failing("a sign-in page", whole(page(16_000))),
+]
+
+
+def make_certificate():
+    """Its many names make it as long as a real chain."""
+    names = ",".join(f"DNS:office-{n}.claims.example" for n in range(200))
+    command = "openssl req -x509 -newkey rsa:2048 -nodes -keyout key.pem -out cert.pem -subj /CN=o"
+    extensions = [f"subjectAltName=IP:127.0.0.1,{names}", "basicConstraints=CA:FALSE"]
+    subprocess.run(
+        command.split() + [f"-addext={each}" for each in extensions], check=True, capture_output=True
+    )
+
+
+def serve(connection, case, scheme):
+    with contextlib.suppress(OSError):
+        if scheme == "https":
+            context = ssl.SSLContext(ssl.PROTOCOL_TLS_SERVER)
+            context.load_cert_chain("cert.pem", "key.pem")
+            connection = context.wrap_socket(connection, server_side=True)
+        with connection, connection.makefile("rb") as stream:
+            while head := b"".join(iter(lambda: stream.readline().rstrip(), b"")):
+                stream.read(case.size)
+                digest = re.search(rb"/pictures/(\w+)", head)[1].decode()
+                answer = json.dumps({"picture": digest, "status": "accepted"})
+                connection.sendall(case.reply(answer.encode()))
+
+
+def start_office(case, scheme):
+    listener = socket.create_server(("127.0.0.1", 0))
+
+    def accept():
+        while True:
+            arguments = (listener.accept()[0], case, scheme)
+            threading.Thread(target=serve, args=arguments, daemon=True).start()
+
+    threading.Thread(target=accept, daemon=True).start()
+    return listener.getsockname()[1]
+
+
+def make_folder(case):
+    folder = pathlib.Path(tempfile.mkdtemp(dir="."))
+    (folder / case.file).parent.mkdir(parents=True, exist_ok=True)
+    (folder / case.file).write_bytes(bytes(case.size))
+    photos = [{"shows": case.views, "sizes": [{"file": case.file, "quality": 1}]}]
+    claims = [
+        {"id": f"{case.claim_id}{n}", "needs": {case.views[0]: 1}, "photos": photos}
+        for n in range(CLAIMS)
+    ]
+    (folder / "claims.json").write_text(json.dumps({"claims": claims}))
+    return folder
+
+
+def check(case, scheme):
+    link = Link(start_office(case, scheme), scheme=scheme)
+    url = link.url + case.path
+
+    # The token takes up all that the URL leaves, so that none of that margin is spare.
+    token = "t" * (2048 - len(url) - len("Bearer "))
+    settings = {"SATELLITE_URL": url, "OFFICE_TOKEN": token, "SSL_CERT_FILE": "cert.pem"}
+    options = ["--allowance", str(case.allowance), "--battery", "1m"]
+    run = subprocess.run(
+        [os.environ["PROGRAM"], "send", make_folder(case), *options],
+        env={**os.environ, **settings, "PHONE_URL": ""},
+        capture_output=True,
+        text=True,
+    )
+    assert run.returncode == case.exit_code, (case.name, scheme, run.stderr)
+
+    counted = int(re.search(r"bytes used: ([\d,]+)", run.stdout)[1].replace(",", ""))
+    summary = f"{case.name} by {scheme}: {link.carried:,} carried, {counted:,} counted"
+    assert 16_000 < link.carried * PACKET_HEADERS <= counted <= case.allowance, summary
+    return summary
+
+
+schemes = ["http"]
+if shutil.which("openssl"):
+    make_certificate()
+    schemes.append("https")
+else:
+    print("https isn't tried, as there's no openssl to make a certificate")
+
+with ThreadPoolExecutor(8) as pool:
+    for result in [pool.submit(check, case, scheme) for case in CASES for scheme in schemes]:
+        print(result.result())
