@@ -29,6 +29,10 @@ pub fn request_head(claim_id: Str, label: Label) -> Size {
     + 3 * (claim_id.size + label.file.size + json.encode(label.shows).size)
 }
 
+// The client doesn't say how a body was split into chunks. At worst, each byte had its own, with a
+// length and two line ends.
+pub fn in_chunks(body: Size) -> Size { 6 * (body + 1) }
+
 pub fn exchange(request: Size, reply: Size, is_new_connection: Bool) -> Size {
   in_packets(request + reply) + if is_new_connection { connecting + handshake } else { 0 }
 }

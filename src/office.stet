@@ -92,7 +92,9 @@ fn bytes_taken(piece: Piece, sent: web.SendResult, has_body_begun: Bool) -> Size
 
 // Returns none unless the reply was read to its end, and was within the limits.
 fn reply_size(response: web.Response) -> Size? {
-  size = response.headers.head.size + response.body.size
+  is_chunked = response.headers.has("transfer-encoding")
+  body = if is_chunked { cost.in_chunks(response.body.size) } else { response.body.size }
+  size = response.headers.head.size + body + response.trailers.head.size
   if response.truncated or size > max_reply_head + max_reply_body { none } else { size }
 }
 

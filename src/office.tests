@@ -50,3 +50,13 @@ test "an answered try counts its body and its reply, and a handshake if it had o
   expect 66_300 < bytes_taken(piece_of(60_000), :response(reused), true) < 70_000
   expect 79_000 < bytes_taken(piece_of(60_000), :response(fresh), true) < 83_000
 }
+
+test "a chunked reply counts its framing and its trailers" {
+  headers = web.Headers.of([("Transfer-Encoding", "chunked")])
+  chunked = web.Response { status: 200, headers, body: List.filled(100, u8(' ')) }
+  expect reply_size(chunked) == headers.head.size + 606
+
+  trailers = web.Headers.of([("via", "gateway")])
+  expect reply_size(web.Response { ..chunked, trailers })
+    == headers.head.size + 606 + trailers.head.size
+}

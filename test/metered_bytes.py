@@ -27,6 +27,14 @@ def whole(body, status=b"200 OK", headers=b""):
     return b"HTTP/1.1 %s\r\n%scontent-length: %d\r\n\r\n%s" % (status, headers, len(body), body)
 
 
+def chunked(body, step, status=b"200 OK", trailers=b""):
+    chunks = [body[at : at + step] for at in range(0, len(body), step)]
+    framed = b"".join(b"%x\r\n%s\r\n" % (len(chunk), chunk) for chunk in chunks)
+    return b"HTTP/1.1 %s\r\ntransfer-encoding: chunked\r\n\r\n%s0\r\n%s\r\n" % (
+        status, framed, trailers
+    )
+
+
 def page(size):
     return b"<p>Bad gateway</p>".ljust(size)
 
@@ -58,7 +66,10 @@ CASES = [
     Case("a view that JSON has to escape", views=('"\\' * 1000,)),
     Case("a long URL", path="/" + "{|}" * 600),
     Case("long headers", reply=lambda body: whole(body, headers=b"via: %s\r\n" % page(3900))),
+    Case("an answer in tiny chunks", reply=lambda body: chunked(body.ljust(1000), 1)),
+    Case("trailers", reply=lambda body: chunked(body, 500, trailers=b"via: %s\r\n" % page(3000))),
     failing("an error page", whole(page(16_000), b"502 Bad Gateway")),
+    failing("an error page in chunks", chunked(page(16_000), 40, b"502 Bad Gateway")),
     failing("a sign-in page", whole(page(16_000))),
 ]
 
