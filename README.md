@@ -69,7 +69,7 @@ instead: `accepted`, `too_small` or `unusable`. demo/office.py is a small one.
 - A link is given an optional piece only when no required piece is waiting, and every view that can
   be covered has a picture that's accepted or wholly on its way. The satellite is never given one.
 - Before each satellite try, the most that it's reckoned to take is saved to the meter, and the
-  total is within the allowance. The meter is never then lowered below the try's count. (That the
+  total is within the allowance. Afterward it's only set to the try's count. (That the
   schedule only offers a piece that fits is checked on every call.)
 
 ## What's only tested
@@ -77,8 +77,10 @@ instead: `accepted`, `too_small` or `unusable`. demo/office.py is a small one.
 - That the reckoning is above the real bytes. It covers both directions, with margins for headers,
   TLS and packets. Scripts compare it with what crosses real sockets by http and https, with long
   and non-ASCII names, many views, the longest token and a gateway's error pages. It can't see
-  packets that the system sends again, or a reply's bytes past 20 KiB, so set the allowance below
-  any hard cap.
+  packets that the system sends again, the framing of a long page in very small chunks, or more than
+  20 KiB of a reply that the HTTP client discards as broken. A reply that's too long (over 16 KiB,
+  or 4 KiB of headers) is only counted afterward, so it can pass the allowance, once. So set the
+  allowance a megabyte below any hard cap.
 - That the chosen set is the smallest. The search is exact for up to nine views, and bounded beyond.
 - The order of claims, replacing rejected pictures, retries, stopping and the report's text.
 - Passing each answer to the right picture, and carrying answers and the meter over to a later run

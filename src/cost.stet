@@ -7,6 +7,10 @@ import ./picture { Label }
 pub const max_reply_head = 4096
 pub const max_reply_body = 16_384
 
+// The client hangs up on a longer reply, but what's already on its way still crosses the link. TCP
+// keeps that within the laptop's receive buffer, which starts at about a quarter of this.
+pub const max_overrun = 524_288
+
 // The link's URL and the token together.
 pub const max_settings_bytes = 2048
 
@@ -20,7 +24,7 @@ pub const connecting = 1024
 const handshake = 12_288
 
 // Packet headers, acknowledgments and TLS records add up to about 7.5%.
-fn in_packets(bytes: Size) -> Int { bytes + bytes.ceil_div(12) }
+pub fn in_packets(bytes: Size) -> Size { bytes + bytes.ceil_div(12) }
 
 // Percent-encoding may triple the names.
 pub fn request_head(claim_id: Str, label: Label) -> Size {
@@ -37,7 +41,7 @@ pub fn exchange(request: Size, reply: Size, is_new_connection: Bool) -> Size {
   in_packets(request + reply) + if is_new_connection { connecting + handshake } else { 0 }
 }
 
-// The most that a try can take, however it ends.
+// The most that a try can take, however it ends, unless its reply is past the limits.
 pub fn at_most(claim_id: Str, label: Label, piece_size: Size) -> Size {
   exchange(request_head(claim_id, label) + piece_size, max_reply_head + max_reply_body, true)
 }

@@ -4,12 +4,14 @@ import sha256
 import server/scenarios { FakeResponse, PeerRequest, Peers }
 
 // `verdicts` has the files that it won't accept. `judged` lists the files that it has had in full,
-// in order, and `calls` has the link and the file of every request.
+// in order, and `calls` has the link and the file of every request. If `satellite_page` is set, a
+// gateway answers the satellite with an error page of that many bytes.
 pub shared type FakeOffice {
   pub verdicts: Map<Text, Text> = Map(),
   pub judged: List<Text> = [],
   pub calls: List<(Text, Text)> = [],
   pub delay_ms: Int = 0,
+  pub satellite_page: Size? = none,
   pub pieces: Map<Text, Map<Int, List<u8>>> = Map(),
 }
 
@@ -18,6 +20,9 @@ pub FakeOffice is Peers {
     ["PUT", "pictures", digest] = request.route else return FakeResponse { status: 404 }
     name = parameter(request, "name")
     @calls.push((request.peer, name))
+    if request.peer == "satellite" and @satellite_page is some(size) {
+      return FakeResponse { status: 502, body: "x".repeat(size) }
+    }
 
     edit pieces = @pieces.get_or_insert(digest, Map())
     pieces[number(request, "offset")] = request.binary_body else copy request.body.bytes

@@ -230,6 +230,11 @@ fn satellite_bytes() -> Int {
     .sum(call => call.text.size)
 }
 
+fn saved_meter() -> Int {
+  meter = scenarios.read_file("storm/upload-state/satellite.json") else `{"spent":0}`
+  json.parse(meter).at("spent").int()
+}
+
 test "the two links send at the same time, and only the phone sends optional pictures"
     with scenarios, Peers = FakeOffice { delay_ms: 10_000 } {
   with_tool(() => {
@@ -260,6 +265,18 @@ test "retries use up the allowance too" with scenarios {
     set_peer("satellite", each(:drop, :stall, :status(503)))
     expect run_command("PHONE_URL= {send_by_both(400_000)}").exit_code == 1
     expect 180_000 < satellite_bytes() <= 400_000
+  })
+}
+
+test "a page that's too long is counted, and the satellite is left to the phone"
+    with scenarios, Peers = FakeOffice { satellite_page: 200_000, delay_ms: 10_000 } {
+  with_tool(() => {
+    write_two_claims()
+    result = run_command(send_by_both(1_000_000))
+    expect result.exit_code == 0 and result.stdout.starts_with(both_ready)
+    expect result.stderr.contains("giving up on the satellite: a reply was too long")
+    expect Peers.calls.count(call => call.0 == "satellite") == 1
+    expect 200_000 + satellite_bytes() <= saved_meter() <= 400_000
   })
 }
 
@@ -382,8 +399,7 @@ test "whatever fails, the meter is never below what the satellite has carried" w
     write_two_claims()
     _ = simulate(() => run_command("PHONE_URL= {send_by_both(200_000)} --battery 10m"))
     scenarios.power_loss()
-    meter = scenarios.read_file("storm/upload-state/satellite.json") else `{"spent":0}`
-    expect satellite_bytes() <= json.parse(meter).at("spent").int() <= 200_000
+    expect satellite_bytes() <= saved_meter() <= 200_000
   })
 }
 

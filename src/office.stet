@@ -52,7 +52,7 @@ pub fn Piece.most_bytes(self) -> Size { cost.at_most(@claim_id, @label, @bytes.s
 
 // Makes one try. Also returns the bytes that it took on the link, or the most that it may have.
 pub fn Office.send(self, piece: Piece) -> (Attempt, Size) {
-  claim result.1 <= piece.most_bytes()
+  claim result.1 <= piece.most_bytes() or any overrun(_) returned extra { extra > 0 }
   claim last interpret(_, named, _) returned attempt
     and named == piece.digest
     and result.0 == attempt
@@ -74,7 +74,8 @@ pub fn Office.send(self, piece: Piece) -> (Attempt, Size) {
       streams.next_from(bytes, edit at)
     },
   )
-  (interpret(sent, digest, Clock.now()), bytes_taken(piece, sent, has_body_begun))
+  taken = bytes_taken(piece, sent, has_body_begun) + cost.in_packets(overrun(sent))
+  (interpret(sent, digest, Clock.now()), taken)
 }
 
 // A try that broke off counts in full, since there's no telling how much of it got out.
@@ -88,6 +89,28 @@ fn bytes_taken(piece: Piece, sent: web.SendResult, has_body_begun: Bool) -> Size
     }
     else => piece.most_bytes()
   }
+}
+
+// The bytes that may have crossed the link after the client stopped reading a reply.
+fn overrun(sent: web.SendResult) -> Size {
+  claim (result > 0) == is_too_long(sent)
+
+  match sent {
+    :too_large(_, _) => cost.max_overrun
+    :response(response) if response.truncated and response.body.size >= max_reply_body => {
+      if response.content_length() is some(length) and length > max_reply_body {
+        min(length - max_reply_body, cost.max_overrun)
+      } else {
+        cost.max_overrun
+      }
+    }
+    else => 0
+  }
+}
+
+spec fn is_too_long(sent: web.SendResult) -> Bool {
+  sent is :too_large(_, _)
+    or (sent is :response(response) and response.truncated and response.body.size >= max_reply_body)
 }
 
 // Returns none unless the reply was read to its end, and was within the limits.

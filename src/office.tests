@@ -60,3 +60,14 @@ test "a chunked reply counts its framing and its trailers" {
   expect reply_size(web.Response { ..chunked, trailers })
     == headers.head.size + 606 + trailers.head.size
 }
+
+test "what's left of a reply that's too long is counted, as far as it could have come" {
+  cut = web.Response { status: 502, truncated: true, body: List.filled(16_384, u8(' ')) }
+  (length, expected) = each(("16385", 1), ("200000", 183_616), ("9000000000", 524_288))
+  headers = web.Headers.of([("content-length", length)])
+  expect overrun(:response(web.Response { ..cut, headers })) == expected
+  expect overrun(each(:response(cut), :too_large(502, :headers))) == 524_288
+
+  // This one only broke off.
+  expect overrun(:response(web.Response { status: 502, truncated: true })) == 0
+}

@@ -4,7 +4,8 @@ import io
 import json { Json }
 import ./office { Attempt, Fault, Office, Piece }
 
-// `spent` includes earlier runs. It's above `allowance` only if that has since been lowered.
+// `spent` includes earlier runs. It's above `allowance` only if that has since been lowered, or if
+// a reply was too long when little was left.
 pub type Satellite {
   office: Office,
   state: Path,
@@ -40,6 +41,9 @@ pub fn Satellite.left(self) -> Size { max(@allowance - @spent, 0) }
 
 // Pays the most that the try could take, makes it, and then takes back what it didn't use. So the
 // meter is never too low, even if the battery dies in between.
+//
+// Nothing can keep a gateway from sending more than was paid for. That's counted afterward, and
+// the link is given up, since every retry would be likely to do the same.
 pub fn Satellite.send(edit self, piece: Piece) -> Attempt {
   require piece.most_bytes() <= @allowance - @spent
   claim before Office.send(_, sent) {
@@ -51,10 +55,21 @@ pub fn Satellite.send(edit self, piece: Piece) -> Attempt {
   claim Office.send.calls.size <= 1
   claim every Office.send(_, _) returned tried { @spent == old @spent + tried.1 }
   claim every Office.send(_, _) returned tried {
-    every save_meter(_, total) returned _ { total >= old @spent + tried.1 }
+    every save_meter(_, total) returned _ { total >= old @spent + min(tried.1, piece.most_bytes()) }
   }
 
-  claim old @spent <= @spent <= @allowance == old @allowance
+  claim after Office.send(_, _) returned tried {
+    save_meter called and every save_meter(_, total) returned _ { total == old @spent + tried.1 }
+  }
+
+  claim old @spent <= @spent and @allowance == old @allowance
+  claim @spent <= @allowance
+    or any Office.send(_, _) returned tried { tried.1 > piece.most_bytes() }
+
+  claim every Office.send(_, _) returned tried {
+    result.outcome == tried.0.outcome
+      and if tried.1 > piece.most_bytes() { result.fault is some(fault) and fault.is_lasting }
+  }
 
   save_meter(@state, @spent + piece.most_bytes()) catch e {
     message = "its bytes can't be counted: {e}"
@@ -64,7 +79,9 @@ pub fn Satellite.send(edit self, piece: Piece) -> Attempt {
   (attempt, taken) = @office.send(piece)
   @spent += taken
 
-  // If this fails, the meter stays too high until the next save, which is the safe way to be wrong.
+  // If this fails, the meter stays at what was paid, which is too high unless the reply overran.
   as_cleanup(() => save_meter(@state, @spent)) catch _ {}
-  attempt
+  if taken <= piece.most_bytes() { return attempt }
+  message = "a reply was too long for its bytes to be kept within the allowance"
+  Attempt { ..attempt, fault: Fault { message, is_lasting: true } }
 }

@@ -57,6 +57,11 @@ def failing(name, reply):
     return Case(name, reply=lambda _: reply, allowance=120_000, exit_code=1)
 
 
+def too_long(name, reply):
+    """A case with room for one such reply, but not for it to be tried again and again."""
+    return Case(name, reply=lambda _: reply, allowance=700_000, exit_code=1)
+
+
 CASES = [
     Case("plain names"),
     Case("full pieces", size=65_536),
@@ -71,6 +76,10 @@ CASES = [
     failing("an error page", whole(page(16_000), b"502 Bad Gateway")),
     failing("an error page in chunks", chunked(page(16_000), 40, b"502 Bad Gateway")),
     failing("a sign-in page", whole(page(16_000))),
+    too_long("a long error page", whole(page(200_000), b"502 Bad Gateway")),
+    too_long("a long error page in chunks", chunked(page(200_000), 4096, b"502 Bad Gateway")),
+    too_long("a long sign-in page", whole(page(200_000))),
+    too_long("headers past the limit", whole(b"", headers=b"via: %s\r\n" % page(100_000))),
 ]
 
 
