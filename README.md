@@ -65,7 +65,8 @@ instead: `accepted`, `too_small` or `unusable`. demo/office.py is a small one.
 - A claim counts as ready exactly when accepted pictures cover each of its views at sufficient
   quality, and its lacking views are exactly the others. A try's result is "accepted" only for the
   office's 200 that says so of that file's hash, and only that result makes a picture accepted.
-- Each view that can still be covered always has a picture that's accepted or planned.
+- Each view that can still be covered always has a picture that's accepted or required. A picture
+  is only required if it can be sent, and some view would have none without it.
 - A link is given an optional piece only when no required piece is waiting, and every view that can
   be covered has a picture that's accepted or wholly on its way. The satellite is never given one.
 - Before each satellite try, the most that it's reckoned to take is saved to the meter, and the

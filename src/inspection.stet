@@ -10,6 +10,8 @@ pub type Inspection {
 }
   // Every view that can still be covered has a picture that's acknowledged or required.
   claim plan.is_sufficient(@needs, @pictures, @roles)
+  // A picture is only required if a view would otherwise have none.
+  claim plan.is_minimal(@needs, @pictures, @roles)
   // Only the end of a try can make a picture accepted, and nothing changes what a claim needs.
   claim every method except [finish] {
     @needs == old @needs and has_no_new_acceptance(old @pictures, @pictures)

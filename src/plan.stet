@@ -25,14 +25,46 @@ pub spec fn is_sufficient(needs: [Need], pictures: [Picture], roles: [Role]) -> 
   }
 }
 
+// Whether this picture meets a need that no other accepted or required picture does.
+pub spec fn is_needed(at: Size, needs: [Need], pictures: [Picture], roles: [Role]) -> Bool {
+  roles.size == pictures.size and at < pictures.size and any need in needs {
+    pictures[at].covers(need) and every other, picture in pictures {
+      if other != at and picture.covers(need) {
+        picture.status is not :accepted
+          and (picture.status is not :open or roles[other] is not :required)
+      }
+    }
+  }
+}
+
+// Whether every required picture can be sent, and none of them could be left out.
+pub spec fn is_minimal(needs: [Need], pictures: [Picture], roles: [Role]) -> Bool {
+  roles.size == pictures.size and every at, role in roles {
+    if role is :required {
+      pictures[at].status is :open and is_needed(at, needs, pictures, roles)
+    }
+  }
+}
+
 // Returns a role for each picture.
 pub fn roles(needs: [Need], pictures: [Picture]) -> List<Role> {
   claim is_sufficient(needs, pictures, result)
+  claim is_minimal(needs, pictures, result)
 
   // Everything starts as required, and is let off if the rest will do. The search only sets the
   // order, so a mistake in it could cost bytes, but couldn't leave a view uncovered.
   var chosen = List.filled(pictures.size, Role.required)
-  for at in order_of_dropping(needs, pictures) {
+  order = order_of_dropping(needs, pictures)
+  for turn, at in order {
+    invariant is_sufficient(needs, pictures, chosen)
+    invariant every done in order[..turn] {
+      if chosen[done] is :required {
+        pictures[done].status is :open and is_needed(done, needs, pictures, chosen)
+      }
+    }
+
+    invariant every later in order[turn..] { chosen[later] is :required }
+
     chosen[at] = :spare
     if needs.any(need => pictures[at].covers(need) and not is_planned(need, pictures, chosen)) {
       if pictures[at].status is :open { chosen[at] = :required }
@@ -48,6 +80,8 @@ pub fn roles(needs: [Need], pictures: [Picture]) -> List<Role> {
 
 // Every picture's position, with those of the cheapest set last, and otherwise the largest first.
 fn order_of_dropping(needs: [Need], pictures: [Picture]) -> List<Size> {
+  claim is_permutation(result, positions(pictures.size))
+
   unmet =
     needs.filter(need => not pictures.any(one => one.status is :accepted and one.covers(need)))
   offers = pictures.map(picture => {
