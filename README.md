@@ -69,6 +69,8 @@ instead: `accepted`, `too_small` or `unusable`. demo/office.py is a small one.
   is only required if it can be sent, and some view would have none without it.
 - A link is given an optional piece only when no required piece is waiting, and every view that can
   be covered has a picture that's accepted or wholly on its way. The satellite is never given one.
+- On either link, a required piece is from the nearest claim that has one waiting: one that can be
+  completed if there is any, and then the one whose required pictures have the fewest bytes left.
 - Before each satellite try, the most that it's reckoned to take is saved to the meter, and the
   total is within the allowance. Afterward it's only set to the try's count. (That the
   schedule only offers a piece that fits is checked on every call.)
@@ -83,6 +85,6 @@ instead: `accepted`, `too_small` or `unusable`. demo/office.py is a small one.
   or 4 KiB of headers) is only counted afterward, so it can pass the allowance, once. So set the
   allowance a megabyte below any hard cap.
 - That the chosen set is the smallest. The search is exact for up to nine views, and bounded beyond.
-- The order of claims, replacing rejected pictures, retries, stopping and the report's text.
+- Replacing rejected pictures, retries, stopping and the report's text.
 - Passing each answer to the right picture, and carrying answers and the meter over to a later run
   in their files. Those are tested under simulated kills, power cuts, disk faults and lost replies.

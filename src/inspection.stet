@@ -62,12 +62,33 @@ pub fn Inspection.is_ready(self) -> Bool {
   @needs.all(need => is_met(need, @pictures))
 }
 
+// Whether each view has a good enough picture that the office has, or could still be sent.
+pub spec fn Inspection.is_completable(self) -> Bool {
+  every need in @needs {
+    any picture in @pictures {
+      picture.status is :accepted | :open
+        and picture.label.shows.has(need.view)
+        and picture.label.quality >= need.quality
+    }
+  }
+}
+
 pub fn Inspection.can_be_completed(self) -> Bool {
+  claim result == @is_completable()
+
   @needs.all(need => plan.is_possible(need, @pictures))
 }
 
-// What the required pictures still have to send.
+// How far a claim is from complete: the bytes of its required pictures that the office lacks.
+pub spec fn Inspection.distance(self) -> Int {
+  range_list(0, @pictures.size).sum(at => {
+    if @roles[at] is :required { @pictures[at].unconfirmed() } else { 0 }
+  })
+}
+
 pub fn Inspection.bytes_left(self) -> Int {
+  claim result == @distance()
+
   var total = 0
   for at, picture in @pictures {
     if @roles[at] is :required { total += picture.bytes_left() }

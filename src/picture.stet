@@ -68,7 +68,16 @@ pub fn Picture.size_of_piece(self, piece: Size) -> Size {
 }
 
 // The bytes that the office hasn't confirmed, including those that are on their way.
+pub spec fn Picture.unconfirmed(self) -> Int {
+  range_list(0, @pieces.size).sum(piece => {
+    start = piece * piece_size
+    if @pieces[piece] is :stored { 0 } else { min(start + piece_size, @stamp.size) - start }
+  })
+}
+
 pub fn Picture.bytes_left(self) -> Size {
+  claim result == @unconfirmed()
+
   var total: Size = 0
   for piece, progress in @pieces {
     if progress is not :stored { total += @size_of_piece(piece) }

@@ -45,6 +45,22 @@ spec fn is_neglected(need: Need, pictures: [Picture]) -> Bool {
     }
 }
 
+// The fourth rule: no claim with a piece waiting is nearer to complete than this one.
+spec fn Schedule.is_nearest(self, at: Size) -> Bool {
+  chosen = @inspections.get(at) else return false
+  every other in @inspections {
+    if has_required_piece(other) { is_as_near(chosen, other) }
+  }
+}
+
+spec fn is_as_near(one: Inspection, other: Inspection) -> Bool {
+  if one.is_completable() == other.is_completable() {
+    one.distance() <= other.distance()
+  } else {
+    one.is_completable()
+  }
+}
+
 // The order of the claims. Taking the one with the least left to send makes the most of them ready
 // by whenever the battery dies. One that can't be completed comes after all that can.
 fn rank(inspection: Inspection) -> (Bool, Int) {
@@ -79,7 +95,7 @@ spec fn Schedule.is_unsent(self, job: Job, role: Role) -> Bool {
 
 fn Schedule.required_piece(self) -> Job? {
   claim (result is not none) == any inspection in @inspections { has_required_piece(inspection) }
-  claim if result is some(job) { @is_unsent(job, :required) }
+  claim if result is some(job) { @is_unsent(job, :required) and @is_nearest(job.inspection) }
 
   var best: Job? = none
   for at, inspection in @inspections {
@@ -172,6 +188,11 @@ pub fn Schedule.begin(edit self, link: Link) -> Job? {
     every inspection in old @inspections {
       every need in inspection.needs { not is_neglected(need, inspection.pictures) }
     }
+  }
+
+  // On either link, a required piece is one of the nearest claim's.
+  claim if result is some(job) and (old self).is_unsent(job, :required) {
+    (old self).is_nearest(job.inspection)
   }
 
   job = try @pick(link)
