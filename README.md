@@ -71,6 +71,9 @@ instead: `accepted`, `too_small` or `unusable`. demo/office.py is a small one.
   be covered has a picture that's accepted or wholly on its way. The satellite is never given one.
 - On either link, a required piece is from the nearest claim that has one waiting: one that can be
   completed if there is any, and then the one whose required pictures have the fewest bytes left.
+- The satellite is only given a piece for a view that's lacking, of a claim that can be completed,
+  and within its budget. It's given one whenever the budget covers a nearest piece's reckoned most,
+  plus what's kept back while another claim's required piece is on its way.
 - Before each satellite try, the most that it's reckoned to take is saved to the meter, and the
   total is within the allowance. Afterward it's only set to the try's count. (That the
   schedule only offers a piece that fits is checked on every call.)

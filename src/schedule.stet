@@ -1,7 +1,7 @@
 // Decides which piece a link sends next. A link asks again after every piece, so a picture that
 // has become urgent never waits for more than one.
 import ./cost
-import ./inspection { Inspection }
+import ./inspection { Inspection, is_acknowledged }
 import ./picture { Need, Outcome, Picture }
 import ./plan { Role }
 
@@ -130,17 +130,41 @@ fn Schedule.cost_of(self, job: Job) -> Size {
   cost.at_most(inspection.id, picture.label, picture.size_of_piece(job.piece))
 }
 
-// The satellite is only for claims that can be completed. Before it turns to the next, it keeps
-// back enough for a piece of another that the phone is carrying. If the phone then drops that
-// piece, the allowance hasn't gone on two claims and completed neither.
-fn Schedule.is_worth_satellite(self, job: Job) -> Bool {
-  kept_back = @in_flight
+// Before the satellite turns to the next claim, it keeps back enough for a piece of another that
+// the phone is carrying. If the phone then drops that piece, the allowance hasn't gone on two
+// claims and completed neither.
+fn Schedule.kept_back(self, job: Job) -> Int {
+  claim result >= 0
+  claim if every other in @in_flight {
+    other.inspection == job.inspection or not @is_required(other)
+  } {
+    result == 0
+  }
+
+  @in_flight
     .filter(
       other => other.inspection != job.inspection
         and @inspections[other.inspection].roles[other.picture] is :required
     )
     .sum(other => @cost_of(other))
-  @inspections[job.inspection].can_be_completed() and @cost_of(job) + kept_back <= @satellite_budget
+}
+
+spec fn Schedule.is_required(self, job: Job) -> Bool {
+  @inspections.get(job.inspection)?.roles.get(job.picture) == Role.required
+}
+
+fn Schedule.is_worth_satellite(self, job: Job) -> Bool {
+  @inspections[job.inspection].can_be_completed()
+    and @cost_of(job) + @kept_back(job) <= @satellite_budget
+}
+
+// Whether this picture meets a view of its claim that no acknowledged picture does.
+spec fn Schedule.fills_a_gap(self, job: Job) -> Bool {
+  chosen = @inspections.get(job.inspection) else return false
+  picture = chosen.pictures.get(job.picture) else return false
+  any need in chosen.needs {
+    picture.covers(need) and not is_acknowledged(need, chosen.pictures)
+  }
 }
 
 fn Schedule.pick(self, link: Link) -> Job? {
@@ -193,6 +217,26 @@ pub fn Schedule.begin(edit self, link: Link) -> Job? {
   // On either link, a required piece is one of the nearest claim's.
   claim if result is some(job) and (old self).is_unsent(job, :required) {
     (old self).is_nearest(job.inspection)
+  }
+
+  // The satellite's bytes only go on a lacking view of a claim that can be completed, and must fit.
+  claim if link is :satellite and result is some(job) {
+    (old self).fills_a_gap(job)
+      and (old @inspections)[job.inspection].is_completable()
+      and (old self).cost_of(job) <= old @satellite_budget
+  }
+
+  // It only leaves such a claim waiting if the budget is too low for one of the nearest pieces.
+  claim if link is :satellite and result is none {
+    every inspection in old @inspections {
+      if has_required_piece(inspection) and inspection.is_completable() {
+        any job: Job {
+          (old self).is_unsent(job, :required)
+            and (old self).is_nearest(job.inspection)
+            and (old self).cost_of(job) + (old self).kept_back(job) > old @satellite_budget
+        }
+      }
+    }
   }
 
   job = try @pick(link)
