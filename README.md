@@ -74,6 +74,9 @@ instead: `accepted`, `too_small` or `unusable`. demo/office.py is a small one.
 - The satellite is only given a piece for a view that's lacking, of a claim that can be completed,
   and within its budget. It's given one whenever the budget covers a nearest piece's reckoned most,
   plus what's kept back while another claim's required piece is on its way.
+- No piece is given out of a picture that has a verdict or is ruled out by a rejection. A rejection
+  rules out no other pictures than those that NOTES.md lists, so a replacement becomes required if
+  there is one. While there's a phone, the schedule isn't over until that has been given out.
 - Before each satellite try, the most that it's reckoned to take is saved to the meter, and the
   total is within the allowance. Afterward it's only set to the try's count. (That the
   schedule only offers a piece that fits is checked on every call.)
@@ -88,6 +91,6 @@ instead: `accepted`, `too_small` or `unusable`. demo/office.py is a small one.
   or 4 KiB of headers) is only counted afterward, so it can pass the allowance, once. So set the
   allowance a megabyte below any hard cap.
 - That the chosen set is the smallest. The search is exact for up to nine views, and bounded beyond.
-- Replacing rejected pictures, retries, stopping and the report's text.
+- Retries, stopping and the report's text.
 - Passing each answer to the right picture, and carrying answers and the meter over to a later run
   in their files. Those are tested under simulated kills, power cuts, disk faults and lost replies.

@@ -1,5 +1,5 @@
 // An insurance claim's evidence. It's called an inspection here, as `claim` is a word of Stet's.
-import ./picture { Need, Outcome, Picture }
+import ./picture { Need, Outcome, Picture, Status }
 import ./plan { Role }
 
 pub type Inspection {
@@ -12,10 +12,31 @@ pub type Inspection {
   claim plan.is_sufficient(@needs, @pictures, @roles)
   // A picture is only required if a view would otherwise have none.
   claim plan.is_minimal(@needs, @pictures, @roles)
+  // No size of a photograph is in play once the office has rejected one that's as good.
+  claim every picture in @pictures {
+    not (picture.is_in_play() and is_ruled_out(picture, @pictures))
+  }
+  claim every method { @follows(old self) }
   // Only the end of a try can make a picture accepted, and nothing changes what a claim needs.
   claim every method except [finish] {
     @needs == old @needs and has_no_new_acceptance(old @pictures, @pictures)
   }
+
+pub spec fn Inspection.follows(self, before: Inspection) -> Bool {
+  @id == before.id
+    and @needs == before.needs
+    and @pictures.size == before.pictures.size
+    and every at, now in @pictures { now.follows(before.pictures[at]) }
+}
+
+// `unusable` is about every size of a photograph, and `too_small` about those that are no better.
+pub spec fn is_ruled_out(picture: Picture, pictures: [Picture]) -> Bool {
+  any other in pictures {
+    other.label.photo == picture.label.photo
+      and (other.status is :rejected(:unusable)
+        or (other.status is :rejected(:too_small) and picture.label.quality <= other.label.quality))
+  }
+}
 
 spec fn has_no_new_acceptance(before: [Picture], after: [Picture]) -> Bool {
   after.size == before.size and every at, now in after {
@@ -113,6 +134,12 @@ pub fn Inspection.finish(edit self, picture: Size, piece: Size, outcome: Outcome
       }
   }
 
+  // A rejection takes its picture out of play, but no other that might do in its place.
+  claim if outcome is :answered(:rejected(_)) { not @pictures[picture].is_in_play() }
+  claim every at, now in @pictures {
+    at == picture or now.status == old @pictures[at].status or is_ruled_out(now, @pictures)
+  }
+
   before = copy @pictures[picture].status
   @pictures[picture].finish(piece, outcome)
 
@@ -130,6 +157,18 @@ pub fn Inspection.reopen(edit self) {
 }
 
 fn heed_rejections(edit pictures: [Picture]) {
+  claim pictures.size == old pictures.size
+  claim every at, now in pictures {
+    before = old pictures[at]
+    now.follows(before)
+      and now.status
+        == if before.is_in_play() and is_ruled_out(before, old pictures) {
+          Status.ruled_out
+        } else {
+          before.status
+        }
+  }
+
   for at in 0..pictures.size {
     :rejected(reason) = pictures[at].status else continue
     label = copy pictures[at].label

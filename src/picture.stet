@@ -44,6 +44,18 @@ pub type Picture {
   refusals: Size = 0,
   was_restarted: Bool = false,
 }
+  claim every method { @follows(old self) }
+
+// Whether it may yet be sent in this run.
+pub spec fn Picture.is_in_play(self) -> Bool { @status is :open | :set_aside(_) }
+
+// It's still the same file, a verdict is final, and a picture that's out of play stays out.
+pub spec fn Picture.follows(self, before: Picture) -> Bool {
+  @label == before.label
+    and @stamp == before.stamp
+    and (before.is_in_play() or not @is_in_play())
+    and if before.status is :accepted | :rejected(_) { @status == before.status }
+}
 
 pub fn Picture.new(take label: Label, stamp: Stamp) -> Picture {
   claim result.status is not :accepted
@@ -103,6 +115,11 @@ pub fn Picture.finish(edit self, piece: Size, outcome: Outcome) {
     (@status is :accepted) == (outcome is :answered(:accepted))
   }
 
+  claim if outcome is :answered(:rejected(reason)) and old @status is not :accepted | :rejected(_) {
+    @status == :rejected(reason)
+  }
+
+  claim if outcome is :lost { @status == old @status }
   claim @label == old @label
 
   if @status is :accepted | :rejected(_) { return }

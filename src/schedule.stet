@@ -1,7 +1,7 @@
 // Decides which piece a link sends next. A link asks again after every piece, so a picture that
 // has become urgent never waits for more than one.
 import ./cost
-import ./inspection { Inspection, is_acknowledged }
+import ./inspection { Inspection, is_acknowledged, is_ruled_out }
 import ./picture { Need, Outcome, Picture }
 import ./plan { Role }
 
@@ -18,6 +18,11 @@ pub type Schedule {
   sends_optional: Bool = true,
   may_reopen: Bool = true,
 }
+  // So a picture that was rejected or ruled out never becomes open again.
+  claim every method {
+    @inspections.size == old @inspections.size
+      and every at, now in @inspections { now.follows(old @inspections[at]) }
+  }
 
 pub fn Schedule.new(
   take inspections: List<Inspection>,
@@ -180,6 +185,13 @@ fn Schedule.pick(self, link: Link) -> Job? {
 
 // An idle link stays while a piece is in flight, since its outcome may bring more work.
 pub fn Schedule.is_over(self) -> Bool {
+  // While there's a phone, the run doesn't end with a view neglected.
+  claim if result and @is_phone_open {
+    every inspection in @inspections {
+      every need in inspection.needs { not is_neglected(need, inspection.pictures) }
+    }
+  }
+
   @in_flight.is_empty() and Link.all.all(link => @pick(link) is none)
 }
 
@@ -214,6 +226,12 @@ pub fn Schedule.begin(edit self, link: Link) -> Job? {
     }
   }
 
+  // Nothing is sent of a picture that has a verdict, or that another's rejection has ruled out.
+  claim if result is some(job) {
+    pictures = (old @inspections)[job.inspection].pictures
+    pictures[job.picture].status is :open and not is_ruled_out(pictures[job.picture], pictures)
+  }
+
   // On either link, a required piece is one of the nearest claim's.
   claim if result is some(job) and (old self).is_unsent(job, :required) {
     (old self).is_nearest(job.inspection)
@@ -246,6 +264,10 @@ pub fn Schedule.begin(edit self, link: Link) -> Job? {
 }
 
 pub fn Schedule.finish(edit self, job: Job, outcome: Outcome) {
+  claim if outcome is :answered(:rejected(_)) {
+    not @inspections[job.inspection].pictures[job.picture].is_in_play()
+  }
+
   @in_flight.retain(other => other != job)
   @inspections[job.inspection].finish(job.picture, job.piece, outcome)
   if outcome is :answered(:accepted | :rejected(_)) { @may_reopen = true }
