@@ -65,6 +65,9 @@ instead: `accepted`, `too_small` or `unusable`. demo/office.py is a small one.
 - A claim counts as ready exactly when accepted pictures cover each of its views at sufficient
   quality, and its lacking views are exactly the others. A try's result is "accepted" only for the
   office's 200 that says so of that file's hash, and only that result makes a picture accepted.
+- A run starts with the claims and views of claims.json, and with no picture that isn't listed there
+  with those views and that quality. A picture only starts out accepted if the saved answers have an
+  accepted line for that claim, file, views, size and date. One with a saved verdict isn't sent again.
 - Each view that can still be covered always has a picture that's accepted or required. A picture
   is only required if it can be sent, and some view would have none without it.
 - A link is given an optional piece only when no required piece is waiting, and every view that can

@@ -5,42 +5,95 @@ import io
 import sha256
 import system
 import ./inspection { Inspection }
-import ./journal
-import ./manifest
+import ./journal { History }
+import ./manifest { Entry }
 import ./picture { Label, Need, Picture, Stamp }
 
 // Where the program keeps what it has to remember between runs.
 pub fn state_of(folder: Path) -> Path { "{folder}/upload-state" }
 
+// A picture is only accepted if the journal has the office's word for it, and is only in play if
+// the journal has no verdict on it.
+spec fn agrees_with(history: History, claim_id: Str, picture: Picture) -> Bool {
+  (if picture.status is :accepted { history.has_accepted(claim_id, picture) })
+    and if picture.is_in_play() { not history.has_verdict(claim_id, picture) }
+}
+
+spec fn is_as_listed(inspection: Inspection, entry: Entry) -> Bool {
+  inspection.id == entry.id
+    and (every view, quality in entry.needs {
+      any need in inspection.needs { need.view == view and need.quality == quality }
+    })
+    and (every need in inspection.needs { entry.needs.get(need.view) == need.quality })
+    and every picture in inspection.pictures { is_listed(picture.label, entry) }
+}
+
+spec fn is_listed(label: Label, entry: Entry) -> Bool {
+  photo = entry.photos.get(label.photo) else return false
+  label.shows == photo.shows
+    and any size in photo.sizes { size.file == label.file and size.quality == label.quality }
+}
+
 // This only looks at each file's size and date, since reading them all would drain the battery.
 pub fn load(folder: Path) -> List<Inspection> {
+  claim if succeeds {
+    any journal.read(state) returned history {
+      state == state_of(folder) and every inspection in result {
+        every picture in inspection.pictures { agrees_with(history, inspection.id, picture) }
+      }
+    }
+  }
+
+  // No claim or view of the manifest's is left out, and no picture is better than it says.
+  claim if succeeds {
+    any manifest.parse(_) returned listed {
+      result.size == listed.claims.size
+        and every at, entry in listed.claims { is_as_listed(result[at], entry) }
+    }
+  }
+
   history = journal.read(state_of(folder))
   text = io.read("{folder}/claims.json")
   listed = manifest.parse(text) catch e {
     fail error.other("claims.json: {system.unquoted_line("{e}")}")
   }
 
-  listed.claims.map(entry => {
-    var pictures = List<Picture>()
-    for index, photo in entry.photos {
-      for size in photo.sizes {
-        label = Label {
-          file: size.file,
-          photo: index,
-          quality: size.quality,
-          shows: photo.shows.map(view => view),
-        }
+  listed.claims.map(entry => load_claim(folder, history, entry))
+}
 
-        pictures.push(history.restore(entry.id, look_at(folder, label)))
+fn load_claim(folder: Path, history: History, entry: Entry) -> Inspection {
+  claim is_as_listed(result, entry)
+  claim every picture in result.pictures { agrees_with(history, result.id, picture) }
+
+  var pictures = List<Picture>()
+  for index, photo in entry.photos {
+    invariant every picture in pictures { is_listed(picture.label, entry) }
+    invariant every picture in pictures { agrees_with(history, entry.id, picture) }
+
+    for size in photo.sizes {
+      invariant every picture in pictures { is_listed(picture.label, entry) }
+      invariant every picture in pictures { agrees_with(history, entry.id, picture) }
+
+      label = Label {
+        file: size.file,
+        photo: index,
+        quality: size.quality,
+        shows: photo.shows.map(view => view),
       }
-    }
 
-    Inspection(entry.id, entry.needs.map((view, quality) => Need { view, quality }), pictures)
-  })
+      prove label.shows == photo.shows
+      prove is_listed(label, entry)
+      pictures.push(history.restore(entry.id, look_at(folder, label)))
+    }
+  }
+
+  Inspection(entry.id, entry.needs.map((view, quality) => Need { view, quality }), pictures)
 }
 
 // One bad file mustn't keep the other claims from being sent, so it's only marked.
 fn look_at(folder: Path, take label: Label) -> Picture {
+  claim result.label == old label and result.status is not :accepted
+
   path = folder.resolve_inside(label.file) catch _ {
     return Picture.unreadable(label, "it's outside the folder")
   }

@@ -50,6 +50,10 @@ pub fn Inspection.new(
   take pictures: List<Picture>,
 ) -> Inspection {
   claim result.needs == old needs and has_no_new_acceptance(old pictures, result.pictures)
+  claim result.id == old id and every at, now in result.pictures {
+    now.follows(old pictures[at])
+      and (now.status == old pictures[at].status or is_ruled_out(now, result.pictures))
+  }
 
   heed_rejections(edit pictures)
   roles = plan.roles(needs, pictures)

@@ -53,6 +53,7 @@ pub spec fn Picture.is_in_play(self) -> Bool { @status is :open | :set_aside(_) 
 pub spec fn Picture.follows(self, before: Picture) -> Bool {
   @label == before.label
     and @stamp == before.stamp
+    and @pieces.size == before.pieces.size
     and (before.is_in_play() or not @is_in_play())
     and if before.status is :accepted | :rejected(_) { @status == before.status }
 }
