@@ -65,6 +65,8 @@ instead: `accepted`, `too_small` or `unusable`. demo/office.py is a small one.
 - A claim counts as ready exactly when accepted pictures cover each of its views at sufficient
   quality, and its lacking views are exactly the others. A try's result is "accepted" only for the
   office's 200 that says so of that file's hash, and only that result makes a picture accepted.
+- An answer is only applied to the picture that the link has just sent a piece of, and saved under
+  that picture's claim, file, views, size and date.
 - A run starts with the claims and views of claims.json, and with no picture that isn't listed there
   with those views and that quality. A picture only starts out accepted if the saved answers have an
   accepted line for that claim, file, views, size and date. One with a saved verdict isn't sent again.
@@ -95,5 +97,5 @@ instead: `accepted`, `too_small` or `unusable`. demo/office.py is a small one.
   allowance a megabyte below any hard cap.
 - That the chosen set is the smallest. The search is exact for up to nine views, and bounded beyond.
 - Retries, stopping and the report's text.
-- Passing each answer to the right picture, and carrying answers and the meter over to a later run
+- Carrying answers and the meter over to a later run
   in their files. Those are tested under simulated kills, power cuts, disk faults and lost replies.

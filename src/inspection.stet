@@ -38,7 +38,7 @@ pub spec fn is_ruled_out(picture: Picture, pictures: [Picture]) -> Bool {
   }
 }
 
-spec fn has_no_new_acceptance(before: [Picture], after: [Picture]) -> Bool {
+pub spec fn has_no_new_acceptance(before: [Picture], after: [Picture]) -> Bool {
   after.size == before.size and every at, now in after {
     now.label == before[at].label and if now.status is :accepted { before[at].status is :accepted }
   }

@@ -52,20 +52,28 @@ pub fn subject(claim_id: Str, label: Label) -> Subject {
   Subject { claim_id, file: label.file, shows: label.shows.sorted() }
 }
 
+fn file_in(state: Path) -> Path { "{state}/answers.jsonl" }
+
 pub fn add(state: Path, line: Line) {
-  io.append_lines("{state}/answers.jsonl", "{json.encode(line)}\n")
+  claim before io.append_lines(path, text, _, _) {
+    path == file_in(state) and text == json.encode(line).bytes + ['\n']
+  }
+
+  claim if succeeds { io.append_lines returned _ }
+
+  io.append_lines(file_in(state), "{json.encode(line)}\n")
 }
 
 pub fn read(state: Path) -> History {
   claim if succeeds {
-    every line: Line {
-      if result.has(line) {
-        any io.read(_, _) returned saved { is_saved_in(line, saved) }
-      }
-    }
+    (any io.read(path, _) returned saved {
+      path == file_in(state) and every line: Line { result.has(line) == is_saved_in(line, saved) }
+    })
+      or (io.read failed io.Error { reason: :missing, .. }
+        and every line: Line { not result.has(line) })
   }
 
-  saved = io.read("{state}/answers.jsonl") catch io.Error { reason: :missing, .. } {
+  saved = io.read(file_in(state)) catch io.Error { reason: :missing, .. } {
     return History { lines: Map() }
   }
 

@@ -13,14 +13,20 @@ import tasks
 import ./cost
 import ./folder
 import ./inspection { Inspection }
+import ./journal
 import ./news
 import ./office { Office }
 import ./report
 import ./satellite { Satellite }
+import ./schedule { Schedule }
 import ./uploader
 
 // Nothing reaches the office but through the phone's task or the satellite's meter.
 claim never uses Office.send except [uploader.run_phone, Satellite.send]
+
+// Only `record`, whose claims say what it passes on, tells the journal or the schedule an outcome.
+claim never uses journal.add except [uploader.record]
+claim never uses Schedule.finish except [uploader.record]
 
 // Uploads storm evidence over weak links, whole claims first.
 data Options { command: Command }

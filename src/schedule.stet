@@ -1,7 +1,7 @@
 // Decides which piece a link sends next. A link asks again after every piece, so a picture that
 // has become urgent never waits for more than one.
 import ./cost
-import ./inspection { Inspection, is_acknowledged, is_ruled_out }
+import ./inspection { Inspection, has_no_new_acceptance, is_acknowledged, is_ruled_out }
 import ./picture { Need, Outcome, Picture }
 import ./plan { Role }
 
@@ -18,6 +18,11 @@ pub type Schedule {
   sends_optional: Bool = true,
   may_reopen: Bool = true,
 }
+  claim every method except [finish] {
+    @inspections.size == old @inspections.size and every at, now in @inspections {
+      has_no_new_acceptance((old @inspections)[at].pictures, now.pictures)
+    }
+  }
   // So a picture that was rejected or ruled out never becomes open again.
   claim every method {
     @inspections.size == old @inspections.size
@@ -264,6 +269,16 @@ pub fn Schedule.begin(edit self, link: Link) -> Job? {
 }
 
 pub fn Schedule.finish(edit self, job: Job, outcome: Outcome) {
+  // The outcome goes to the job's own picture.
+  claim every at, inspection in @inspections {
+    every picture, now in inspection.pictures {
+      if now.status is :accepted
+          and (old @inspections)[at].pictures[picture].status is not :accepted {
+        at == job.inspection and picture == job.picture and outcome is :answered(:accepted)
+      }
+    }
+  }
+
   claim if outcome is :answered(:rejected(_)) {
     not @inspections[job.inspection].pictures[job.picture].is_in_play()
   }

@@ -35,6 +35,14 @@ fn Dispatcher.is_over(self) -> Bool { @schedule.is_over() }
 
 // Returns none if the link should wait.
 fn Dispatcher.next(edit self, link: Link) -> tasks.Next<Work>? {
+  claim if result is some(:ok(work)) { last Schedule.begin(_, link) returned some(work.job) }
+  claim if result is some(:ok(work)) {
+    chosen = @schedule.inspections[work.job.inspection]
+    work.claim_id == chosen.id
+      and work.label == chosen.pictures[work.job.picture].label
+      and work.stamp == chosen.pictures[work.job.picture].stamp
+  }
+
   job = @schedule.begin(link) else return if @is_over() { :done } else { none }
   inspection = @schedule.inspections[job.inspection]
   picture = inspection.pictures[job.picture]
@@ -50,6 +58,8 @@ fn Dispatcher.next(edit self, link: Link) -> tasks.Next<Work>? {
 
 // Returns true if this has made the claim ready.
 fn Dispatcher.finish(edit self, job: Job, outcome: Outcome) -> Bool {
+  claim before Schedule.finish(_, done, told) { done == job and told == outcome }
+
   was_ready = @schedule.inspections[job.inspection].is_ready()
   @schedule.finish(job, outcome)
   changed.wake_all()
@@ -87,9 +97,28 @@ pub fn upload(
   }
 }
 
-fn run_phone(path: Path, phone: Office) { run_link(path, :phone, piece => phone.send(piece).0) }
+// Whether the latest try was at a piece of this work's picture, and ended in this way.
+spec fn is_outcome_of(work: Work, outcome: Outcome) -> Bool {
+  last Office.send(_, piece) returned tried
+    and tried.0.outcome == outcome
+    and piece.claim_id == work.claim_id
+    and piece.label == work.label
+}
+
+fn run_phone(path: Path, phone: Office) {
+  claim before record(_, work, outcome) {
+    if outcome is :answered(_) { is_outcome_of(work, outcome) }
+  }
+
+  run_link(path, :phone, piece => phone.send(piece).0)
+}
 
 fn run_satellite(path: Path, edit satellite: Satellite) {
+  claim before Board.next(link) { link is :satellite }
+  claim before record(_, work, outcome) {
+    if outcome is :answered(_) { is_outcome_of(work, outcome) }
+  }
+
   run_link(path, :satellite, piece => {
     // allow(slow-guard): it only measures one picture's names, once for each piece.
     attempt = satellite.send(piece)
@@ -145,6 +174,18 @@ fn read_piece(edit reader: Reader, work: Work) -> Piece {
 }
 
 fn record(path: Path, work: Work, outcome: Outcome) {
+  // The schedule and the journal are told of this picture and this outcome, and no other.
+  claim before Board.finish(job, told) { job == work.job and told == outcome }
+  claim before journal.add(state, line) {
+    state == folder.state_of(path)
+      and outcome == :answered(line.answer)
+      and line.subject == journal.subject(work.claim_id, work.label)
+      and line.stamp == work.stamp
+      and line.piece == work.job.piece
+  }
+
+  claim if outcome is :answered(_) { journal.add called }
+
   Work { job, claim_id, label, stamp, .. } = work
   if Board.finish(job, outcome) { news.tell("{claim_id} is ready for review") }
   match outcome {
