@@ -65,6 +65,9 @@ instead: `accepted`, `too_small` or `unusable`. demo/office.py is a small one.
 - A claim counts as ready exactly when accepted pictures cover each of its views at sufficient
   quality, and its lacking views are exactly the others. A try's result is "accepted" only for the
   office's 200 that says so of that file's hash, and only that result makes a picture accepted.
+- The printed report lists exactly the ready claims as ready, and every other with exactly its
+  lacking views. The exit code that follows it is 0 if all are ready and 1 if not, or 3 if it
+  couldn't be printed. (A run that's stopped by a signal ends by that signal.)
 - An answer is only applied to the picture that the link has just sent a piece of, and saved under
   that picture's claim, file, views, size and date.
 - A run starts with the claims and views of claims.json, and with no picture that isn't listed there
@@ -96,6 +99,6 @@ instead: `accepted`, `too_small` or `unusable`. demo/office.py is a small one.
   or 4 KiB of headers) is only counted afterward, so it can pass the allowance, once. So set the
   allowance a megabyte below any hard cap.
 - That the chosen set is the smallest. The search is exact for up to nine views, and bounded beyond.
-- Retries, stopping and the report's text.
+- Retries, stopping and the reason that the report gives for each lacking view.
 - Carrying answers and the meter over to a later run
   in their files. Those are tested under simulated kills, power cuts, disk faults and lost replies.

@@ -81,8 +81,12 @@ pub fn Inspection.lacking(self) -> List<Need> {
   @needs.filter(need => not is_met(need, @pictures))
 }
 
+pub spec fn Inspection.is_covered(self) -> Bool {
+  every need in @needs { is_acknowledged(need, @pictures) }
+}
+
 pub fn Inspection.is_ready(self) -> Bool {
-  claim result == every need in @needs { is_acknowledged(need, @pictures) }
+  claim result == @is_covered()
 
   @needs.all(need => is_met(need, @pictures))
 }

@@ -58,6 +58,13 @@ fn complain(ending: Ending, message: Str) -> u8 {
 }
 
 fn print_report(inspections: [Inspection], footer: Str) -> u8 {
+  claim result == 3 or io.printed() == report.listing(inspections) + footer.bytes
+  claim if io.write_stdout failed _ {
+    result == 3
+  } else {
+    result == if every each in inspections { each.is_covered() } { 0 } else { 1 }
+  }
+
   io.write_stdout(report.describe(inspections) + footer) catch e {
     return complain(:output_lost, "the report is incomplete: {e}")
   }
@@ -98,6 +105,16 @@ fn satellite_settings(options: Send) -> (Office, Size)? {
 }
 
 fn send(path: Path, options: Send) -> u8 {
+  claim before uploader.upload(_, given, _, _) {
+    last folder.load(path) returned loaded and given == loaded
+  }
+
+  claim before print_report(shown, _) {
+    any uploader.upload returned ended { shown == ended }
+  }
+
+  claim if succeeds { last print_report returned code and result == code }
+
   phone = phone_office(options)
   metered = satellite_settings(options)
   if phone is none and metered is none { fail error.other("set PHONE_URL, SATELLITE_URL or both") }
@@ -140,12 +157,21 @@ fn while_battery_lasts(battery: Span?, upload: fn() -> List<Inspection>) -> List
 }
 
 fn status(path: Path) -> u8 {
+  claim before print_report(shown, _) { last folder.load(path) returned loaded and shown == loaded }
+  claim if succeeds { last print_report returned code and result == code }
+
   inspections = folder.load(path)
   spent = satellite.read_meter(folder.state_of(path))
   print_report(inspections, if spent > 0 { report.satellite_use(spent, none) } else { "" })
 }
 
 fn main() -> u8 {
+  // The exit code is the report's, unless the command couldn't start.
+  claim result == 2
+    or (last print_report returned code and result == code)
+    or cli.read<Options> failed _
+  claim never uses Stdout except [print_report, cli.read, cli.report]
+
   options = cli.read<Options>("wholeclaims") catch e { return cli.report(e) }
   {
     match options.command {

@@ -1,19 +1,39 @@
 // The list of claims that are ready for review, and of what the others lack.
-import ./inspection { Inspection }
+import ./inspection { Inspection, is_acknowledged }
 import ./picture { Need, Picture }
 
-pub fn describe(inspections: [Inspection]) -> Text {
-  var ready = List<Text>(), others = List<Text>()
-  for inspection in inspections {
-    if inspection.is_ready() {
-      ready.push("  {inspection.id}\n")
-    } else {
-      gaps = inspection.lacking().map(need => describe_gap(inspection, need))
-      others.push("  {inspection.id} lacks\n{gaps.join("")}")
-    }
-  }
+// The sixth rule and the first, as the adjuster reads them. Only the reason after each lacking view
+// is left to the code.
+pub spec fn listing(inspections: [Inspection]) -> [u8] {
+  ready = inspections.filter(each => each.is_covered())
+  others = inspections.filter(each => not each.is_covered())
+  "Ready for review: {ready.size}\n".bytes
+    + ready.flat_map(each => "  {each.id}\n".bytes)
+    + "Not ready: {others.size}\n".bytes
+    + others.flat_map(each => gap_listing(each))
+}
 
-  "Ready for review: {ready.size}\n{ready.join("")}Not ready: {others.size}\n{others.join("")}"
+spec fn gap_listing(inspection: Inspection) -> [u8] {
+  "  {inspection.id} lacks\n".bytes
+    + inspection.needs
+      .filter(need => not is_acknowledged(need, inspection.pictures))
+      .flat_map(
+        need => "    {need.view} at quality {need.quality}: {explain(inspection, need)}\n".bytes
+      )
+}
+
+pub fn describe(inspections: [Inspection]) -> Text {
+  claim result.bytes == listing(inspections)
+
+  ready = inspections.filter(each => each.is_ready())
+  others = inspections.filter(each => not each.is_ready())
+  prove identical(ready, inspections.filter(each => each.is_covered()))
+  prove identical(others, inspections.filter(each => not each.is_covered()))
+  ids = ready.map(each => "  {each.id}\n").join("")
+  prove ids.bytes == ready.flat_map(each => "  {each.id}\n".bytes)
+  gaps = others.map(describe_gaps).join("")
+  prove gaps.bytes == others.flat_map(each => gap_listing(each))
+  "Ready for review: {ready.size}\n{ids}Not ready: {others.size}\n{gaps}"
 }
 
 pub fn satellite_use(spent: Size, allowance: Size?) -> Text {
@@ -21,8 +41,15 @@ pub fn satellite_use(spent: Size, allowance: Size?) -> Text {
   "Satellite bytes used: {spent.with_commas()}{out_of}\n"
 }
 
-fn describe_gap(inspection: Inspection, need: Need) -> Text {
-  "    {need.view} at quality {need.quality}: {explain(inspection, need)}\n"
+fn describe_gaps(inspection: Inspection) -> Text {
+  claim result.bytes == gap_listing(inspection)
+
+  var text = "  {inspection.id} lacks\n"
+  for need in inspection.lacking() {
+    text.add("    {need.view} at quality {need.quality}: {explain(inspection, need)}\n")
+  }
+
+  text
 }
 
 fn explain(inspection: Inspection, need: Need) -> Text {
