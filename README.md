@@ -85,6 +85,9 @@ instead: `accepted`, `too_small` or `unusable`. demo/office.py is a small one.
 - No piece is given out of a picture that has a verdict or is ruled out by a rejection. A rejection
   rules out no other pictures than those that NOTES.md lists, so a replacement becomes required if
   there is one. While there's a phone, the schedule isn't over until that has been given out.
+- The meter starts from the total in its file, or from 0 if there's no such file, and is read once,
+  after the folder is locked. Only a satellite try saves it, durably, never below the total so far,
+  and in a form that reads back as the same number.
 - Before each satellite try, the most that it's reckoned to take is saved to the meter, and the
   total is within the allowance. Afterward it's only set to the try's count. (That the
   schedule only offers a piece that fits is checked on every call.)

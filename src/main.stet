@@ -24,6 +24,10 @@ import ./uploader
 // Nothing reaches the office but through the phone's task or the satellite's meter.
 claim never uses Office.send except [uploader.run_phone, Satellite.send]
 
+// Only a try by satellite changes the meter, and nothing else that's saved can be changed or lost.
+claim never uses satellite.save_meter except [Satellite.send]
+claim never uses files except [files.read, satellite.save_meter, journal.add, lock]
+
 // Only `record`, whose claims say what it passes on, tells the journal or the schedule an outcome.
 claim never uses journal.add except [uploader.record]
 claim never uses Schedule.finish except [uploader.record]
@@ -105,6 +109,15 @@ fn satellite_settings(options: Send) -> (Office, Size)? {
 }
 
 fn send(path: Path, options: Send) -> u8 {
+  // The meter is read once, from this folder, when no other run can change it.
+  claim Satellite.new.calls.size <= 1
+  claim before Satellite.new(_, state, allowance) {
+    lock(path) returned _
+      and state == folder.state_of(path)
+      and last satellite_settings(_) returned some((_, allowed))
+      and allowance == allowed
+  }
+
   claim before uploader.upload(_, given, _, _) {
     last folder.load(path) returned loaded and given == loaded
   }

@@ -259,6 +259,24 @@ test "the satellite stops at the allowance, which all runs share" with scenarios
   })
 }
 
+test "an allowance in megabytes means millions of bytes" with scenarios {
+  with_tool(() => {
+    write_claims([])
+    command = "SATELLITE_URL={peer_address("satellite")} {send_storm} --allowance 20MB"
+    expect run_command(command).stdout.ends_with("Satellite bytes used: 0 of 20,000,000\n")
+  })
+}
+
+test "an allowance that's lowered below the meter lets nothing through" with scenarios {
+  with_tool(() => {
+    write_two_claims()
+    write_file("storm/upload-state/satellite.json", `{"spent":500000}`)
+    result = run_command("PHONE_URL= {send_by_both(400_000)}")
+    expect result.exit_code == 1 and result.stdout.ends_with("used: 500,000 of 400,000\n")
+    expect Peers.calls.is_empty() and saved_meter() == 500_000
+  })
+}
+
 test "retries use up the allowance too" with scenarios {
   with_tool(() => {
     write_claims([entry("A", ["roof"], [photo(["roof"], [("roof", 800, 60_000)])])])

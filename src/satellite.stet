@@ -5,20 +5,37 @@ import json { Json }
 import ./office { Attempt, Fault, Office, Piece }
 
 // `spent` includes earlier runs. It's above `allowance` only if that has since been lowered, or if
-// a reply was too long when little was left.
-pub type Satellite {
+// a reply was too long when little was left. It can't be copied, as each copy could spend the rest.
+pub unique type Satellite {
   office: Office,
   state: Path,
   pub readonly allowance: Size,
   pub readonly spent: Size,
 }
+  claim every method {
+    @state == old @state and @allowance == old @allowance and @spent >= old @spent
+  }
 
 data Meter { spent: Size }
 Meter is Json { is_saved = true }
 
+fn meter_in(state: Path) -> Path { "{state}/satellite.json" }
+
+// Whether the meter's file was read and holds this total, or was found missing and the total is 0.
+spec fn was_read_as(state: Path, total: Size) -> Bool {
+  (last io.read(path, _) returned saved
+      and path == meter_in(state)
+      and json.decode<Meter>(saved) returns meter
+      and meter.spent == total)
+    or (total == 0
+      and any io.read(path, _) failed e { path == meter_in(state) and e.reason is :missing })
+}
+
 // A damaged meter stops the run, since taking it for zero would spend the allowance again.
 pub fn read_meter(state: Path) -> Size {
-  saved = io.read("{state}/satellite.json") catch io.Error { reason: :missing, .. } { return 0 }
+  claim if succeeds { was_read_as(state, result) }
+
+  saved = io.read(meter_in(state)) catch io.Error { reason: :missing, .. } { return 0 }
   meter = json.decode<Meter>(saved) catch e {
     fail error.other("upload-state/satellite.json is damaged: {e}")
   }
@@ -29,10 +46,21 @@ pub fn read_meter(state: Path) -> Size {
 fn save_meter(state: Path, spent: Size) {
   claim if succeeds { io.save returned _ }
 
-  io.save("{state}/satellite.json", json.encode(Meter { spent }))
+  // It's saved where a later run looks, to last through a power cut, and reads back as this total.
+  claim before io.save(path, saved, durable) {
+    path == meter_in(state) and durable and json.decode<Meter>(saved).spent == spent
+  }
+
+  io.save(meter_in(state), json.encode(Meter { spent }))
 }
 
 pub fn Satellite.new(take office: Office, take state: Path, allowance: Size) -> Satellite {
+  claim if succeeds {
+    result.state == old state
+      and result.allowance == allowance
+      and last read_meter(old state) returned result.spent
+  }
+
   spent = read_meter(state)
   Satellite { office, state, allowance, spent }
 }
@@ -47,12 +75,14 @@ pub fn Satellite.left(self) -> Size { max(@allowance - @spent, 0) }
 pub fn Satellite.send(edit self, piece: Piece) -> Attempt {
   require piece.most_bytes() <= @allowance - @spent
   claim before Office.send(_, sent) {
-    last save_meter(_, total) returned _
+    last save_meter(old @state, total) returned _
       and total == old @spent + sent.most_bytes()
       and total <= old @allowance
   }
 
+  claim before save_meter(state, total) { state == old @state and total >= old @spent }
   claim Office.send.calls.size <= 1
+  claim Office.send called or @spent == old @spent
   claim every Office.send(_, _) returned tried { @spent == old @spent + tried.1 }
   claim every Office.send(_, _) returned tried {
     every save_meter(_, total) returned _ { total >= old @spent + min(tried.1, piece.most_bytes()) }
@@ -62,7 +92,6 @@ pub fn Satellite.send(edit self, piece: Piece) -> Attempt {
     save_meter called and every save_meter(_, total) returned _ { total == old @spent + tried.1 }
   }
 
-  claim old @spent <= @spent and @allowance == old @allowance
   claim @spent <= @allowance
     or any Office.send(_, _) returned tried { tried.1 > piece.most_bytes() }
 
