@@ -1,5 +1,6 @@
 // The office on a good day, for the tests that run main.
 import codec
+import json
 import sha256
 import server/scenarios { FakeResponse, PeerRequest, Peers }
 
@@ -10,6 +11,7 @@ pub shared type FakeOffice {
   pub verdicts: Map<Text, Text> = Map(),
   pub judged: List<Text> = [],
   pub calls: List<(Text, Text)> = [],
+  pub accepted: Set<(Text, Text)> = Set(),  // each claim and view
   pub delay_ms: Int = 0,
   pub satellite_page: Size? = none,
   pub pieces: Map<Text, Map<Int, List<u8>>> = Map(),
@@ -33,6 +35,11 @@ pub FakeOffice is Peers {
       expect codec.hex(sha256.sha256(whole)) == digest
       @judged.push_unique(name)
       status = @verdicts.get(name) else "accepted"
+    }
+
+    if status == "accepted" {
+      views = json.try_decode<List<Text>>(parameter(request, "views")) else panic("bad views")
+      for view in views { _ = @accepted.add((parameter(request, "claim"), view)) }
     }
 
     FakeResponse {

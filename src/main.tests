@@ -192,6 +192,49 @@ test "a later run sends only what's left" with scenarios {
   })
 }
 
+test "a rejection stands in later runs, until the file is replaced"
+    with scenarios, Peers = FakeOffice { verdicts: Map.of_pairs([("wide", "unusable")]) } {
+  with_tool(() => {
+    write_two_claims()
+    first = run_command(send_storm)
+    expect first.exit_code == 1 and first.stdout.contains("wide-large is ruled out")
+    expect run_command(send_storm) == CommandResult { exit_code: 1, stdout: first.stdout }
+    expect Peers.calls.map(call => call.1) == ["door", "wide", "wide", "street"]
+
+    write_file("storm/wide", "retaken")
+    _ = run_command(send_storm)
+    expect Peers.calls[4..] == [("phone", "wide")]
+  })
+}
+
+test "a claim is no longer ready once its file is rewritten, or more is asked of it"
+    with scenarios {
+  with_tool(() => {
+    write_two_claims()
+    expect run_command(send_storm).stdout == both_ready
+    wait(1m)
+    manifest = scenarios.read_file("storm/claims.json") else panic("it was written")
+    match each("file", "quality", "views") {
+      "file" => write_file("storm/door", "x".repeat(900))
+      "quality" => write_file("storm/claims.json", manifest.replace(`"door":800`, `"door":801`))
+      else => write_file("storm/claims.json", manifest.replace(`["door"]`, `["door","step"]`))
+    }
+
+    result = run_command("status storm")
+    expect result.exit_code == 1
+    expect result.stdout.starts_with("Ready for review: 1\n  A\nNot ready: 1\n  B lacks\n    door")
+  })
+}
+
+test "a file that two claims share is judged for each of them" with scenarios {
+  with_tool(() => {
+    fence = photo(["fence"], [("fence", 800, 70_000)])
+    write_claims([entry("A", ["fence"], [fence]), entry("B", ["fence"], [fence])])
+    expect run_command(send_by_both(1_000_000)).stdout.starts_with(both_ready)
+    expect Peers.accepted.keys().sorted() == [("A", "fence"), ("B", "fence")]
+  })
+}
+
 test "a second run on the same folder is turned away" with scenarios {
   with_tool(() => {
     write_two_claims()
@@ -393,8 +436,14 @@ test "a run that outlasts a timeout doesn't blame the battery" with scenarios {
 
 // Checks a report against what the office really has.
 fn expect_honest(report: Str) {
-  if report.contains("\n  A\n") { expect Peers.judged.has("wide-large") }
-  if report.contains("\n  B\n") { expect Peers.judged.has("door") }
+  if report.contains("\n  A\n") {
+    expect Peers.judged.has("wide-large")
+    expect Peers.accepted.has(("A", "roof")) and Peers.accepted.has(("A", "wall"))
+  }
+
+  if report.contains("\n  B\n") {
+    expect Peers.judged.has("door") and Peers.accepted.has(("B", "door"))
+  }
 }
 
 test "whatever fails, the report is honest, the allowance holds and the next run finishes"
@@ -449,5 +498,6 @@ test "names that mean something in a URL reach the office as they are" with scen
     write_claims([entry("..", ["toit/é, &view=+", ".."], [odd, dotted])])
     expect run_command("{send_storm} --battery 1m").exit_code == 0
     expect Peers.judged == ["a b/100%&size=1#?.jpg", "./dotted"]
+    expect Peers.accepted.keys() == [("..", "toit/é, &view=+"), ("..", "..")]
   })
 }
