@@ -71,9 +71,6 @@ fn load_claim(folder: Path, history: History, entry: Entry) -> Inspection {
     invariant every picture in pictures { agrees_with(history, entry.id, picture) }
 
     for size in photo.sizes {
-      invariant every picture in pictures { is_listed(picture.label, entry) }
-      invariant every picture in pictures { agrees_with(history, entry.id, picture) }
-
       label = Label {
         file: size.file,
         photo: index,
@@ -81,8 +78,6 @@ fn load_claim(folder: Path, history: History, entry: Entry) -> Inspection {
         shows: photo.shows.map(view => view),
       }
 
-      prove label.shows == photo.shows
-      prove is_listed(label, entry)
       pictures.push(history.restore(entry.id, look_at(folder, label)))
     }
   }

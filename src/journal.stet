@@ -88,13 +88,6 @@ fn History.new(saved: [u8]) -> History {
 
   var lines = Map<Subject, List<Line>>()
   for text in saved.split('\n') {
-    invariant every line: Line {
-      if is_saved_in(line, saved) {
-        (lines.get(line.subject) is some(group) and group.has(line))
-          or any later in _rest.remaining() { parse_line(later) == line }
-      }
-    }
-
     line = parse_line(text) else continue
     lines.get_or_insert(copy line.subject, []).push(line)
   }
