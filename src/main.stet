@@ -24,7 +24,8 @@ import ./uploader
 // Nothing reaches the office but through the phone's task or the satellite's meter.
 claim never uses Office.send except [uploader.run_phone, Satellite.send]
 
-// Only a try by satellite changes the meter, and nothing else that's saved can be changed or lost.
+// Only a try by satellite saves the meter, and nothing else is written but the journal and the
+// lock.
 claim never uses satellite.save_meter except [Satellite.send]
 claim never uses files except [files.read, satellite.save_meter, journal.add, lock]
 
@@ -179,9 +180,9 @@ fn status(path: Path) -> u8 {
 }
 
 fn main() -> u8 {
-  // The exit code is the report's, unless the command couldn't start.
-  claim result == 2
-    or (last print_report returned code and result == code)
+  // The exit code is the report's, unless the command line was refused or the command failed.
+  claim (last print_report returned code and result == code)
+    or (result == 2 and (send failed _ or status failed _))
     or cli.read<Options> failed _
   claim never uses Stdout except [print_report, cli.read, cli.report]
 

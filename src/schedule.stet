@@ -34,6 +34,8 @@ pub fn Schedule.new(
   has_phone: Bool = true,
   satellite_budget: Size = 0,
 ) -> Schedule {
+  claim result.inspections == old inspections
+
   Schedule { inspections, is_phone_open: has_phone, satellite_budget }
 }
 
