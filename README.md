@@ -62,46 +62,83 @@ instead: `accepted`, `too_small` or `unusable`. demo/office.py is a small one.
 
 ## What's proved
 
+These hold for every input, of the calls that return. It isn't proved that the program never panics
+or always ends. The numbers are those of the rules in NOTES.md.
+
+**Ready, and lacking (1 and 6)**
 - A claim counts as ready exactly when accepted pictures cover each of its views at sufficient
-  quality, and its lacking views are exactly the others. A try's result is "accepted" only for the
-  office's 200 that says so of that file's hash, and only that result makes a picture accepted.
-- The printed report lists exactly the ready claims as ready, and every other with exactly its
-  lacking views. The exit code that follows it is 0 if all are ready and 1 if not, or 3 if it
-  couldn't be printed. (A run that's stopped by a signal ends by that signal.)
-- An answer is only applied to the picture that the link has just sent a piece of, and saved under
-  that picture's claim, file, views, size and date.
-- A run starts with the claims and views of claims.json, and with no picture that isn't listed there
-  with those views and that quality. A picture only starts out accepted if the saved answers have an
-  accepted line for that claim, file, views, size and date. One with a saved verdict isn't sent again.
-- Each view that can still be covered always has a picture that's accepted or required. A picture
-  is only required if it can be sent, and some view would have none without it.
-- A link is given an optional piece only when no required piece is waiting, and every view that can
-  be covered has a picture that's accepted or wholly on its way. The satellite is never given one.
+  quality, and its lacking views are exactly the others.
+- A try's result is "accepted" only for the office's 200 that says so of the hash that was sent.
+  During a run, only that result makes a picture accepted. A link reports and saves an answer only
+  for the claim and the picture that it has just sent a piece of.
+- A run starts with every claim and view that was parsed from claims.json, and with no picture that
+  isn't listed there with those views and that quality. A picture only starts out accepted if
+  answers.jsonl has an accepted line for that claim, file, views, size and date. If the file can no
+  longer be read, the size and date are the line's own.
+- The printed report has exactly the ready claims as ready, and every other with exactly its lacking
+  views. The exit code after it is 0 if all are ready and 1 if not, or 3 if it couldn't be printed,
+  unless a signal ends the run.
+
+**The allowance (2)**, as the program reckons bytes
+- A run's count starts from the total in satellite.json, or from 0 only if that file is missing.
+  `send` reads it once, after locking the folder.
+- Before each satellite try, the count plus the most that the try is reckoned to take is saved, and
+  that total is within the allowance. Afterward, what's saved is the count with the try's own added.
+- Nothing else saves the meter. It's saved durably, never below the count so far, and in a form that
+  reads back as the same number.
+- A try only counts for more than its reckoned most if its reply was too long. That try then ends
+  with a fault that says to give the satellite up.
+
+**Required before optional (3)**
+- Each view that can still be covered always has a picture that's accepted or required. A picture is
+  only required if it can be sent, and some view would have none without it.
+- While a required piece is waiting, the phone is given one, unless it has been given up. It's only
+  given an optional piece when every view that can be covered has a picture that's accepted or
+  wholly on its way.
+- The satellite is only given a required piece, for a lacking view of a claim that can be completed,
+  and within the schedule's budget. It only leaves such a claim waiting if the budget is too low for
+  a piece of a nearest claim, plus what's kept back. Nothing is kept back unless another claim's
+  required piece is on its way.
+
+**The nearest claim first (4)**
 - On either link, a required piece is from the nearest claim that has one waiting: one that can be
-  completed if there is any, and then the one whose required pictures have the fewest bytes left.
-- The satellite is only given a piece for a view that's lacking, of a claim that can be completed,
-  and within its budget. It's given one whenever the budget covers a nearest piece's reckoned most,
-  plus what's kept back while another claim's required piece is on its way.
-- No piece is given out of a picture that has a verdict or is ruled out by a rejection. A rejection
-  rules out no other pictures than those that NOTES.md lists, so a replacement becomes required if
+  completed if there is any, and of those, one whose required pictures have the fewest bytes left.
+
+**Rejections (5)**
+- No piece is given out of a picture that has a verdict, from this run or a saved one, or that a
+  rejection has ruled out. A piece that's already on its way isn't called back.
+- A rejection rules out only the sizes that NOTES.md says, so a replacement becomes required if
   there is one. While there's a phone, the schedule isn't over until that has been given out.
-- The meter starts from the total in its file, or from 0 if there's no such file, and is read once,
-  after the folder is locked. Only a satellite try saves it, durably, never below the total so far,
-  and in a form that reads back as the same number.
-- Before each satellite try, the most that it's reckoned to take is saved to the meter, and the
-  total is within the allowance. Afterward it's only set to the try's count. (That the
-  schedule only offers a piece that fits is checked on every call.)
+
+## What's checked as it runs
+
+- That the piece which the schedule gives the satellite fits what's left of the allowance. If one
+  didn't, the program would panic before it sent anything.
 
 ## What's only tested
 
 - That the reckoning is above the real bytes. It covers both directions, with margins for headers,
   TLS and packets. Scripts compare it with what crosses real sockets by http and https, with long
-  and non-ASCII names, many views, the longest token and a gateway's error pages. It can't see
-  packets that the system sends again, the framing of a long page in very small chunks, or more than
-  20 KiB of a reply that the HTTP client discards as broken. A reply that's too long (over 16 KiB,
-  or 4 KiB of headers) is only counted afterward, so it can pass the allowance, once. So set the
-  allowance a megabyte below any hard cap.
-- That the chosen set is the smallest. The search is exact for up to nine views, and bounded beyond.
-- Retries, stopping and the reason that the report gives for each lacking view.
-- Carrying answers and the meter over to a later run
-  in their files. Those are tested under simulated kills, power cuts, disk faults and lost replies.
+  and non-ASCII names, many views, the longest token, and a gateway's error pages.
+- That the chosen set has the fewest bytes. The search is exact for up to nine views, and bounded
+  beyond. Which size of an optional photograph is sent, and that it's sent at all.
+- Parsing claims.json and the options, leaving none of the listed pictures out, and the reason that
+  the report gives for each lacking view.
+- That a request has the right bytes, hash, claim and views.
+- How the two links share one schedule: that they never carry the same piece, that the report shows
+  the schedule as they left it, the satellite's budget and how much of it is kept back.
+- Retries, setting pictures aside, giving a link up, stopping, and holding the lock.
+- That a saved answer reads back as it was written, and that answers and the meter outlast a crash.
+  Those are tested under simulated kills, power cuts, disk faults and lost replies. A verdict that
+  wasn't saved is asked for again, so a rejected picture's piece can then be sent once more.
+
+## Where the allowance can be passed
+
+Set it a megabyte below any hard cap, and more on a link that loses many packets.
+
+- A reply that's too long, with over 16 KiB of body or 4 KiB of headers, can only be counted once it
+  has come. What wasn't read counts as 512 KiB, or less if the reply stated its length, and the
+  satellite is given up for that run. If little was left, the report then shows more used than
+  allowed. A kill just then leaves it uncounted.
+- The program can't see packets that the system sends again, the framing of a long page in very
+  small chunks, or more than 20 KiB of a reply that the HTTP client discards as broken.
