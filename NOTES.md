@@ -10,11 +10,11 @@ SPEC.md is a brief, so these are decided for now, and the owner may want otherwi
   as the pixels along the long edge. The program doesn't open pictures, or make smaller ones.
 - **Which bytes does the satellite's provider bill?** The program counts both directions, with a
   margin for headers, TLS and packets. It can't see the packets that the system sends again.
-- **What if a gateway sends a long page by satellite?** Rule 2 can't be kept against it, as the bytes
-  are billed before the program can hang up. A reply with over 4 KiB of headers or 16 KiB of body is
-  counted afterward, by its stated length or else as 512 KiB more, and the satellite is given up for
-  that run. So the allowance can be passed by that one reply, if it comes when little is left. To
-  keep that much back for every try would make a small allowance useless.
+- **What if a gateway sends a long page by satellite?** Rule 2 can't be kept against it, as the
+  bytes are billed before the program can hang up. A reply with over 4 KiB of headers or 16 KiB of
+  body is counted afterward, as up to 512 KiB more, and the satellite is given up for that run. So
+  the allowance can be passed by that one reply, if it comes when little is left. To keep that much
+  back for every try would make a small allowance useless.
 - **May the satellite carry anything that won't make a claim ready?** No. Optional pictures, and
   those of a claim that can't be completed, wait for the phone.
 
