@@ -226,6 +226,34 @@ test "a claim is no longer ready once its file is rewritten, or more is asked of
   })
 }
 
+test "an accepted thumbnail doesn't stand in for a better file that has since gone" with scenarios {
+  with_tool(() => {
+    write_claims([entry("A", ["roof"], [photo(["roof"], [("roof", 200, 50)])])])
+    expect run_command(send_storm).exit_code == 1 and Peers.judged == ["roof"]
+
+    // The full picture is listed under the same name, but it's lost before it can be sent.
+    write_claims([entry("A", ["roof"], [photo(["roof"], [("roof", 4000, 900)])])])
+    if each(true, false) {
+      scenarios.remove_file("storm/roof")
+    } else {
+      write_file("storm/roof", "")
+    }
+
+    result = run_command(each(send_storm, "status storm"))
+    expect result.exit_code == 1
+      and result.stdout.contains("roof at quality 800: roof can't be read")
+  })
+}
+
+test "a claim stays ready once its accepted file is removed" with scenarios {
+  with_tool(() => {
+    write_two_claims()
+    expect run_command(send_storm).stdout == both_ready
+    scenarios.remove_file("storm/wide")
+    expect run_command(send_storm) == CommandResult { stdout: both_ready }
+  })
+}
+
 test "a file that two claims share is judged for each of them" with scenarios {
   with_tool(() => {
     fence = photo(["fence"], [("fence", 800, 70_000)])
