@@ -5,7 +5,9 @@ import ./picture { Answer, Label, Picture, Stamp }
 
 // An answer holds only for the file as it then was, and for the views that the office was told of.
 pub data Subject { claim_id: Text, file: Text, shows: List<Text> }
-pub data Line { subject: Subject, stamp: Stamp, piece: Size, answer: Answer }
+
+// `quality` is what claims.json gave the file at the time. Earlier releases didn't save it.
+pub data Line { subject: Subject, stamp: Stamp, quality: Int? = none, piece: Size, answer: Answer }
 Line is Json { is_saved = true }
 
 pub type History { lines: Map<Subject, List<Line>> }
@@ -101,6 +103,13 @@ pub fn History.restore(self, claim_id: Str, take found: Picture) -> Picture {
   claim result.stamp == old found.stamp or old found.status is :unreadable(_)
   claim if result.status is :accepted and old found.status is not :accepted {
     @has_accepted(claim_id, result)
+  }
+
+  // A file that can't be read only gets the verdict on one that was listed with the same quality.
+  claim if old found.status is :unreadable(_) and result.status is :accepted | :rejected(_) {
+    any line: Line {
+      @has(line) and line.is_about(claim_id, result) and line.quality == result.label.quality
+    }
   }
 
   // A picture that the office judged in an earlier run isn't sent again.

@@ -10,6 +10,7 @@ fn saved(answers: [(Size, Answer)]) -> Text {
       json.encode(Line {
         subject: subject("A", picture.label),
         stamp: picture.stamp,
+        quality: picture.label.quality,
         piece,
         answer,
       })

@@ -181,6 +181,7 @@ fn record(path: Path, work: Work, outcome: Outcome) {
       and outcome == :answered(line.answer)
       and line.subject == journal.subject(work.claim_id, work.label)
       and line.stamp == work.stamp
+      and line.quality == work.label.quality
       and line.piece == work.job.piece
   }
 
@@ -198,6 +199,7 @@ fn record(path: Path, work: Work, outcome: Outcome) {
       line = journal.Line {
         subject: journal.subject(claim_id, label),
         stamp,
+        quality: label.quality,
         piece: job.piece,
         answer,
       }
