@@ -49,6 +49,7 @@ SPEC.md is a brief, so these are decided for now, and the owner may want otherwi
   finished, and in the next run.
 - A file that's missing, empty, outside the folder or changed during the run is planned around.
 - A file whose size, date or views have changed is a new picture, even if it had been rejected. A
-  verdict stands if the file is removed.
+  verdict stands if the file is removed or emptied, as long as claims.json gives it the quality that
+  it had when it was sent. Answers that were saved without a quality need their file.
 - A claim with no needs, a repeated claim, or a file that's listed twice in one claim is refused.
 - Only one `send` runs on a folder at a time.

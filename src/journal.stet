@@ -117,10 +117,13 @@ pub fn History.restore(self, claim_id: Str, take found: Picture) -> Picture {
 
   lines = @lines.get(subject(claim_id, found.label)) else return found
 
-  // The office's verdict stands even if the file has since been taken off the laptop.
+  // The office's verdict stands even if the file has since been taken off the laptop. There's then
+  // no stamp to go by, and another quality may mean that another file has had its name.
   var picture = take found
   if picture.status is :unreadable(_) {
-    verdict = lines.last_where(line => line.answer is not :stored) else return picture
+    verdict = lines.last_where(
+      line => line.answer is not :stored and line.quality == picture.label.quality
+    ) else return picture
     picture = Picture(picture.label, verdict.stamp)
   }
 

@@ -44,3 +44,10 @@ test "a picture that never got a verdict starts afresh" {
     .restore("A", photograph())
   expect picture.status == :open and picture.pieces == [:unsent, :unsent]
 }
+
+test "a line with no quality, from an earlier release, holds only while its file is there" {
+  text = saved([(1, :accepted)]).replace(`"quality":2,`, "")
+  gone = Picture.unreadable(photograph().label, "it's missing")
+  expect History(text).restore("A", photograph()).status is :accepted
+  expect History(text).restore("A", gone).status is :unreadable(_)
+}
