@@ -35,6 +35,11 @@ def chunked(body, step, status=b"200 OK", trailers=b""):
     )
 
 
+def unframed(body, status=b"200 OK"):
+    """Says that it's in chunks, but isn't."""
+    return b"HTTP/1.1 %s\r\ntransfer-encoding: chunked\r\n\r\n%s" % (status, body)
+
+
 def page(size):
     return b"<p>Bad gateway</p>".ljust(size)
 
@@ -80,6 +85,10 @@ CASES = [
     too_long("a long error page in chunks", chunked(page(200_000), 4096, b"502 Bad Gateway")),
     too_long("a long sign-in page", whole(page(200_000))),
     too_long("headers past the limit", whole(b"", headers=b"via: %s\r\n" % page(100_000))),
+    too_long("a long page with two lengths", whole(page(200_000), headers=b"content-length: 5\r\n")),
+    too_long("a long page with no headers", b"<html>\n\n" + page(200_000)),
+    too_long("a long error page in broken chunks", unframed(page(200_000), b"502 Bad Gateway")),
+    too_long("a long sign-in page in broken chunks", unframed(page(200_000))),
 ]
 
 
