@@ -52,7 +52,9 @@ pub fn Piece.most_bytes(self) -> Size { cost.at_most(@claim_id, @label, @bytes.s
 
 // Makes one try. Also returns the bytes that it took on the link, or the most that it may have.
 pub fn Office.send(self, piece: Piece) -> (Attempt, Size) {
-  claim result.1 <= piece.most_bytes() or any overrun(_) returned extra { extra > 0 }
+  claim last overrun(reply) returned extra
+    and result.1 >= extra
+    and (result.1 <= piece.most_bytes()) == is_within_limits(reply)
   claim last interpret(_, named, _) returned attempt
     and named == piece.digest
     and result.0 == attempt
@@ -93,7 +95,7 @@ fn bytes_taken(piece: Piece, sent: web.SendResult, has_body_begun: Bool) -> Size
 
 // The bytes that may have crossed the link after the client stopped reading a reply.
 fn overrun(sent: web.SendResult) -> Size {
-  claim (result > 0) == is_too_long(sent)
+  claim (result == 0) == is_within_limits(sent)
 
   match sent {
     :too_large(_, _) => cost.max_overrun
@@ -108,9 +110,16 @@ fn overrun(sent: web.SendResult) -> Size {
   }
 }
 
-spec fn is_too_long(sent: web.SendResult) -> Bool {
-  sent is :too_large(_, _)
-    or (sent is :response(response) and response.truncated and response.body.size >= max_reply_body)
+// Whether there's a reason to think that no more of a reply came than the client may read: it was
+// whole, it said that it was short, none came, or the link or the run ended first.
+spec fn is_within_limits(sent: web.SendResult) -> Bool {
+  (sent is :response(response)
+      and (not response.truncated
+        or (response.content_length() is some(length) and length <= max_reply_body)))
+    or sent is :not_sent(_) | :invalid(_) | :lost(:no_response | :incomplete_request)
+    or sent is :timed_out
+      | :canceled(_)
+      | :truncated(_, :ended_early | :unmarked_end | :timed_out | :stalled | :out_of_time)
 }
 
 // Returns none unless the reply was read to its end, and was within the limits.
