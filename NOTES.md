@@ -35,6 +35,8 @@ SPEC.md is a brief, so these are decided for now, and the owner may want otherwi
   a later run can do the rest.
 - A satellite try needs room for its worst case, so up to about 110 KB of the allowance goes unused.
   A try that broke off counts in full, and one that couldn't connect counts 1 to 17 KB.
+- A garbled reply, such as one with invalid headers or chunks, is taken for a broken link. A second
+  in a row counts as 1 MiB, or the rest of the allowance if that's less, and ends the satellite's run.
 - A damaged meter stops the run. If the meter can't be saved, the satellite is given up. If answers
   can't be saved, sending goes on with a warning.
 - With the satellite, its URL and the token may have 2,048 bytes together, as that's what is counted.

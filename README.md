@@ -86,8 +86,8 @@ or always ends. The numbers are those of the rules in NOTES.md.
   that total is within the allowance. Afterward, what's saved is the count with the try's own added.
 - Nothing else saves the meter. It's saved durably, never below the count so far, and in a form that
   reads back as the same number.
-- A try only counts for more than its reckoned most if its reply was too long. That try then ends
-  with a fault that says to give the satellite up.
+- A try counts for more than its reckoned most if its reply was too long, and otherwise only if it
+  was garbled. That try then ends with a fault that says to give the satellite up.
 
 **Required before optional (3)**
 - Each view that can still be covered always has a picture that's accepted or required. A picture is
@@ -119,7 +119,7 @@ or always ends. The numbers are those of the rules in NOTES.md.
 
 - That the reckoning is above the real bytes. It covers both directions, with margins for headers,
   TLS and packets. Scripts compare it with what crosses real sockets by http and https, with long
-  and non-ASCII names, many views, the longest token, and a gateway's error pages.
+  and non-ASCII names, many views, the longest token, and a gateway's long and garbled pages.
 - That the chosen set has the fewest bytes. The search is exact for up to nine views, and bounded
   beyond. Which size of an optional photograph is sent, and that it's sent at all.
 - Parsing claims.json and the options, leaving none of the listed pictures out, and the reason that
@@ -140,5 +140,8 @@ Set it a megabyte below any hard cap, and more on a link that loses many packets
   has come. What wasn't read counts as 512 KiB, or less if the reply stated its length, and the
   satellite is given up for that run. If little was left, the report then shows more used than
   allowed. A kill just then leaves it uncounted.
-- The program can't see packets that the system sends again, the framing of a long page in very
-  small chunks, or more than 20 KiB of a reply that the HTTP client discards as broken.
+- A garbled reply's length isn't known. It counts as 20 KiB, unless two come in a row. They then
+  count as 1 MiB or the rest of the allowance, and the satellite is given up for that run.
+- The program can't see packets that the system sends again, the framing of a long page in chunks of
+  a few bytes, or bytes that a gateway sends after the end of its reply. These can add up at every
+  try, and the report doesn't show them.

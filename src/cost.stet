@@ -7,8 +7,8 @@ import ./picture { Label }
 pub const max_reply_head = 4096
 pub const max_reply_body = 16_384
 
-// The client hangs up on a longer reply, but what's already on its way still crosses the link. TCP
-// keeps that within the laptop's receive buffer, which starts at about a quarter of this.
+// The client hangs up on a longer or a garbled reply, but what's on its way still crosses the link.
+// TCP keeps that within the laptop's receive buffer, which starts at about a quarter of this.
 pub const max_overrun = 524_288
 
 // The link's URL and the token together.

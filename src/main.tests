@@ -369,6 +369,28 @@ test "a page that's too long is counted, and the satellite is left to the phone"
   })
 }
 
+test "a reply that's cut short once costs the satellite only that try" with scenarios {
+  with_tool(() => {
+    write_two_claims()
+    result = simulate(
+      replay: "cut_short(satellite_reply, 1)",
+      () => run_command("PHONE_URL= {send_by_both(300_000)}"),
+    )
+    expect result.exit_code == 0 and result.stderr.contains("the satellite is working again")
+  })
+}
+
+test "two garbled replies in a row use up the allowance, and no more" with scenarios {
+  with_tool(() => {
+    write_two_claims()
+    result = simulate(
+      replay: "cut_short(satellite_reply, 1), cut_short(satellite_reply, 2)",
+      () => run_command("PHONE_URL= {send_by_both(300_000)}"),
+    )
+    expect result.stderr.contains("giving up on the satellite") and saved_meter() == 300_000
+  })
+}
+
 test "the satellite takes over from a phone that's dead" with scenarios {
   with_tool(() => {
     write_claims([entry("A", ["roof"], [photo(["roof"], [("roof", 800, 140_000)])])])

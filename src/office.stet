@@ -37,7 +37,7 @@ pub data Piece {
 // Why a link should wait before its next try, or give up if the fault is `lasting`.
 pub data Fault { message: Text, is_lasting: Bool = false, wait: Duration = 0s }
 
-pub data Attempt { outcome: Outcome, fault: Fault? = none }
+pub data Attempt { outcome: Outcome, fault: Fault? = none, is_garbled: Bool = false }
 
 table Word  | answer: Answer {
   stored    | :stored
@@ -51,13 +51,21 @@ data Reply is Json { picture: Text, status: Word }
 pub fn Piece.most_bytes(self) -> Size { cost.at_most(@claim_id, @label, @bytes.size) }
 
 // Makes one try. Also returns the bytes that it took on the link, or the most that it may have.
-pub fn Office.send(self, piece: Piece) -> (Attempt, Size) {
+// There's no telling how long a garbled reply was, so the caller says how much to add for one.
+pub fn Office.send(self, piece: Piece, if_garbled: Size = 0) -> (Attempt, Size) {
   claim last overrun(reply) returned extra
-    and result.1 >= extra
-    and (result.1 <= piece.most_bytes()) == is_within_limits(reply)
-  claim last interpret(_, named, _) returned attempt
+    and if is_too_long(reply) {
+      result.1 >= piece.most_bytes() + extra and extra > 0 and not result.0.is_garbled
+    } else if is_within_limits(reply) {
+      result.1 <= piece.most_bytes() and not result.0.is_garbled
+    } else {
+      result.1 == piece.most_bytes() + if_garbled and result.0.is_garbled
+    }
+
+  claim last interpret(_, named, _) returned meaning
     and named == piece.digest
-    and result.0 == attempt
+    and result.0.outcome == meaning.outcome
+    and result.0.fault == meaning.fault
 
   var has_body_begun = false
   Piece { claim_id, label, digest, size, offset, bytes } = piece
@@ -76,8 +84,9 @@ pub fn Office.send(self, piece: Piece) -> (Attempt, Size) {
       streams.next_from(bytes, edit at)
     },
   )
+  attempt = Attempt { ..interpret(sent, digest, Clock.now()), is_garbled: is_garbled(sent) }
   taken = bytes_taken(piece, sent, has_body_begun) + cost.in_packets(overrun(sent))
-  (interpret(sent, digest, Clock.now()), taken)
+  (attempt, if attempt.is_garbled { taken + if_garbled } else { taken })
 }
 
 // A try that broke off counts in full, since there's no telling how much of it got out.
@@ -95,7 +104,7 @@ fn bytes_taken(piece: Piece, sent: web.SendResult, has_body_begun: Bool) -> Size
 
 // The bytes that may have crossed the link after the client stopped reading a reply.
 fn overrun(sent: web.SendResult) -> Size {
-  claim (result == 0) == is_within_limits(sent)
+  claim (result > 0) == is_too_long(sent)
 
   match sent {
     :too_large(_, _) => cost.max_overrun
@@ -110,9 +119,17 @@ fn overrun(sent: web.SendResult) -> Size {
   }
 }
 
+// Whether the client gave up on a reply of unknown length, without reading up to its limits.
+fn is_garbled(sent: web.SendResult) -> Bool { not is_too_long(sent) and not is_within_limits(sent) }
+
+fn is_too_long(sent: web.SendResult) -> Bool {
+  sent is :too_large(_, _)
+    or (sent is :response(response) and response.truncated and response.body.size >= max_reply_body)
+}
+
 // Whether there's a reason to think that no more of a reply came than the client may read: it was
 // whole, it said that it was short, none came, or the link or the run ended first.
-spec fn is_within_limits(sent: web.SendResult) -> Bool {
+fn is_within_limits(sent: web.SendResult) -> Bool {
   (sent is :response(response)
       and (not response.truncated
         or (response.content_length() is some(length) and length <= max_reply_body)))

@@ -71,3 +71,19 @@ test "what's left of a reply that's too long is counted, as far as it could have
   // This one only broke off.
   expect overrun(:response(web.Response { status: 502, truncated: true })) == 0
 }
+
+test "a garbled reply is told from a link that merely breaks" {
+  broken = web.Response { status: 502, truncated: true }
+  garbled: web.SendResult = each(
+    :response(broken),
+    :truncated(200, :bad_framing),
+    :lost(:bad_headers),
+    :lost(:early_success(200)),
+  )
+  expect is_garbled(garbled)
+
+  short = web.Response { ..broken, headers: web.Headers.of([("content-length", "16384")]) }
+  expect not is_garbled(
+    each(:response(short), :truncated(200, :ended_early), :lost(:no_response), :timed_out)
+  )
+}

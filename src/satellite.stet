@@ -2,15 +2,17 @@
 import error
 import io
 import json { Json }
+import ./cost
 import ./office { Attempt, Fault, Office, Piece }
 
 // `spent` includes earlier runs. It's above `allowance` only if that has since been lowered, or if
-// a reply was too long when little was left. It can't be copied, as each copy could spend the rest.
+// a reply overran when little was left. It can't be copied, as each copy could spend the rest.
 pub unique type Satellite {
   office: Office,
   state: Path,
   pub readonly allowance: Size,
   pub readonly spent: Size,
+  was_last_garbled: Bool = false,
 }
   claim every method {
     @state == old @state and @allowance == old @allowance and @spent >= old @spent
@@ -67,6 +69,14 @@ pub fn Satellite.new(take office: Office, take state: Path, allowance: Size) -> 
 
 pub fn Satellite.left(self) -> Size { max(@allowance - @spent, 0) }
 
+// A link that breaks can garble a reply, so one is let off. Two in a row are taken for long pages,
+// but as that's a guess, it only uses up what's left of the allowance.
+fn Satellite.charge_if_garbled(self, piece: Piece) -> Size {
+  require piece.most_bytes() <= @left()
+
+  if @was_last_garbled { min(2 * cost.max_overrun, @left() - piece.most_bytes()) } else { 0 }
+}
+
 // Pays the most that the try could take, makes it, and then takes back what it didn't use. So the
 // meter is never too low, even if the battery dies in between.
 //
@@ -74,7 +84,7 @@ pub fn Satellite.left(self) -> Size { max(@allowance - @spent, 0) }
 // the link is given up, since every retry would be likely to do the same.
 pub fn Satellite.send(edit self, piece: Piece) -> Attempt {
   require piece.most_bytes() <= @allowance - @spent
-  claim before Office.send(_, sent) {
+  claim before Office.send(_, sent, _) {
     last save_meter(old @state, total) returned _
       and total == old @spent + sent.most_bytes()
       and total <= old @allowance
@@ -83,19 +93,21 @@ pub fn Satellite.send(edit self, piece: Piece) -> Attempt {
   claim before save_meter(state, total) { state == old @state and total >= old @spent }
   claim Office.send.calls.size <= 1
   claim Office.send called or @spent == old @spent
-  claim every Office.send(_, _) returned tried { @spent == old @spent + tried.1 }
-  claim every Office.send(_, _) returned tried {
+  claim every Office.send(_, _, _) returned tried { @spent == old @spent + tried.1 }
+  claim every Office.send(_, _, _) returned tried {
     every save_meter(_, total) returned _ { total >= old @spent + min(tried.1, piece.most_bytes()) }
   }
 
-  claim after Office.send(_, _) returned tried {
+  claim after Office.send(_, _, _) returned tried {
     save_meter called and every save_meter(_, total) returned _ { total == old @spent + tried.1 }
   }
 
   claim @spent <= @allowance
-    or any Office.send(_, _) returned tried { tried.1 > piece.most_bytes() }
+    or any Office.send(_, _, _) returned tried {
+      tried.1 > piece.most_bytes() and not tried.0.is_garbled
+    }
 
-  claim every Office.send(_, _) returned tried {
+  claim every Office.send(_, _, _) returned tried {
     result.outcome == tried.0.outcome
       and if tried.1 > piece.most_bytes() { result.fault is some(fault) and fault.is_lasting }
   }
@@ -105,12 +117,13 @@ pub fn Satellite.send(edit self, piece: Piece) -> Attempt {
     return Attempt { outcome: :lost, fault: Fault { message, is_lasting: true } }
   }
 
-  (attempt, taken) = @office.send(piece)
+  (attempt, taken) = @office.send(piece, @charge_if_garbled(piece))
   @spent += taken
+  @was_last_garbled = attempt.is_garbled
 
   // If this fails, the meter stays at what was paid, which is too high unless the reply overran.
   as_cleanup(() => save_meter(@state, @spent)) catch _ {}
   if taken <= piece.most_bytes() { return attempt }
-  message = "a reply was too long for its bytes to be kept within the allowance"
+  message = "a reply was too long or too garbled for its bytes to be kept within the allowance"
   Attempt { ..attempt, fault: Fault { message, is_lasting: true } }
 }

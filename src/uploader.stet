@@ -99,7 +99,7 @@ pub fn upload(
 
 // Whether the latest try was at a piece of this work's picture, and ended in this way.
 spec fn is_outcome_of(work: Work, outcome: Outcome) -> Bool {
-  last Office.send(_, piece) returned tried
+  last Office.send(_, piece, _) returned tried
     and tried.0.outcome == outcome
     and piece.claim_id == work.claim_id
     and piece.label == work.label
