@@ -357,6 +357,17 @@ test "retries use up the allowance too" with scenarios {
   })
 }
 
+test "a picture that gets no verdict isn't sent again for every optional one"
+    with scenarios,
+      Peers = FakeOffice { verdicts: Map.of_pairs([("roof", "stored")]), delay_ms: 1000 } {
+  with_tool(() => {
+    extras = List.filled_by(10, n => photo([], [("street {n}", 800, 50)]))
+    write_claims([entry("A", ["roof"], extras + [photo(["roof"], [("roof", 800, 900)])])])
+    expect run_command(send_by_both(1_000_000)).stdout.contains("got no verdict")
+    expect Peers.calls.count(call => call.1 == "roof") == 3 and Peers.judged.size == 11
+  })
+}
+
 test "a page that's too long is counted, and the satellite is left to the phone"
     with scenarios, Peers = FakeOffice { satellite_page: 200_000, delay_ms: 10_000 } {
   with_tool(() => {
