@@ -211,3 +211,43 @@ test "whenever the battery dies, no other order would have made more claims read
     }
   }
 }
+
+type Crowd = Int where 0 <= it <= 12
+
+// Each step starts a piece on a link, or ends the one that it has. The office takes all the other
+// pictures, which are optional, or a claim's own, or required for a claim that can't be completed.
+test "a picture that the office never takes gets few tries, however much else there is to send" (
+  is_refused: Bool,
+  is_needed: Bool,
+  pieces: Small,
+  crowds: [Crowd; 3],
+  steps: List<Link>,
+) {
+  troubled = sample(0, if is_needed { "a" } else { "" }, 2, pieces * piece_size)
+  optional = List.filled_by(crowds[0], n => sample(n + 1, "", 2, 10))
+  others = List.filled(crowds[1], Inspection("whole", needs_of("a"), [sample(0, "a", 2, 10)]))
+    + List.filled(crowds[2], Inspection("hopeless", needs_of("az"), [sample(0, "a", 2, 10)]))
+  var schedule = Schedule(
+    [Inspection("troubled", needs_of("a"), [troubled] + optional)] + others,
+    satellite_budget: 1 << 30,
+  )
+  var carried: [Job?; 2] = [none, none], tries = 0, taken = 0
+  for link in steps + List.filled_by(600, turn => Link.all[turn % 2]) {
+    done = carried[Int(link)].take() else {
+      carried[Int(link)] = schedule.begin(link)
+      continue
+    }
+
+    if done.inspection == 0 and done.picture == 0 {
+      tries += 1
+      schedule.finish(done, if is_refused { :refused(413) } else { :answered(:stored) })
+    } else {
+      taken += 1
+      schedule.finish(done, accepted)
+    }
+  }
+
+  // The other link may have a piece on its way when the ninth is refused.
+  expect tries <= if is_refused { 9 + 1 } else { 3 * pieces }
+  expect schedule.is_over() and taken == crowds.sum()
+}
