@@ -126,9 +126,7 @@ pub fn Inspection.bytes_left(self) -> Int {
   total
 }
 
-pub fn Inspection.has_set_aside(self) -> Bool {
-  @pictures.any(picture => picture.status is :set_aside(_))
-}
+pub fn Inspection.can_reopen(self) -> Bool { @pictures.any(picture => picture.can_reopen()) }
 
 pub fn Inspection.begin(edit self, picture: Size, piece: Size) { @pictures[picture].begin(piece) }
 
@@ -159,7 +157,7 @@ pub fn Inspection.finish(edit self, picture: Size, piece: Size, outcome: Outcome
 
 // Gives the pictures that were set aside another chance.
 pub fn Inspection.reopen(edit self) {
-  if not @has_set_aside() { return }
+  if not @can_reopen() { return }
   for edit picture in @pictures { picture.reopen() }
   @roles = plan.roles(@needs, @pictures)
 }

@@ -6,7 +6,11 @@ import system
 pub const piece_size = 65_536
 
 // How often in a row the office may refuse a picture's pieces before others are tried instead.
-const max_refusals = 3
+const refusals_per_chance = 3
+
+// After this many refusals in a row, or sendings with no verdict, it's left for a later run.
+const max_refusals = 3 * refusals_per_chance
+const max_sendings = 3
 
 // What the adjuster says about a file. Pictures with the same `photo` are sizes of one photograph.
 pub data Label { file: Text, photo: Size, quality: Int, shows: List<Text> }
@@ -41,10 +45,13 @@ pub type Picture {
   pub readonly stamp: Stamp,
   pub readonly status: Status,
   pub readonly pieces: List<Progress> = [],
-  refusals: Size = 0,
-  was_restarted: Bool = false,
+  refusals: Size = 0,  // since a piece was last stored
+  sendings: Size = 0,  // of every piece, with no verdict
 }
+  claim if @status is :open { @has_tries_left() }
   claim every method { @follows(old self) }
+
+fn Picture.has_tries_left(self) -> Bool { @refusals < max_refusals and @sendings < max_sendings }
 
 // Whether it may yet be sent in this run.
 pub spec fn Picture.is_in_play(self) -> Bool { @status is :open | :set_aside(_) }
@@ -134,8 +141,8 @@ pub fn Picture.finish(edit self, piece: Size, outcome: Outcome) {
     }
     :lost => {}
     :refused(code) => {
+      if (@refusals + 1) % refusals_per_chance == 0 { @set_aside(:refused(code)) }
       @refusals += 1
-      if @refusals >= max_refusals { @set_aside(:refused(code)) }
     }
     :unreadable(reason) => @status = :unreadable(reason)
   }
@@ -144,24 +151,25 @@ pub fn Picture.finish(edit self, piece: Size, outcome: Outcome) {
 // Applies an answer from an earlier run, whose troubles don't count against this one.
 pub fn Picture.replay(edit self, piece: Size, answer: Answer) {
   @finish(piece, :answered(answer))
-  @was_restarted = false
+  @sendings = 0
 }
 
 // Every piece was stored and no verdict came, so the office must have lost some of them.
 fn Picture.restart(edit self) {
   @pieces = List.filled(@pieces.size, Progress.unsent)
-  if @was_restarted { @set_aside(:no_verdict) }
-  @was_restarted = true
+  if @sendings > 0 { @set_aside(:no_verdict) }
+  @sendings += 1
 }
 
 fn Picture.set_aside(edit self, trouble: Trouble) {
   if @status is :open { @status = :set_aside(trouble) }
 }
 
-// Gives a picture that was set aside another chance.
+pub fn Picture.can_reopen(self) -> Bool { @status is :set_aside(_) and @has_tries_left() }
+
+// Gives a picture that was set aside another chance, if it has any left.
 pub fn Picture.reopen(edit self) {
-  if @status is :set_aside(_) { @status = :open }
-  @refusals = 0
+  if @can_reopen() { @status = :open }
 }
 
 // Takes note that the office has rejected the picture with this label.

@@ -292,9 +292,9 @@ pub fn Schedule.finish(edit self, job: Job, outcome: Outcome) {
 }
 
 // A refusal may have been the office's fault, so pictures that were set aside get another chance
-// once no other claim can be made ready. It takes a verdict to earn the next, so a run still ends.
+// once no other claim can be made ready. It takes a verdict to earn the next.
 fn Schedule.reopen_if_stuck(edit self) {
-  if not @may_reopen or not @inspections.any(each => each.has_set_aside()) { return }
+  if not @may_reopen or not @inspections.any(each => each.can_reopen()) { return }
   if @inspections.any(each => each.can_be_completed() and not each.is_ready()) { return }
   for edit inspection in @inspections { inspection.reopen() }
   @may_reopen = false
