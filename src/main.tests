@@ -410,6 +410,15 @@ test "the satellite takes over from a phone that's dead" with scenarios {
   })
 }
 
+test "a satellite that refuses everything doesn't end the run for a slow phone" with scenarios {
+  with_tool(() => {
+    write_claims([entry("A", ["roof"], [photo(["roof"], [("roof", 800, 100_000)])])])
+    set_peer("phone", :slow(40s))
+    set_peer("satellite", :status(404))
+    expect start_command(send_by_both(5_000_000)).wait_for_exit(5m) == 0
+  })
+}
+
 test "nothing goes by satellite unless it can be counted" with scenarios {
   with_tool(() => {
     write_two_claims()
