@@ -419,6 +419,27 @@ test "a satellite that refuses everything doesn't end the run for a slow phone" 
   })
 }
 
+type Pieces = Int where 1 <= it <= 3
+type Seconds = Int where 1 <= it < 60  // within the timeout
+
+test "either link gets every claim through, however slowly, while the other refuses everything" (
+  is_phone_good: Bool,
+  is_404: Bool,
+  delay: Seconds,
+  sizes: [Pieces; 3],
+) with scenarios {
+  set_time_limit(120s)
+  with_tool(() => {
+    photos =
+      List.filled_by(3, n => photo(["{n}"], [("file {n}", 800, (sizes[n] - 1) * 65_536 + 50)]))
+    write_claims([entry("A", ["0", "1"], copy photos[..2]), entry("B", ["2"], copy photos[2..])])
+    (good, bad) = if is_phone_good { ("phone", "satellite") } else { ("satellite", "phone") }
+    set_peer(good, :slow(1s * delay))
+    set_peer(bad, :status(if is_404 { 404 } else { 500 }), optional: true)
+    expect start_command(send_by_both(20_000_000)).wait_for_exit(1h) == 0
+  })
+}
+
 test "nothing goes by satellite unless it can be counted" with scenarios {
   with_tool(() => {
     write_two_claims()
