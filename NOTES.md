@@ -48,7 +48,8 @@ SPEC.md is a brief, so these are decided for now, and the owner may want otherwi
   optional pictures are left for a later run.
 - A picture is set aside after three responses in a row of 500 or a 4xx that could be its fault, or
   after being sent twice with no verdict. It gets another chance when no other claim can be
-  finished. After nine refusals in a row, or a third sending, it's left for the next run.
+  finished. After nine refusals in a row, or a third sending, it's left for the next run. A refusal
+  doesn't count while the other link could carry the piece, and its last try didn't fail.
 - A file that's missing, empty, outside the folder or changed during the run is planned around.
 - A file whose size, date or views have changed is a new picture, even if it had been rejected. A
   verdict stands if the file is removed or emptied, as long as claims.json gives it the quality that

@@ -6,9 +6,11 @@ import server/scenarios { FakeResponse, PeerRequest, Peers }
 
 // `verdicts` has the files that it won't accept. `judged` lists the files that it has had in full,
 // in order, and `calls` has the link and the file of every request. If `satellite_page` is set, a
-// gateway answers the satellite with an error page of that many bytes.
+// gateway answers the satellite with an error page of that many bytes. A file in `refused`
+// gets 415.
 pub shared type FakeOffice {
   pub verdicts: Map<Text, Text> = Map(),
+  pub refused: List<Text> = [],
   pub judged: List<Text> = [],
   pub calls: List<(Text, Text)> = [],
   pub accepted: Set<(Text, Text)> = Set(),  // each claim and view
@@ -25,6 +27,8 @@ pub FakeOffice is Peers {
     if request.peer == "satellite" and @satellite_page is some(size) {
       return FakeResponse { status: 502, body: "x".repeat(size) }
     }
+
+    if @refused.has(name) { return FakeResponse { status: 415 } }
 
     edit pieces = @pieces.get_or_insert(digest, Map())
     pieces[number(request, "offset")] = request.binary_body else copy request.body.bytes

@@ -440,6 +440,16 @@ test "either link gets every claim through, however slowly, while the other refu
   })
 }
 
+test "a picture that's refused on every link that may carry it is still set aside"
+    with scenarios, Peers = FakeOffice { refused: ["wide", "street"], delay_ms: 1000 } {
+  with_tool(() => {
+    write_two_claims()
+    command = each("", "PHONE_URL= ") + send_by_both(2_000_000)
+    expect start_command(command).wait_for_exit(10m) == 0
+    expect Peers.judged == ["door", "wide-large"] and Peers.calls.size < 25
+  })
+}
+
 test "nothing goes by satellite unless it can be counted" with scenarios {
   with_tool(() => {
     write_two_claims()

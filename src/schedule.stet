@@ -161,13 +161,20 @@ fn Schedule.kept_back(self, job: Job) -> Int {
     .sum(other => @cost_of(other))
 }
 
-spec fn Schedule.is_required(self, job: Job) -> Bool {
+fn Schedule.is_required(self, job: Job) -> Bool {
   @inspections.get(job.inspection)?.roles.get(job.picture) == Role.required
 }
 
 fn Schedule.is_worth_satellite(self, job: Job) -> Bool {
   @inspections[job.inspection].can_be_completed()
     and @cost_of(job) + @kept_back(job) <= @satellite_budget
+}
+
+pub fn Schedule.could_carry(self, link: Link, job: Job) -> Bool {
+  match link {
+    :phone => @is_phone_open
+    :satellite => @is_required(job) and @is_worth_satellite(job)
+  }
 }
 
 // Whether this picture meets a view of its claim that no acknowledged picture does.

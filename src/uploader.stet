@@ -18,6 +18,8 @@ const changed = tasks.Notify.new()
 
 shared port Board = Dispatcher {
   next,
+  set_failing,
+  has_working_link_for,
   finish,
   set_satellite_budget,
   drop_optional,
@@ -29,7 +31,8 @@ shared port Board = Dispatcher {
 // A job, with all that a link needs to do it.
 data Work { job: Job, claim_id: Text, label: Label, stamp: Stamp, is_optional: Bool }
 
-type Dispatcher { schedule: Schedule }
+// `is_failing` says, for each link, whether its latest try got no answer.
+type Dispatcher { schedule: Schedule, is_failing: [Bool; 2] = [false, false] }
 
 fn Dispatcher.is_over(self) -> Bool { @schedule.is_over() }
 
@@ -54,6 +57,14 @@ fn Dispatcher.next(edit self, link: Link) -> tasks.Next<Work>? {
     stamp: picture.stamp,
     is_optional,
   })
+}
+
+fn Dispatcher.set_failing(edit self, link: Link, is_failing: Bool) {
+  @is_failing[Int(link)] = is_failing
+}
+
+fn Dispatcher.has_working_link_for(self, job: Job) -> Bool {
+  Link.all.any(link => not @is_failing[Int(link)] and @schedule.could_carry(link, job))
 }
 
 // Returns true if this has made the claim ready.
@@ -137,7 +148,11 @@ fn run_link(path: Path, link: Link, send: fn(Piece) -> Attempt) {
       continue
     }
 
-    record(path, work, attempt.outcome)
+    // A refusal may be this link's own, as when its URL is wrong. So it isn't held against the
+    // picture while the other link works and could carry the piece.
+    Board.set_failing(link, attempt.outcome is not :answered(_))
+    is_excused = attempt.outcome is :refused(_) and Board.has_working_link_for(work.job)
+    record(path, work, if is_excused { :lost } else { attempt.outcome })
 
     fault = attempt.fault else {
       if failures > 0 { news.tell("the {link.name} is working again") }
