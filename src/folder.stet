@@ -115,6 +115,9 @@ pub fn Reader.read(
   offset: Size,
   size: Size,
 ) -> (Text, List<u8>) {
+  // Anything may happen to the folder during a run, and the adjuster still has to get a report.
+  claim never panics
+
   file = io.open(@folder.resolve_inside(name) catch _ { panic("`look_at` has checked this name") })
   digest = @digests.get(name) else digest_of(file)
   bytes = file.read_exact(offset, size) else fail file.error(:changed)
