@@ -116,9 +116,10 @@ pub fn Reader.read(
   size: Size,
 ) -> (Text, List<u8>) {
   // Anything may happen to the folder during a run, and the adjuster still has to get a report.
-  claim never panics
+  claim never panics except [stamp_of]  // which only would for a negative size
 
-  file = io.open(@folder.resolve_inside(name) catch _ { panic("`look_at` has checked this name") })
+  path = @folder.resolve_inside(name) catch _ { fail io.error(@folder, :changed) }
+  file = io.open(path)
   digest = @digests.get(name) else digest_of(file)
   bytes = file.read_exact(offset, size) else fail file.error(:changed)
   if stamp_of(file.stat()) != stamp { fail file.error(:changed) }
