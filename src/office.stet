@@ -120,16 +120,29 @@ fn overrun(sent: web.SendResult) -> Size {
 }
 
 // Whether the client gave up on a reply of unknown length, without reading up to its limits.
-fn is_garbled(sent: web.SendResult) -> Bool { not is_too_long(sent) and not is_within_limits(sent) }
+fn is_garbled(sent: web.SendResult) -> Bool {
+  claim result == (not is_too_long(sent) and not is_within_limits(sent))
 
-fn is_too_long(sent: web.SendResult) -> Bool {
+  match sent {
+    :response(response) if response.truncated and response.body.size < max_reply_body => {
+      length = response.content_length() else return true
+      length > max_reply_body
+    }
+    :truncated(_, why) =>
+      why is not :ended_early | :unmarked_end | :timed_out | :stalled | :out_of_time
+    :lost(why) => why is not :no_response | :incomplete_request
+    else => false
+  }
+}
+
+spec fn is_too_long(sent: web.SendResult) -> Bool {
   sent is :too_large(_, _)
     or (sent is :response(response) and response.truncated and response.body.size >= max_reply_body)
 }
 
 // Whether there's a reason to think that no more of a reply came than the client may read: it was
 // whole, it said that it was short, none came, or the link or the run ended first.
-fn is_within_limits(sent: web.SendResult) -> Bool {
+spec fn is_within_limits(sent: web.SendResult) -> Bool {
   (sent is :response(response)
       and (not response.truncated
         or (response.content_length() is some(length) and length <= max_reply_body)))

@@ -38,7 +38,12 @@ fn Dispatcher.is_over(self) -> Bool { @schedule.is_over() }
 
 // Returns none if the link should wait.
 fn Dispatcher.next(edit self, link: Link) -> tasks.Next<Work>? {
-  claim if result is some(:ok(work)) { last Schedule.begin(_, link) returned some(work.job) }
+  claim if result is some(:ok(work)) {
+    last Schedule.begin(_, link) returned some(work.job)
+  } else {
+    last Schedule.begin(_, link) returned none
+  }
+
   claim if result is some(:ok(work)) {
     chosen = @schedule.inspections[work.job.inspection]
     work.claim_id == chosen.id
@@ -98,6 +103,12 @@ pub fn upload(
   phone: Office?,
   edit satellite: Satellite?,
 ) -> List<Inspection> {
+  claim before Schedule.new(given, has_phone, budget) {
+    given == old inspections
+      and has_phone == (phone is not none)
+      and budget == ((old satellite)?.left() else 0)
+  }
+
   schedule = Schedule(inspections, phone is not none, satellite?.left() else 0)
   with Board = Dispatcher { schedule } {
     _ = tasks.all(
@@ -117,6 +128,7 @@ spec fn is_outcome_of(work: Work, outcome: Outcome) -> Bool {
 }
 
 fn run_phone(path: Path, phone: Office) {
+  claim before Board.next(link) { link is :phone }
   claim before record(_, work, outcome) {
     if outcome is :answered(_) { is_outcome_of(work, outcome) }
   }
