@@ -15,6 +15,22 @@ SPEC.md is a brief, so these are decided for now, and the owner may want otherwi
   body is counted afterward, as up to 512 KiB more, and the satellite is given up for that run. So
   the allowance can be passed by that one reply, if it comes when little is left. To keep that much
   back for every try would make a small allowance useless.
+- **What about bytes that the HTTP client doesn't show?** A page in one-byte chunks, or one that
+  goes on after its stated end, is counted too low at every retry, and can pass the allowance
+  several times over. Giving up the satellite after a few error pages would bound that, but would
+  also end it in an ordinary outage, so it's retried.
+- **What if one picture always gets a 502, a timeout or a dropped connection?** That looks like a
+  failing link, so it's retried without end, and every claim behind it waits, in later runs too,
+  until it's taken out of claims.json. Moving on after some tries would free them, but an outage
+  would then scatter the bytes over many claims and larger sizes, against rule 4.
+- **Should the office's refusals slow a link down?** They count as its failures, in case the whole
+  office is at fault. So each costs a wait of up to 30 s, and four refused optional pictures in a
+  row keep the larger optional ones from being sent, in every run.
+- **Should a satellite that keeps failing be given up to save the allowance?** It's retried until
+  the allowance is gone, even while the phone works. If it gets errors, as with a mistyped URL, that
+  can take over 10 MB an hour.
+- **Should a run wait for optional pictures?** It does for as long as a Retry-After asks, up to a
+  day each time, even when every claim is ready. `--battery` or Ctrl-C ends it.
 - **May the satellite carry anything that won't make a claim ready?** No. Optional pictures, and
   those of a claim that can't be completed, wait for the phone.
 
@@ -36,7 +52,8 @@ SPEC.md is a brief, so these are decided for now, and the owner may want otherwi
 - A satellite try needs room for its worst case, so up to about 110 KB of the allowance goes unused.
   A try that broke off counts in full, and one that couldn't connect counts 1 to 17 KB.
 - A garbled reply, such as one with invalid headers or chunks, is taken for a broken link. A second
-  in a row counts as 1 MiB, or the rest of the allowance if that's less, and ends the satellite's run.
+  in a row counts as 1 MiB, or the rest of the allowance if that's less, and the satellite is given
+  up for the run.
 - A damaged meter stops the run. If the meter can't be saved, the satellite is given up. If answers
   can't be saved, sending goes on with a warning.
 - With the satellite, its URL and the token may have 2,048 bytes together, as that's what is counted.

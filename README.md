@@ -74,7 +74,8 @@ or always ends. The numbers are those of the rules in NOTES.md.
 - A run starts with every claim and view that was parsed from claims.json, and with no picture that
   isn't listed there with those views and that quality. A picture only starts out accepted if
   answers.jsonl has an accepted line for that claim, file, views, size and date. If the file can no
-  longer be read, the size and date are the line's own.
+  longer be read, the size and date are the line's own, and a line for that same file has to have
+  the quality that claims.json gives it now.
 - The printed report has exactly the ready claims as ready, and every other with exactly its lacking
   views. The exit code after it is 0 if all are ready and 1 if not, or 3 if it couldn't be printed,
   unless a signal ends the run.
@@ -87,9 +88,11 @@ or always ends. The numbers are those of the rules in NOTES.md.
 - Nothing else saves the meter. It's saved durably, never below the count so far, and in a form that
   reads back as the same number.
 - A try counts for more than its reckoned most if its reply was too long, and otherwise only if it
-  was garbled. That try then ends with a fault that says to give the satellite up.
+  was garbled. That try then ends with a fault that says to give the satellite up. Only a reply
+  that's too long can take the count past the allowance.
 
-**Required before optional (3)**
+**Required before optional (3)**, whenever a link asks for a piece. One that's waiting after a
+failure doesn't ask, and that it asks again is only tested.
 - Each view that can still be covered always has a picture that's accepted or required. A picture is
   only required if it can be sent, and some view would have none without it.
 - While a required piece is waiting, the phone is given one, unless it has been given up. It's only
@@ -122,12 +125,14 @@ or always ends. The numbers are those of the rules in NOTES.md.
   and non-ASCII names, many views, the longest token, and a gateway's long and garbled pages.
 - That the chosen set has the fewest bytes. The search is exact for up to nine views, and bounded
   beyond. Which size of an optional photograph is sent, and that it's sent at all.
-- Parsing claims.json and the options, leaving none of the listed pictures out, and the reason that
-  the report gives for each lacking view.
+- Parsing claims.json and the settings, such as which URL is the satellite's. Leaving none of the
+  listed pictures out, telling which files can be read, and the report's reason for a lacking view.
 - That a request has the right bytes, hash, claim and views.
 - How the two links share one schedule: that they never carry the same piece, that the report shows
   the schedule as they left it, the satellite's budget and how much of it is kept back.
-- Retries, setting pictures aside, giving a link up, stopping, and holding the lock.
+- Retries, setting pictures aside and how often they're tried again, telling a link's refusals from
+  a picture's, noticing two garbled replies in a row, giving a link up, stopping, and the lock.
+- That a verdict outlasts its file.
 - That a saved answer reads back as it was written, and that answers and the meter outlast a crash.
   Those are tested under simulated kills, power cuts, disk faults and lost replies. A verdict that
   wasn't saved is asked for again, so a rejected picture's piece can then be sent once more.
@@ -141,7 +146,8 @@ Set it a megabyte below any hard cap, and more on a link that loses many packets
   satellite is given up for that run. If little was left, the report then shows more used than
   allowed. A kill just then leaves it uncounted.
 - A garbled reply's length isn't known. It counts as 20 KiB, unless two come in a row. They then
-  count as 1 MiB or the rest of the allowance, and the satellite is given up for that run.
+  count as 1 MiB or the rest of the allowance, and the satellite is given up for that run. The
+  report doesn't show it if they took more.
 - The program can't see packets that the system sends again, the framing of a long page in chunks of
   a few bytes, or bytes that a gateway sends after the end of its reply. These can add up at every
   try, and the report doesn't show them.
