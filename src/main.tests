@@ -602,3 +602,63 @@ test "names that mean something in a URL reach the office as they are" with scen
     expect Peers.accepted.keys() == [("..", "toit/é, &view=+"), ("..", "..")]
   })
 }
+
+// A line of answers.jsonl about a roof, as earlier releases saved it.
+fn saved_answer(claim_id: Str, file: Str, answer: Str) -> Text {
+  subject = `{"claim_id": "` + claim_id + `", "file": "` + file + `", "shows": ["roof"]}`
+  `{"subject": `
+    + subject
+    + `, "stamp": {"size": 100, "modified": "1799400000000000000"}, "quality": 800, "piece": 0`
+    + ", \"answer\": {answer}\}\n"
+}
+
+test "the state that earlier releases saved still opens" with scenarios {
+  with_tool(() => {
+    (meter, answers) = ("storm/upload-state/satellite.json", "storm/upload-state/answers.jsonl")
+    roof = photo(["roof"], [("a.jpg", 800, 5)])
+    a_lacks = "Not ready: 1\n  A lacks\n    roof at quality"
+    unsent = "{a_lacks} 800: a.jpg has 5 bytes left to send\n"
+    write_claims([entry("A", ["roof"], [roof])])
+    (exit_code, stdout): (Int, Text) = match each(0..6) {
+      0 => {
+        write_file(meter, `{"spent":308237}`)
+        (1, "Ready for review: 0\n{unsent}Satellite bytes used: 308,237\n")
+      }
+      1 => {
+        gone = Photo { shows: ["roof"], sizes: [Rendition { file: "b.jpg", quality: 800 }] }
+        write_claims([entry("A", ["roof"], [roof]), entry("B", ["roof"], [gone])])
+        write_file(answers, saved_answer("B", "b.jpg", `"accepted"`))
+        (1, "Ready for review: 1\n  B\n{unsent}")
+      }
+      2 => {
+        sizes = photo(["roof"], [("a.jpg", 800, 5), ("big.jpg", 1600, 10)])
+        write_claims([entry("A", ["roof"], [sizes])])
+        scenarios.remove_file("storm/a.jpg")
+        write_file(answers, saved_answer("A", "a.jpg", `{"rejected": "too_small"}`))
+        write_file(meter, `{"spent":19580}`)
+        larger = "{a_lacks} 800: big.jpg has 10 bytes left to send\n"
+        (1, "Ready for review: 0\n{larger}Satellite bytes used: 19,580\n")
+      }
+      3 => {
+        write_claims([entry("A", ["roof"], [roof, photo(["yard"], [("o.jpg", 800, 3)])])])
+        scenarios.remove_file("storm/a.jpg")
+        write_file(answers, saved_answer("A", "a.jpg", `"accepted"`))
+        (0, "Ready for review: 1\n  A\nNot ready: 0\n")
+      }
+      4 => {
+        emptied = photo(["roof"], [("a.jpg", 1600, 0)])
+        write_claims([Entry { id: "A", needs: Map.of_pairs([("roof", 1600)]), photos: [emptied] }])
+        write_file(answers, saved_answer("A", "a.jpg", `"accepted"`))
+        (1, "Ready for review: 0\n{a_lacks} 1600: a.jpg can't be read (it's empty)\n")
+      }
+      else => {
+        write_file(meter, `{"spent":`)
+        (2, "")
+      }
+    }
+
+    result = run_command("status storm")
+    expect result.exit_code == exit_code and result.stdout == stdout
+    expect result.stderr.contains("damaged") == (exit_code == 2)
+  })
+}
