@@ -1,6 +1,7 @@
 #!/usr/bin/env python3
 """Compares the satellite's meter with real sockets, for unusual requests and replies."""
 import contextlib
+import itertools
 import json
 import os
 import pathlib
@@ -52,19 +53,24 @@ class Case:
     views: tuple = ("roof",)
     size: int = 100
     path: str = ""
-    reply: Callable = whole  # makes the reply from the office's answer
+    reply: Callable = lambda body, _: whole(body)  # given the office's answer and its turn
     allowance: int = 10_000_000
     exit_code: int = 0
+    least: int = 16_001  # bytes that have to cross, or the case hasn't tried anything
+
+
+def in_turn(*replies):
+    return lambda _, turn: replies[turn % len(replies)]
 
 
 def failing(name, reply):
     """A case whose allowance runs out after a few tries."""
-    return Case(name, reply=lambda _: reply, allowance=120_000, exit_code=1)
+    return Case(name, reply=in_turn(reply), allowance=120_000, exit_code=1)
 
 
-def too_long(name, reply):
-    """A case with room for one such reply, but not for it to be tried again and again."""
-    return Case(name, reply=lambda _: reply, allowance=700_000, exit_code=1)
+def too_long(name, *replies):
+    """A case with room for one such reply, but not for them to come in turn again and again."""
+    return Case(name, reply=in_turn(*replies), size=190_000, allowance=700_000, exit_code=1)
 
 
 CASES = [
@@ -75,9 +81,9 @@ CASES = [
     Case("many views", views=tuple(f"屋根の写真 {n}" for n in range(400))),
     Case("a view that JSON has to escape", views=('"\\' * 1000,)),
     Case("a long URL", path="/" + "{|}" * 600),
-    Case("long headers", reply=lambda body: whole(body, headers=b"via: %s\r\n" % page(3900))),
-    Case("an answer in tiny chunks", reply=lambda body: chunked(body.ljust(1000), 1)),
-    Case("trailers", reply=lambda body: chunked(body, 500, trailers=b"via: %s\r\n" % page(3000))),
+    Case("long headers", reply=lambda body, _: whole(body, headers=b"via: %s\r\n" % page(3900))),
+    Case("an answer in tiny chunks", reply=lambda body, _: chunked(body.ljust(1000), 1)),
+    Case("trailers", reply=lambda body, _: chunked(body, 500, trailers=b"via: %s\r\n" % page(3000))),
     failing("an error page", whole(page(16_000), b"502 Bad Gateway")),
     failing("an error page in chunks", chunked(page(16_000), 40, b"502 Bad Gateway")),
     failing("a sign-in page", whole(page(16_000))),
@@ -89,6 +95,20 @@ CASES = [
     too_long("a long page with no headers", b"<html>\n\n" + page(200_000)),
     too_long("a long error page in broken chunks", unframed(page(200_000), b"502 Bad Gateway")),
     too_long("a long sign-in page in broken chunks", unframed(page(200_000))),
+    too_long("a page in one-byte chunks", chunked(page(16_000), 1, b"502 Bad Gateway")),
+    too_long(
+        "a long page that's garbled every other time",
+        unframed(page(200_000), b"502 Bad Gateway"),
+        whole(page(100), b"502 Bad Gateway"),
+    ),
+    Case(
+        "a long page on a small allowance",
+        size=190_000,
+        reply=in_turn(whole(page(200_000), b"502 Bad Gateway")),
+        allowance=120_000,
+        exit_code=1,
+        least=0,
+    ),
 ]
 
 
@@ -102,26 +122,27 @@ def make_certificate():
     )
 
 
-def serve(connection, case, scheme):
+def serve(connection, case, scheme, turns):
     with contextlib.suppress(OSError):
         if scheme == "https":
             context = ssl.SSLContext(ssl.PROTOCOL_TLS_SERVER)
             context.load_cert_chain("cert.pem", "key.pem")
             connection = context.wrap_socket(connection, server_side=True)
         with connection, connection.makefile("rb") as stream:
-            while head := b"".join(iter(lambda: stream.readline().rstrip(), b"")):
-                stream.read(case.size)
+            while head := b" ".join(iter(lambda: stream.readline().rstrip(), b"")):
+                stream.read(int(re.search(rb"(?i)content-length: (\d+)", head)[1]))
                 digest = re.search(rb"/pictures/(\w+)", head)[1].decode()
                 answer = json.dumps({"picture": digest, "status": "accepted"})
-                connection.sendall(case.reply(answer.encode()))
+                connection.sendall(case.reply(answer.encode(), next(turns)))
 
 
 def start_office(case, scheme):
     listener = socket.create_server(("127.0.0.1", 0))
+    turns = itertools.count()
 
     def accept():
         while True:
-            arguments = (listener.accept()[0], case, scheme)
+            arguments = (listener.accept()[0], case, scheme, turns)
             threading.Thread(target=serve, args=arguments, daemon=True).start()
 
     threading.Thread(target=accept, daemon=True).start()
@@ -159,7 +180,7 @@ def check(case, scheme):
 
     counted = int(re.search(r"bytes used: ([\d,]+)", run.stdout)[1].replace(",", ""))
     summary = f"{case.name} by {scheme}: {link.carried:,} carried, {counted:,} counted"
-    assert 16_000 < link.carried * PACKET_HEADERS <= counted <= case.allowance, summary
+    assert case.least <= link.carried * PACKET_HEADERS <= counted <= case.allowance, summary
     return summary
 
 
