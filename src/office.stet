@@ -106,6 +106,9 @@ fn bytes_taken(piece: Piece, sent: web.SendResult, has_body_begun: Bool) -> Size
 fn overrun(sent: web.SendResult) -> Size {
   claim (result > 0) == is_too_long(sent)
 
+  // A reply only counts for less than the most if there's a reason to think that it was less.
+  claim result >= cost.max_overrun or is_no_longer(sent, max_reply_head + max_reply_body + result)
+
   match sent {
     :too_large(_, _) => cost.max_overrun
     :response(response) if response.truncated and response.body.size >= max_reply_body => {
@@ -132,6 +135,23 @@ fn is_garbled(sent: web.SendResult) -> Bool {
       why is not :ended_early | :unmarked_end | :timed_out | :stalled | :out_of_time
     :lost(why) => why is not :no_response | :incomplete_request
     else => false
+  }
+}
+
+// Whether it's known that no more than this came: there was no reply, it was read to its end, or it
+// stated its length.
+spec fn is_no_longer(sent: web.SendResult, bytes: Int) -> Bool {
+  :response(response) = sent
+    else return sent is :not_sent(_) | :invalid(_) | :timed_out | :canceled(none)
+      or sent is :lost(:no_response | :incomplete_request)
+
+  unframed = response.headers.head.size + response.trailers.head.size
+  if response.headers.has("transfer-encoding") {
+    not response.truncated and unframed + cost.in_chunks(response.body.size) <= bytes
+  } else if response.truncated {
+    response.content_length() is some(length) and max_reply_head + length <= bytes
+  } else {
+    unframed + response.body.size <= bytes
   }
 }
 

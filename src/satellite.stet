@@ -17,6 +17,8 @@ pub unique type Satellite {
   claim every method {
     @state == old @state and @allowance == old @allowance and @spent >= old @spent
   }
+  // The second rule: nothing that a gateway replies takes the count past the allowance.
+  claim every method { @spent <= max(old @spent, @allowance) }
 
 data Meter { spent: Size }
 Meter is Json { is_saved = true }

@@ -28,9 +28,9 @@ def whole(body, status=b"200 OK", headers=b""):
     return b"HTTP/1.1 %s\r\n%scontent-length: %d\r\n\r\n%s" % (status, headers, len(body), body)
 
 
-def chunked(body, step, status=b"200 OK", trailers=b""):
+def chunked(body, step, status=b"200 OK", trailers=b"", extension=b""):
     chunks = [body[at : at + step] for at in range(0, len(body), step)]
-    framed = b"".join(b"%x\r\n%s\r\n" % (len(chunk), chunk) for chunk in chunks)
+    framed = b"".join(b"%x%s\r\n%s\r\n" % (len(chunk), extension, chunk) for chunk in chunks)
     return b"HTTP/1.1 %s\r\ntransfer-encoding: chunked\r\n\r\n%s0\r\n%s\r\n" % (
         status, framed, trailers
     )
@@ -110,6 +110,12 @@ CASES = [
         least=0,
     ),
 ]
+
+# Chunks can be padded. These are the most that the client reads to the end, and a byte more.
+for size, step, most in [(120, 120, 16_380), (1000, 1, 30), (16_000, 100, 312), (16_000, 1, 15)]:
+    for padding in [most, most + 1]:
+        reply = chunked(page(size), step, b"502 Bad Gateway", extension=b";" + b"x" * padding)
+        CASES.append(too_long(f"{size} bytes in chunks of {step}, padded by {padding}", reply))
 
 
 def make_certificate():
