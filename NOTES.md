@@ -10,15 +10,9 @@ SPEC.md is a brief, so these are decided for now, and the owner may want otherwi
   as the pixels along the long edge. The program doesn't open pictures, or make smaller ones.
 - **Which bytes does the satellite's provider bill?** The program counts both directions, with a
   margin for headers, TLS and packets. It can't see the packets that the system sends again.
-- **What if a gateway sends a long page by satellite?** Rule 2 can't be kept against it, as the
-  bytes are billed before the program can hang up. A reply with over 4 KiB of headers or 16 KiB of
-  body is counted afterward, as up to 512 KiB more, and the satellite is given up for that run. So
-  the allowance can be passed by that one reply, if it comes when little is left. To keep that much
-  back for every try would make a small allowance useless.
-- **What about bytes that the HTTP client doesn't show?** A page in one-byte chunks, or one that
-  goes on after its stated end, is counted too low at every retry, and can pass the allowance
-  several times over. Giving up the satellite after a few error pages would bound that, but would
-  also end it in an ordinary outage, so it's retried.
+- **Does the office answer in chunks?** The HTTP client doesn't show their framing, so a chunked
+  reply counts as 21 times its body and 16 KiB more, which is the most that it could have been. If
+  the office's own answers are chunked, that adds about a quarter to each full piece.
 - **What if one picture always gets a 502, a timeout or a dropped connection?** That looks like a
   failing link, so it's retried without end, and every claim behind it waits, in later runs too,
   until it's taken out of claims.json. Moving on after some tries would free them, but an outage
@@ -49,11 +43,12 @@ SPEC.md is a brief, so these are decided for now, and the owner may want otherwi
   after all that can, and what can be covered of them is still sent before optional pictures.
 - The satellite works on the nearest claim even if the allowance won't finish it, since the phone or
   a later run can do the rest.
-- A satellite try needs room for its worst case, so up to about 110 KB of the allowance goes unused.
-  A try that broke off counts in full, and one that couldn't connect counts 1 to 17 KB.
-- A garbled reply, such as one with invalid headers or chunks, is taken for a broken link. A second
-  in a row counts as 1 MiB, or the rest of the allowance if that's less, and the satellite is given
-  up for the run.
+- A satellite try needs room for its worst case, and for 512 KiB of excess reply with its packets.
+  So 570 to 680 KB of the allowance goes unused, and a smaller allowance sends nothing. A try that
+  broke off counts in full, and one that couldn't connect counts 1 to 17 KB.
+- A long or chunked reply counts as the most that it could have been, within that room. One that's
+  garbled or breaks off counts as all of the room, unless its length is known. The satellite is then
+  given up for the run.
 - A damaged meter stops the run. If the meter can't be saved, the satellite is given up. If answers
   can't be saved, sending goes on with a warning.
 - With the satellite, its URL and the token may have 2,048 bytes together, as that's what is counted.

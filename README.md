@@ -84,12 +84,12 @@ or always ends. The numbers are those of the rules in NOTES.md.
 - A run's count starts from the total in satellite.json, or from 0 only if that file is missing.
   `send` reads it once, after locking the folder.
 - Before each satellite try, the count plus the most that the try is reckoned to take is saved, and
-  that total is within the allowance. Afterward, what's saved is the count with the try's own added.
+  that total leaves room in the allowance for 512 KiB of excess reply. Afterward, what's saved is the count with the try's own added.
 - Nothing else saves the meter. It's saved durably, never below the count so far, and in a form that
   reads back as the same number.
-- A try counts for more than its reckoned most if its reply was too long, and otherwise only if it
-  was garbled. That try then ends with a fault that says to give the satellite up. Only a reply
-  that's too long can take the count past the allowance.
+- Whatever is replied, the count never passes the allowance, unless that was lowered below it.
+- A reply counts as the whole 512 KiB of excess, unless none came, it was read to its end or it
+  stated its length. It then counts any excess that it could have had, up to that much.
 
 **Required before optional (3)**, whenever a link asks for a piece. One that's waiting after a
 failure doesn't ask, and that it asks again is only tested.
@@ -122,7 +122,8 @@ failure doesn't ask, and that it asks again is only tested.
 
 - That the reckoning is above the real bytes. It covers both directions, with margins for headers,
   TLS and packets. Scripts compare it with what crosses real sockets by http and https, with long
-  and non-ASCII names, many views, the longest token, and a gateway's long and garbled pages.
+  and non-ASCII names, many views, the longest token, and a gateway's long, garbled and
+  chunked pages.
 - That the chosen set has the fewest bytes. The search is exact for up to nine views, and bounded
   beyond. Which size of an optional photograph is sent, and that it's sent at all.
 - Parsing claims.json and the settings, such as which URL is the satellite's. Leaving none of the
@@ -131,7 +132,7 @@ failure doesn't ask, and that it asks again is only tested.
 - How the two links share one schedule: that they never carry the same piece, that the report shows
   the schedule as they left it, the satellite's budget and how much of it is kept back.
 - Retries, setting pictures aside and how often they're tried again, telling a link's refusals from
-  a picture's, noticing two garbled replies in a row, giving a link up, stopping, and the lock.
+  a picture's, giving a link up, stopping, and the lock.
 - That a verdict outlasts its file.
 - That a saved answer reads back as it was written, and that answers and the meter outlast a crash.
   Those are tested under simulated kills, power cuts, disk faults and lost replies. A verdict that
@@ -141,13 +142,9 @@ failure doesn't ask, and that it asks again is only tested.
 
 Set it a megabyte below any hard cap, and more on a link that loses many packets.
 
-- A reply that's too long, with over 16 KiB of body or 4 KiB of headers, can only be counted once it
-  has come. What wasn't read counts as 512 KiB, or less if the reply stated its length, and the
-  satellite is given up for that run. If little was left, the report then shows more used than
-  allowed. A kill just then leaves it uncounted.
-- A garbled reply's length isn't known. It counts as 20 KiB, unless two come in a row. They then
-  count as 1 MiB or the rest of the allowance, and the satellite is given up for that run. The
-  report doesn't show it if they took more.
-- The program can't see packets that the system sends again, the framing of a long page in chunks of
-  a few bytes, or bytes that a gateway sends after the end of its reply. These can add up at every
-  try, and the report doesn't show them.
+The report doesn't show any of these:
+- Packets that the system sends again, bytes that a gateway sends after the stated end of its reply,
+  and up to 4 KiB of interim (1xx) replies before it. These can add up at every try.
+- A reply with more than 512 KiB of excess, beyond the 4 KiB of headers and 16 KiB of body that the
+  program reads before it hangs up.
+- The excess of a long reply, if the program is killed or its disk fails before that has been saved.

@@ -6,10 +6,14 @@ import ./picture { Label }
 // The longest reply that's read. The office's own is tiny, but a gateway may send an error page.
 pub const max_reply_head = 4096
 pub const max_reply_body = 16_384
+pub const max_reply = max_reply_head + max_reply_body
 
 // The client hangs up on a longer or a garbled reply, but what's on its way still crosses the link.
 // TCP keeps that within the laptop's receive buffer, which starts at about a quarter of this.
 pub const max_overrun = 524_288
+
+// What a satellite try needs to have left over, in case its reply overruns.
+pub const overrun_room = in_packets(max_overrun)
 
 // The link's URL and the token together.
 pub const max_settings_bytes = 2048
@@ -33,9 +37,9 @@ pub fn request_head(claim_id: Str, label: Label) -> Size {
     + 3 * (claim_id.size + label.file.size + json.encode(label.shows).size)
 }
 
-// The client doesn't say how a body was split into chunks. At worst, each byte had its own, with a
-// length and two line ends.
-pub fn in_chunks(body: Size) -> Size { 6 * (body + 1) }
+// The client doesn't say how a body was split into chunks. At worst, each byte had its own, with as
+// much framing and padding as the client puts up with. test/metered_bytes.py tries those edges.
+pub fn in_chunks(body: Size) -> Size { 21 * (body + 1) + 16_384 }
 
 pub fn exchange(request: Size, reply: Size, is_new_connection: Bool) -> Size {
   in_packets(request + reply) + if is_new_connection { connecting + handshake } else { 0 }
@@ -43,5 +47,5 @@ pub fn exchange(request: Size, reply: Size, is_new_connection: Bool) -> Size {
 
 // The most that a try can take, however it ends, unless its reply is past the limits.
 pub fn at_most(claim_id: Str, label: Label, piece_size: Size) -> Size {
-  exchange(request_head(claim_id, label) + piece_size, max_reply_head + max_reply_body, true)
+  exchange(request_head(claim_id, label) + piece_size, max_reply, true)
 }

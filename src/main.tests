@@ -294,6 +294,9 @@ fn send_by_both(allowance: Int) -> Text {
   "SATELLITE_URL={peer_address("satellite")} {send_storm} --allowance {allowance}"
 }
 
+// What a satellite try needs beyond its own bytes: 512 KiB of reply, and a twelfth for its packets.
+const room = 567_979
+
 // Counts every request that reached the office by satellite, whether or not it was answered.
 fn satellite_bytes() -> Int {
   scenarios.Checkpoint {}.outgoing_calls("")
@@ -320,12 +323,12 @@ test "the satellite stops at the allowance, which all runs share" with scenarios
   with_tool(() => {
     write_two_claims()
     for _ in 0..3 {
-      result = run_command("PHONE_URL= {send_by_both(100_000)}")
+      result = run_command("PHONE_URL= {send_by_both(room + 100_000)}")
       expect result.exit_code == 1 and result.stdout.starts_with("Ready for review: 1\n  B\n")
-      expect result.stdout.ends_with(" of 100,000\n") and Peers.calls == [("satellite", "door")]
+      expect result.stdout.ends_with(" of 667,979\n") and Peers.calls == [("satellite", "door")]
     }
 
-    expect run_command("PHONE_URL= {send_by_both(200_000)}").exit_code == 0
+    expect run_command("PHONE_URL= {send_by_both(room + 200_000)}").exit_code == 0
     expect run_command("status storm").stdout.contains("Satellite bytes used: 1")
   })
 }
@@ -352,7 +355,7 @@ test "retries use up the allowance too" with scenarios {
   with_tool(() => {
     write_claims([entry("A", ["roof"], [photo(["roof"], [("roof", 800, 60_000)])])])
     set_peer("satellite", each(:drop, :stall, :status(503)))
-    expect run_command("PHONE_URL= {send_by_both(400_000)}").exit_code == 1
+    expect run_command("PHONE_URL= {send_by_both(room + 400_000)}").exit_code == 1
     expect 180_000 < satellite_bytes() <= 400_000
   })
 }
@@ -380,25 +383,30 @@ test "a page that's too long is counted, and the satellite is left to the phone"
   })
 }
 
-test "a reply that's cut short once costs the satellite only that try" with scenarios {
+test "a garbled reply counts as all the room that was kept for it" with scenarios {
   with_tool(() => {
     write_two_claims()
     result = simulate(
       replay: "cut_short(satellite_reply, 1)",
-      () => run_command("PHONE_URL= {send_by_both(300_000)}"),
+      () => run_command("PHONE_URL= {send_by_both(700_000)}"),
     )
-    expect result.exit_code == 0 and result.stderr.contains("the satellite is working again")
+    expect result.exit_code == 1 and room + satellite_bytes() <= saved_meter() <= 700_000
   })
 }
 
-test "two garbled replies in a row use up the allowance, and no more" with scenarios {
+test "the room for a long reply is needed, but isn't counted as used, even after a kill"
+    with scenarios {
   with_tool(() => {
     write_two_claims()
-    result = simulate(
-      replay: "cut_short(satellite_reply, 1), cut_short(satellite_reply, 2)",
-      () => run_command("PHONE_URL= {send_by_both(300_000)}"),
-    )
-    expect result.stderr.contains("giving up on the satellite") and saved_meter() == 300_000
+    expect run_command("PHONE_URL= {send_by_both(room)}").exit_code == 1
+    expect Peers.calls.is_empty() and saved_meter() == 0
+
+    set_peer("satellite", :stall)
+    process = start_command("PHONE_URL= {send_by_both(700_000)}")
+    wait(5s)
+    process.signal(:kill)
+    wait(1s)
+    expect 0 < satellite_bytes() <= saved_meter() < 40_000
   })
 }
 
@@ -406,7 +414,7 @@ test "the satellite takes over from a phone that's dead" with scenarios {
   with_tool(() => {
     write_claims([entry("A", ["roof"], [photo(["roof"], [("roof", 800, 140_000)])])])
     set_peer("phone", each(:down, :stall, :status(403)))
-    expect run_command(send_by_both(400_000)).exit_code == 0
+    expect run_command(send_by_both(room + 400_000)).exit_code == 0
   })
 }
 
@@ -454,12 +462,12 @@ test "nothing goes by satellite unless it can be counted" with scenarios {
   with_tool(() => {
     write_two_claims()
     write_file("storm/upload-state/satellite.json", "\{\"spe")
-    expect run_command(send_by_both(400_000)).stderr.contains("satellite.json is damaged")
+    expect run_command(send_by_both(room + 400_000)).stderr.contains("satellite.json is damaged")
 
     write_file("storm/upload-state/satellite.json", `{"spent":0}`)
     write_file("storm/upload-state/lock", "")
     set_disk_fault(:full)
-    expect run_command(send_by_both(400_000)).exit_code == 0 and satellite_bytes() == 0
+    expect run_command(send_by_both(room + 400_000)).exit_code == 0 and satellite_bytes() == 0
   })
 }
 
@@ -508,7 +516,7 @@ test "the battery also ends the wait for a link that's down" with scenarios {
     write_two_claims()
     set_peer("phone", each(:down, :stall))
     set_peer("satellite", :down)
-    expect start_command("{send_by_both(400_000)} --battery 5m").wait_for_exit(301s) == 1
+    expect start_command("{send_by_both(room + 400_000)} --battery 5m").wait_for_exit(301s) == 1
   })
 }
 
@@ -552,10 +560,12 @@ test "whatever fails, the report is honest, the allowance holds and the next run
   set_time_limit(120s)
   with_tool(() => {
     write_two_claims()
-    expect_honest(simulate(() => run_command("{send_by_both(250_000)} --battery 10m")).stdout)
+    expect_honest(
+      simulate(() => run_command("{send_by_both(room + 250_000)} --battery 10m")).stdout
+    )
     expect_honest(run_command("status storm").stdout)
 
-    result = run_command(send_by_both(250_000))
+    result = run_command(send_by_both(room + 250_000))
     expect result.stdout.starts_with(both_ready) and satellite_bytes() <= 250_000
     expect_honest(result.stdout)
   })
@@ -565,9 +575,9 @@ test "whatever fails, the meter is never below what the satellite has carried" w
   set_time_limit(120s)
   with_tool(() => {
     write_two_claims()
-    _ = simulate(() => run_command("PHONE_URL= {send_by_both(200_000)} --battery 10m"))
+    _ = simulate(() => run_command("PHONE_URL= {send_by_both(room + 200_000)} --battery 10m"))
     scenarios.power_loss()
-    expect satellite_bytes() <= saved_meter() <= 200_000
+    expect satellite_bytes() <= saved_meter() <= room + 200_000
   })
 }
 
@@ -576,7 +586,7 @@ test "two flaky links still get every claim through" with scenarios {
   with_tool(() => {
     write_two_claims()
     for link in ["phone", "satellite"] { set_peer(link, :flaky(30), optional: true) }
-    result = simulate(only: [], () => run_command(send_by_both(300_000)))
+    result = simulate(only: [], () => run_command(send_by_both(room + 300_000)))
     expect result.stdout.starts_with(both_ready) and satellite_bytes() <= 300_000
   })
 }
@@ -585,7 +595,7 @@ test "optional pictures don't keep it waiting for a dead phone" with scenarios {
   with_tool(() => {
     write_two_claims()
     set_peer("phone", :down)
-    process = start_command(send_by_both(400_000))
+    process = start_command(send_by_both(room + 400_000))
     expect process.wait_for_exit(5m) == 0 and not Peers.judged.has("street")
     expect process.stderr().ends_with("leaving the optional pictures for a later run\n")
   })

@@ -3,7 +3,7 @@ import json { Json }
 import settings
 import streams
 import web
-import ./cost { max_reply_body, max_reply_head }
+import ./cost { max_reply, max_reply_body, max_reply_head }
 import ./picture { Answer, Label, Outcome }
 
 // The office, as it's reached over one link.
@@ -37,7 +37,7 @@ pub data Piece {
 // Why a link should wait before its next try, or give up if the fault is `lasting`.
 pub data Fault { message: Text, is_lasting: Bool = false, wait: Duration = 0s }
 
-pub data Attempt { outcome: Outcome, fault: Fault? = none, is_garbled: Bool = false }
+pub data Attempt { outcome: Outcome, fault: Fault? = none }
 
 table Word  | answer: Answer {
   stored    | :stored
@@ -51,15 +51,14 @@ data Reply is Json { picture: Text, status: Word }
 pub fn Piece.most_bytes(self) -> Size { cost.at_most(@claim_id, @label, @bytes.size) }
 
 // Makes one try. Also returns the bytes that it took on the link, or the most that it may have.
-// There's no telling how long a garbled reply was, so the caller says how much to add for one.
-pub fn Office.send(self, piece: Piece, if_garbled: Size = 0) -> (Attempt, Size) {
+pub fn Office.send(self, piece: Piece) -> (Attempt, Size) {
+  claim result.1 <= piece.most_bytes() + cost.overrun_room
   claim last overrun(reply) returned extra
-    and if is_too_long(reply) {
-      result.1 >= piece.most_bytes() + extra and extra > 0 and not result.0.is_garbled
-    } else if is_within_limits(reply) {
-      result.1 <= piece.most_bytes() and not result.0.is_garbled
+    and (extra > 0) == not is_no_longer(reply, max_reply)
+    and if extra > 0 {
+      result.1 >= piece.most_bytes() + extra
     } else {
-      result.1 == piece.most_bytes() + if_garbled and result.0.is_garbled
+      result.1 <= piece.most_bytes()
     }
 
   claim last interpret(_, named, _) returned meaning
@@ -84,9 +83,8 @@ pub fn Office.send(self, piece: Piece, if_garbled: Size = 0) -> (Attempt, Size) 
       streams.next_from(bytes, edit at)
     },
   )
-  attempt = Attempt { ..interpret(sent, digest, Clock.now()), is_garbled: is_garbled(sent) }
   taken = bytes_taken(piece, sent, has_body_begun) + cost.in_packets(overrun(sent))
-  (attempt, if attempt.is_garbled { taken + if_garbled } else { taken })
+  (interpret(sent, digest, Clock.now()), taken)
 }
 
 // A try that broke off counts in full, since there's no telling how much of it got out.
@@ -95,46 +93,30 @@ fn bytes_taken(piece: Piece, sent: web.SendResult, has_body_begun: Bool) -> Size
   match sent {
     :not_sent(:refused(_) | :denied) if not has_body_begun => cost.connecting
     :not_sent(_) if not has_body_begun => cost.exchange(head, 0, true)
-    :response(response) if reply_size(response) is some(reply) => {
+    :response(response)
+        if not response.truncated
+          and reply_size(response) is some(reply)
+          and reply <= max_reply => {
       cost.exchange(head + piece.bytes.size, reply, not response.timing.reused_connection)
     }
     else => piece.most_bytes()
   }
 }
 
-// The bytes that may have crossed the link after the client stopped reading a reply.
+// The bytes of reply that may have crossed the link beyond those that every try pays for.
 fn overrun(sent: web.SendResult) -> Size {
-  claim (result > 0) == is_too_long(sent)
+  claim result <= cost.max_overrun and (result > 0) == not is_no_longer(sent, max_reply)
 
   // A reply only counts for less than the most if there's a reason to think that it was less.
-  claim result >= cost.max_overrun or is_no_longer(sent, max_reply_head + max_reply_body + result)
+  claim result == cost.max_overrun or is_no_longer(sent, max_reply + result)
 
   match sent {
-    :too_large(_, _) => cost.max_overrun
-    :response(response) if response.truncated and response.body.size >= max_reply_body => {
-      if response.content_length() is some(length) and length > max_reply_body {
-        min(length - max_reply_body, cost.max_overrun)
-      } else {
-        cost.max_overrun
-      }
+    :not_sent(_) | :invalid(_) | :timed_out | :canceled(none) => 0
+    :lost(:no_response | :incomplete_request) => 0
+    :response(response) if reply_size(response) is some(size) => {
+      (size - max_reply).clamp(0, cost.max_overrun)
     }
-    else => 0
-  }
-}
-
-// Whether the client gave up on a reply of unknown length, without reading up to its limits.
-fn is_garbled(sent: web.SendResult) -> Bool {
-  claim result == (not is_too_long(sent) and not is_within_limits(sent))
-
-  match sent {
-    :response(response) if response.truncated and response.body.size < max_reply_body => {
-      length = response.content_length() else return true
-      length > max_reply_body
-    }
-    :truncated(_, why) =>
-      why is not :ended_early | :unmarked_end | :timed_out | :stalled | :out_of_time
-    :lost(why) => why is not :no_response | :incomplete_request
-    else => false
+    else => cost.max_overrun
   }
 }
 
@@ -155,29 +137,16 @@ spec fn is_no_longer(sent: web.SendResult, bytes: Int) -> Bool {
   }
 }
 
-spec fn is_too_long(sent: web.SendResult) -> Bool {
-  sent is :too_large(_, _)
-    or (sent is :response(response) and response.truncated and response.body.size >= max_reply_body)
-}
-
-// Whether there's a reason to think that no more of a reply came than the client may read: it was
-// whole, it said that it was short, none came, or the link or the run ended first.
-spec fn is_within_limits(sent: web.SendResult) -> Bool {
-  (sent is :response(response)
-      and (not response.truncated
-        or (response.content_length() is some(length) and length <= max_reply_body)))
-    or sent is :not_sent(_) | :invalid(_) | :lost(:no_response | :incomplete_request)
-    or sent is :timed_out
-      | :canceled(_)
-      | :truncated(_, :ended_early | :unmarked_end | :timed_out | :stalled | :out_of_time)
-}
-
-// Returns none unless the reply was read to its end, and was within the limits.
-fn reply_size(response: web.Response) -> Size? {
+// The most that a reply can have had. Returns none if it wasn't read to its end, and didn't say.
+fn reply_size(response: web.Response) -> Int? {
   is_chunked = response.headers.has("transfer-encoding")
+  if response.truncated {
+    if is_chunked { return none }
+    return (try response.content_length()).checked_add(max_reply_head)
+  }
+
   body = if is_chunked { cost.in_chunks(response.body.size) } else { response.body.size }
-  size = response.headers.head.size + body + response.trailers.head.size
-  if response.truncated or size > max_reply_head + max_reply_body { none } else { size }
+  response.headers.head.size + body + response.trailers.head.size
 }
 
 fn interpret(sent: web.SendResult, digest: Str, now: Moment) -> Attempt {

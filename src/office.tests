@@ -54,36 +54,43 @@ test "an answered try counts its body and its reply, and a handshake if it had o
 test "a chunked reply counts its framing and its trailers" {
   headers = web.Headers.of([("Transfer-Encoding", "chunked")])
   chunked = web.Response { status: 200, headers, body: List.filled(100, u8(' ')) }
-  expect reply_size(chunked) == headers.head.size + 606
+  expect reply_size(chunked) == headers.head.size + 18_505
 
   trailers = web.Headers.of([("via", "gateway")])
   expect reply_size(web.Response { ..chunked, trailers })
-    == headers.head.size + 606 + trailers.head.size
+    == headers.head.size + 18_505 + trailers.head.size
+
+  long = web.Response { ..chunked, body: List.filled(16_000, u8(' ')) }
+  expect overrun(:response(long)) == headers.head.size + 352_405 - 20_480
 }
 
 test "what's left of a reply that's too long is counted, as far as it could have come" {
   cut = web.Response { status: 502, truncated: true, body: List.filled(16_384, u8(' ')) }
-  (length, expected) = each(("16385", 1), ("200000", 183_616), ("9000000000", 524_288))
+  (length, expected) = each(
+    ("16385", 1),
+    ("200000", 183_616),
+    ("9000000000", 524_288),
+    ("9223372036854775807", 524_288),
+  )
   headers = web.Headers.of([("content-length", length)])
   expect overrun(:response(web.Response { ..cut, headers })) == expected
   expect overrun(each(:response(cut), :too_large(502, :headers))) == 524_288
-
-  // This one only broke off.
-  expect overrun(:response(web.Response { status: 502, truncated: true })) == 0
 }
 
-test "a garbled reply is told from a link that merely breaks" {
+test "a reply of unknown length counts in full, unlike a link that merely breaks" {
   broken = web.Response { status: 502, truncated: true }
-  garbled: web.SendResult = each(
+  both = web.Headers.of([("content-length", "5"), ("transfer-encoding", "chunked")])
+  unknown: web.SendResult = each(
     :response(broken),
+    :response(web.Response { ..broken, headers: both }),
     :truncated(200, :bad_framing),
+    :truncated(200, :ended_early),
+    :canceled(502),
     :lost(:bad_headers),
     :lost(:early_success(200)),
   )
-  expect is_garbled(garbled)
+  expect overrun(unknown) == 524_288
 
   short = web.Response { ..broken, headers: web.Headers.of([("content-length", "16384")]) }
-  expect not is_garbled(
-    each(:response(short), :truncated(200, :ended_early), :lost(:no_response), :timed_out)
-  )
+  expect overrun(each(:response(short), :lost(:no_response), :timed_out, :canceled(none))) == 0
 }

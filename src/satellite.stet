@@ -5,14 +5,13 @@ import json { Json }
 import ./cost
 import ./office { Attempt, Fault, Office, Piece }
 
-// `spent` includes earlier runs. It's above `allowance` only if that has since been lowered, or if
-// a reply overran when little was left. It can't be copied, as each copy could spend the rest.
+// `spent` includes earlier runs. It's above `allowance` only if that has since been lowered. It
+// can't be copied, as each copy could spend the rest.
 pub unique type Satellite {
   office: Office,
   state: Path,
   pub readonly allowance: Size,
   pub readonly spent: Size,
-  was_last_garbled: Bool = false,
 }
   claim every method {
     @state == old @state and @allowance == old @allowance and @spent >= old @spent
@@ -69,49 +68,40 @@ pub fn Satellite.new(take office: Office, take state: Path, allowance: Size) -> 
   Satellite { office, state, allowance, spent }
 }
 
-pub fn Satellite.left(self) -> Size { max(@allowance - @spent, 0) }
-
-// A link that breaks can garble a reply, so one is let off. Two in a row are taken for long pages,
-// but as that's a guess, it only uses up what's left of the allowance.
-fn Satellite.charge_if_garbled(self, piece: Piece) -> Size {
-  require piece.most_bytes() <= @left()
-
-  if @was_last_garbled { min(2 * cost.max_overrun, @left() - piece.most_bytes()) } else { 0 }
-}
+// The most that the next try may be reckoned to take.
+pub fn Satellite.budget(self) -> Size { max(@allowance - @spent - cost.overrun_room, 0) }
 
 // Pays the most that the try could take, makes it, and then takes back what it didn't use. So the
 // meter is never too low, even if the battery dies in between.
 //
-// Nothing can keep a gateway from sending more than was paid for. That's counted afterward, and
-// the link is given up, since every retry would be likely to do the same.
+// Nothing can keep a gateway from sending more than was paid for, so there has to be room for that
+// too. It's counted afterward, and the link is given up.
 pub fn Satellite.send(edit self, piece: Piece) -> Attempt {
-  require piece.most_bytes() <= @allowance - @spent
-  claim before Office.send(_, sent, _) {
+  require piece.most_bytes() + cost.overrun_room <= @allowance - @spent
+  claim before Office.send(_, sent) {
     last save_meter(old @state, total) returned _
       and total == old @spent + sent.most_bytes()
-      and total <= old @allowance
+      and total + cost.overrun_room <= old @allowance
   }
 
   claim before save_meter(state, total) { state == old @state and total >= old @spent }
   claim Office.send.calls.size <= 1
   claim Office.send called or @spent == old @spent
-  claim every Office.send(_, _, _) returned tried { @spent == old @spent + tried.1 }
-  claim every Office.send(_, _, _) returned tried {
+  claim every Office.send(_, _) returned tried { @spent == old @spent + tried.1 }
+  claim every Office.send(_, _) returned tried {
     every save_meter(_, total) returned _ { total >= old @spent + min(tried.1, piece.most_bytes()) }
   }
 
-  claim after Office.send(_, _, _) returned tried {
+  claim after Office.send(_, _) returned tried {
     save_meter called and every save_meter(_, total) returned _ { total == old @spent + tried.1 }
   }
 
-  claim @spent <= @allowance
-    or any Office.send(_, _, _) returned tried {
-      tried.1 > piece.most_bytes() and not tried.0.is_garbled
-    }
-
-  claim every Office.send(_, _, _) returned tried {
+  claim @spent <= @allowance and every save_meter(_, total) returned _ { total <= @allowance }
+  claim every Office.send(_, _) returned tried {
     result.outcome == tried.0.outcome
-      and if tried.1 > piece.most_bytes() { result.fault is some(fault) and fault.is_lasting }
+      and if tried.1 > piece.most_bytes() and tried.0.fault is not none {
+        result.fault is some(fault) and fault.is_lasting
+      }
   }
 
   save_meter(@state, @spent + piece.most_bytes()) catch e {
@@ -119,13 +109,12 @@ pub fn Satellite.send(edit self, piece: Piece) -> Attempt {
     return Attempt { outcome: :lost, fault: Fault { message, is_lasting: true } }
   }
 
-  (attempt, taken) = @office.send(piece, @charge_if_garbled(piece))
+  (attempt, taken) = @office.send(piece)
   @spent += taken
-  @was_last_garbled = attempt.is_garbled
 
   // If this fails, the meter stays at what was paid, which is too high unless the reply overran.
   as_cleanup(() => save_meter(@state, @spent)) catch _ {}
-  if taken <= piece.most_bytes() { return attempt }
+  if taken <= piece.most_bytes() or attempt.fault is none { return attempt }
   message = "a reply was too long or too garbled for its bytes to be kept within the allowance"
   Attempt { ..attempt, fault: Fault { message, is_lasting: true } }
 }

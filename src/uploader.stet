@@ -106,10 +106,10 @@ pub fn upload(
   claim before Schedule.new(given, has_phone, budget) {
     given == old inspections
       and has_phone == (phone is not none)
-      and budget == ((old satellite)?.left() else 0)
+      and budget == ((old satellite)?.budget() else 0)
   }
 
-  schedule = Schedule(inspections, phone is not none, satellite?.left() else 0)
+  schedule = Schedule(inspections, phone is not none, satellite?.budget() else 0)
   with Board = Dispatcher { schedule } {
     _ = tasks.all(
       () => if edit satellite is some(link) { run_satellite(path, edit link) },
@@ -121,7 +121,7 @@ pub fn upload(
 
 // Whether the latest try was at a piece of this work's picture, and ended in this way.
 spec fn is_outcome_of(work: Work, outcome: Outcome) -> Bool {
-  last Office.send(_, piece, _) returned tried
+  last Office.send(_, piece) returned tried
     and tried.0.outcome == outcome
     and piece.claim_id == work.claim_id
     and piece.label == work.label
@@ -145,7 +145,7 @@ fn run_satellite(path: Path, edit satellite: Satellite) {
   run_link(path, :satellite, piece => {
     // allow(slow-guard): it only measures one picture's names, once for each piece.
     attempt = satellite.send(piece)
-    Board.set_satellite_budget(satellite.left())
+    Board.set_satellite_budget(satellite.budget())
     attempt
   })
 }

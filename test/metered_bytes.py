@@ -21,6 +21,7 @@ sys.dont_write_bytecode = True
 from link import Link
 
 CLAIMS = 40  # So many that the margin for one handshake can't hide a shortfall in each try.
+ROOM = 567_979  # What every try has to leave for a long reply.
 PACKET_HEADERS = 1500 / 1448  # The relay only sees what's inside the packets.
 
 
@@ -65,7 +66,7 @@ def in_turn(*replies):
 
 def failing(name, reply):
     """A case whose allowance runs out after a few tries."""
-    return Case(name, reply=in_turn(reply), allowance=120_000, exit_code=1)
+    return Case(name, reply=in_turn(reply), allowance=ROOM + 120_000, exit_code=1)
 
 
 def too_long(name, *replies):
