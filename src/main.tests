@@ -410,6 +410,24 @@ test "the room for a long reply is needed, but isn't counted as used, even after
   })
 }
 
+// Each has one picture of 190 KB, which is named after it. H-0 is the nearest, by its place.
+fn write_ten_claims() {
+  write_claims(List.filled_by(10, n => {
+    entry("H-{n}", ["roof"], [photo(["roof"], [("{n}.jpg", 800, 190_000)])])
+  }))
+}
+
+const allowance_news =
+  "wholeclaims: the satellite is held back, as too little of its allowance is left\n"
+
+test "an allowance that's too small for a first try is reported" with scenarios {
+  with_tool(() => {
+    write_ten_claims()
+    result = run_command("PHONE_URL= {send_by_both(120_000)}")
+    expect result.exit_code == 1 and result.stderr == allowance_news and Peers.calls.is_empty()
+  })
+}
+
 test "the satellite takes over from a phone that's dead" with scenarios {
   with_tool(() => {
     write_claims([entry("A", ["roof"], [photo(["roof"], [("roof", 800, 140_000)])])])
