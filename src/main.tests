@@ -428,6 +428,25 @@ test "an allowance that's too small for a first try is reported" with scenarios 
   })
 }
 
+type Allowance = Int where 500_000 <= it <= 900_000
+
+test "the allowance is blamed once if it leaves work undone, and otherwise never" (
+  allowance: Allowance,
+  is_failing: Bool,
+  has_phone: Bool,
+) with scenarios {
+  set_time_limit(120s)
+  with_tool(() => {
+    write_two_claims()
+    set_peer("phone", :down, optional: true)
+    if is_failing { set_peer("satellite", :status(503), optional: true) }
+    command = "{send_by_both(allowance)} --battery 1h"
+    process = start_command(if has_phone { command } else { "PHONE_URL= {command}" })
+    is_undone = process.wait_for_exit(2h) == 1
+    expect process.stderr().count(allowance_news) == if is_undone { 1 } else { 0 }
+  })
+}
+
 test "the satellite takes over from a phone that's dead" with scenarios {
   with_tool(() => {
     write_claims([entry("A", ["roof"], [photo(["roof"], [("roof", 800, 140_000)])])])
