@@ -22,6 +22,7 @@ shared port Board = Dispatcher {
   has_working_link_for,
   finish,
   set_satellite_budget,
+  is_newly_short_of_budget,
   drop_optional,
   close,
   is_over,
@@ -32,7 +33,11 @@ shared port Board = Dispatcher {
 data Work { job: Job, claim_id: Text, label: Label, stamp: Stamp, is_optional: Bool }
 
 // `is_failing` says, for each link, whether its latest try got no answer.
-type Dispatcher { schedule: Schedule, is_failing: [Bool; 2] = [false, false] }
+type Dispatcher {
+  schedule: Schedule,
+  is_failing: [Bool; 2] = [false, false],
+  was_short_of_budget: Bool = false,
+}
 
 fn Dispatcher.is_over(self) -> Bool { @schedule.is_over() }
 
@@ -83,6 +88,13 @@ fn Dispatcher.finish(edit self, job: Job, outcome: Outcome) -> Bool {
 }
 
 fn Dispatcher.set_satellite_budget(edit self, bytes: Size) { @schedule.set_satellite_budget(bytes) }
+
+// Returns true only once in a run.
+fn Dispatcher.is_newly_short_of_budget(edit self) -> Bool {
+  if @was_short_of_budget { return false }
+  @was_short_of_budget = @schedule.is_short_of_budget()
+  @was_short_of_budget
+}
 
 fn Dispatcher.drop_optional(edit self) {
   @schedule.drop_optional()
@@ -153,8 +165,7 @@ fn run_satellite(path: Path, edit satellite: Satellite) {
 fn run_link(path: Path, link: Link, send: fn(Piece) -> Attempt) {
   var reader = Reader(path), failures = 0
   var retries = backoff.Backoff.new(max_attempts: Int.max_value(), first_delay: 1s, max_delay: 30s)
-  while not tasks.is_canceled()
-      and changed.wait_for_item(() => Board.next(link)) is :ok(:ok(work)) {
+  while not tasks.is_canceled() and wait_for_work(link) is some(work) {
     attempt = send(read_piece(edit reader, work)) catch e {
       record(path, work, if tasks.is_canceled() { :lost } else { :unreadable("{e.reason}") })
       continue
@@ -189,7 +200,31 @@ fn run_link(path: Path, link: Link, send: fn(Piece) -> Attempt) {
       Board.drop_optional()
     }
 
-    if changed.wait_until(max(retries.next_delay(), fault.wait), () => Board.is_over()) { return }
+    pause(link, max(retries.next_delay(), fault.wait))
+  }
+}
+
+// Returns none once the run is over.
+fn wait_for_work(link: Link) -> Work? {
+  next = changed.wait_for_item(() => {
+    tell_if_held_back(link)
+    Board.next(link)
+  })
+
+  if next is :ok(:ok(work)) { work } else { none }
+}
+
+// Waits before a failing link's next try, unless the run is over first.
+fn pause(link: Link, wait: Duration) {
+  _ = changed.wait_until(wait, () => {
+    tell_if_held_back(link)
+    Board.is_over()
+  })
+}
+
+fn tell_if_held_back(link: Link) {
+  if link is :satellite and Board.is_newly_short_of_budget() {
+    news.tell("the satellite is held back, as too little of its allowance is left")
   }
 }
 
