@@ -16,6 +16,7 @@ pub shared type FakeOffice {
   pub accepted: Set<(Text, Text)> = Set(),  // each claim and view
   pub delay_ms: Int = 0,
   pub satellite_page: Size? = none,
+  pub gateway: List<FakeResponse?> = [],  // what's sent in place of the next answers, if anything
   pub pieces: Map<Text, Map<Int, List<u8>>> = Map(),
 }
 
@@ -28,6 +29,7 @@ pub FakeOffice is Peers {
       return FakeResponse { status: 502, body: "x".repeat(size) }
     }
 
+    if not @gateway.is_empty() and @gateway.remove(0) is some(response) { return response }
     if @refused.has(name) { return FakeResponse { status: 415 } }
 
     edit pieces = @pieces.get_or_insert(digest, Map())

@@ -1,8 +1,8 @@
 // These tests run the real main on a simulated machine.
 import json
 import server/scenarios {
-  CommandResult, Peers, peer_address, run_command, set_peer, set_disk_fault, start_command, wait,
-  write_file,
+  CommandResult, FakeResponse, Peers, peer_address, run_command, set_peer, set_disk_fault,
+  start_command, wait, write_file,
 }
 import ./fake_office { FakeOffice }
 import ./manifest { Entry, Manifest, Photo, Rendition }
@@ -444,6 +444,16 @@ test "the allowance is blamed once if it leaves work undone, and otherwise never
     process = start_command(if has_phone { command } else { "PHONE_URL= {command}" })
     is_undone = process.wait_for_exit(2h) == 1
     expect process.stderr().count(allowance_news) == if is_undone { 1 } else { 0 }
+  })
+}
+
+fn error_page(size: Size) -> FakeResponse { FakeResponse { status: 503, body: "x".repeat(size) } }
+
+test "one long page doesn't end the satellite"
+    with scenarios, Peers = FakeOffice { gateway: [error_page(20_000)] } {
+  with_tool(() => {
+    write_ten_claims()
+    expect run_command("PHONE_URL= {send_by_both(20_000_000)}").exit_code == 0
   })
 }
 
