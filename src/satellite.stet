@@ -97,12 +97,9 @@ pub fn Satellite.send(edit self, piece: Piece) -> Attempt {
   }
 
   claim @spent <= @allowance and every save_meter(_, total) returned _ { total <= @allowance }
-  claim every Office.send(_, _) returned tried {
-    result.outcome == tried.0.outcome
-      and if tried.1 > piece.most_bytes() and tried.0.fault is not none {
-        result.fault is some(fault) and fault.is_lasting
-      }
-  }
+
+  // However many bytes a try took, the meter gives the link up for nothing but its own failure.
+  claim every Office.send(_, _) returned tried { result == tried.0 }
 
   save_meter(@state, @spent + piece.most_bytes()) catch e {
     message = "its bytes can't be counted: {e}"
