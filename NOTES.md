@@ -49,8 +49,8 @@ SPEC.md is a brief, so these are decided for now, and the owner may want otherwi
 - The first time that the allowance keeps the satellite from a waiting piece, that's said on
   standard error. It may still send a smaller piece later, or one that it had kept bytes back for.
 - A long or chunked reply counts as the most that it could have been, within that room. One that's
-  garbled or breaks off counts as all of the room, unless its length is known. The satellite is then
-  given up for the run.
+  garbled or breaks off counts as all of the room, unless its length is known. The satellite is
+  retried while there's room.
 - A damaged meter stops the run. If the meter can't be saved, the satellite is given up. If answers
   can't be saved, sending goes on with a warning.
 - With the satellite, its URL and the token may have 2,048 bytes together, as that's what is counted.

@@ -89,7 +89,8 @@ or always ends. The numbers are those of the rules in NOTES.md.
   reads back as the same number.
 - Whatever is replied, the count never passes the allowance, unless that was lowered below it.
 - A reply counts as the whole 512 KiB of excess, unless none came, it was read to its end or it
-  stated its length. It then counts any excess that it could have had, up to that much.
+  stated its length. It then counts any excess that it could have had, up to that much. What a try
+  counts for never gives the satellite up.
 
 **Required before optional (3)**, whenever a link asks for a piece. One that's waiting after a
 failure doesn't ask, and that it asks again is only tested.

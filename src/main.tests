@@ -371,15 +371,15 @@ test "a picture that gets no verdict isn't sent again for every optional one"
   })
 }
 
-test "a page that's too long is counted, and the satellite is left to the phone"
+test "a page that's too long is counted, and retried while there's room"
     with scenarios, Peers = FakeOffice { satellite_page: 200_000, delay_ms: 10_000 } {
   with_tool(() => {
     write_two_claims()
     result = run_command(send_by_both(1_000_000))
     expect result.exit_code == 0 and result.stdout.starts_with(both_ready)
-    expect result.stderr.contains("giving up on the satellite: a reply was too long")
-    expect Peers.calls.count(call => call.0 == "satellite") == 1
-    expect 200_000 + satellite_bytes() <= saved_meter() <= 400_000
+    expect result.stderr.contains(allowance_news) and not result.stderr.contains("giving up")
+    expect Peers.calls.count(call => call.0 == "satellite") == 2
+    expect 2 * 200_000 + satellite_bytes() <= saved_meter() <= 700_000
   })
 }
 
@@ -391,6 +391,17 @@ test "a garbled reply counts as all the room that was kept for it" with scenario
       () => run_command("PHONE_URL= {send_by_both(700_000)}"),
     )
     expect result.exit_code == 1 and room + satellite_bytes() <= saved_meter() <= 700_000
+  })
+}
+
+test "garbled replies are retried while there's room" with scenarios {
+  with_tool(() => {
+    write_two_claims()
+    result = simulate(
+      replay: "cut_short(satellite_reply, 1), cut_short(satellite_reply, 2)",
+      () => run_command("PHONE_URL= {send_by_both(2_000_000)}"),
+    )
+    expect result.exit_code == 0 and result.stderr.contains("the satellite is working again")
   })
 }
 

@@ -75,7 +75,7 @@ pub fn Satellite.budget(self) -> Size { max(@allowance - @spent - cost.overrun_r
 // meter is never too low, even if the battery dies in between.
 //
 // Nothing can keep a gateway from sending more than was paid for, so there has to be room for that
-// too. It's counted afterward, and the link is given up.
+// too. It's counted afterward.
 pub fn Satellite.send(edit self, piece: Piece) -> Attempt {
   require piece.most_bytes() + cost.overrun_room <= @allowance - @spent
   claim before Office.send(_, sent) {
@@ -111,7 +111,5 @@ pub fn Satellite.send(edit self, piece: Piece) -> Attempt {
 
   // If this fails, the meter stays at what was paid, which is too high unless the reply overran.
   as_cleanup(() => save_meter(@state, @spent)) catch _ {}
-  if taken <= piece.most_bytes() or attempt.fault is none { return attempt }
-  message = "a reply was too long or too garbled for its bytes to be kept within the allowance"
-  Attempt { ..attempt, fault: Fault { message, is_lasting: true } }
+  attempt
 }
