@@ -468,6 +468,17 @@ test "one long page doesn't end the satellite"
   })
 }
 
+test "a satellite that only gets errors uses little, while the phone does everything"
+    with scenarios {
+  with_tool(() => {
+    write_ten_claims()
+    set_peer("phone", :slow(2m))
+    set_peer("satellite", :status(each(404, 503)), optional: true)
+    process = start_command("{send_by_both(each(600_000, 20_000_000))} --timeout 3m")
+    expect process.wait_for_exit(61m) == 0 and saved_meter() <= 3_000_000
+  })
+}
+
 test "the satellite takes over from a phone that's dead" with scenarios {
   with_tool(() => {
     write_claims([entry("A", ["roof"], [photo(["roof"], [("roof", 800, 140_000)])])])
