@@ -479,6 +479,31 @@ test "a satellite that only gets errors uses little, while the phone does everyt
   })
 }
 
+table Trouble  | response: scenarios.PeerResponse {
+  not_found    | :status(404)
+  unavailable  | :status(503)
+  sign_in_page | :status(200)
+  drop         | :drop
+  stall        | :stall
+  down         | :down
+}
+
+test "an hour of any errors costs the satellite at most 3 MB" (troubles: [Trouble; 6])
+    with scenarios {
+  set_time_limit(120s)
+  with_tool(() => {
+    write_ten_claims()
+    set_peer("satellite", troubles[0].response, optional: true)
+    _process = start_command("PHONE_URL= {send_by_both(20_000_000)}")
+    for trouble in troubles {
+      set_peer("satellite", trouble.response, optional: true)
+      wait(10m)
+    }
+
+    expect 0 < saved_meter() <= 3_000_000
+  })
+}
+
 test "the satellite takes over from a phone that's dead" with scenarios {
   with_tool(() => {
     write_claims([entry("A", ["roof"], [photo(["roof"], [("roof", 800, 140_000)])])])
