@@ -20,9 +20,9 @@ SPEC.md is a brief, so these are decided for now, and the owner may want otherwi
 - **Should the office's refusals slow a link down?** They count as its failures, in case the whole
   office is at fault. So each costs a wait of up to 30 s, and four refused optional pictures in a
   row keep the larger optional ones from being sent, in every run.
-- **Should a satellite that keeps failing be given up to save the allowance?** It's retried until
-  the allowance is gone, even while the phone works. If it gets errors, as with a mistyped URL, that
-  can take over 10 MB an hour.
+- **Should costlier errors make the satellite wait longer?** Its waits stop at five minutes, which
+  allows 20 tries in the first hour and 12 in each after. That's within 3 MB while a try counts for
+  under 150 KB. With long, garbled or large chunked pages it counts for more, up to 14 MB.
 - **Should a run wait for optional pictures?** It does for as long as a Retry-After asks, up to a
   day each time, even when every claim is ready. `--battery` or Ctrl-C ends it.
 - **May the satellite carry anything that won't make a claim ready?** No. Optional pictures, and
@@ -57,7 +57,8 @@ SPEC.md is a brief, so these are decided for now, and the owner may want otherwi
 - An optional picture is the smallest size of a photograph that has no size required or accepted.
   One piece of it that's already on its way isn't broken off for a required picture.
 - `too_small` also rules out that photograph's sizes of no higher quality, and `unusable` all of them.
-- A failing link is tried again after waits that grow to 30 s, or after the office's Retry-After. A
+- A failing link is tried again after waits that grow to 30 s, or after the office's Retry-After.
+  After satellite tries that sent a piece, they double from 1 s to five minutes, until an answer. A
   401, a 403 or a bad certificate gives that link up for the run. After ten failures in a row,
   optional pictures are left for a later run.
 - A picture is set aside after three responses in a row of 500 or a 4xx that could be its fault, or

@@ -294,6 +294,10 @@ fn send_by_both(allowance: Int) -> Text {
   "SATELLITE_URL={peer_address("satellite")} {send_storm} --allowance {allowance}"
 }
 
+fn by_one_link(link: Str) -> Text {
+  if link == "phone" { send_storm } else { "PHONE_URL= {send_by_both(20_000_000)}" }
+}
+
 // What a satellite try needs beyond its own bytes: 512 KiB of reply, and a twelfth for its packets.
 const room = 567_979
 
@@ -501,6 +505,32 @@ test "an hour of any errors costs the satellite at most 3 MB" (troubles: [Troubl
     }
 
     expect 0 < saved_meter() <= 3_000_000
+  })
+}
+
+test "only a satellite that has been sending pieces waits for more than 30 s" with scenarios {
+  with_tool(() => {
+    write_ten_claims()
+    (link, trouble, longest) = each(
+      ("satellite", Trouble.unavailable, 5m),
+      ("satellite", Trouble.down, 30s),
+      ("phone", Trouble.unavailable, 30s),
+    )
+    set_peer(link, :status(503))
+    process = start_command(by_one_link(link))
+    wait(20m)
+    set_peer(link, trouble.response)
+    wait(20m)
+    set_peer(link, :ok)
+    expect process.wait_for_exit(longest + 2s) == 0
+  })
+}
+
+test "an answer resets the satellite's wait" with scenarios {
+  with_tool(() => {
+    write_ten_claims()
+    Peers.gateway = List.filled(6, some(error_page(0))) + [none, error_page(0)]
+    expect start_command(by_one_link("satellite")).wait_for_exit(63s + 1s + 2s) == 0
   })
 }
 

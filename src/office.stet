@@ -37,7 +37,8 @@ pub data Piece {
 // Why a link should wait before its next try, or give up if the fault is `lasting`.
 pub data Fault { message: Text, is_lasting: Bool = false, wait: Duration = 0s }
 
-pub data Attempt { outcome: Outcome, fault: Fault? = none }
+// `was_sent` is false if the try ended before any of the piece could have left.
+pub data Attempt { outcome: Outcome, fault: Fault? = none, was_sent: Bool = false }
 
 table Word  | answer: Answer {
   stored    | :stored
@@ -84,7 +85,8 @@ pub fn Office.send(self, piece: Piece) -> (Attempt, Size) {
     },
   )
   taken = bytes_taken(piece, sent, has_body_begun) + cost.in_packets(overrun(sent))
-  (interpret(sent, digest, Clock.now()), taken)
+  was_sent = has_body_begun or sent is not :not_sent(_)
+  (Attempt { ..interpret(sent, digest, Clock.now()), was_sent }, taken)
 }
 
 // A try that broke off counts in full, since there's no telling how much of it got out.

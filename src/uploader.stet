@@ -14,6 +14,10 @@ import ./schedule { Job, Link, Schedule }
 // row.
 const max_optional_failures = 10
 
+// A satellite try that sends a piece uses the allowance even if it fails. Its waits double up to
+// this, with no jitter to shorten them, so an hour has at most 20 such tries.
+const max_costly_wait = 5m
+
 const changed = tasks.Notify.new()
 
 shared port Board = Dispatcher {
@@ -163,7 +167,7 @@ fn run_satellite(path: Path, edit satellite: Satellite) {
 }
 
 fn run_link(path: Path, link: Link, send: fn(Piece) -> Attempt) {
-  var reader = Reader(path), failures = 0
+  var reader = Reader(path), failures = 0, costly_failures = 0
   var retries = backoff.Backoff.new(max_attempts: Int.max_value(), first_delay: 1s, max_delay: 30s)
   while not tasks.is_canceled() and wait_for_work(link) is some(work) {
     attempt = send(read_piece(edit reader, work)) catch e {
@@ -179,7 +183,7 @@ fn run_link(path: Path, link: Link, send: fn(Piece) -> Attempt) {
 
     fault = attempt.fault else {
       if failures > 0 { news.tell("the {link.name} is working again") }
-      failures = 0
+      (failures, costly_failures) = (0, 0)
       retries.reset()
       continue
     }
@@ -200,7 +204,13 @@ fn run_link(path: Path, link: Link, send: fn(Piece) -> Attempt) {
       Board.drop_optional()
     }
 
-    pause(link, max(retries.next_delay(), fault.wait))
+    var wait = retries.next_delay()
+    if link is :satellite and attempt.was_sent {
+      costly_failures += 1
+      wait = backoff.delay_after(costly_failures, 1s, max_costly_wait)
+    }
+
+    pause(link, max(wait, fault.wait))
   }
 }
 
