@@ -725,6 +725,20 @@ test "optional pictures don't keep it waiting for a dead phone" with scenarios {
   })
 }
 
+// One claim, and optional pictures that are named after their place in order of size.
+fn write_optional_pictures(count: Size) {
+  extras = List.filled_by(count, n => photo([], [("{n}", 800, 50 + n)]))
+  write_claims([entry("A", ["roof"], extras + [photo(["roof"], [("roof", 800, 190_000)])])])
+}
+
+test "refused optional pictures don't keep the larger ones from being sent"
+    with scenarios, Peers = FakeOffice { refused: ["0", "1", "2", "3"] } {
+  with_tool(() => {
+    write_optional_pictures(6)
+    expect run_command(send_storm).exit_code == 0 and Peers.judged == ["roof", "4", "5"]
+  })
+}
+
 test "names that mean something in a URL reach the office as they are" with scenarios {
   with_tool(() => {
     odd = photo(["toit/é, &view=+"], [("a b/100%&size=1#?.jpg", 800, 50)])
