@@ -739,6 +739,23 @@ test "refused optional pictures don't keep the larger ones from being sent"
   })
 }
 
+type Few = Int where 0 <= it <= 12
+
+test "whichever optional pictures are refused, each is sent once a run, with no wait" (
+  refused_first: Few,
+  is_refused: [Bool; 4],
+) with scenarios {
+  set_time_limit(120s)
+  with_tool(() => {
+    refusals = List.filled(refused_first, true) + is_refused
+    write_optional_pictures(refusals.size)
+    names = List.filled_by(refusals.size, n => "{n}")
+    Peers.refused = names.filter(name => refusals[name.to_int() else panic("it's a number")])
+    for _ in 0..2 { expect start_command(send_storm).wait_for_exit(2s) == 0 }
+    expect Peers.calls[3..].map(call => call.1) == names + Peers.refused
+  })
+}
+
 test "names that mean something in a URL reach the office as they are" with scenarios {
   with_tool(() => {
     odd = photo(["toit/é, &view=+"], [("a b/100%&size=1#?.jpg", 800, 50)])
