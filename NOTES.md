@@ -17,9 +17,8 @@ SPEC.md is a brief, so these are decided for now, and the owner may want otherwi
   failing link, so it's retried without end, and every claim behind it waits, in later runs too,
   until it's taken out of claims.json. Moving on after some tries would free them, but an outage
   would then scatter the bytes over many claims and larger sizes, against rule 4.
-- **Should the office's refusals slow a link down?** They count as its failures, in case the whole
-  office is at fault. So each costs a wait of up to 30 s, and four refused optional pictures in a
-  row keep the larger optional ones from being sent, in every run.
+- **Should the office's refusals slow a link down?** Those of required pictures count as its
+  failures, in case the whole office is at fault. So each costs a wait.
 - **Should costlier errors make the satellite wait longer?** Its waits stop at five minutes, which
   allows 20 tries in the first hour and 12 in each after. That's within 3 MB while a try counts for
   under 150 KB. With long, garbled or large chunked pages it counts for more, up to 14 MB.
@@ -56,6 +55,8 @@ SPEC.md is a brief, so these are decided for now, and the owner may want otherwi
 - With the satellite, its URL and the token may have 2,048 bytes together, as that's what is counted.
 - An optional picture is the smallest size of a photograph that has no size required or accepted.
   One piece of it that's already on its way isn't broken off for a required picture.
+- A refused optional picture is left for the next run at once, with no wait, and isn't a failure of
+  the link. Its next size is tried, if it has one. It's still sent if a claim comes to need it.
 - `too_small` also rules out that photograph's sizes of no higher quality, and `unusable` all of them.
 - A failing link is tried again after waits that grow to 30 s, or after the office's Retry-After.
   After satellite tries that sent a piece, they double from 1 s to five minutes, until an answer. A

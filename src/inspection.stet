@@ -150,7 +150,7 @@ pub fn Inspection.finish(edit self, picture: Size, piece: Size, outcome: Outcome
   @pictures[picture].finish(piece, outcome)
 
   // Mere progress only makes the planned pictures cheaper, so the plan stands.
-  if @pictures[picture].status == before { return }
+  if @pictures[picture].status == before and outcome is not :refused(_) { return }
   heed_rejections(edit @pictures)
   @roles = plan.roles(@needs, @pictures)
 }

@@ -48,3 +48,11 @@ test "a picture that's set aside is planned around until it's reopened" {
   inspection.reopen()
   expect inspection.roles[1..3] == [:required, :spare]
 }
+
+test "a refused optional picture is left, unless it comes to be needed" {
+  var inspection = roof()
+  inspection.finish(3, 0, :refused(415))
+  expect inspection.roles == [:spare, :required, :spare, :spare]
+  inspection.finish(1, 0, :answered(:rejected(:unusable)))
+  expect inspection.roles == [:spare, :spare, :spare, :required]
+}

@@ -165,6 +165,8 @@ fn Picture.set_aside(edit self, trouble: Trouble) {
   if @status is :open { @status = :set_aside(trouble) }
 }
 
+pub fn Picture.was_refused(self) -> Bool { @refusals > 0 }
+
 pub fn Picture.can_reopen(self) -> Bool { @status is :set_aside(_) and @has_tries_left() }
 
 // Gives a picture that was set aside another chance, if it has any left.

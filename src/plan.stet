@@ -97,7 +97,8 @@ fn order_of_dropping(needs: [Need], pictures: [Picture]) -> List<Size> {
   positions(pictures.size).sorted_by(at => (cheapest.has(at), -offers[at].cost))
 }
 
-// The smallest size of each photograph that the office wouldn't otherwise see.
+// The smallest size of each photograph that the office wouldn't otherwise see. A size that it has
+// refused is left for the next run, but stays open in case a claim comes to need it.
 fn optional_pictures(pictures: [Picture], chosen: [Role]) -> List<Size> {
   positions(pictures.size)
     .group_by(at => pictures[at].label.photo)
@@ -106,7 +107,7 @@ fn optional_pictures(pictures: [Picture], chosen: [Role]) -> List<Size> {
       sizes => not sizes.any(at => chosen[at] is :required or pictures[at].status is :accepted)
     )
     .filter_map(sizes => {
-      open = sizes.filter(at => pictures[at].status is :open)
+      open = sizes.filter(at => pictures[at].status is :open and not pictures[at].was_refused())
       open.find_min_by(at => pictures[at].bytes_left()).map(smallest => open[smallest])
     })
 }

@@ -181,6 +181,11 @@ fn run_link(path: Path, link: Link, send: fn(Piece) -> Attempt) {
     is_excused = attempt.outcome is :refused(_) and Board.has_working_link_for(work.job)
     record(path, work, if is_excused { :lost } else { attempt.outcome })
 
+    if work.is_optional and attempt.outcome is :refused(code) {
+      news.tell("{work.claim_id}: the optional {work.label.file} got HTTP status {code}")
+      continue
+    }
+
     fault = attempt.fault else {
       if failures > 0 { news.tell("the {link.name} is working again") }
       (failures, costly_failures) = (0, 0)
