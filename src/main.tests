@@ -756,6 +756,20 @@ test "whichever optional pictures are refused, each is sent once a run, with no 
   })
 }
 
+fn retry_after(seconds: Int) -> FakeResponse {
+  FakeResponse { status: 503, headers: [("retry-after", "{seconds}")] }
+}
+
+test "an hour's Retry-After doesn't hold a finished run"
+    with scenarios, Peers = FakeOffice { gateway: [none, none, none, retry_after(3600)] } {
+  with_tool(() => {
+    write_optional_pictures(6)
+    process = start_command("{send_storm} --battery 40m")
+    expect process.wait_for_exit(2s) == 0
+    expect process.stderr().ends_with("leaving the optional pictures for a later run\n")
+  })
+}
+
 test "names that mean something in a URL reach the office as they are" with scenarios {
   with_tool(() => {
     odd = photo(["toit/é, &view=+"], [("a b/100%&size=1#?.jpg", 800, 50)])
