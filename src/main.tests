@@ -770,6 +770,28 @@ test "an hour's Retry-After doesn't hold a finished run"
   })
 }
 
+test "a wait of over a minute is only sat out for a required picture" with scenarios {
+  with_tool(() => {
+    write_optional_pictures(2)
+    (answered, seconds, has_satellite) = (each(0, 2, 3, 4), each(60, 62, 3600), each(false, true))
+    Peers.gateway = List.filled(answered, none) + [retry_after(seconds)]
+
+    // The satellite comes up once the phone has been told to wait.
+    set_peer("satellite", :down, optional: true)
+    process = start_command(if has_satellite { send_by_both(20_000_000) } else { send_storm })
+    wait(100ms)
+    set_peer("satellite", :ok, optional: true)
+
+    is_needed = answered < 3 and not has_satellite
+    if seconds <= 60 or is_needed {
+      expect process.wait_for_exit(1s * (seconds - 1)) is none
+      expect process.wait_for_exit(3s) == 0 and Peers.judged.size == 3
+    } else {
+      expect process.wait_for_exit(3s) == 0 and not Peers.judged.has("1")
+    }
+  })
+}
+
 test "names that mean something in a URL reach the office as they are" with scenarios {
   with_tool(() => {
     odd = photo(["toit/é, &view=+"], [("a b/100%&size=1#?.jpg", 800, 50)])
