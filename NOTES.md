@@ -22,8 +22,6 @@ SPEC.md is a brief, so these are decided for now, and the owner may want otherwi
 - **Should costlier errors make the satellite wait longer?** Its waits stop at five minutes, which
   allows 20 tries in the first hour and 12 in each after. That's within 3 MB while a try counts for
   under 150 KB. With long, garbled or large chunked pages it counts for more, up to 14 MB.
-- **Should a run wait for optional pictures?** It does for as long as a Retry-After asks, up to a
-  day each time, even when every claim is ready. `--battery` or Ctrl-C ends it.
 - **May the satellite carry anything that won't make a claim ready?** No. Optional pictures, and
   those of a claim that can't be completed, wait for the phone.
 
@@ -60,8 +58,9 @@ SPEC.md is a brief, so these are decided for now, and the owner may want otherwi
 - `too_small` also rules out that photograph's sizes of no higher quality, and `unusable` all of them.
 - A failing link is tried again after waits that grow to 30 s, or after the office's Retry-After.
   After satellite tries that sent a piece, they double from 1 s to five minutes, until an answer. A
-  401, a 403 or a bad certificate gives that link up for the run. After ten failures in a row,
-  optional pictures are left for a later run.
+  401, a 403 or a bad certificate gives that link up for the run.
+- Optional pictures are left for a later run after ten failures in a row, or when only they remain
+  and the phone still has over a minute to wait.
 - A picture is set aside after three responses in a row of 500 or a 4xx that could be its fault, or
   after being sent twice with no verdict. It gets another chance when no other claim can be
   finished. After nine refusals in a row, or a third sending, it's left for the next run. A refusal

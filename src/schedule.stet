@@ -216,6 +216,14 @@ pub fn Schedule.is_over(self) -> Bool {
   @in_flight.is_empty() and Link.all.all(link => @pick(link) is none)
 }
 
+pub fn Schedule.has_only_optional_left(self) -> Bool {
+  claim if result {
+    every inspection in @inspections { not has_required_piece(inspection) }
+  }
+
+  @in_flight.is_empty() and @required_piece() is none and @optional_piece() is not none
+}
+
 pub fn Schedule.set_satellite_budget(edit self, bytes: Size) { @satellite_budget = bytes }
 
 pub fn Schedule.drop_optional(edit self) { @sends_optional = false }

@@ -11,8 +11,9 @@ import ./satellite { Satellite }
 import ./schedule { Job, Link, Schedule }
 
 // Optional pictures aren't worth draining the battery for, so they only get this many tries in a
-// row.
+// row, and this long a wait.
 const max_optional_failures = 10
+const max_optional_wait = 1m
 
 // A satellite try that sends a piece uses the allowance even if it fails. Its waits double up to
 // this, with no jitter to shorten them, so an hour has at most 20 such tries.
@@ -30,6 +31,7 @@ shared port Board = Dispatcher {
   drop_optional,
   close,
   is_over,
+  has_only_optional_left,
   inspections,
 }
 
@@ -44,6 +46,8 @@ type Dispatcher {
 }
 
 fn Dispatcher.is_over(self) -> Bool { @schedule.is_over() }
+
+fn Dispatcher.has_only_optional_left(self) -> Bool { @schedule.has_only_optional_left() }
 
 // Returns none if the link should wait.
 fn Dispatcher.next(edit self, link: Link) -> tasks.Next<Work>? {
@@ -204,10 +208,7 @@ fn run_link(path: Path, link: Link, send: fn(Piece) -> Attempt) {
     }
 
     failures += 1
-    if work.is_optional and failures >= max_optional_failures {
-      news.tell("leaving the optional pictures for a later run")
-      Board.drop_optional()
-    }
+    if work.is_optional and failures >= max_optional_failures { leave_optional() }
 
     var wait = retries.next_delay()
     if link is :satellite and attempt.was_sent {
@@ -229,12 +230,21 @@ fn wait_for_work(link: Link) -> Work? {
   if next is :ok(:ok(work)) { work } else { none }
 }
 
-// Waits before a failing link's next try, unless the run is over first.
+// Waits before a failing link's next try, unless the run is over first. The satellite may finish
+// the required pictures at any point in the phone's wait, so it's what's left of that which counts.
 fn pause(link: Link, wait: Duration) {
+  ends = Clock.monotonic() + wait
   _ = changed.wait_until(wait, () => {
     tell_if_held_back(link)
+    is_long = link is :phone and ends - Clock.monotonic() > max_optional_wait
+    if is_long and Board.has_only_optional_left() { leave_optional() }
     Board.is_over()
   })
+}
+
+fn leave_optional() {
+  news.tell("leaving the optional pictures for a later run")
+  Board.drop_optional()
 }
 
 fn tell_if_held_back(link: Link) {
