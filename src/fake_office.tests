@@ -7,10 +7,12 @@ import server/scenarios { FakeResponse, PeerRequest, Peers }
 // `verdicts` has the files that it won't accept. `judged` lists the files that it has had in full,
 // in order, and `calls` has the link and the file of every request. If `satellite_page` is set, a
 // gateway answers the satellite with an error page of that many bytes. A file in `refused`
-// gets 415.
+// gets 415, and one in `failing` gets `failure`.
 pub shared type FakeOffice {
   pub verdicts: Map<Text, Text> = Map(),
   pub refused: List<Text> = [],
+  pub failing: List<Text> = [],
+  pub failure: FakeResponse = FakeResponse { status: 502 },
   pub judged: List<Text> = [],
   pub calls: List<(Text, Text)> = [],
   pub accepted: Set<(Text, Text)> = Set(),  // each claim and view
@@ -30,6 +32,7 @@ pub FakeOffice is Peers {
     }
 
     if not @gateway.is_empty() and @gateway.remove(0) is some(response) { return response }
+    if @failing.has(name) { return @failure }
     if @refused.has(name) { return FakeResponse { status: 415 } }
 
     edit pieces = @pieces.get_or_insert(digest, Map())

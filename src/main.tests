@@ -863,3 +863,16 @@ test "the state that earlier releases saved still opens" with scenarios {
     expect result.stderr.contains("damaged") == (exit_code == 2)
   })
 }
+
+test "a picture that always gets a 502 or a dropped connection holds up no other claim"
+    with scenarios, Peers = FakeOffice { failing: ["0.jpg"] } {
+  set_time_limit(120s)
+  with_tool(() => {
+    write_ten_claims()
+    Peers.failure = FakeResponse { status: each(502, 0) }
+    result = run_command(
+      "{each(send_storm, by_one_link("satellite"), send_by_both(20_000_000))} --battery 2m"
+    )
+    expect result.exit_code == 1 and result.stdout.starts_with("Ready for review: 9\n")
+  })
+}
