@@ -876,3 +876,49 @@ test "a picture that always gets a 502 or a dropped connection holds up no other
     expect result.exit_code == 1 and result.stdout.starts_with("Ready for review: 9\n")
   })
 }
+
+table Failure | response: FakeResponse {
+  bad_gateway | FakeResponse { status: 502 }
+  blocked     | FakeResponse { body: "<h1>Blocked</h1>" }
+  moved       | FakeResponse { status: 302 }
+  drop        | FakeResponse { status: 0 }
+  timeout     | FakeResponse { status: 504, delay_ms: 90_000 }
+}
+
+type Fate = taken | failing | refused
+type Links = phone | satellite | both
+
+fn send_by(links: Links) -> Text {
+  if links is :both { send_by_both(20_000_000) } else { by_one_link(links.name) }
+}
+
+// A claim has a picture in two sizes, and the office treats each in its own way.
+data Evidence { pieces: Pieces, fates: [Fate; 2] }
+
+test "whichever pictures can't get through, every claim that can do without them becomes ready" (
+  claims: [Evidence; 4],
+  failure: Failure,
+  links: Links,
+) with scenarios {
+  set_time_limit(120s)
+  with_tool(() => {
+    Peers.failure = failure.response
+    var entries = List<Entry>()
+    for n, evidence in claims {
+      size = (evidence.pieces - 1) * 65_536 + 50
+      sizes = photo(["roof"], [("{n}-0", 800, size), ("{n}-1", 1600, size + 50)])
+      entries.push(entry("{n}", ["roof"], [sizes]))
+      for at, fate in evidence.fates {
+        if fate is :failing { Peers.failing.push("{n}-{at}") }
+        if fate is :refused { Peers.refused.push("{n}-{at}") }
+      }
+    }
+
+    write_claims(entries)
+    process = start_command("{send_by(links)} --battery 3h")
+    expect process.wait_for_exit(4h) is not none
+    for n, evidence in claims {
+      expect process.stdout().contains("\n  {n}\n") == evidence.fates.has(:taken)
+    }
+  })
+}
