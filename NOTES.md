@@ -13,10 +13,6 @@ SPEC.md is a brief, so these are decided for now, and the owner may want otherwi
 - **Does the office answer in chunks?** The HTTP client doesn't show their framing, so a chunked
   reply counts as 21 times its body and 16 KiB more, which is the most that it could have been. If
   the office's own answers are chunked, that adds about a quarter to each full piece.
-- **What if one picture always gets a 502, a timeout or a dropped connection?** That looks like a
-  failing link, so it's retried without end, and every claim behind it waits, in later runs too,
-  until it's taken out of claims.json. Moving on after some tries would free them, but an outage
-  would then scatter the bytes over many claims and larger sizes, against rule 4.
 - **Should the office's refusals slow a link down?** Those of required pictures count as its
   failures, in case the whole office is at fault. So each costs a wait.
 - **Should costlier errors make the satellite wait longer?** Its waits stop at five minutes, which
@@ -30,10 +26,13 @@ SPEC.md is a brief, so these are decided for now, and the owner may want otherwi
    view at sufficient quality.
 2. Satellite bytes never exceed the allowance, counting retries, and runs that were killed.
 3. An optional picture never takes a connection that a sendable required picture could use.
-4. Whole claims go first: the one that's nearest to complete is finished before the others.
+4. Whole claims go first: the one that's nearest to complete is finished before the others. But
+   after three tries in a row at a picture get a 502 or the like, a timeout or a drop, a link may
+   try what would be required without it, out of turn, until it gets an answer.
 5. When the office rejects a picture, a larger or another one is sent if there is one, and the
    rejected one isn't sent again.
 6. Every claim that isn't ready is listed with exactly the views that it lacks.
+7. A picture that can't get through never stops another claim from becoming ready.
 
 ## Other rules
 - "Nearest to complete" means the fewest bytes left to send. Claims that can't be completed come
@@ -65,6 +64,9 @@ SPEC.md is a brief, so these are decided for now, and the owner may want otherwi
   after being sent twice with no verdict. It gets another chance when no other claim can be
   finished. After nine refusals in a row, or a third sending, it's left for the next run. A refusal
   doesn't count while the other link could carry the piece, and its last try didn't fail.
+- "A 502 or the like" is any try that sent a piece and got neither an answer nor a refusal. One that
+  couldn't connect says nothing about the picture. If all that a link could try has failed, it
+  starts again from the nearest claim. A piece stored out of turn may make its claim the nearest.
 - A file that's missing, empty, outside the folder or changed during the run is planned around.
 - A file whose size, date or views have changed is a new picture, even if it had been rejected. A
   verdict stands if the file is removed or emptied, as long as claims.json gives it the quality that

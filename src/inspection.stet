@@ -155,6 +155,11 @@ pub fn Inspection.finish(edit self, picture: Size, piece: Size, outcome: Outcome
   @roles = plan.roles(@needs, @pictures)
 }
 
+pub fn Inspection.blame(edit self, picture: Size) {
+  @pictures[picture].blame()
+  @roles = plan.roles(@needs, @pictures)
+}
+
 // Gives the pictures that were set aside another chance.
 pub fn Inspection.reopen(edit self) {
   if not @can_reopen() { return }

@@ -922,3 +922,30 @@ test "whichever pictures can't get through, every claim that can do without them
     }
   })
 }
+
+type Minutes = Int where 1 <= it <= 15
+
+test "after an outage the nearest claim goes on, with a piece at most out of turn on each link" (
+  length: Minutes,
+  trouble: Trouble,
+  links: Links,
+) with scenarios {
+  set_time_limit(120s)
+  if trouble is :not_found { return }  // That's a refusal.
+  with_tool(() => {
+    write_claims(List.filled_by(3, n => {
+      size = 190_000 + n * 140_000
+      entry("{n}", ["roof"], [photo(["roof"], [("{n}", 800, size), ("large", 1600, 700_000)])])
+    }))
+
+    for link in ["phone", "satellite"] { set_peer(link, trouble.response, optional: true) }
+    process = start_command(send_by(links))
+    wait(1m * length)
+    for link in ["phone", "satellite"] { set_peer(link, :ok, optional: true) }
+    expect process.wait_for_exit(7m) == 0 and Peers.judged == ["0", "1", "2"]
+
+    last = Peers.calls.find_last_where(call => call.1 == "0") else panic("it was judged")
+    early = Peers.calls[..last].filter(call => call.1 != "0")
+    for link in ["phone", "satellite"] { expect early.count(call => call.0 == link) <= 1 }
+  })
+}

@@ -25,9 +25,10 @@ pub type Reason = too_small | unusable
 pub type Answer = stored | accepted | rejected(Reason)
 pub Answer is Json
 
-// How a try at sending a piece ended. `lost` says nothing about the picture, while `refused` has
-// an HTTP status that may be the picture's fault.
-pub type Outcome = answered(Answer) | lost | refused(u16) | unreadable(Text)
+// How a try at sending a piece ended. `lost` says nothing about the picture. `failed` was sent and
+// got a 502 or the like, a timeout or a drop, which is usually the link's fault. `refused` has an
+// HTTP status that may be the picture's.
+pub type Outcome = answered(Answer) | lost | failed | refused(u16) | unreadable(Text)
 
 pub type Status =
   | open
@@ -37,7 +38,7 @@ pub type Status =
   | set_aside(Trouble)
   | unreadable(Text)
 
-pub type Trouble = refused(u16) | no_verdict
+pub type Trouble = refused(u16) | no_verdict | kept_failing
 pub type Progress = unsent | sending | stored
 
 pub type Picture {
@@ -127,7 +128,7 @@ pub fn Picture.finish(edit self, piece: Size, outcome: Outcome) {
     @status == :rejected(reason)
   }
 
-  claim if outcome is :lost { @status == old @status }
+  claim if outcome is :lost | :failed { @status == old @status }
   claim @label == old @label
 
   if @status is :accepted | :rejected(_) { return }
@@ -139,7 +140,7 @@ pub fn Picture.finish(edit self, piece: Size, outcome: Outcome) {
       @refusals = 0
       if @pieces.all(progress => progress is :stored) { @restart() }
     }
-    :lost => {}
+    :lost | :failed => {}
     :refused(code) => {
       if (@refusals + 1) % refusals_per_chance == 0 { @set_aside(:refused(code)) }
       @refusals += 1
@@ -164,6 +165,9 @@ fn Picture.restart(edit self) {
 fn Picture.set_aside(edit self, trouble: Trouble) {
   if @status is :open { @status = :set_aside(trouble) }
 }
+
+// Sets it aside for failing while other pictures get through.
+pub fn Picture.blame(edit self) { @set_aside(:kept_failing) }
 
 pub fn Picture.was_refused(self) -> Bool { @refusals > 0 }
 

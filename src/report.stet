@@ -74,6 +74,7 @@ fn obstacle(picture: Picture, need: Need) -> Text {
     :ruled_out => "is ruled out by the rejection of another size"
     :set_aside(:refused(code)) => "was refused with HTTP status {code}"
     :set_aside(:no_verdict) => "was sent twice and got no verdict"
+    :set_aside(:kept_failing) => "kept failing while other pictures got through"
     :unreadable(reason) => "can't be read ({reason})"
     :open | :accepted => panic("a view that this picture could meet has been met or planned")
   }

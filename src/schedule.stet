@@ -4,9 +4,12 @@ import ./cost
 import ./inspection { Inspection, has_no_new_acceptance, is_acknowledged, is_ruled_out }
 import ./picture { Need, Outcome, Picture }
 import ./plan { Role }
+import ./suspects { Spot, Suspects }
 
 // The positions of a claim, of one of its pictures, and of one of that picture's pieces.
-pub data Job { inspection: Size, picture: Size, piece: Size }
+pub data Job { inspection: Size, picture: Size, piece: Size, is_out_of_turn: Bool = false }
+
+fn Job.spot(self) -> Spot { Spot { inspection: @inspection, picture: @picture } }
 
 pub type Link = phone | satellite
 
@@ -17,6 +20,7 @@ pub type Schedule {
   in_flight: List<Job> = [],
   sends_optional: Bool = true,
   may_reopen: Bool = true,
+  suspects: [Suspects; 2] = [Suspects(), Suspects()],  // for each link
 }
   claim every method except [finish] {
     @inspections.size == old @inspections.size and every at, now in @inspections {
@@ -180,7 +184,7 @@ pub fn Schedule.is_short_of_budget(self) -> Bool {
 pub fn Schedule.could_carry(self, link: Link, job: Job) -> Bool {
   match link {
     :phone => @is_phone_open
-    :satellite => @is_required(job) and @is_worth_satellite(job)
+    :satellite => not job.is_out_of_turn and @is_required(job) and @is_worth_satellite(job)
   }
 }
 
@@ -202,6 +206,24 @@ fn Schedule.pick(self, link: Link) -> Job? {
       none
     }
   }
+}
+
+// The schedule as it would be without these pictures.
+fn Schedule.without(self, spots: [Spot]) -> Schedule {
+  var rest = Schedule { ..self, sends_optional: false }
+  for spot in spots { rest.inspections[spot.inspection].blame(spot.picture) }
+  rest
+}
+
+// A piece that would be required if it weren't for the pictures that this link is passing over.
+fn Schedule.detour(self, link: Link) -> Job? {
+  job = try @without(@suspects[Int(link)].passed_over).pick(link)
+  Job { ..job, is_out_of_turn: true }
+}
+
+fn Schedule.choose(self, link: Link) -> Job? {
+  due = try @pick(link)
+  if @suspects[Int(link)].passed_over.has(due.spot()) { @detour(link) else due } else { due }
 }
 
 // An idle link stays while a piece is in flight, since its outcome may bring more work.
@@ -286,13 +308,13 @@ pub fn Schedule.begin(edit self, link: Link) -> Job? {
     }
   }
 
-  job = try @pick(link)
+  job = try @choose(link)
   @inspections[job.inspection].begin(job.picture, job.piece)
   @in_flight.push(job)
   job
 }
 
-pub fn Schedule.finish(edit self, job: Job, outcome: Outcome) {
+pub fn Schedule.finish(edit self, link: Link, job: Job, outcome: Outcome) {
   // The outcome goes to the job's own picture.
   claim every at, inspection in @inspections {
     every picture, now in inspection.pictures {
@@ -310,7 +332,22 @@ pub fn Schedule.finish(edit self, job: Job, outcome: Outcome) {
   @in_flight.retain(other => other != job)
   @inspections[job.inspection].finish(job.picture, job.piece, outcome)
   if outcome is :answered(:accepted | :rejected(_)) { @may_reopen = true }
+  if outcome is :answered(_) { @heed_answer(link, job.spot()) }
+  if outcome is :failed { @heed_failure(link, job.spot()) }
   @reopen_if_stuck()
+}
+
+fn Schedule.heed_answer(edit self, link: Link, spot: Spot) {
+  for edit each in @suspects { each.clear(spot) }
+  @suspects[Int(link)].end_round()
+}
+
+fn Schedule.heed_failure(edit self, link: Link, spot: Spot) {
+  @suspects[Int(link)].add_failure(spot)
+  if not @suspects[Int(link)].has(spot) or @detour(link) is not none { return }
+
+  // Everything has failed, so it's an outage, and the link starts again from the nearest claim.
+  @suspects[Int(link)] = Suspects()
 }
 
 // A refusal may have been the office's fault, so pictures that were set aside get another chance

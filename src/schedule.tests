@@ -13,7 +13,7 @@ fn Schedule.drain(edit self, outcome: Outcome) -> List<Job> {
   var order = List<Job>()
   while @begin(:phone) is some(next) {
     order.push(next)
-    @finish(next, outcome)
+    @finish(:phone, next, outcome)
   }
 
   order
@@ -47,8 +47,8 @@ test "a rejection interrupts an optional picture at its next piece" {
   ])
   expect schedule.begin(:phone) == job(0, 0)
   expect schedule.begin(:phone) == job(0, 2)
-  schedule.finish(job(0, 0), :answered(:rejected(:too_small)))
-  schedule.finish(job(0, 2), :answered(:stored))
+  schedule.finish(:phone, job(0, 0), :answered(:rejected(:too_small)))
+  schedule.finish(:phone, job(0, 2), :answered(:stored))
   expect schedule.drain(accepted) == [job(0, 1), job(0, 2, 1)]
 }
 
@@ -59,11 +59,11 @@ test "a picture that's always refused holds up no other claim, and gets one more
   ])
   for _ in 0..3 {
     expect schedule.begin(:phone) == job(0, 0)
-    schedule.finish(job(0, 0), :refused(500))
+    schedule.finish(:phone, job(0, 0), :refused(500))
   }
 
   expect schedule.begin(:phone) == job(1, 0)
-  schedule.finish(job(1, 0), accepted)
+  schedule.finish(:phone, job(1, 0), accepted)
   expect schedule.drain(:refused(500)) == [job(0, 0), job(0, 0), job(0, 0)]
 }
 
@@ -76,8 +76,8 @@ test "both links work on the nearest claim, each on a piece of its own" {
     satellite_budget: 1_000_000,
   )
   expect schedule.begin(:phone) == job(1, 0, 0) and schedule.begin(:satellite) == job(1, 0, 1)
-  schedule.finish(job(1, 0, 0), :lost)
-  schedule.finish(job(1, 0, 1), :answered(:stored))
+  schedule.finish(:phone, job(1, 0, 0), :lost)
+  schedule.finish(:satellite, job(1, 0, 1), :answered(:stored))
   expect schedule.begin(:satellite) == job(1, 0, 0)
 }
 
@@ -87,7 +87,7 @@ test "the satellite carries neither an optional picture nor a claim that can't b
     satellite_budget: 1_000_000,
   )
   expect schedule.begin(:satellite) is none and schedule.begin(:phone) == job(0, 0)
-  schedule.finish(job(0, 0), accepted)
+  schedule.finish(:phone, job(0, 0), accepted)
   expect schedule.begin(:satellite) is none and not schedule.is_over()
   schedule.close(:phone)
   expect schedule.is_over()
@@ -102,7 +102,7 @@ test "the satellite's last bytes are kept for a claim whose last piece the phone
     satellite_budget: 2 * piece_size,
   )
   expect schedule.begin(:phone) == job(0, 0) and schedule.begin(:satellite) is none
-  schedule.finish(job(0, 0), :lost)
+  schedule.finish(:phone, job(0, 0), :lost)
   expect schedule.begin(:satellite) == job(0, 0)
 }
 
@@ -146,7 +146,7 @@ test "in any order and with any losses, a claim ends ready if the office would t
     }
 
     if is_lost {
-      schedule.finish(done, :lost)
+      schedule.finish(link, done, :lost)
       continue
     }
 
@@ -155,10 +155,11 @@ test "in any order and with any losses, a claim ends ready if the office would t
     count =
       arrived.count(other => other.inspection == done.inspection and other.picture == done.picture)
     if count < shot.pieces + done.picture % 2 {
-      schedule.finish(done, :answered(:stored))
+      schedule.finish(link, done, :answered(:stored))
     } else {
       judged.add((done.inspection, done.picture))
       schedule.finish(
+        link,
         done,
         if shot.verdicts[done.picture % 2] is some(reason) {
           :answered(:rejected(reason))
@@ -203,7 +204,7 @@ test "whenever the battery dies, no other order would have made more claims read
   var sent = 0
   while schedule.begin(:phone) is some(next) {
     sent += Int(sizes[next.inspection][next.picture]) + 1
-    schedule.finish(next, accepted)
+    schedule.finish(:phone, next, accepted)
     ready = schedule.inspections.count(each => each.is_ready())
     for mask in 0..32 {
       set = [0, 1, 2, 3, 4].filter(at => ((mask >> at) & 1) == 1)
@@ -240,14 +241,67 @@ test "a picture that the office never takes gets few tries, however much else th
 
     if done.inspection == 0 and done.picture == 0 {
       tries += 1
-      schedule.finish(done, if is_refused { :refused(413) } else { :answered(:stored) })
+      schedule.finish(link, done, if is_refused { :refused(413) } else { :answered(:stored) })
     } else {
       taken += 1
-      schedule.finish(done, accepted)
+      schedule.finish(link, done, accepted)
     }
   }
 
   // The other link may have a piece on its way when the ninth is refused.
   expect tries <= if is_refused { 9 + 1 } else { 3 * pieces }
   expect schedule.is_over() and taken == crowds.sum()
+}
+
+fn out_of_turn(inspection: Size, picture: Size, piece: Size = 0) -> Job {
+  Job { inspection, picture, piece, is_out_of_turn: true }
+}
+
+// Ends the link's next tries in these ways, and returns what they were at.
+fn Schedule.run(edit self, link: Link, outcomes: [Outcome]) -> List<Job> {
+  outcomes.map(outcome => {
+    next = @begin(link) else panic("there's nothing to send")
+    @finish(link, next, outcome)
+    next
+  })
+}
+
+fn failures(count: Size) -> List<Outcome> { List.filled(count, Outcome.failed) }
+
+// Each claim has one picture, with this many pieces.
+fn claims_of(pieces: [Size]) -> Schedule {
+  Schedule(
+    pieces.map(count => Inspection("A", needs_of("a"), [sample(0, "a", 2, count * piece_size)])),
+    satellite_budget: 1 << 30,
+  )
+}
+
+test "each picture has three tries before a link goes out of turn, and then it starts again" {
+  var schedule = claims_of([1, 3])
+  link = each(Link.all)
+  expect schedule.run(link, List.filled(5, Outcome.lost) + failures(7))
+    == List.filled(8, job(0, 0)) + List.filled(3, out_of_turn(1, 0)) + [job(0, 0)]
+}
+
+test "only one piece is stored out of turn, and the other link keeps to the nearest claim" {
+  var schedule = claims_of([1, 3])
+  _ = schedule.run(:phone, failures(3))
+  expect schedule.run(:satellite, [:lost]) == [job(0, 0)]
+  expect schedule.run(:phone, [:answered(:stored), accepted]) == [out_of_turn(1, 0), job(0, 0)]
+}
+
+test "out of turn, a link sends only what a claim would need, and the satellite could complete" {
+  var schedule = Schedule(
+    [
+      Inspection("A", needs_of("ab"), [
+        sample(0, "a", 2, 10),
+        sample(1, "b", 2, 20),
+        sample(2, "", 2, 5),
+      ]),
+    ],
+    satellite_budget: 1 << 30,
+  )
+  expect schedule.run(:satellite, failures(9)) == List.filled(9, job(0, 0))
+  expect schedule.run(:phone, failures(3) + [accepted])[3] == out_of_turn(0, 1)
+  expect schedule.run(:phone, failures(3)) == List.filled(3, job(0, 0))
 }

@@ -36,7 +36,7 @@ shared port Board = Dispatcher {
 }
 
 // A job, with all that a link needs to do it.
-data Work { job: Job, claim_id: Text, label: Label, stamp: Stamp, is_optional: Bool }
+data Work { link: Link, job: Job, claim_id: Text, label: Label, stamp: Stamp, is_optional: Bool }
 
 // `is_failing` says, for each link, whether its latest try got no answer.
 type Dispatcher {
@@ -67,8 +67,9 @@ fn Dispatcher.next(edit self, link: Link) -> tasks.Next<Work>? {
   job = @schedule.begin(link) else return if @is_over() { :done } else { none }
   inspection = @schedule.inspections[job.inspection]
   picture = inspection.pictures[job.picture]
-  is_optional = inspection.roles[job.picture] is :optional
+  is_optional = inspection.roles[job.picture] is :optional and not job.is_out_of_turn
   :ok(Work {
+    link,
     job,
     claim_id: inspection.id,
     label: picture.label,
@@ -86,11 +87,11 @@ fn Dispatcher.has_working_link_for(self, job: Job) -> Bool {
 }
 
 // Returns true if this has made the claim ready.
-fn Dispatcher.finish(edit self, job: Job, outcome: Outcome) -> Bool {
-  claim before Schedule.finish(_, done, told) { done == job and told == outcome }
+fn Dispatcher.finish(edit self, link: Link, job: Job, outcome: Outcome) -> Bool {
+  claim before Schedule.finish(_, _, done, told) { done == job and told == outcome }
 
   was_ready = @schedule.inspections[job.inspection].is_ready()
-  @schedule.finish(job, outcome)
+  @schedule.finish(link, job, outcome)
   changed.wake_all()
   not was_ready and @schedule.inspections[job.inspection].is_ready()
 }
@@ -179,11 +180,8 @@ fn run_link(path: Path, link: Link, send: fn(Piece) -> Attempt) {
       continue
     }
 
-    // A refusal may be this link's own, as when its URL is wrong. So it isn't held against the
-    // picture while the other link works and could carry the piece.
     Board.set_failing(link, attempt.outcome is not :answered(_))
-    is_excused = attempt.outcome is :refused(_) and Board.has_working_link_for(work.job)
-    record(path, work, if is_excused { :lost } else { attempt.outcome })
+    record(path, work, outcome_of(work, attempt))
 
     if work.is_optional and attempt.outcome is :refused(code) {
       news.tell("{work.claim_id}: the optional {work.label.file} got HTTP status {code}")
@@ -217,6 +215,17 @@ fn run_link(path: Path, link: Link, send: fn(Piece) -> Attempt) {
     }
 
     pause(link, max(wait, fault.wait))
+  }
+}
+
+// What a try says about its picture.
+fn outcome_of(work: Work, attempt: Attempt) -> Outcome {
+  match attempt.outcome {
+    // A refusal may be this link's own, as when its URL is wrong. So it isn't held against the
+    // picture while the other link works and could carry the piece.
+    :refused(_) if Board.has_working_link_for(work.job) => :lost
+    :lost if attempt.was_sent and not tasks.is_canceled() => :failed
+    else => attempt.outcome
   }
 }
 
@@ -262,7 +271,7 @@ fn read_piece(edit reader: Reader, work: Work) -> Piece {
 
 fn record(path: Path, work: Work, outcome: Outcome) {
   // The schedule and the journal are told of this picture and this outcome, and no other.
-  claim before Board.finish(job, told) { job == work.job and told == outcome }
+  claim before Board.finish(_, job, told) { job == work.job and told == outcome }
   claim before journal.add(state, line) {
     state == folder.state_of(path)
       and outcome == :answered(line.answer)
@@ -274,8 +283,8 @@ fn record(path: Path, work: Work, outcome: Outcome) {
 
   claim if outcome is :answered(_) { journal.add called }
 
-  Work { job, claim_id, label, stamp, .. } = work
-  if Board.finish(job, outcome) { news.tell("{claim_id} is ready for review") }
+  Work { link, job, claim_id, label, stamp, .. } = work
+  if Board.finish(link, job, outcome) { news.tell("{claim_id} is ready for review") }
   match outcome {
     :answered(answer) => {
       if answer is :rejected(reason) {
@@ -296,6 +305,6 @@ fn record(path: Path, work: Work, outcome: Outcome) {
       }
     }
     :unreadable(reason) => news.tell("{claim_id}: {label.file} can't be read ({reason})")
-    :lost | :refused(_) => {}
+    :lost | :failed | :refused(_) => {}
   }
 }

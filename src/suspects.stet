@@ -1,0 +1,36 @@
+// One link's guess at which pictures can't get through. A 502, a timeout or a drop looks the same
+// whether the picture or the link is at fault, so the only way to tell is to try another picture.
+
+// The positions of a claim and of one of its pictures.
+pub data Spot { inspection: Size, picture: Size }
+
+// A picture is a suspect once this many tries in a row at it have failed.
+const failures_to_suspect = 3
+
+// `passed_over` has the suspects that have failed since the link's last answer.
+pub type Suspects { failures: Map<Spot, Size> = Map(), pub readonly passed_over: List<Spot> = [] }
+  claim every spot in @passed_over { @failures.get(spot) is some(count) and count >= 3 }
+
+pub fn Suspects.new() -> Suspects { Suspects {} }
+
+pub fn Suspects.has(self, spot: Spot) -> Bool {
+  @failures.get(spot) is some(count) and count >= failures_to_suspect
+}
+
+pub fn Suspects.add_failure(edit self, spot: Spot) {
+  @failures.get_or_insert(spot, 0) += 1
+  if @has(spot) { @passed_over.push_unique(spot) }
+}
+
+// A piece of this picture got through, on either link. If it was a suspect then the link must have
+// been at fault, which clears the others too.
+pub fn Suspects.clear(edit self, spot: Spot) {
+  if @has(spot) { self = Suspects() } else { _ = @failures.swap_remove(spot) }
+}
+
+// The link has had an answer, so the nearest claim has its turn again.
+pub fn Suspects.end_round(edit self) {
+  claim @passed_over.is_empty()
+
+  @passed_over.clear()
+}
