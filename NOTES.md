@@ -13,6 +13,11 @@ SPEC.md is a brief, so these are decided for now, and the owner may want otherwi
 - **Does the office answer in chunks?** The HTTP client doesn't show their framing, so a chunked
   reply counts as 21 times its body and 16 KiB more, which is the most that it could have been. If
   the office's own answers are chunked, that adds about a quarter to each full piece.
+- **Should a failing picture be given up when nothing else can be tried?** If it's the last one of a
+  run, or the only one left in a later run, no other gets through while it fails. That looks like an
+  outage, so it's retried until the battery limit, and optional pictures wait behind it.
+- **Should a 401 or a 403 for one picture end its link?** It's taken to be about the token, so it
+  does. That's an exception to rule 7, as is a long Retry-After that only one picture gets.
 - **Should the office's refusals slow a link down?** Those of required pictures count as its
   failures, in case the whole office is at fault. So each costs a wait.
 - **Should costlier errors make the satellite wait longer?** Its waits stop at five minutes, which
@@ -67,6 +72,9 @@ SPEC.md is a brief, so these are decided for now, and the owner may want otherwi
 - "A 502 or the like" is any try that sent a piece and got neither an answer nor a refusal. One that
   couldn't connect says nothing about the picture. If all that a link could try has failed, it
   starts again from the nearest claim. A piece stored out of turn may make its claim the nearest.
+- A picture that was set aside for failing, as README.md describes, gets three more tries when no
+  other claim can be finished, and three more if a verdict has come since. For this and for refused
+  pictures, a claim can't be finished while all that a link could try is failing.
 - A file that's missing, empty, outside the folder or changed during the run is planned around.
 - A file whose size, date or views have changed is a new picture, even if it had been rejected. A
   verdict stands if the file is removed or emptied, as long as claims.json gives it the quality that

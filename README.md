@@ -60,6 +60,22 @@ The office responds with 200 and `{"picture": "SHA256", "status": "stored"}`. On
 file and the hash matches, it answers every piece with its verdict for that claim and those views
 instead: `accepted`, `too_small` or `unusable`. demo/office.py is a small one.
 
+## A picture that keeps failing
+
+A 502, a timeout or a drop looks the same whether the picture or the link is at fault. After three
+in a row at one picture, a link tries what would be required without it. The picture gets a strike
+each time that the link then has another answered, and one more try. **Five strikes set it aside.**
+If there's nothing else to try and all that's failing already has a strike, each further failure is
+one too. Otherwise it's an outage, which wipes the strikes, as does a struck picture getting through.
+
+This is a guess, and it can be wrong both ways:
+- Seven drops in a row at a good picture, with an answer for another among them, can set it aside.
+  So can an outage that ends just long enough for the last other picture. A larger size may then be
+  sent, and three more failures can leave it for the next run. In simulated runs of ten claims with
+  30% of tries dropped, one run in a hundred set a picture aside and all finished. With 50%, about
+  one in ten did, and under one in a hundred ended early.
+- A bad picture is never set aside if no other is answered on that link while it's failing.
+
 ## What's proved
 
 These hold for every input, of the calls that return. It isn't proved that the program never panics

@@ -8,9 +8,11 @@ pub const piece_size = 65_536
 // How often in a row the office may refuse a picture's pieces before others are tried instead.
 const refusals_per_chance = 3
 
-// After this many refusals in a row, or sendings with no verdict, it's left for a later run.
+// After this many refusals in a row, sendings with no verdict, or times that it's been blamed for
+// failing, it's left for a later run.
 const max_refusals = 3 * refusals_per_chance
 const max_sendings = 3
+const max_blames = 3
 
 // What the adjuster says about a file. Pictures with the same `photo` are sizes of one photograph.
 pub data Label { file: Text, photo: Size, quality: Int, shows: List<Text> }
@@ -47,12 +49,15 @@ pub type Picture {
   pub readonly status: Status,
   pub readonly pieces: List<Progress> = [],
   refusals: Size = 0,  // since a piece was last stored
+  blames: Size = 0,    // likewise
   sendings: Size = 0,  // of every piece, with no verdict
 }
   claim if @status is :open { @has_tries_left() }
   claim every method { @follows(old self) }
 
-fn Picture.has_tries_left(self) -> Bool { @refusals < max_refusals and @sendings < max_sendings }
+fn Picture.has_tries_left(self) -> Bool {
+  @refusals < max_refusals and @sendings < max_sendings and @blames < max_blames
+}
 
 // Whether it may yet be sent in this run.
 pub spec fn Picture.is_in_play(self) -> Bool { @status is :open | :set_aside(_) }
@@ -137,7 +142,7 @@ pub fn Picture.finish(edit self, piece: Size, outcome: Outcome) {
     :answered(:accepted) => @status = :accepted
     :answered(:rejected(reason)) => @status = :rejected(reason)
     :answered(:stored) => {
-      @refusals = 0
+      (@refusals, @blames) = (0, 0)
       if @pieces.all(progress => progress is :stored) { @restart() }
     }
     :lost | :failed => {}
@@ -167,7 +172,13 @@ fn Picture.set_aside(edit self, trouble: Trouble) {
 }
 
 // Sets it aside for failing while other pictures get through.
-pub fn Picture.blame(edit self) { @set_aside(:kept_failing) }
+pub fn Picture.blame(edit self) {
+  if @status is not :open { return }
+  @set_aside(:kept_failing)
+  @blames += 1
+}
+
+pub fn Picture.was_blamed(self) -> Bool { @blames > 0 }
 
 pub fn Picture.was_refused(self) -> Bool { @refusals > 0 }
 

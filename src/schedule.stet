@@ -339,22 +339,44 @@ pub fn Schedule.finish(edit self, link: Link, job: Job, outcome: Outcome) {
 
 fn Schedule.heed_answer(edit self, link: Link, spot: Spot) {
   for edit each in @suspects { each.clear(spot) }
-  @suspects[Int(link)].end_round()
+  @strike(link)
 }
 
 fn Schedule.heed_failure(edit self, link: Link, spot: Spot) {
   @suspects[Int(link)].add_failure(spot)
-  if not @suspects[Int(link)].has(spot) or @detour(link) is not none { return }
+  if not @suspects[Int(link)].has(spot) { return }
+  if @inspections[spot.inspection].pictures[spot.picture].was_blamed() { return @blame(spot) }
+  if @detour(link) is not none { return }
 
-  // Everything has failed, so it's an outage, and the link starts again from the nearest claim.
+  // With nothing else to try, the answers that the link has already had are all there is to go by.
+  if @suspects[Int(link)].have_all_been_struck() { return @strike(link) }
+
+  // Otherwise it looks like an outage, and the link starts again from the nearest claim. But what's
+  // left may never get through, so the pictures that were set aside don't wait for it.
   @suspects[Int(link)] = Suspects()
+  @reopen()
 }
 
-// A refusal may have been the office's fault, so pictures that were set aside get another chance
-// once no other claim can be made ready. It takes a verdict to earn the next.
+fn Schedule.strike(edit self, link: Link) {
+  for spot in @suspects[Int(link)].strike() { @blame(spot) }
+}
+
+fn Schedule.blame(edit self, spot: Spot) {
+  @inspections[spot.inspection].blame(spot.picture)
+  for edit each in @suspects { each.forget(spot) }
+}
+
+// The trouble may have been the office's or the link's, so pictures that were set aside get another
+// chance once no other claim can be made ready.
 fn Schedule.reopen_if_stuck(edit self) {
-  if not @may_reopen or not @inspections.any(each => each.can_reopen()) { return }
+  if not @inspections.any(each => each.can_reopen()) { return }
   if @inspections.any(each => each.can_be_completed() and not each.is_ready()) { return }
+  @reopen()
+}
+
+// It takes a verdict to earn the next chance.
+fn Schedule.reopen(edit self) {
+  if not @may_reopen or not @inspections.any(each => each.can_reopen()) { return }
   for edit inspection in @inspections { inspection.reopen() }
   @may_reopen = false
 }

@@ -1,3 +1,4 @@
+import random
 import ./picture { Reason, piece_size }
 import ./report
 import ./samples { needs_of, sample }
@@ -304,4 +305,63 @@ test "out of turn, a link sends only what a claim would need, and the satellite 
   expect schedule.run(:satellite, failures(9)) == List.filled(9, job(0, 0))
   expect schedule.run(:phone, failures(3) + [accepted])[3] == out_of_turn(0, 1)
   expect schedule.run(:phone, failures(3)) == List.filled(3, job(0, 0))
+}
+
+test "five strikes set a picture aside, and it has three more tries once the rest are done" {
+  var schedule = claims_of([1, 9])
+  stored = Outcome.answered(:stored)
+  strikes =
+    failures(2) + List.filled(5, [Outcome.failed, stored]).flat_map(pair => pair.map(each => each))
+  _ = schedule.run(:phone, strikes[..11])
+  expect schedule.inspections[0].pictures[0].status == :open
+  _ = schedule.run(:phone, [stored])
+  expect schedule.inspections[0].pictures[0].status == :set_aside(:kept_failing)
+
+  expect schedule.run(:phone, [accepted]) == [job(1, 0, 5)]
+  expect schedule.drain(:failed) == List.filled(3, job(0, 0)) and schedule.is_over()
+}
+
+test "a picture that was set aside doesn't wait for one that never gets through" {
+  var schedule = claims_of([1, 2])
+  _ = schedule.run(:phone, List.filled(3, Outcome.refused(500)))
+  expect schedule.run(:phone, failures(3) + [accepted]) == List.filled(3, job(1, 0)) + [job(0, 0)]
+}
+
+type Outage = Int where 0 <= it <= 40
+
+// After each outage the links work until the nearest claim has had a piece stored.
+test "outages set nothing aside, however many there are" (outages: [(Outage, Outage); 8]) {
+  var schedule = claims_of([40, 80, 120, 160])
+  for (by_phone, by_satellite) in outages {
+    _ = schedule.run(:phone, failures(by_phone))
+    _ = schedule.run(:satellite, failures(by_satellite))
+    for link in Link.all {
+      expect schedule.run(link, List.filled(2, Outcome.answered(:stored)))[1].inspection == 0
+    }
+  }
+}
+
+// Counts the runs of ten claims in which a picture is blamed, and in which a claim is given up.
+fn harm_of_random_drops(percent: Int, runs: Int) -> (Int, Int) {
+  var chance = random.new(1), blaming = 0, unfinished = 0
+  for _ in 0..runs {
+    var schedule = claims_of(List.filled(10, Size(3))), has_blamed = false
+    while schedule.begin(:phone) is some(next) {
+      is_last = schedule.inspections[next.inspection].bytes_left() == piece_size
+      answer = if is_last { accepted } else { Outcome.answered(:stored) }
+      schedule.finish(:phone, next, if chance.below(100) < percent { :failed } else { answer })
+      if schedule.inspections.any(each => each.pictures[0].was_blamed()) { has_blamed = true }
+    }
+
+    if has_blamed { blaming += 1 }
+    if not schedule.inspections.all(each => each.is_ready()) { unfinished += 1 }
+  }
+
+  (blaming, unfinished)
+}
+
+test "random drops seldom get a picture blamed" {
+  (blaming, unfinished) = harm_of_random_drops(30, 500)
+  expect blaming <= 10 and unfinished == 0
+  expect harm_of_random_drops(50, 500).1 <= 5
 }
