@@ -23,7 +23,7 @@ mistake in the settings or the folder, and 3 if the report couldn't be printed.
 |-|-|
 | `PHONE_URL`, `SATELLITE_URL` | The office's address over each link. Set either or both. |
 | `OFFICE_TOKEN` | A bearer token, if the office wants one. It needs https, except on this machine. |
-| `--allowance 20MB` | The satellite bytes that all runs on this folder may use together. |
+| `--allowance 20MB` | The satellite bytes that all runs on this folder may use together. The last 570 to 680 KB are kept for a long reply. |
 | `--battery 40m` | Stop and report after this long. Ctrl-C also does. |
 | `--timeout 60s` | How long a link may be silent before its piece is tried again. |
 
@@ -112,17 +112,23 @@ or always ends. The numbers are those of the rules in NOTES.md.
 failure doesn't ask, and that it asks again is only tested.
 - Each view that can still be covered always has a picture that's accepted or required. A picture is
   only required if it can be sent, and some view would have none without it.
-- While a required piece is waiting, the phone is given one, unless it has been given up. It's only
-  given an optional piece when every view that can be covered has a picture that's accepted or
-  wholly on its way.
-- The satellite is only given a required piece, for a lacking view of a claim that can be completed,
+- While a required piece is waiting, the phone is given one, or one out of turn as below, unless it
+  has been given up. It's otherwise only given an optional piece when every view that can be
+  covered has a picture that's accepted or wholly on its way.
+- The satellite is only given such a piece too, for a lacking view of a claim that can be completed,
   and within the schedule's budget. It only leaves such a claim waiting if the budget is too low for
   a piece of a nearest claim, plus what's kept back. Nothing is kept back unless another claim's
   required piece is on its way.
 
 **The nearest claim first (4)**
-- On either link, a required piece is from the nearest claim that has one waiting: one that can be
-  completed if there is any, and of those, one whose required pictures have the fewest bytes left.
+- On either link, a piece in turn that's required is from the nearest claim that has one waiting:
+  one that can be completed if there is any, and of those, one whose required pictures have the
+  fewest bytes left.
+- A link only goes out of turn if it's passing over the picture that's due, and it only passes over
+  one for which it has counted three failures. It's then given a piece for a lacking view, which
+  would be required of the nearest claim without those pictures. After an answer it passes none over.
+- While a link has given no strikes, a failure on it gives none and sets nothing aside, unless that
+  picture has been set aside for failing before.
 
 **Rejections (5)**
 - No piece is given out of a picture that has a verdict, from this run or a saved one, or that a
@@ -148,8 +154,11 @@ failure doesn't ask, and that it asks again is only tested.
 - That a request has the right bytes, hash, claim and views.
 - How the two links share one schedule: that they never carry the same piece, that the report shows
   the schedule as they left it, the satellite's budget and how much of it is kept back.
-- Retries, setting pictures aside and how often they're tried again, telling a link's refusals from
-  a picture's, giving a link up, stopping, and the lock.
+- That a picture that can't get through stops no other claim (7). Which tries count as failures,
+  counting them and the strikes, and that repeated outages set nothing aside.
+- Retries and their waits, setting pictures aside and how often they're tried again, telling a
+  link's refusals from a picture's, leaving optional pictures, saying that the allowance has held
+  the satellite back, giving a link up, stopping, and the lock.
 - That a verdict outlasts its file.
 - That a saved answer reads back as it was written, and that answers and the meter outlast a crash.
   Those are tested under simulated kills, power cuts, disk faults and lost replies. A verdict that

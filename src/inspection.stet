@@ -156,6 +156,17 @@ pub fn Inspection.finish(edit self, picture: Size, piece: Size, outcome: Outcome
 }
 
 pub fn Inspection.blame(edit self, picture: Size) {
+  claim @pictures.size == old @pictures.size and every at, now in @pictures {
+    before = old @pictures[at]
+    now.pieces == before.pieces
+      and now.status
+        == if at == picture and before.status is :open {
+          Status.set_aside(:kept_failing)
+        } else {
+          before.status
+        }
+  }
+
   @pictures[picture].blame()
   @roles = plan.roles(@needs, @pictures)
 }

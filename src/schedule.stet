@@ -2,7 +2,7 @@
 // has become urgent never waits for more than one.
 import ./cost
 import ./inspection { Inspection, has_no_new_acceptance, is_acknowledged, is_ruled_out }
-import ./picture { Need, Outcome, Picture }
+import ./picture { Need, Outcome, Picture, Status }
 import ./plan { Role }
 import ./suspects { Spot, Suspects }
 
@@ -92,7 +92,9 @@ fn Schedule.piece_of(self, inspection: Size, picture: Size, role: Role) -> Job? 
 
 fn Schedule.required_piece_of(self, inspection: Size) -> Job? {
   claim (result is not none) == has_required_piece(@inspections[inspection])
-  claim if result is some(job) { job.inspection == inspection and @is_unsent(job, :required) }
+  claim if result is some(job) {
+    job.inspection == inspection and not job.is_out_of_turn and @is_unsent(job, :required)
+  }
 
   for picture in 0..@inspections[inspection].pictures.size {
     if @piece_of(inspection, picture, :required) is some(job) { return job }
@@ -101,17 +103,21 @@ fn Schedule.required_piece_of(self, inspection: Size) -> Job? {
   none
 }
 
-spec fn Schedule.is_unsent(self, job: Job, role: Role) -> Bool {
+spec fn Schedule.is_waiting(self, job: Job) -> Bool {
   inspection = @inspections.get(job.inspection) else return false
   picture = inspection.pictures.get(job.picture) else return false
-  inspection.roles.get(job.picture) == role
-    and picture.status is :open
-    and picture.pieces.get(job.piece) == :unsent
+  picture.status is :open and picture.pieces.get(job.piece) == :unsent
+}
+
+spec fn Schedule.is_unsent(self, job: Job, role: Role) -> Bool {
+  @is_waiting(job) and @inspections[job.inspection].roles.get(job.picture) == role
 }
 
 fn Schedule.required_piece(self) -> Job? {
   claim (result is not none) == any inspection in @inspections { has_required_piece(inspection) }
-  claim if result is some(job) { @is_unsent(job, :required) and @is_nearest(job.inspection) }
+  claim if result is some(job) {
+    not job.is_out_of_turn and @is_unsent(job, :required) and @is_nearest(job.inspection)
+  }
 
   var best: Job? = none
   for at, inspection in @inspections {
@@ -125,7 +131,7 @@ fn Schedule.required_piece(self) -> Job? {
 
 // The smallest optional picture goes first.
 fn Schedule.optional_piece(self) -> Job? {
-  claim if result is some(job) { @is_unsent(job, :optional) }
+  claim if result is some(job) { not job.is_out_of_turn and @is_unsent(job, :optional) }
 
   if not @sends_optional { return none }
   var best: Job? = none, least = 0
@@ -208,22 +214,63 @@ fn Schedule.pick(self, link: Link) -> Job? {
   }
 }
 
-// The schedule as it would be without these pictures.
-fn Schedule.without(self, spots: [Spot]) -> Schedule {
-  var rest = Schedule { ..self, sends_optional: false }
-  for spot in spots { rest.inspections[spot.inspection].blame(spot.picture) }
-  rest
+// Whether these are the same claims, but that exactly these pictures can no longer be sent.
+spec fn is_without(rest: [Inspection], all: [Inspection], spots: [Spot]) -> Bool {
+  rest.size == all.size and every at, now in rest {
+    now.follows(all[at]) and every n, picture in now.pictures {
+      before = all[at].pictures[n]
+      picture.pieces == before.pieces
+        and picture.status
+          == if before.status is :open and spots.has(Spot { inspection: at, picture: n }) {
+            Status.set_aside(:kept_failing)
+          } else {
+            before.status
+          }
+    }
+  }
 }
+
+// The schedule as it would be without these pictures, and without optional ones.
+fn Schedule.without(self, spots: [Spot]) -> Schedule {
+  claim is_without(result.inspections, @inspections, spots)
+  claim result.satellite_budget == @satellite_budget and not result.sends_optional
+  claim result.is_phone_open == @is_phone_open
+
+  var inspections = copy @inspections
+  for at, spot in spots {
+    invariant is_without(inspections, @inspections, spots[..at])
+
+    inspections[spot.inspection].blame(spot.picture)
+  }
+
+  Schedule { ..self, inspections, sends_optional: false }
+}
+
+fn Schedule.passed_over(self, link: Link) -> [Spot] { @suspects[Int(link)].passed_over }
 
 // A piece that would be required if it weren't for the pictures that this link is passing over.
 fn Schedule.detour(self, link: Link) -> Job? {
-  job = try @without(@suspects[Int(link)].passed_over).pick(link)
+  claim if result is some(job) {
+    rest = @without(@passed_over(link))
+    job.is_out_of_turn and rest.is_unsent(job, :required) and rest.is_nearest(job.inspection)
+  }
+
+  claim if result is some(job) { @is_waiting(job) and @fills_a_gap(job) }
+  claim if result is some(job) and link is :satellite {
+    @inspections[job.inspection].is_completable() and @cost_of(job) <= @satellite_budget
+  }
+
+  job = try @without(@passed_over(link)).pick(link)
   Job { ..job, is_out_of_turn: true }
 }
 
 fn Schedule.choose(self, link: Link) -> Job? {
   due = try @pick(link)
-  if @suspects[Int(link)].passed_over.has(due.spot()) { @detour(link) else due } else { due }
+  if @is_required(due) and @passed_over(link).has(due.spot()) {
+    @detour(link) else due
+  } else {
+    due
+  }
 }
 
 // An idle link stays while a piece is in flight, since its outcome may bring more work.
@@ -262,16 +309,31 @@ pub fn Schedule.begin(edit self, link: Link) -> Job? {
   // While any required piece could be sent, the phone sends one. Only then is it free for others.
   claim if link is :phone and old @is_phone_open {
     if any inspection in old @inspections { has_required_piece(inspection) } {
-      result is some(job) and (old self).is_unsent(job, :required)
+      result is some(job) and (job.is_out_of_turn or (old self).is_unsent(job, :required))
     } else {
-      if result is some(job) { (old self).is_unsent(job, :optional) }
+      if result is some(job) {
+        not job.is_out_of_turn and (old self).is_unsent(job, :optional)
+      }
     }
   } else {
-    if result is some(job) { link is :satellite and (old self).is_unsent(job, :required) }
+    if result is some(job) {
+      link is :satellite and (job.is_out_of_turn or (old self).is_unsent(job, :required))
+    }
+  }
+
+  // A link only goes out of turn from a picture that it's passing over. It then takes what would be
+  // required of the nearest claim without such pictures, which is always for a lacking view.
+  claim if result is some(job) and job.is_out_of_turn {
+    rest = (old self).without((old self).passed_over(link))
+    (old self).required_piece() is some(due)
+      and (old self).passed_over(link).has(due.spot())
+      and rest.is_unsent(job, :required)
+      and rest.is_nearest(job.inspection)
+      and (old self).fills_a_gap(job)
   }
 
   // No link turns to an optional picture while any view of any claim is neglected.
-  claim if result is some(job) and (old self).is_unsent(job, :optional) {
+  claim if result is some(job) and not job.is_out_of_turn and (old self).is_unsent(job, :optional) {
     every inspection in old @inspections {
       every need in inspection.needs { not is_neglected(need, inspection.pictures) }
     }
@@ -283,8 +345,8 @@ pub fn Schedule.begin(edit self, link: Link) -> Job? {
     pictures[job.picture].status is :open and not is_ruled_out(pictures[job.picture], pictures)
   }
 
-  // On either link, a required piece is one of the nearest claim's.
-  claim if result is some(job) and (old self).is_unsent(job, :required) {
+  // Otherwise, on either link, a required piece is one of the nearest claim's.
+  claim if result is some(job) and not job.is_out_of_turn and (old self).is_unsent(job, :required) {
     (old self).is_nearest(job.inspection)
   }
 
@@ -314,6 +376,19 @@ pub fn Schedule.begin(edit self, link: Link) -> Job? {
   job
 }
 
+spec fn Schedule.has_no_evidence(self, link: Link, spot: Spot) -> Bool {
+  picture = @inspections.get(spot.inspection)?.pictures.get(spot.picture) else return false
+  @suspects[Int(link)].has_no_strikes() and not picture.was_blamed()
+}
+
+spec fn keeps_open(before: [Inspection], after: [Inspection]) -> Bool {
+  after.size == before.size and every at, now in after {
+    now.pictures.size == before[at].pictures.size and every n, picture in now.pictures {
+      if before[at].pictures[n].status is :open { picture.status is :open }
+    }
+  }
+}
+
 pub fn Schedule.finish(edit self, link: Link, job: Job, outcome: Outcome) {
   // The outcome goes to the job's own picture.
   claim every at, inspection in @inspections {
@@ -327,6 +402,15 @@ pub fn Schedule.finish(edit self, link: Link, job: Job, outcome: Outcome) {
 
   claim if outcome is :answered(:rejected(_)) {
     not @inspections[job.inspection].pictures[job.picture].is_in_play()
+  }
+
+  // So a link has at most one piece stored out of turn before it tries the nearest claim again.
+  claim if outcome is :answered(_) { @passed_over(link).is_empty() }
+
+  // An outage sets nothing aside: until an answer has given a strike, no failure blames a picture
+  // for the first time, or gives a strike itself.
+  claim if outcome is :failed and (old self).has_no_evidence(link, job.spot()) {
+    @suspects[Int(link)].has_no_strikes() and keeps_open(old @inspections, @inspections)
   }
 
   @in_flight.retain(other => other != job)
@@ -343,6 +427,10 @@ fn Schedule.heed_answer(edit self, link: Link, spot: Spot) {
 }
 
 fn Schedule.heed_failure(edit self, link: Link, spot: Spot) {
+  claim if (old self).has_no_evidence(link, spot) {
+    @suspects[Int(link)].has_no_strikes() and keeps_open(old @inspections, @inspections)
+  }
+
   @suspects[Int(link)].add_failure(spot)
   if not @suspects[Int(link)].has(spot) { return }
   if @inspections[spot.inspection].pictures[spot.picture].was_blamed() { return @blame(spot) }
@@ -358,6 +446,8 @@ fn Schedule.heed_failure(edit self, link: Link, spot: Spot) {
 }
 
 fn Schedule.strike(edit self, link: Link) {
+  claim @passed_over(link).is_empty()
+
   for spot in @suspects[Int(link)].strike() { @blame(spot) }
 }
 
@@ -376,6 +466,8 @@ fn Schedule.reopen_if_stuck(edit self) {
 
 // It takes a verdict to earn the next chance.
 fn Schedule.reopen(edit self) {
+  claim keeps_open(old @inspections, @inspections)
+
   if not @may_reopen or not @inspections.any(each => each.can_reopen()) { return }
   for edit inspection in @inspections { inspection.reopen() }
   @may_reopen = false

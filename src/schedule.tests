@@ -288,6 +288,7 @@ test "only one piece is stored out of turn, and the other link keeps to the near
   var schedule = claims_of([1, 3])
   _ = schedule.run(:phone, failures(3))
   expect schedule.run(:satellite, [:lost]) == [job(0, 0)]
+  expect not schedule.could_carry(:satellite, out_of_turn(1, 0))
   expect schedule.run(:phone, [:answered(:stored), accepted]) == [out_of_turn(1, 0), job(0, 0)]
 }
 

@@ -59,3 +59,5 @@ pub fn Suspects.strike(edit self) -> List<Spot> {
 
 // Whether each picture that's been passed over was already failing when another got through.
 pub fn Suspects.have_all_been_struck(self) -> Bool { @passed_over.all(spot => @strikes.has(spot)) }
+
+pub spec fn Suspects.has_no_strikes(self) -> Bool { @strikes.is_empty() }

@@ -52,7 +52,7 @@ fn Dispatcher.has_only_optional_left(self) -> Bool { @schedule.has_only_optional
 // Returns none if the link should wait.
 fn Dispatcher.next(edit self, link: Link) -> tasks.Next<Work>? {
   claim if result is some(:ok(work)) {
-    last Schedule.begin(_, link) returned some(work.job)
+    work.link == link and last Schedule.begin(_, link) returned some(work.job)
   } else {
     last Schedule.begin(_, link) returned none
   }
@@ -88,7 +88,7 @@ fn Dispatcher.has_working_link_for(self, job: Job) -> Bool {
 
 // Returns true if this has made the claim ready.
 fn Dispatcher.finish(edit self, link: Link, job: Job, outcome: Outcome) -> Bool {
-  claim before Schedule.finish(_, _, done, told) { done == job and told == outcome }
+  claim before Schedule.finish(_, by, done, told) { by == link and done == job and told == outcome }
 
   was_ready = @schedule.inspections[job.inspection].is_ready()
   @schedule.finish(link, job, outcome)
@@ -271,7 +271,10 @@ fn read_piece(edit reader: Reader, work: Work) -> Piece {
 
 fn record(path: Path, work: Work, outcome: Outcome) {
   // The schedule and the journal are told of this picture and this outcome, and no other.
-  claim before Board.finish(_, job, told) { job == work.job and told == outcome }
+  claim before Board.finish(link, job, told) {
+    link == work.link and job == work.job and told == outcome
+  }
+
   claim before journal.add(state, line) {
     state == folder.state_of(path)
       and outcome == :answered(line.answer)
