@@ -48,7 +48,7 @@ SPEC.md is a brief, so these are decided for now, and the owner may want otherwi
   So 570 to 680 KB of the allowance goes unused, and a smaller allowance sends nothing. A try that
   broke off counts in full, and one that couldn't connect counts 1 to 17 KB.
 - The first time that the allowance keeps the satellite from a waiting piece, that's said on
-  standard error. It may still send a smaller piece later, or one that it had kept bytes back for.
+  standard error. It may still send a smaller piece later.
 - A long or chunked reply counts as the most that it could have been, within that room. One that's
   garbled or breaks off counts as all of the room, unless its length is known. The satellite is
   retried while there's room.

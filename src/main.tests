@@ -443,6 +443,27 @@ test "an allowance that's too small for a first try is reported" with scenarios 
   })
 }
 
+test "bytes that are kept back for a moment aren't blamed on the allowance" with scenarios {
+  with_tool(() => {
+    write_two_claims()
+    set_peer("phone", :down)
+    result = run_command(send_by_both(715_807))
+    expect result.exit_code == 0 and not result.stderr.contains("allowance")
+  })
+}
+
+test "the allowance is blamed once even if the phone does the rest"
+    with scenarios, Peers = FakeOffice { delay_ms: 1000 } {
+  with_tool(() => {
+    size = each(60_000, 190_000)
+    write_claims(
+      List.filled_by(10, n => entry("{n}", ["roof"], [photo(["roof"], [("{n}", 800, size)])]))
+    )
+    result = run_command(send_by_both(each(0, 600_000, 750_000, 850_000)))
+    expect result.exit_code == 0 and result.stderr.count(allowance_news) == 1
+  })
+}
+
 type Allowance = Int where 500_000 <= it <= 900_000
 
 test "the allowance is blamed once if it leaves work undone, and otherwise never" (

@@ -180,11 +180,12 @@ fn Schedule.is_worth_satellite(self, job: Job) -> Bool {
     and @cost_of(job) + @kept_back(job) <= @satellite_budget
 }
 
-// Whether a piece is waiting that only the budget keeps from the satellite.
+// Whether a piece is waiting that only the budget keeps from the satellite. What's kept back
+// doesn't count, as that's free again when the phone's try ends.
 pub fn Schedule.is_short_of_budget(self) -> Bool {
   @required_piece() is some(job)
     and @inspections[job.inspection].can_be_completed()
-    and not @is_worth_satellite(job)
+    and @cost_of(job) > @satellite_budget
 }
 
 pub fn Schedule.could_carry(self, link: Link, job: Job) -> Bool {
