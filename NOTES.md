@@ -15,7 +15,8 @@ SPEC.md is a brief, so these are decided for now, and the owner may want otherwi
   the office's own answers are chunked, that adds about a quarter to each full piece.
 - **Should a failing picture be given up when nothing else can be tried?** If it's the last one of a
   run, or the only one left in a later run, no other gets through while it fails. That looks like an
-  outage, so it's retried until the battery limit, and optional pictures wait behind it.
+  outage, so it's retried until the battery limit or the allowance's end, and optional pictures wait
+  behind it. The same goes for the last of a claim's sizes and photographs, if they all fail.
 - **Should a 401 or a 403 for one picture end its link?** It's taken to be about the token, so it
   does. That's an exception to rule 7, as is a long Retry-After that only one picture gets.
 - **Should the office's refusals slow a link down?** Those of required pictures count as its

@@ -70,11 +70,12 @@ one too. Otherwise it's an outage, which wipes the strikes, as does a struck pic
 
 This is a guess, and it can be wrong both ways:
 - Seven drops in a row at a good picture, with an answer for another among them, can set it aside.
-  So can an outage that ends just long enough for the last other picture. A larger size may then be
+  So can an outage that lifts just long enough for the last other picture. A larger size may then be
   sent, and three more failures can leave it for the next run. In simulated runs of ten claims with
-  30% of tries dropped, one run in a hundred set a picture aside and all finished. With 50%, about
-  one in ten did, and under one in a hundred ended early.
-- A bad picture is never set aside if no other is answered on that link while it's failing.
+  30% of tries dropped, one run in a hundred set a picture aside, and all finished. With 50%, about
+  one in ten set one aside, and at most one in a hundred ended early.
+- A bad picture is never set aside if no other is answered on that link while it's failing. Then
+  it and any others that haven't had their five strikes are retried as in an outage.
 
 ## What's proved
 
@@ -100,7 +101,8 @@ or always ends. The numbers are those of the rules in NOTES.md.
 - A run's count starts from the total in satellite.json, or from 0 only if that file is missing.
   `send` reads it once, after locking the folder.
 - Before each satellite try, the count plus the most that the try is reckoned to take is saved, and
-  that total leaves room in the allowance for 512 KiB of excess reply. Afterward, what's saved is the count with the try's own added.
+  that total leaves room in the allowance for 512 KiB of excess reply. Afterward, what's saved is
+  the count with the try's own added.
 - Nothing else saves the meter. It's saved durably, never below the count so far, and in a form that
   reads back as the same number.
 - Whatever is replied, the count never passes the allowance, unless that was lowered below it.
@@ -127,7 +129,7 @@ failure doesn't ask, and that it asks again is only tested.
 - A link only goes out of turn if it's passing over the picture that's due, and it only passes over
   one for which it has counted three failures. It's then given a piece for a lacking view, which
   would be required of the nearest claim without those pictures. After an answer it passes none over.
-- While a link has given no strikes, a failure on it gives none and sets nothing aside, unless that
+- While a link holds no strikes, a failure on it gives none and sets nothing aside, unless that
   picture has been set aside for failing before.
 
 **Rejections (5)**
@@ -138,8 +140,8 @@ failure doesn't ask, and that it asks again is only tested.
 
 ## What's checked as it runs
 
-- That the piece which the schedule gives the satellite fits what's left of the allowance. If one
-  didn't, the program would panic before it sent anything.
+- That the piece which the schedule gives the satellite fits what's left of the allowance, with the
+  room for a long reply. If one didn't, the program would panic before it sent anything.
 
 ## What's only tested
 
