@@ -26,30 +26,45 @@ SPEC.md is a brief, so these are decided for now, and the owner may want otherwi
   under 150 KB. With long, garbled or large chunked pages it counts for more, up to 14 MB.
 - **May the satellite carry anything that won't make a claim ready?** No. Optional pictures, and
   those of a claim that can't be completed, wait for the phone.
+- **Is the satellite alone before the phone's first answer?** Yes, and after a refusal, which isn't
+  an answer. A try that's still on its way doesn't count, so the one before it decides.
+- **May what a run saves buy a claim that the plan left out?** Only if all of "To send" still fits,
+  even if that claim is urgent and comes first. That's rule 8. After a loss by satellite, a
+  rejection, a refusal that counts, an unreadable file or an answer by phone, the plan no longer
+  binds, and neither does it while it doesn't fit.
 
 ## Rules that must always hold
 1. A claim is called ready only when pictures that the office has acknowledged cover every required
    view at sufficient quality.
 2. Satellite bytes never exceed the allowance, counting retries, and runs that were killed.
 3. An optional picture never takes a connection that a sendable required picture could use.
-4. Whole claims go first: the one that's nearest to complete is finished before the others. But
-   after three tries in a row at a picture get a 502 or the like, a timeout or a drop, a link may
-   try what would be required without it, out of turn, until it gets an answer.
+4. Whole claims go first: the nearest is finished before the others, so the phone carries nothing
+   else while an urgent claim that can be completed has a required piece waiting. But after three
+   tries in a row at a picture get a 502 or the like, a timeout or a drop, a link may try what would
+   be required without it, out of turn, until it gets an answer. And unless the phone's latest try
+   was answered, the satellite takes the nearest claim that the allowance can finish, and spends
+   nothing on the others.
 5. When the office rejects a picture, a larger or another one is sent if there is one, and the
    rejected one isn't sent again.
 6. Every claim that isn't ready is listed with exactly the views that it lacks.
 7. A picture that can't get through never stops another claim from becoming ready.
+8. With no phone, the same allowance and README.md's assumptions true, `send` makes every claim that
+   `plan` has under "To send" ready, in that order. It may finish others, but never in their place.
+9. `plan` sends and writes nothing.
 
 ## Other rules
-- "Nearest to complete" means the fewest bytes left to send. Claims that can't be completed come
-  after all that can, and what can be covered of them is still sent before optional pictures.
-- The satellite works on the nearest claim even if the allowance won't finish it, since the phone or
-  a later run can do the rest.
+- "Nearest" means first in this order: urgent claims that can be completed, others that can, urgent
+  ones that can't, and the rest. Within each, the fewest bytes left goes first, with ties as listed.
+  What can be covered of a claim that can't be completed is still sent before optional pictures.
+- While the phone's latest try was answered, the satellite works on the nearest claim even if the
+  allowance won't finish it, since the phone can do the rest.
+- Alone, the satellite counts a piece that the phone is carrying as its own to send. It only goes on
+  from a claim whose last piece that is if the allowance can finish both, and otherwise waits.
 - A satellite try needs room for its worst case, and for 512 KiB of excess reply with its packets.
   So 570 to 680 KB of the allowance goes unused, and a smaller allowance sends nothing. A try that
   broke off counts in full, and one that couldn't connect counts 1 to 17 KB.
 - The first time that the allowance keeps the satellite from a waiting piece, that's said on
-  standard error. It may still send a smaller piece later.
+  standard error. If it's alone, that's when it can finish no claim. It may still send later.
 - A long or chunked reply counts as the most that it could have been, within that room. One that's
   garbled or breaks off counts as all of the room, unless its length is known. The satellite is
   retried while there's room.
@@ -69,7 +84,8 @@ SPEC.md is a brief, so these are decided for now, and the owner may want otherwi
 - A picture is set aside after three responses in a row of 500 or a 4xx that could be its fault, or
   after being sent twice with no verdict. It gets another chance when no other claim can be
   finished. After nine refusals in a row, or a third sending, it's left for the next run. A refusal
-  doesn't count while the other link could carry the piece, and its last try didn't fail.
+  doesn't count while the other link could carry the piece, and its last try didn't fail. For the
+  satellite, that takes an allowance that can finish the claim.
 - "A 502 or the like" is any try that sent a piece and got neither an answer nor a refusal. One that
   couldn't connect says nothing about the picture. If all that a link could try has failed, it
   starts again from the nearest claim. A piece stored out of turn may make its claim the nearest.
