@@ -21,6 +21,7 @@ spec fn agrees_with(history: History, claim_id: Str, picture: Picture) -> Bool {
 
 spec fn is_as_listed(inspection: Inspection, entry: Entry) -> Bool {
   inspection.id == entry.id
+    and inspection.is_urgent == entry.urgent
     and (every view, quality in entry.needs {
       any need in inspection.needs { need.view == view and need.quality == quality }
     })
@@ -82,7 +83,8 @@ fn load_claim(folder: Path, history: History, entry: Entry) -> Inspection {
     }
   }
 
-  Inspection(entry.id, entry.needs.map((view, quality) => Need { view, quality }), pictures)
+  needs = entry.needs.map((view, quality) => Need { view, quality })
+  Inspection(entry.id, needs, pictures, is_urgent: entry.urgent)
 }
 
 // One bad file mustn't keep the other claims from being sent, so it's only marked.

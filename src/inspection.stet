@@ -4,6 +4,7 @@ import ./plan { Role }
 
 pub type Inspection {
   pub readonly id: Text,
+  pub readonly is_urgent: Bool,
   pub readonly needs: List<Need>,
   pub readonly pictures: List<Picture>,
   pub readonly roles: List<Role>,
@@ -24,6 +25,7 @@ pub type Inspection {
 
 pub spec fn Inspection.follows(self, before: Inspection) -> Bool {
   @id == before.id
+    and @is_urgent == before.is_urgent
     and @needs == before.needs
     and @pictures.size == before.pictures.size
     and every at, now in @pictures { now.follows(before.pictures[at]) }
@@ -48,7 +50,9 @@ pub fn Inspection.new(
   take id: Text,
   take needs: List<Need>,
   take pictures: List<Picture>,
+  is_urgent: Bool = false,
 ) -> Inspection {
+  claim result.is_urgent == is_urgent
   claim result.needs == old needs and has_no_new_acceptance(old pictures, result.pictures)
   claim result.id == old id and every at, now in result.pictures {
     now.follows(old pictures[at])
@@ -57,7 +61,7 @@ pub fn Inspection.new(
 
   heed_rejections(edit pictures)
   roles = plan.roles(needs, pictures)
-  Inspection { id, needs, pictures, roles }
+  Inspection { id, is_urgent, needs, pictures, roles }
 }
 
 // The first rule, in SPEC.md's words.

@@ -1019,3 +1019,65 @@ test "after an outage the nearest claim goes on, with a piece at most out of tur
     for link in ["phone", "satellite"] { expect early.count(call => call.0 == link) <= 1 }
   })
 }
+
+// A claim that needs one picture of this size, which is named after it.
+fn roof_claim(id: Str, size: Int) -> Entry {
+  entry(id, ["roof"], [photo(["roof"], [("{id.lower_ascii()}.jpg", 800, size)])])
+}
+
+fn urgent(take plain: Entry) -> Entry { Entry { ..plain, urgent: true } }
+
+// The office has accepted its picture, which has since been removed.
+fn ready_claim() -> Entry {
+  write_file("storm/upload-state/answers.jsonl", saved_answer("R", "r.jpg", `"accepted"`))
+  entry(
+    "R",
+    ["roof"],
+    [Photo { shows: ["roof"], sizes: [Rendition { file: "r.jpg", quality: 800 }] }],
+  )
+}
+
+test "the report marks urgent claims" with scenarios {
+  with_tool(() => {
+    write_claims([roof_claim("A", 5), urgent(ready_claim()), urgent(roof_claim("B", 9))])
+    expect run_command("status storm") == CommandResult {
+      exit_code: 1,
+      stdout: """
+        Ready for review: 1
+          R (urgent)
+        Not ready: 2
+          A lacks
+            roof at quality 800: a.jpg has 5 bytes left to send
+          B (urgent) lacks
+            roof at quality 800: b.jpg has 9 bytes left to send
+
+        """,
+    }
+  })
+}
+
+test "a mistaken mark is refused by name" with scenarios {
+  with_tool(() => {
+    listed = json.encode(Manifest { claims: [urgent(roof_claim("A", 5))] })
+    write_file("storm/claims.json", listed.replace("true", `"yes"`))
+    result = run_command("status storm")
+    expect result.exit_code == 2 and result.stdout == "" and result.stderr.contains("urgent")
+  })
+}
+
+test "marking or unmarking a claim resends nothing" with scenarios {
+  with_tool(() => {
+    plain = roof_claim("A", 70_000)
+    set_peer("phone", :slow(10s))
+    write_claims([plain])
+    expect run_command("{send_storm} --battery 15s").exit_code == 1
+    wait(1m)
+    write_claims([urgent(plain)])
+    expect run_command(send_storm).stdout == "Ready for review: 1\n  A (urgent)\nNot ready: 0\n"
+    write_claims([plain])
+    expect run_command(send_storm).stdout == "Ready for review: 1\n  A\nNot ready: 0\n"
+
+    // Only the piece that the battery broke off went twice.
+    expect Peers.calls.size == 3
+  })
+}

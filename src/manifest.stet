@@ -10,7 +10,7 @@ pub type Quality = Int where it >= 0
 pub data Manifest is Json { claims: List<Entry> }
 
 // `needs` has the lowest quality that will do for each view, such as "roof/overview".
-pub data Entry { id: Name, needs: Map<Name, Quality>, photos: List<Photo> }
+pub data Entry { id: Name, urgent: Bool = false, needs: Map<Name, Quality>, photos: List<Photo> }
 
 // One photograph, which may have been saved in several sizes.
 pub data Photo { shows: List<Name>, sizes: List<Rendition> }

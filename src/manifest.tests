@@ -31,3 +31,14 @@ test "a bad name, quality or field is refused" {
   )
   expect parse(claims([plain.replace(good, bad)])) fails json.Error { .. }
 }
+
+fn with_urgent(value: Str) -> Text {
+  claims([plain.replace(`"needs"`, `"urgent":` + value + `,"needs"`)])
+}
+
+test "a claim is only urgent if it says true, and anything but true or false is refused" {
+  expect not parse(claims([plain])).claims[0].urgent
+  expect not parse(with_urgent("false")).claims[0].urgent
+  expect parse(with_urgent("true")).claims[0].urgent
+  expect parse(with_urgent(each("null", "0", "1", `"true"`, "[]"))) fails json.Error { .. }
+}

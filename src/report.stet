@@ -8,13 +8,13 @@ pub spec fn listing(inspections: [Inspection]) -> [u8] {
   ready = inspections.filter(each => each.is_covered())
   others = inspections.filter(each => not each.is_covered())
   "Ready for review: {ready.size}\n".bytes
-    + ready.flat_map(each => "  {each.id}\n".bytes)
+    + ready.flat_map(each => "  {title(each)}\n".bytes)
     + "Not ready: {others.size}\n".bytes
     + others.flat_map(each => gap_listing(each))
 }
 
 spec fn gap_listing(inspection: Inspection) -> [u8] {
-  "  {inspection.id} lacks\n".bytes
+  "  {title(inspection)} lacks\n".bytes
     + inspection.needs
       .filter(need => not is_acknowledged(need, inspection.pictures))
       .flat_map(
@@ -29,8 +29,8 @@ pub fn describe(inspections: [Inspection]) -> Text {
   others = inspections.filter(each => not each.is_ready())
   prove identical(ready, inspections.filter(each => each.is_covered()))
   prove identical(others, inspections.filter(each => not each.is_covered()))
-  ids = ready.map(each => "  {each.id}\n").join("")
-  prove ids.bytes == ready.flat_map(each => "  {each.id}\n".bytes)
+  ids = ready.map(each => "  {title(each)}\n").join("")
+  prove ids.bytes == ready.flat_map(each => "  {title(each)}\n".bytes)
   gaps = others.map(describe_gaps).join("")
   prove gaps.bytes == others.flat_map(each => gap_listing(each))
   "Ready for review: {ready.size}\n{ids}Not ready: {others.size}\n{gaps}"
@@ -41,10 +41,14 @@ pub fn satellite_use(spent: Size, allowance: Size?) -> Text {
   "Satellite bytes used: {spent.with_commas()}{out_of}\n"
 }
 
+fn title(inspection: Inspection) -> Text {
+  if inspection.is_urgent { "{inspection.id} (urgent)" } else { inspection.id }
+}
+
 fn describe_gaps(inspection: Inspection) -> Text {
   claim result.bytes == gap_listing(inspection)
 
-  var text = "  {inspection.id} lacks\n"
+  var text = "  {title(inspection)} lacks\n"
   for need in inspection.lacking() {
     text.add("    {need.view} at quality {need.quality}: {explain(inspection, need)}\n")
   }
