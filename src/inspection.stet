@@ -130,6 +130,13 @@ pub fn Inspection.bytes_left(self) -> Int {
   total
 }
 
+// The order of the claims, lowest first. One that can't be completed comes after all that can, even
+// if it's urgent. Taking the one with the least left to send makes the most of them ready by
+// whenever the battery dies.
+pub fn Inspection.rank(self) -> (Bool, Bool, Int) {
+  (not @can_be_completed(), not @is_urgent, @bytes_left())
+}
+
 pub fn Inspection.can_reopen(self) -> Bool { @pictures.any(picture => picture.can_reopen()) }
 
 pub fn Inspection.begin(edit self, picture: Size, piece: Size) { @pictures[picture].begin(piece) }

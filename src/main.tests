@@ -1081,3 +1081,11 @@ test "marking or unmarking a claim resends nothing" with scenarios {
     expect Peers.calls.size == 3
   })
 }
+
+test "either link sends an urgent claim before a smaller one" with scenarios {
+  with_tool(() => {
+    write_claims([roof_claim("A", 50), urgent(roof_claim("B", 70_000))])
+    expect run_command(by_one_link(each("phone", "satellite"))).exit_code == 0
+    expect Peers.calls.map(call => call.1) == ["b.jpg", "b.jpg", "a.jpg"]
+  })
+}

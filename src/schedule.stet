@@ -1,5 +1,5 @@
 // Decides which piece a link sends next. A link asks again after every piece, so a picture that
-// has become urgent never waits for more than one.
+// has become required never waits for more than one.
 import ./cost
 import ./inspection { Inspection, has_no_new_acceptance, is_acknowledged, is_ruled_out }
 import ./picture { Need, Outcome, Picture, Status }
@@ -61,26 +61,19 @@ spec fn is_neglected(need: Need, pictures: [Picture]) -> Bool {
     }
 }
 
-// The fourth rule: no claim with a piece waiting is nearer to complete than this one.
+// The fourth rule: no claim with a piece waiting comes before this one.
 spec fn Schedule.is_nearest(self, at: Size) -> Bool {
   chosen = @inspections.get(at) else return false
-  every other in @inspections {
-    if has_required_piece(other) { is_as_near(chosen, other) }
+  every place, other in @inspections {
+    if has_required_piece(other) { is_as_near(chosen, other, at <= place) }
   }
 }
 
-spec fn is_as_near(one: Inspection, other: Inspection) -> Bool {
-  if one.is_completable() == other.is_completable() {
-    one.distance() <= other.distance()
-  } else {
-    one.is_completable()
-  }
-}
-
-// The order of the claims. Taking the one with the least left to send makes the most of them ready
-// by whenever the battery dies. One that can't be completed comes after all that can.
-fn rank(inspection: Inspection) -> (Bool, Int) {
-  (not inspection.can_be_completed(), inspection.bytes_left())
+spec fn is_as_near(one: Inspection, other: Inspection, wins_tie: Bool) -> Bool {
+  if one.is_completable() != other.is_completable() { return one.is_completable() }
+  if one.is_urgent != other.is_urgent { return one.is_urgent }
+  if one.distance() != other.distance() { return one.distance() < other.distance() }
+  wins_tie
 }
 
 // Returns the first unsent piece of a picture, if the picture has this role.
@@ -122,7 +115,10 @@ fn Schedule.required_piece(self) -> Job? {
   var best: Job? = none
   for at, inspection in @inspections {
     job = @required_piece_of(at) else continue
-    if best is some(rival) and rank(@inspections[rival.inspection]) <= rank(inspection) { continue }
+    if best is some(rival) and @inspections[rival.inspection].rank() <= inspection.rank() {
+      continue
+    }
+
     best = job
   }
 
@@ -319,6 +315,16 @@ pub fn Schedule.begin(edit self, link: Link) -> Job? {
   } else {
     if result is some(job) {
       link is :satellite and (job.is_out_of_turn or (old self).is_unsent(job, :required))
+    }
+  }
+
+  // In turn, the phone keeps to urgent claims that can be completed while any has a piece waiting.
+  claim if link is :phone and result is some(job) and not job.is_out_of_turn {
+    chosen = (old @inspections)[job.inspection]
+    every other in old @inspections {
+      if other.is_urgent and other.is_completable() and has_required_piece(other) {
+        chosen.is_urgent and chosen.is_completable() and (old self).is_unsent(job, :required)
+      }
     }
   }
 

@@ -366,3 +366,28 @@ test "random drops seldom get a picture blamed" {
   expect blaming <= 10 and unfinished == 0
   expect harm_of_random_drops(50, 500).1 <= 5
 }
+
+// A claim with one picture of this size. It can't be completed if it needs more than view a.
+fn claim_of(size: Size, is_urgent: Bool = false, views: Str = "a") -> Inspection {
+  Inspection("A", needs_of(views), [sample(0, "a", 2, size)], is_urgent)
+}
+
+test "urgent claims go first, but not before others if they can't be completed" {
+  var schedule = Schedule([
+    Inspection("A", needs_of("a"), [sample(0, "a", 2, 30), sample(1, "", 2, 1)], is_urgent: true),
+    claim_of(2, views: "az"),
+    claim_of(4, is_urgent: true, views: "az"),
+    claim_of(3, is_urgent: true, views: "az"),
+    claim_of(10),
+    claim_of(10),
+    claim_of(20, is_urgent: true),
+    claim_of(5),
+  ])
+  expect schedule.drain(accepted) == [6, 0, 7, 4, 5, 3, 2, 1].map(at => job(at, 0)) + [job(0, 1)]
+}
+
+test "the phone only leaves an urgent claim to get past a failing picture" {
+  var schedule = Schedule([claim_of(10), claim_of(20, is_urgent: true)])
+  expect schedule.run(:phone, failures(3) + [accepted, accepted])
+    == List.filled(3, job(1, 0)) + [out_of_turn(0, 0), job(1, 0)]
+}
