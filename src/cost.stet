@@ -49,3 +49,32 @@ pub fn exchange(request: Size, reply: Size, is_new_connection: Bool) -> Size {
 pub fn at_most(claim_id: Str, label: Label, piece_size: Size) -> Size {
   exchange(request_head(claim_id, label) + piece_size, max_reply, true)
 }
+
+// The most that the next try may be reckoned to take.
+pub fn budget(allowance: Size, spent: Size) -> Size { max(allowance - spent - overrun_room, 0) }
+
+// A forecast assumes that no reply is longer than this, with its headers. It's 1 KiB, rounded up so
+// that `margin` is exact.
+pub const plain_reply = 1028
+
+// How far the most that a try can take is above what it takes if all goes well.
+const margin = in_packets(max_reply - plain_reply) + connecting + handshake
+
+// Some tries, and what they take if all goes well: nothing is lost, the connection is open, and the
+// replies are plain.
+pub data Load { tries: Int = 0, bytes: Int = 0 }
+
+pub fn one_try(request: Size) -> Load {
+  Load { tries: 1, bytes: exchange(request, plain_reply, false) }
+}
+
+pub fn Load.plus(self, other: Load) -> Load {
+  Load { tries: @tries + other.tries, bytes: @bytes + other.bytes }
+}
+
+// The least budget that lets all these tries be made. Each needs the most that it can take, and
+// gives its margin back, except that the first keeps a handshake if it has to connect.
+pub fn Load.budget_needed(self, is_connected: Bool) -> Int {
+  if @tries == 0 { return 0 }
+  @bytes + margin + if @tries > 1 and not is_connected { connecting + handshake } else { 0 }
+}

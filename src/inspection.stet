@@ -1,4 +1,5 @@
 // An insurance claim's evidence. It's called an inspection here, as `claim` is a word of Stet's.
+import ./cost { Load }
 import ./picture { Need, Outcome, Picture, Status }
 import ./plan { Role }
 
@@ -125,6 +126,21 @@ pub fn Inspection.bytes_left(self) -> Int {
   var total = 0
   for at, picture in @pictures {
     if @roles[at] is :required { total += picture.bytes_left() }
+  }
+
+  total
+}
+
+// The tries that would send what the office lacks of the required pictures.
+pub fn Inspection.load(self) -> Load {
+  var total = Load {}
+  for at, picture in @pictures {
+    if @roles[at] is not :required { continue }
+    head = cost.request_head(@id, picture.label)
+    for piece, progress in picture.pieces {
+      if progress is :stored { continue }
+      total = total.plus(cost.one_try(head + picture.size_of_piece(piece)))
+    }
   }
 
   total

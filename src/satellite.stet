@@ -68,8 +68,7 @@ pub fn Satellite.new(take office: Office, take state: Path, allowance: Size) -> 
   Satellite { office, state, allowance, spent }
 }
 
-// The most that the next try may be reckoned to take.
-pub fn Satellite.budget(self) -> Size { max(@allowance - @spent - cost.overrun_room, 0) }
+pub fn Satellite.budget(self) -> Size { cost.budget(@allowance, @spent) }
 
 // Pays the most that the try could take, makes it, and then takes back what it didn't use. So the
 // meter is never too low, even if the battery dies in between.

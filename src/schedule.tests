@@ -1,7 +1,7 @@
 import random
 import ./picture { Reason, piece_size }
 import ./report
-import ./samples { needs_of, sample }
+import ./samples { claim_of, needs_of, sample }
 
 const accepted = Outcome.answered(:accepted)
 
@@ -365,11 +365,6 @@ test "random drops seldom get a picture blamed" {
   (blaming, unfinished) = harm_of_random_drops(30, 500)
   expect blaming <= 10 and unfinished == 0
   expect harm_of_random_drops(50, 500).1 <= 5
-}
-
-// A claim with one picture of this size. It can't be completed if it needs more than view a.
-fn claim_of(size: Size, is_urgent: Bool = false, views: Str = "a") -> Inspection {
-  Inspection("A", needs_of(views), [sample(0, "a", 2, size)], is_urgent)
 }
 
 test "urgent claims go first, but not before others if they can't be completed" {
