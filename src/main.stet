@@ -1,4 +1,5 @@
 // wholeclaims send FOLDER [--allowance BYTES] [--battery TIME]
+// wholeclaims plan FOLDER [--allowance BYTES]
 // wholeclaims status FOLDER
 //
 // Uploads an adjuster's photographs, whole claims first. README.md describes the folder.
@@ -12,6 +13,7 @@ import system
 import tasks
 import ./cost
 import ./folder
+import ./forecast { Forecast }
 import ./inspection { Inspection }
 import ./journal
 import ./news
@@ -38,6 +40,7 @@ data Options { command: Command }
 
 type Command =
   | send(folder: cli.File, Send)  // upload, and then list what's ready and what's lacking
+  | plan(folder: cli.File, Plan)  // show what the satellite alone would send, and send nothing
   | status(folder: cli.File)      // only list, and send nothing
 
 data Send is cli.Cli {
@@ -45,6 +48,11 @@ data Send is cli.Cli {
   allowance: Text?,
   battery: Span?,       // stop and report after this long, as in 40m
   timeout: Span = 60s,  // how long a link may be silent before its piece is tried again
+}
+
+data Plan is cli.Cli {
+  // the satellite bytes that all runs on this folder may use together, as in 20MB
+  allowance: Text?,
 }
 
 type Span = Duration where it > 0s, "has to be longer than 0s"
@@ -97,8 +105,7 @@ fn satellite_settings(options: Send) -> (Office, Size)? {
   }
 
   text = options.allowance else fail error.other("SATELLITE_URL needs --allowance")
-  allowance = settings.SizeBase.decimal.parse_size(text)
-    else fail error.other("--allowance has to be a size, such as 20MB")
+  allowance = parse_allowance(text)
   office = Office(url, options.timeout)
   if url.size + office.token_size() > cost.max_settings_bytes {
     fail error.other(
@@ -106,7 +113,13 @@ fn satellite_settings(options: Send) -> (Office, Size)? {
     )
   }
 
-  (office, Size.of(allowance) else fail error.other("--allowance is too large"))
+  (office, allowance)
+}
+
+fn parse_allowance(text: Str) -> Size {
+  bytes = settings.SizeBase.decimal.parse_size(text)
+    else fail error.other("--allowance has to be a size, such as 20MB")
+  Size.of(bytes) else fail error.other("--allowance is too large")
 }
 
 fn send(path: Path, options: Send) -> u8 {
@@ -179,17 +192,40 @@ fn status(path: Path) -> u8 {
   print_report(inspections, if spent > 0 { report.satellite_use(spent, none) } else { "" })
 }
 
+// It takes no lock, so it works during a `send`.
+fn plan(path: Path, options: Plan) -> u8 {
+  claim never uses files except [files.read]
+  claim never uses network
+
+  allowance = options.allowance.map(text => parse_allowance(text))
+  inspections = folder.load(path)
+  spent = satellite.read_meter(folder.state_of(path))
+  outlook = Forecast(inspections, allowance.map(bytes => cost.budget(bytes, spent)))
+  io.write_stdout(
+    report.describe_plan(inspections, outlook, spent, allowance is not none)
+  ) catch e {
+    return complain(:output_lost, "the plan is incomplete: {e}")
+  }
+
+  is_enough = outlook.beyond.is_empty() and inspections.all(each => each.can_be_completed())
+  ending: Ending = if is_enough { :all_ready } else { :some_lack }
+  ending.code
+}
+
 fn main() -> u8 {
-  // The exit code is the report's, unless the command line was refused or the command failed.
+  // The exit code is the report's or the plan's, unless the command line was refused or the command
+  // failed.
   claim (last print_report returned code and result == code)
-    or (result == 2 and (send failed _ or status failed _))
+    or (last plan returned planned and result == planned)
+    or (result == 2 and (send failed _ or plan failed _ or status failed _))
     or cli.read<Options> failed _
-  claim never uses Stdout except [print_report, cli.read, cli.report]
+  claim never uses Stdout except [print_report, plan, cli.read, cli.report]
 
   options = cli.read<Options>("wholeclaims") catch e { return cli.report(e) }
   {
     match options.command {
       :send(named, how) => send(named.path(), how)
+      :plan(named, how) => plan(named.path(), how)
       :status(named) => status(named.path())
     }
   } catch e {

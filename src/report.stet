@@ -1,6 +1,10 @@
-// The list of claims that are ready for review, and of what the others lack.
+// The list of claims that are ready for review and of what the others lack, and the plan for them.
+import ./forecast { Forecast }
 import ./inspection { Inspection, is_acknowledged }
 import ./picture { Need, Picture }
+import ./plan
+
+const megabyte = 1_000_000
 
 // The sixth rule and the first, as the adjuster reads them. Only the reason after each lacking view
 // is left to the code.
@@ -41,6 +45,47 @@ pub fn satellite_use(spent: Size, allowance: Size?) -> Text {
   "Satellite bytes used: {spent.with_commas()}{out_of}\n"
 }
 
+// `spent` is what earlier runs have used.
+pub fn describe_plan(
+  inspections: [Inspection],
+  outlook: Forecast,
+  spent: Size,
+  has_allowance: Bool,
+) -> Text {
+  var text = "Ready for review: {inspections.count(each => each.is_ready())}\n"
+  text.add(describe_sizes("To send", inspections, outlook.to_send))
+  if has_allowance {
+    text.add(describe_sizes("Beyond the allowance", inspections, outlook.beyond))
+  }
+
+  hopeless = inspections.filter(each => not each.can_be_completed())
+  text.add("Can't be completed: {hopeless.size}\n")
+  for inspection in hopeless {
+    text.add("  {title(inspection)}\n")
+    for need in inspection.needs {
+      if not plan.is_possible(need, inspection.pictures) {
+        text.add(describe_gap(inspection, need))
+      }
+    }
+  }
+
+  for (words, only_urgent) in [("the urgent claims", true), ("all", false)] {
+    bytes = forecast.least_allowance(inspections, spent, only_urgent) else continue
+    text.add("Allowance for {words}: {bytes.ceil_div(megabyte)}MB\n")
+  }
+
+  text
+}
+
+fn describe_sizes(heading: Str, inspections: [Inspection], chosen: [Size]) -> Text {
+  var text = "{heading}: {chosen.size}\n"
+  for at in chosen {
+    text.add("  {title(inspections[at])}: {inspections[at].bytes_left().with_commas()} bytes\n")
+  }
+
+  text
+}
+
 fn title(inspection: Inspection) -> Text {
   if inspection.is_urgent { "{inspection.id} (urgent)" } else { inspection.id }
 }
@@ -49,11 +94,12 @@ fn describe_gaps(inspection: Inspection) -> Text {
   claim result.bytes == gap_listing(inspection)
 
   var text = "  {title(inspection)} lacks\n"
-  for need in inspection.lacking() {
-    text.add("    {need.view} at quality {need.quality}: {explain(inspection, need)}\n")
-  }
-
+  for need in inspection.lacking() { text.add(describe_gap(inspection, need)) }
   text
+}
+
+fn describe_gap(inspection: Inspection, need: Need) -> Text {
+  "    {need.view} at quality {need.quality}: {explain(inspection, need)}\n"
 }
 
 fn explain(inspection: Inspection, need: Need) -> Text {
