@@ -1238,3 +1238,49 @@ test "a plan works during a send" with scenarios {
     expect process.wait_for_exit(1m) == 0 and Peers.calls.size == 4
   })
 }
+
+test "alone, the satellite spends nothing on a claim that it can't finish" with scenarios {
+  with_tool(() => {
+    write_one_large_urgent_claim()
+    set_peer("phone", each(:down, :stall, :status(401), :status(503)), optional: true)
+    process = start_command("{each("", "PHONE_URL= ")}{send_by_both(640_000)} --battery 10m")
+    expect process.wait_for_exit(11m) == 1 and process.stderr().count(allowance_news) == 1
+    expect Peers.calls.filter(call => call.0 == "satellite").map(call => call.1)
+      == ["b.jpg", "a.jpg"]
+  })
+}
+
+test "the satellite helps a working phone with a claim that it couldn't finish"
+    with scenarios, Peers = FakeOffice { delay_ms: 1000 } {
+  with_tool(() => {
+    write_claims([roof_claim("A", 500_000)])
+    expect run_command(send_by_both(room + 200_000)).exit_code == 0
+    expect Peers.calls[0].0 == "phone"
+    expect Peers.calls.count(call => call.0 == "satellite") == 2
+  })
+}
+
+test "a loss can turn the satellite to a claim that it can still finish"
+    with scenarios, Peers = FakeOffice { gateway: [FakeResponse { status: 0 }] } {
+  with_tool(() => {
+    write_claims([urgent(roof_claim("U", 130_000)), roof_claim("A", 60_000)])
+    expect run_command("PHONE_URL= {send_by_both(room + 220_000)}").exit_code == 1
+    expect Peers.calls.map(call => call.1) == ["u.jpg", "a.jpg"] and Peers.judged == ["a.jpg"]
+  })
+}
+
+test "a rejection can turn the satellite to a claim that was beyond the allowance"
+    with scenarios, Peers = FakeOffice { verdicts: Map.of_pairs([("t1", "unusable")]) } {
+  with_tool(() => {
+    photos = [photo(["roof"], [("t1", 800, 50)]), photo(["wall"], [("t2", 800, 100_000)])]
+    write_claims([
+      urgent(entry("T", ["roof", "wall"], photos)),
+      urgent(roof_claim("U", 150_000)),
+      roof_claim("A", 60_000),
+    ])
+    expect run_command("plan storm --allowance {room + 250_000}").stdout
+      .contains("allowance: 1\n  U")
+    expect run_command("PHONE_URL= {send_by_both(room + 250_000)}").exit_code == 1
+    expect Peers.calls.map(call => call.1) == ["t1", "u.jpg", "u.jpg", "u.jpg"]
+  })
+}

@@ -1,6 +1,6 @@
 // Decides which piece a link sends next. A link asks again after every piece, so a picture that
 // has become required never waits for more than one.
-import ./cost
+import ./cost { Load }
 import ./inspection { Inspection, has_no_new_acceptance, is_acknowledged, is_ruled_out }
 import ./picture { Need, Outcome, Picture, Status }
 import ./plan { Role }
@@ -21,6 +21,7 @@ pub type Schedule {
   sends_optional: Bool = true,
   may_reopen: Bool = true,
   suspects: [Suspects; 2] = [Suspects(), Suspects()],  // for each link
+  was_answered: [Bool; 2] = [false, false],            // each link's latest try
 }
   claim every method except [finish] {
     @inspections.size == old @inspections.size and every at, now in @inspections {
@@ -61,11 +62,14 @@ spec fn is_neglected(need: Need, pictures: [Picture]) -> Bool {
     }
 }
 
-// The fourth rule: no claim with a piece waiting comes before this one.
-spec fn Schedule.is_nearest(self, at: Size) -> Bool {
+// The fourth rule: of the claims that this link may take, none with a piece waiting comes before
+// this one.
+spec fn Schedule.is_nearest(self, link: Link, at: Size) -> Bool {
   chosen = @inspections.get(at) else return false
-  every place, other in @inspections {
-    if has_required_piece(other) { is_as_near(chosen, other, at <= place) }
+  @may_take(link, at) and every place, other in @inspections {
+    if has_required_piece(other) and @may_take(link, place) {
+      is_as_near(chosen, other, at <= place)
+    }
   }
 }
 
@@ -74,6 +78,26 @@ spec fn is_as_near(one: Inspection, other: Inspection, wins_tie: Bool) -> Bool {
   if one.is_urgent != other.is_urgent { return one.is_urgent }
   if one.distance() != other.distance() { return one.distance() < other.distance() }
   wins_tie
+}
+
+// Whether this is the satellite, and it can't count on the phone to finish what it starts.
+fn Schedule.is_alone(self, link: Link) -> Bool {
+  link is :satellite and not @was_answered[Int(Link.phone)]
+}
+
+// An answered try leaves its connection open.
+fn Schedule.can_afford(self, load: Load) -> Bool {
+  load.budget_needed(@was_answered[Int(Link.satellite)]) <= @satellite_budget
+}
+
+// Whether the satellite could make this claim ready by itself.
+fn Schedule.can_finish(self, inspection: Inspection) -> Bool {
+  inspection.can_be_completed() and @can_afford(inspection.load())
+}
+
+// Alone, the satellite only buys whole claims.
+fn Schedule.may_take(self, link: Link, at: Size) -> Bool {
+  not @is_alone(link) or @can_finish(@inspections[at])
 }
 
 // Returns the first unsent piece of a picture, if the picture has this role.
@@ -106,10 +130,12 @@ spec fn Schedule.is_unsent(self, job: Job, role: Role) -> Bool {
   @is_waiting(job) and @inspections[job.inspection].roles.get(job.picture) == role
 }
 
-fn Schedule.required_piece(self) -> Job? {
-  claim (result is not none) == any inspection in @inspections { has_required_piece(inspection) }
+fn Schedule.required_piece(self, link: Link) -> Job? {
+  claim (result is not none)
+    == any at, inspection in @inspections { has_required_piece(inspection) and @may_take(link, at) }
+
   claim if result is some(job) {
-    not job.is_out_of_turn and @is_unsent(job, :required) and @is_nearest(job.inspection)
+    not job.is_out_of_turn and @is_unsent(job, :required) and @is_nearest(link, job.inspection)
   }
 
   var best: Job? = none
@@ -119,7 +145,7 @@ fn Schedule.required_piece(self) -> Job? {
       continue
     }
 
-    best = job
+    if @may_take(link, at) { best = job }
   }
 
   best
@@ -148,7 +174,7 @@ fn Schedule.cost_of(self, job: Job) -> Size {
   cost.at_most(inspection.id, picture.label, picture.size_of_piece(job.piece))
 }
 
-// Before the satellite turns to the next claim, it keeps back enough for a piece of another that
+// Before it helps with the next claim, the satellite keeps back enough for a piece of another that
 // the phone is carrying. If the phone then drops that piece, the allowance hasn't gone on two
 // claims and completed neither.
 fn Schedule.kept_back(self, job: Job) -> Int {
@@ -171,23 +197,45 @@ fn Schedule.is_required(self, job: Job) -> Bool {
   @inspections.get(job.inspection)?.roles.get(job.picture) == Role.required
 }
 
+// What the satellite has to be able to afford, if it's alone, before it sends this piece: the rest
+// of its claim, and of any nearer one that it may have to finish if the phone drops a piece.
+fn Schedule.load_through(self, job: Job) -> Load {
+  chosen = @inspections[job.inspection]
+  var total = chosen.load()
+  for other in @in_flight {
+    carried = @inspections[other.inspection]
+    is_nearer = (carried.rank(), other.inspection) < (chosen.rank(), job.inspection)
+    if is_nearer and @may_take(:satellite, other.inspection) { total = total.plus(carried.load()) }
+  }
+
+  total
+}
+
 fn Schedule.is_worth_satellite(self, job: Job) -> Bool {
-  @inspections[job.inspection].can_be_completed()
-    and @cost_of(job) + @kept_back(job) <= @satellite_budget
+  if not @inspections[job.inspection].can_be_completed() { return false }
+  if @is_alone(:satellite) { return @can_afford(@load_through(job)) }
+  @cost_of(job) + @kept_back(job) <= @satellite_budget
 }
 
 // Whether a piece is waiting that only the budget keeps from the satellite. What's kept back
 // doesn't count, as that's free again when the phone's try ends.
 pub fn Schedule.is_short_of_budget(self) -> Bool {
-  @required_piece() is some(job)
-    and @inspections[job.inspection].can_be_completed()
-    and @cost_of(job) > @satellite_budget
+  job = @required_piece(:phone) else return false
+  if not @inspections[job.inspection].can_be_completed() { return false }
+  if @is_alone(:satellite) { return not @can_finish_any() }
+  @cost_of(job) > @satellite_budget
 }
 
+fn Schedule.can_finish_any(self) -> Bool {
+  @inspections.any(each => not each.is_ready() and @can_finish(each))
+}
+
+// Whether this link could carry a piece that the other was refused. The satellite is then alone.
 pub fn Schedule.could_carry(self, link: Link, job: Job) -> Bool {
   match link {
     :phone => @is_phone_open
-    :satellite => not job.is_out_of_turn and @is_required(job) and @is_worth_satellite(job)
+    :satellite =>
+      not job.is_out_of_turn and @is_required(job) and @can_finish(@inspections[job.inspection])
   }
 }
 
@@ -202,8 +250,8 @@ spec fn Schedule.fills_a_gap(self, job: Job) -> Bool {
 
 fn Schedule.pick(self, link: Link) -> Job? {
   match link {
-    :phone => if @is_phone_open { @required_piece() else @optional_piece() } else { none }
-    :satellite => if @required_piece() is some(job) and @is_worth_satellite(job) {
+    :phone => if @is_phone_open { @required_piece(link) else @optional_piece() } else { none }
+    :satellite => if @required_piece(link) is some(job) and @is_worth_satellite(job) {
       job
     } else {
       none
@@ -231,7 +279,7 @@ spec fn is_without(rest: [Inspection], all: [Inspection], spots: [Spot]) -> Bool
 fn Schedule.without(self, spots: [Spot]) -> Schedule {
   claim is_without(result.inspections, @inspections, spots)
   claim result.satellite_budget == @satellite_budget and not result.sends_optional
-  claim result.is_phone_open == @is_phone_open
+  claim result.is_phone_open == @is_phone_open and result.was_answered == @was_answered
 
   var inspections = copy @inspections
   for at, spot in spots {
@@ -249,7 +297,7 @@ fn Schedule.passed_over(self, link: Link) -> [Spot] { @suspects[Int(link)].passe
 fn Schedule.detour(self, link: Link) -> Job? {
   claim if result is some(job) {
     rest = @without(@passed_over(link))
-    job.is_out_of_turn and rest.is_unsent(job, :required) and rest.is_nearest(job.inspection)
+    job.is_out_of_turn and rest.is_unsent(job, :required) and rest.is_nearest(link, job.inspection)
   }
 
   claim if result is some(job) { @is_waiting(job) and @fills_a_gap(job) }
@@ -287,7 +335,7 @@ pub fn Schedule.has_only_optional_left(self) -> Bool {
     every inspection in @inspections { not has_required_piece(inspection) }
   }
 
-  @in_flight.is_empty() and @required_piece() is none and @optional_piece() is not none
+  @in_flight.is_empty() and @required_piece(:phone) is none and @optional_piece() is not none
 }
 
 pub fn Schedule.set_satellite_budget(edit self, bytes: Size) { @satellite_budget = bytes }
@@ -332,10 +380,10 @@ pub fn Schedule.begin(edit self, link: Link) -> Job? {
   // required of the nearest claim without such pictures, which is always for a lacking view.
   claim if result is some(job) and job.is_out_of_turn {
     rest = (old self).without((old self).passed_over(link))
-    (old self).required_piece() is some(due)
+    (old self).required_piece(link) is some(due)
       and (old self).passed_over(link).has(due.spot())
       and rest.is_unsent(job, :required)
-      and rest.is_nearest(job.inspection)
+      and rest.is_nearest(link, job.inspection)
       and (old self).fills_a_gap(job)
   }
 
@@ -354,7 +402,7 @@ pub fn Schedule.begin(edit self, link: Link) -> Job? {
 
   // Otherwise, on either link, a required piece is one of the nearest claim's.
   claim if result is some(job) and not job.is_out_of_turn and (old self).is_unsent(job, :required) {
-    (old self).is_nearest(job.inspection)
+    (old self).is_nearest(link, job.inspection)
   }
 
   // The satellite's bytes only go on a lacking view of a claim that can be completed, and must fit.
@@ -364,13 +412,30 @@ pub fn Schedule.begin(edit self, link: Link) -> Job? {
       and (old self).cost_of(job) <= old @satellite_budget
   }
 
-  // It only leaves such a claim waiting if the budget is too low for one of the nearest pieces.
-  claim if link is :satellite and result is none {
+  // Alone, it only spends on a claim that it can finish. Out of turn, that's without the pictures
+  // that it's passing over.
+  claim if (old self).is_alone(link) and result is some(job) {
+    rest = (old self).without((old self).passed_over(link))
+    claims = if job.is_out_of_turn { rest.inspections } else { old @inspections }
+    chosen = claims[job.inspection]
+    chosen.is_completable() and (old self).can_afford(chosen.load())
+  }
+
+  // Alone, it only leaves a claim waiting that it may take while the phone has a piece on its way.
+  claim if (old self).is_alone(link) and result is none and (old @in_flight).is_empty() {
+    every at, inspection in old @inspections {
+      not (has_required_piece(inspection) and (old self).may_take(link, at))
+    }
+  }
+
+  // While it's helping, it only leaves a claim waiting that can be completed if the budget is too
+  // low for one of the nearest pieces.
+  claim if link is :satellite and not (old self).is_alone(link) and result is none {
     every inspection in old @inspections {
       if has_required_piece(inspection) and inspection.is_completable() {
         any job: Job {
           (old self).is_unsent(job, :required)
-            and (old self).is_nearest(job.inspection)
+            and (old self).is_nearest(link, job.inspection)
             and (old self).cost_of(job) + (old self).kept_back(job) > old @satellite_budget
         }
       }
@@ -419,6 +484,9 @@ pub fn Schedule.finish(edit self, link: Link, job: Job, outcome: Outcome) {
   claim if outcome is :failed and (old self).has_no_evidence(link, job.spot()) {
     @suspects[Int(link)].has_no_strikes() and keeps_open(old @inspections, @inspections)
   }
+
+  // A file that can't be read is never tried.
+  if outcome is not :unreadable(_) { @was_answered[Int(link)] = outcome is :answered(_) }
 
   @in_flight.retain(other => other != job)
   @inspections[job.inspection].finish(job.picture, job.piece, outcome)

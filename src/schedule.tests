@@ -310,7 +310,6 @@ test "out of turn, a link sends only what a claim would need, and the satellite 
 
 test "five strikes set a picture aside, and it has three more tries once the rest are done" {
   var schedule = claims_of([1, 9])
-  stored = Outcome.answered(:stored)
   strikes =
     failures(2) + List.filled(5, [Outcome.failed, stored]).flat_map(pair => pair.map(each => each))
   _ = schedule.run(:phone, strikes[..11])
@@ -385,4 +384,58 @@ test "the phone only leaves an urgent claim to get past a failing picture" {
   var schedule = Schedule([claim_of(10), claim_of(20, is_urgent: true)])
   expect schedule.run(:phone, failures(3) + [accepted, accepted])
     == List.filled(3, job(1, 0)) + [out_of_turn(0, 0), job(1, 0)]
+}
+
+const stored = Outcome.answered(:stored)
+
+// The budget has enough for the small claim, and for a piece of the urgent one.
+fn short_of_the_urgent_claim() -> Schedule {
+  claims = [claim_of(9 * piece_size, is_urgent: true), claim_of(2 * piece_size)]
+  Schedule(claims, satellite_budget: 200_000)
+}
+
+test "the satellite only helps with a claim that it can't finish while the phone is answered" {
+  var schedule = short_of_the_urgent_claim()
+  expect schedule.run(:satellite, [:lost]) == [job(1, 0)]
+  _ = schedule.run(:phone, [stored])
+  expect schedule.run(:satellite, [:lost]) == [job(0, 0, 1)]
+
+  // The phone's next try doesn't count until it ends.
+  expect schedule.begin(:phone) == job(0, 0, 1)
+  expect schedule.run(:satellite, [:lost]) == [job(0, 0, 2)]
+  schedule.finish(:phone, job(0, 0, 1), each(Outcome.lost, Outcome.failed, Outcome.refused(500)))
+  expect schedule.run(:satellite, [:lost]) == [job(1, 0)]
+}
+
+test "a file that can't be read says nothing about the phone" {
+  var schedule =
+    Schedule([claim_of(5), claim_of(6), claim_of(9 * piece_size)], satellite_budget: 200_000)
+  _ = schedule.run(:phone, [accepted, :unreadable("it changed")])
+  expect schedule.begin(:satellite) == job(2, 0)
+}
+
+test "nothing is kept back for a claim that the satellite can't finish, and it can't carry one" {
+  var schedule = short_of_the_urgent_claim()
+  expect schedule.begin(:phone) == job(0, 0) and schedule.begin(:satellite) == job(1, 0)
+  expect not schedule.could_carry(:satellite, job(0, 0))
+}
+
+test "nothing is kept back for a later claim that the phone has gone on to" {
+  var schedule =
+    Schedule([claim_of(piece_size - 1), claim_of(piece_size)], satellite_budget: 120_000)
+  _ = schedule.run(:phone, failures(3))
+  expect schedule.begin(:phone) == out_of_turn(1, 0) and schedule.begin(:satellite) == job(0, 0)
+}
+
+test "alone, the satellite is only short of budget once it can finish no claim" {
+  var schedule = short_of_the_urgent_claim()
+  expect not schedule.is_short_of_budget()
+  _ = schedule.run(:satellite, [stored, accepted])
+  expect schedule.is_short_of_budget() and schedule.begin(:satellite) is none
+}
+
+test "out of turn, the satellite still only takes a claim that it can finish" {
+  claims = [claim_of(5, is_urgent: true), claim_of(9 * piece_size, is_urgent: true), claim_of(7)]
+  var schedule = Schedule(claims, satellite_budget: 200_000)
+  expect schedule.run(:satellite, failures(4))[3] == out_of_turn(2, 0)
 }

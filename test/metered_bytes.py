@@ -71,7 +71,7 @@ def failing(name, reply):
 
 def too_long(name, *replies):
     """A case with room for one such reply, but not for them to come in turn again and again."""
-    return Case(name, reply=in_turn(*replies), size=190_000, allowance=700_000, exit_code=1)
+    return Case(name, reply=in_turn(*replies), size=65_536, allowance=700_000, exit_code=1)
 
 
 CASES = [
