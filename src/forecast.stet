@@ -36,7 +36,7 @@ pub fn least_allowance(inspections: [Inspection], spent: Size, only_urgent: Bool
   spent + total_load(inspections, chosen).budget_needed(false) + cost.overrun_room
 }
 
-fn total_load(inspections: [Inspection], chosen: [Size]) -> Load {
+pub fn total_load(inspections: [Inspection], chosen: [Size]) -> Load {
   var total = Load {}
   for at in chosen { total = total.plus(inspections[at].load()) }
   total

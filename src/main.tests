@@ -1284,3 +1284,26 @@ test "a rejection can turn the satellite to a claim that was beyond the allowanc
     expect Peers.calls.map(call => call.1) == ["t1", "u.jpg", "u.jpg", "u.jpg"]
   })
 }
+
+// The office has all of T's picture once S has sent it, so T takes one piece in place of three.
+// (The fake office closes each connection, so test/kept_plan.py has the cases where less is saved.)
+test "what a run saves only goes on an urgent claim if the planned ones still fit" with scenarios {
+  with_tool(() => {
+    fence = photo(["fence"], [("fence", 800, 196_608)])
+    write_claims([
+      urgent(entry("S", ["fence"], [fence])),
+      urgent(entry("T", ["fence"], [fence])),
+      urgent(roof_claim("U", 200_000)),
+      roof_claim("A", 20_000),
+    ])
+    (budget, order) = each((630_000, "STA"), (715_000, "STUA"))
+    expect run_command("plan storm --allowance {room + budget}").stdout
+      .contains("  A: 20,000 bytes\nBeyond the allowance: 1\n  U")
+
+    told = run_command("PHONE_URL= {send_by_both(room + budget)}").stderr.lines()
+    expect told
+        .filter_map(line => line.strip_suffix(" is ready for review")?.last_bytes(1))
+        .join("")
+      == order
+  })
+}

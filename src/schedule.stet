@@ -1,6 +1,7 @@
 // Decides which piece a link sends next. A link asks again after every piece, so a picture that
 // has become required never waits for more than one.
 import ./cost { Load }
+import ./forecast { Forecast }
 import ./inspection { Inspection, has_no_new_acceptance, is_acknowledged, is_ruled_out }
 import ./picture { Need, Outcome, Picture, Status }
 import ./plan { Role }
@@ -17,6 +18,7 @@ pub type Schedule {
   pub readonly inspections: List<Inspection>,
   is_phone_open: Bool,
   satellite_budget: Size,
+  promised: List<Size>,  // the claims that `plan` had under "To send", while its assumptions hold
   in_flight: List<Job> = [],
   sends_optional: Bool = true,
   may_reopen: Bool = true,
@@ -41,7 +43,8 @@ pub fn Schedule.new(
 ) -> Schedule {
   claim result.inspections == old inspections
 
-  Schedule { inspections, is_phone_open: has_phone, satellite_budget }
+  promised = Forecast(inspections, satellite_budget).to_send
+  Schedule { inspections, is_phone_open: has_phone, satellite_budget, promised }
 }
 
 // Whether a required picture has a piece that's neither at the office nor on its way.
@@ -66,8 +69,8 @@ spec fn is_neglected(need: Need, pictures: [Picture]) -> Bool {
 // this one.
 spec fn Schedule.is_nearest(self, link: Link, at: Size) -> Bool {
   chosen = @inspections.get(at) else return false
-  @may_take(link, at) and every place, other in @inspections {
-    if has_required_piece(other) and @may_take(link, place) {
+  @may_take(link, at, @reserved()) and every place, other in @inspections {
+    if has_required_piece(other) and @may_take(link, place, @reserved()) {
       is_as_near(chosen, other, at <= place)
     }
   }
@@ -95,9 +98,18 @@ fn Schedule.can_finish(self, inspection: Inspection) -> Bool {
   inspection.can_be_completed() and @can_afford(inspection.load())
 }
 
-// Alone, the satellite only buys whole claims.
-fn Schedule.may_take(self, link: Link, at: Size) -> Bool {
-  not @is_alone(link) or @can_finish(@inspections[at])
+// What the promised claims still take, unless the budget can no longer keep the promise.
+fn Schedule.reserved(self) -> Load {
+  load = forecast.total_load(@inspections, @promised)
+  if @can_afford(load) { load } else { Load {} }
+}
+
+// Alone, the satellite only buys whole claims. A run that proves cheaper than its plan may come to
+// afford a claim that wasn't promised, which mustn't take what's reserved for those that were.
+fn Schedule.may_take(self, link: Link, at: Size, reserved: Load) -> Bool {
+  if not @is_alone(link) { return true }
+  @can_finish(@inspections[at])
+    and (@promised.has(at) or @can_afford(reserved.plus(@inspections[at].load())))
 }
 
 // Returns the first unsent piece of a picture, if the picture has this role.
@@ -131,13 +143,15 @@ spec fn Schedule.is_unsent(self, job: Job, role: Role) -> Bool {
 }
 
 fn Schedule.required_piece(self, link: Link) -> Job? {
-  claim (result is not none)
-    == any at, inspection in @inspections { has_required_piece(inspection) and @may_take(link, at) }
+  claim (result is not none) == any at, inspection in @inspections {
+    has_required_piece(inspection) and @may_take(link, at, @reserved())
+  }
 
   claim if result is some(job) {
     not job.is_out_of_turn and @is_unsent(job, :required) and @is_nearest(link, job.inspection)
   }
 
+  reserved = @reserved()
   var best: Job? = none
   for at, inspection in @inspections {
     job = @required_piece_of(at) else continue
@@ -145,7 +159,7 @@ fn Schedule.required_piece(self, link: Link) -> Job? {
       continue
     }
 
-    if @may_take(link, at) { best = job }
+    if @may_take(link, at, reserved) { best = job }
   }
 
   best
@@ -205,7 +219,9 @@ fn Schedule.load_through(self, job: Job) -> Load {
   for other in @in_flight {
     carried = @inspections[other.inspection]
     is_nearer = (carried.rank(), other.inspection) < (chosen.rank(), job.inspection)
-    if is_nearer and @may_take(:satellite, other.inspection) { total = total.plus(carried.load()) }
+    if is_nearer and @may_take(:satellite, other.inspection, @reserved()) {
+      total = total.plus(carried.load())
+    }
   }
 
   total
@@ -424,7 +440,7 @@ pub fn Schedule.begin(edit self, link: Link) -> Job? {
   // Alone, it only leaves a claim waiting that it may take while the phone has a piece on its way.
   claim if (old self).is_alone(link) and result is none and (old @in_flight).is_empty() {
     every at, inspection in old @inspections {
-      not (has_required_piece(inspection) and (old self).may_take(link, at))
+      not (has_required_piece(inspection) and (old self).may_take(link, at, (old self).reserved()))
     }
   }
 
@@ -485,6 +501,8 @@ pub fn Schedule.finish(edit self, link: Link, job: Job, outcome: Outcome) {
     @suspects[Int(link)].has_no_strikes() and keeps_open(old @inspections, @inspections)
   }
 
+  if not is_as_planned(link, outcome) { @promised = [] }
+
   // A file that can't be read is never tried.
   if outcome is not :unreadable(_) { @was_answered[Int(link)] = outcome is :answered(_) }
 
@@ -494,6 +512,13 @@ pub fn Schedule.finish(edit self, link: Link, job: Job, outcome: Outcome) {
   if outcome is :answered(_) { @heed_answer(link, job.spot()) }
   if outcome is :failed { @heed_failure(link, job.spot()) }
   @reopen_if_stuck()
+}
+
+// Whether the plan's assumptions still hold after a try. A dead phone is as good as none.
+table is_as_planned(link: Link, outcome: Outcome) -> Bool {
+  :satellite | :answered(:stored) or :answered(:accepted) => true
+  :phone     | :lost or :failed => true
+  _          | _                => false
 }
 
 fn Schedule.heed_answer(edit self, link: Link, spot: Spot) {

@@ -439,3 +439,67 @@ test "out of turn, the satellite still only takes a claim that it can finish" {
   var schedule = Schedule(claims, satellite_budget: 200_000)
   expect schedule.run(:satellite, failures(4))[3] == out_of_turn(2, 0)
 }
+
+// Sends by satellite alone, on one connection, to an office that takes everything and whose replies
+// have this many bytes. Returns the claims in the order in which they became ready.
+fn Schedule.send_alone(edit self, reply: Size) -> List<Size> {
+  var ready = List<Size>(), is_first = true
+  while @begin(:satellite) is some(next) {
+    inspection = copy @inspections[next.inspection]
+    picture = inspection.pictures[next.picture]
+    size = picture.size_of_piece(next.piece)
+    expect cost.at_most(inspection.id, picture.label, size) <= @satellite_budget
+
+    request = cost.request_head(inspection.id, picture.label) + size
+    @set_satellite_budget(@satellite_budget - cost.exchange(request, reply, is_first))
+    is_first = false
+    @finish(:satellite, next, if picture.bytes_left() == size { accepted } else { stored })
+    if @inspections[next.inspection].is_ready() { ready.push(next.inspection) }
+  }
+
+  ready
+}
+
+type Bulk = Int where 1 <= it <= 300_000
+type Reply = Int where 0 <= it <= 1024
+type Shortfall = Int where 0 <= it <= 3000
+
+test "alone, the satellite makes the planned claims ready in order, and leaves none half sent" (
+  drawn: [(Bool, Bulk); 5],
+  reply: Reply,
+  shortfall: Shortfall,
+) {
+  claims = drawn.map(((is_urgent, size)) => claim_of(size, is_urgent))
+  var load = Load {}
+
+  // The budget ends just where each claim does, or a little before.
+  for last in Forecast(claims, none).to_send {
+    load = load.plus(claims[last].load())
+    for budget in [0, 1, shortfall].map(less => load.budget_needed(false) - less) {
+      planned = Forecast(claims, budget).to_send
+      var schedule = Schedule(claims, has_phone: false, satellite_budget: budget)
+      ready = schedule.send_alone(reply)
+      expect ready.filter(at => planned.has(at)) == planned
+      for at, inspection in schedule.inspections {
+        if not ready.has(at) {
+          expect inspection.bytes_left() == drawn[at].1 and not schedule.can_finish(inspection)
+        }
+      }
+    }
+  }
+}
+
+test "the plan outlasts a dead phone, but not a loss by satellite or an answer by phone" {
+  claims = [claim_of(5, is_urgent: true), claim_of(60_000, is_urgent: true), claim_of(50_000)]
+  var schedule = Schedule(claims, satellite_budget: 115_000)
+  (link, outcome, next) = each(
+    (Link.phone, Outcome.failed, 2),
+    (Link.phone, stored, 1),
+    (Link.satellite, Outcome.lost, 1),
+  )
+
+  // The first claim proves so cheap that either of the others fits, but not both.
+  _ = schedule.run(:satellite, [accepted])
+  _ = schedule.run(link, [outcome, :lost])
+  expect schedule.begin(:satellite) == job(next, 0)
+}
