@@ -60,6 +60,8 @@ SPEC.md is a brief, so these are decided for now, and the owner may want otherwi
   allowance won't finish it, since the phone can do the rest.
 - Alone, the satellite counts a piece that the phone is carrying as its own to send. It only goes on
   from a claim whose last piece that is if the allowance can finish both, and otherwise waits.
+- When a required picture is accepted, its claim's other pictures are only swapped for a set that has
+  no more bytes, and counts for no more by satellite.
 - A satellite try needs room for its worst case, and for 512 KiB of excess reply with its packets.
   So 570 to 680 KB of the allowance goes unused, and a smaller allowance sends nothing. A try that
   broke off counts in full, and one that couldn't connect counts 1 to 17 KB.

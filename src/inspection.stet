@@ -175,11 +175,26 @@ pub fn Inspection.finish(edit self, picture: Size, piece: Size, outcome: Outcome
 
   before = copy @pictures[picture].status
   @pictures[picture].finish(piece, outcome)
+  if @roles[picture] is :required and outcome is :answered(:accepted) {
+    @roles[picture] = :spare
+    return @replan_unless_dearer()
+  }
 
   // Mere progress only makes the planned pictures cheaper, so the plan stands.
   if @pictures[picture].status == before and outcome is not :refused(_) { return }
   heed_rejections(edit @pictures)
   @roles = plan.roles(@needs, @pictures)
+}
+
+// With fewer views left, the search may find a smaller set. But it may also break a tie another
+// way, and the satellite has counted on the rest of this one.
+fn Inspection.replan_unless_dearer(edit self) {
+  claim identical(@pictures, old @pictures)
+  claim @distance() <= (old self).distance() and @load().bytes <= (old self).load().bytes
+
+  (left, load) = (@bytes_left(), @load())
+  kept = replace(edit @roles, plan.roles(@needs, @pictures))
+  if @bytes_left() > left or @load().bytes > load.bytes { @roles = kept }
 }
 
 pub fn Inspection.blame(edit self, picture: Size) {

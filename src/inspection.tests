@@ -56,3 +56,16 @@ test "a refused optional picture is left, unless it comes to be needed" {
   inspection.finish(1, 0, :answered(:rejected(:unusable)))
   expect inspection.roles == [:spare, :spare, :spare, :required]
 }
+
+test "an acceptance doesn't swap a required picture for two that have as many bytes" {
+  var inspection = Inspection("A", needs_of("abcd"), [
+    sample(0, "b", 2, 2),
+    sample(1, "a", 2, 1),
+    sample(2, "bd", 2, 1),
+    sample(3, "cd", 2, 1),
+    sample(4, "ab", 2, 2),
+  ])
+  expect inspection.roles == [:optional, :optional, :optional, :required, :required]
+  inspection.finish(3, 0, :answered(:accepted))
+  expect inspection.roles == [:optional, :optional, :optional, :spare, :required]
+}
