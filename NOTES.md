@@ -93,7 +93,8 @@ SPEC.md is a brief, so these are decided for now, and the owner may want otherwi
   starts again from the nearest claim. A piece stored out of turn may make its claim the nearest.
 - A picture that was set aside for failing, as README.md describes, gets three more tries when no
   other claim can be finished, and three more if a verdict has come since. For this and for refused
-  pictures, a claim can't be finished while all that a link could try is failing.
+  pictures, a claim can't be finished while all that a link could try is failing. Nor do they wait
+  for claims that are beyond the allowance, if the satellite is alone and could finish one of theirs.
 - A file that's missing, empty, outside the folder or changed during the run is planned around.
 - A file whose size, date or views have changed is a new picture, even if it had been rejected. A
   verdict stands if the file is removed or emptied, as long as claims.json gives it the quality that

@@ -1307,3 +1307,23 @@ test "what a run saves only goes on an urgent claim if the planned ones still fi
       == order
   })
 }
+
+test "a picture that was set aside doesn't wait for a claim that's beyond the allowance"
+    with scenarios,
+      Peers = FakeOffice { gateway: List.filled(3, some(FakeResponse { status: 500 })) } {
+  with_tool(() => {
+    write_claims([roof_claim("A", 50), roof_claim("B", 500_000)])
+    set_peer("phone", :down, optional: true)
+    command = "{each("", "PHONE_URL= ")}{send_by_both(room + 200_000)} --battery 5m"
+    expect start_command(command).wait_for_exit(6m) == 1 and Peers.judged == ["a.jpg"]
+  })
+}
+
+test "a picture stays aside, with its reason, if the allowance couldn't finish it either"
+    with scenarios, Peers = FakeOffice { refused: ["a.jpg"] } {
+  with_tool(() => {
+    write_claims([roof_claim("A", 50), roof_claim("B", 500_000)])
+    result = run_command("PHONE_URL= {send_by_both(room + 80_000)}")
+    expect result.stdout.contains("a.jpg was refused with HTTP status 415")
+  })
+}

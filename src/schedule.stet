@@ -560,8 +560,19 @@ fn Schedule.blame(edit self, spot: Spot) {
 // chance once no other claim can be made ready.
 fn Schedule.reopen_if_stuck(edit self) {
   if not @inspections.any(each => each.can_reopen()) { return }
-  if @inspections.any(each => each.can_be_completed() and not each.is_ready()) { return }
-  @reopen()
+  has_others = @inspections.any(each => each.can_be_completed() and not each.is_ready())
+  if not has_others or @is_stuck_alone() { @reopen() }
+}
+
+// Whether the satellite is alone, and could only finish a claim by a picture that was set aside.
+fn Schedule.is_stuck_alone(self) -> Bool {
+  if not @is_alone(:satellite) or @can_finish_any() { return false }
+  @inspections.any(each => {
+    if not each.can_reopen() or each.is_ready() { return false }
+    var reopened = copy each
+    reopened.reopen()
+    @can_finish(reopened)
+  })
 }
 
 // It takes a verdict to earn the next chance.
