@@ -1,4 +1,4 @@
-"""A link to the office for the scripts, which counts the bytes that cross it."""
+"""A link to the office for the scripts, which counts the bytes and connections that cross it."""
 import contextlib
 import socket
 import threading
@@ -9,6 +9,7 @@ class Link:
 
     def __init__(self, office_port, lasts=1 << 62, scheme="http"):
         self.office_port, self.lasts, self.carried = office_port, lasts, 0
+        self.connections = 0
         self.lock = threading.Lock()
         self.listener = socket.create_server(("127.0.0.1", 0))
         self.url = f"{scheme}://127.0.0.1:{self.listener.getsockname()[1]}"
@@ -17,6 +18,7 @@ class Link:
     def accept(self):
         while True:
             near, _ = self.listener.accept()
+            self.connections += 1
             far = socket.create_connection(("127.0.0.1", self.office_port))
             for ends in [(near, far), (far, near)]:
                 ends[0].setsockopt(socket.IPPROTO_TCP, socket.TCP_NODELAY, 1)
