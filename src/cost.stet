@@ -62,7 +62,7 @@ const margin = in_packets(max_reply - plain_reply) + connecting + handshake
 
 // Some tries, and what they take if all goes well: nothing is lost, the connection is open, and the
 // replies are plain.
-pub data Load { tries: Int = 0, bytes: Int = 0 }
+pub data Load { tries: Size = 0, bytes: Size = 0 }
 
 pub fn one_try(request: Size) -> Load {
   Load { tries: 1, bytes: exchange(request, plain_reply, false) }
@@ -77,4 +77,15 @@ pub fn Load.plus(self, other: Load) -> Load {
 pub fn Load.budget_needed(self, is_connected: Bool) -> Int {
   if @tries == 0 { return 0 }
   @bytes + margin + if @tries > 1 and not is_connected { connecting + handshake } else { 0 }
+}
+
+pub spec fn Load.has_room_for(self, most: Int) -> Bool { @tries > 0 and most <= @bytes + margin }
+
+// If a load fits a budget, its next try has its room, and after a plain reply the rest still fits.
+pub proof fn the_rest_still_fits(request: Size, reply: Size, rest: Load, is_connected: Bool) {
+  require reply <= 1024, request < 1 << 50, rest.tries < 1 << 50, rest.bytes < 1 << 50
+  claim exchange(request, max_reply, true)
+    <= one_try(request).plus(rest).budget_needed(is_connected)
+  claim exchange(request, reply, not is_connected) + rest.budget_needed(true)
+    <= one_try(request).plus(rest).budget_needed(is_connected)
 }

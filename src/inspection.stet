@@ -133,6 +133,15 @@ pub fn Inspection.bytes_left(self) -> Int {
 
 // The tries that would send what the office lacks of the required pictures.
 pub fn Inspection.load(self) -> Load {
+  // A budget that can finish the claim has room for a try at any of its pieces.
+  claim every at, picture in @pictures {
+    every piece, progress in picture.pieces {
+      if @roles[at] is :required and progress is not :stored {
+        result.has_room_for(cost.at_most(@id, picture.label, picture.size_of_piece(piece)))
+      }
+    }
+  }
+
   var total = Load {}
   for at, picture in @pictures {
     if @roles[at] is not :required { continue }

@@ -214,6 +214,10 @@ fn Schedule.is_required(self, job: Job) -> Bool {
 // What the satellite has to be able to afford, if it's alone, before it sends this piece: the rest
 // of its claim, and of any nearer one that it may have to finish if the phone drops a piece.
 fn Schedule.load_through(self, job: Job) -> Load {
+  claim result.tries >= @inspections[job.inspection].load().tries
+    and result.bytes >= @inspections[job.inspection].load().bytes
+  claim if @in_flight.is_empty() { result == @inspections[job.inspection].load() }
+
   chosen = @inspections[job.inspection]
   var total = chosen.load()
   for other in @in_flight {
@@ -228,6 +232,8 @@ fn Schedule.load_through(self, job: Job) -> Load {
 }
 
 fn Schedule.is_worth_satellite(self, job: Job) -> Bool {
+  claim if result and @is_unsent(job, :required) { @cost_of(job) <= @satellite_budget }
+
   if not @inspections[job.inspection].can_be_completed() { return false }
   if @is_alone(:satellite) { return @can_afford(@load_through(job)) }
   @cost_of(job) + @kept_back(job) <= @satellite_budget
@@ -264,7 +270,25 @@ spec fn Schedule.fills_a_gap(self, job: Job) -> Bool {
   }
 }
 
+// Whether the budget is enough for every piece that this job's claim lacks.
+spec fn Schedule.buys_whole(self, job: Job) -> Bool {
+  chosen = @inspections.get(job.inspection) else return false
+  chosen.is_completable() and @can_afford(chosen.load())
+}
+
 fn Schedule.pick(self, link: Link) -> Job? {
+  claim if link is :satellite and result is some(job) {
+    not job.is_out_of_turn
+      and @fills_a_gap(job)
+      and @inspections[job.inspection].is_completable()
+      and @cost_of(job) <= @satellite_budget
+  }
+
+  claim if @is_alone(link) and result is some(job) { @buys_whole(job) }
+  claim if @is_alone(link) and result is none and @in_flight.is_empty() {
+    @required_piece(link) is none
+  }
+
   match link {
     :phone => if @is_phone_open { @required_piece(link) else @optional_piece() } else { none }
     :satellite => if @required_piece(link) is some(job) and @is_worth_satellite(job) {
@@ -320,6 +344,8 @@ fn Schedule.detour(self, link: Link) -> Job? {
   claim if result is some(job) and link is :satellite {
     @inspections[job.inspection].is_completable() and @cost_of(job) <= @satellite_budget
   }
+
+  claim if result is some(job) and @is_alone(link) { @without(@passed_over(link)).buys_whole(job) }
 
   job = try @without(@passed_over(link)).pick(link)
   Job { ..job, is_out_of_turn: true }
@@ -432,9 +458,7 @@ pub fn Schedule.begin(edit self, link: Link) -> Job? {
   // that it's passing over.
   claim if (old self).is_alone(link) and result is some(job) {
     rest = (old self).without((old self).passed_over(link))
-    claims = if job.is_out_of_turn { rest.inspections } else { old @inspections }
-    chosen = claims[job.inspection]
-    chosen.is_completable() and (old self).can_afford(chosen.load())
+    if job.is_out_of_turn { rest.buys_whole(job) } else { (old self).buys_whole(job) }
   }
 
   // Alone, it only leaves a claim waiting that it may take while the phone has a piece on its way.
