@@ -196,6 +196,30 @@ fn status(path: Path) -> u8 {
 fn plan(path: Path, options: Plan) -> u8 {
   claim never uses files except [files.read]
   claim never uses network
+  claim if succeeds and io.write_stdout failed _ { result == 3 }
+  claim if succeeds and not io.write_stdout failed _ {
+    last Forecast.new(shown, _) returned outlook
+      and last folder.load(path) returned loaded
+      and shown == loaded
+      and result
+        == if outlook.beyond.is_empty() and every each in loaded { each.is_completable() } {
+          0
+        } else {
+          1
+        }
+  }
+
+  // It starts from the same budget as a run would.
+  claim before Forecast.new(_, budget) {
+    if options.allowance is some(text) {
+      last parse_allowance(text) returned allowed
+        and last satellite.read_meter(state) returned used
+        and state == folder.state_of(path)
+        and budget == cost.budget(allowed, used)
+    } else {
+      budget is none
+    }
+  }
 
   allowance = options.allowance.map(text => parse_allowance(text))
   inspections = folder.load(path)

@@ -42,6 +42,7 @@ pub fn Schedule.new(
   satellite_budget: Size = 0,
 ) -> Schedule {
   claim result.inspections == old inspections
+  claim result.promised == Forecast(old inspections, satellite_budget).to_send
 
   promised = Forecast(inspections, satellite_budget).to_send
   Schedule { inspections, is_phone_open: has_phone, satellite_budget, promised }
@@ -461,6 +462,14 @@ pub fn Schedule.begin(edit self, link: Link) -> Job? {
     if job.is_out_of_turn { rest.buys_whole(job) } else { (old self).buys_whole(job) }
   }
 
+  // While the promised claims fit, it only turns to another if they'd all still fit after that one.
+  claim if (old self).is_alone(link) and result is some(job) and not job.is_out_of_turn {
+    promised = forecast.total_load(old @inspections, old @promised)
+    if (old self).can_afford(promised) and not (old @promised).has(job.inspection) {
+      (old self).can_afford(promised.plus((old @inspections)[job.inspection].load()))
+    }
+  }
+
   // Alone, it only leaves a claim waiting that it may take while the phone has a piece on its way.
   claim if (old self).is_alone(link) and result is none and (old @in_flight).is_empty() {
     every at, inspection in old @inspections {
@@ -514,6 +523,19 @@ pub fn Schedule.finish(edit self, link: Link, job: Job, outcome: Outcome) {
 
   claim if outcome is :answered(:rejected(_)) {
     not @inspections[job.inspection].pictures[job.picture].is_in_play()
+  }
+
+  // The satellite can only count on a phone whose latest try was answered.
+  claim @is_alone(:satellite)
+    == if link is :phone and outcome is not :unreadable(_) {
+      outcome is not :answered(_)
+    } else {
+      (old self).is_alone(:satellite)
+    }
+
+  // The promise stands while the satellite's pieces are stored or accepted.
+  claim if link is :satellite and outcome is :answered(:stored | :accepted) {
+    @promised == old @promised
   }
 
   // So a link has at most one piece stored out of turn before it tries the nearest claim again.
