@@ -534,7 +534,7 @@ pub fn Schedule.finish(edit self, link: Link, job: Job, outcome: Outcome) {
     }
 
   // The promise stands while the satellite's pieces are stored or accepted.
-  claim if link is :satellite and outcome is :answered(:stored | :accepted) {
+  claim if link is :satellite and outcome is :answered(:stored | :accepted) and @is_stored(job) {
     @promised == old @promised
   }
 
@@ -547,17 +547,24 @@ pub fn Schedule.finish(edit self, link: Link, job: Job, outcome: Outcome) {
     @suspects[Int(link)].has_no_strikes() and keeps_open(old @inspections, @inspections)
   }
 
-  if not is_as_planned(link, outcome) { @promised = [] }
-
   // A file that can't be read is never tried.
   if outcome is not :unreadable(_) { @was_answered[Int(link)] = outcome is :answered(_) }
 
   @in_flight.retain(other => other != job)
   @inspections[job.inspection].finish(job.picture, job.piece, outcome)
+  if not is_as_planned(link, outcome) or (outcome is :answered(_) and not @is_stored(job)) {
+    @promised = []
+  }
+
   if outcome is :answered(:accepted | :rejected(_)) { @may_reopen = true }
   if outcome is :answered(_) { @heed_answer(link, job.spot()) }
   if outcome is :failed { @heed_failure(link, job.spot()) }
   @reopen_if_stuck()
+}
+
+// An answered piece isn't stored if its picture has to start again, for want of a verdict.
+fn Schedule.is_stored(self, job: Job) -> Bool {
+  @inspections[job.inspection].pictures[job.picture].pieces[job.piece] is :stored
 }
 
 // Whether the plan's assumptions still hold after a try. A dead phone is as good as none.

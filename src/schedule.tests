@@ -503,3 +503,14 @@ test "the plan outlasts a dead phone, but not a loss by satellite or an answer b
   _ = schedule.run(link, [outcome, :lost])
   expect schedule.begin(:satellite) == job(next, 0)
 }
+
+test "nothing stays reserved for a planned claim whose picture the office keeps losing" {
+  pictures = [sample(0, "a", 2, 5), sample(1, "b", 2, 50_000)]
+  var schedule = Schedule(
+    [Inspection("A", needs_of("ab"), pictures), claim_of(60_000)],
+    has_phone: false,
+    satellite_budget: 120_000,
+  )
+  expect schedule.run(:satellite, [stored, stored]) == [job(0, 0), job(0, 0)]
+  expect schedule.begin(:satellite) == job(1, 0)
+}
