@@ -30,8 +30,8 @@ SPEC.md is a brief, so these are decided for now, and the owner may want otherwi
   an answer. A try that's still on its way doesn't count, so the one before it decides.
 - **May what a run saves buy a claim that the plan left out?** Only if all of "To send" still fits,
   even if that claim is urgent and comes first. That's rule 8. After a loss by satellite, a
-  rejection, a refusal that counts, an unreadable file or an answer by phone, the plan no longer
-  binds, and neither does it while it doesn't fit.
+  rejection, a missing verdict, a refusal that counts, an unreadable file or an answer by phone, the
+  plan no longer binds. Nor does it while it doesn't fit.
 
 ## Rules that must always hold
 1. A claim is called ready only when pictures that the office has acknowledged cover every required

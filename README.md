@@ -2,13 +2,15 @@
 
 `wholeclaims` uploads an adjuster's storm photographs over a weak phone link and a metered satellite
 link at once. For each claim it chooses a small set of pictures that covers the required views, and
-it sends the claim that's nearest to complete first. When the office rejects a picture, it sends a
-larger or another one. It ends by listing the claims that are ready and what the others lack.
+it sends urgent claims first, and then the one that's nearest to complete. When the office rejects a
+picture, it sends a larger or another one. It ends by listing the claims that are ready and what the
+others lack.
 
 ## Try it
 
     stet build -o tmp/wholeclaims
     python3 demo/storm.py tmp/storm 5
+    tmp/wholeclaims plan tmp/storm --allowance 2MB
     python3 demo/office.py tmp/received 8471 8472 &
     PHONE_URL=http://127.0.0.1:8471 SATELLITE_URL=http://127.0.0.1:8472 \
       tmp/wholeclaims send tmp/storm --allowance 2MB --battery 40m
@@ -39,6 +41,7 @@ photograph that isn't needed is optional, and goes last.
 
     {"claims": [{
       "id": "H-001",
+      "urgent": true,
       "needs": {"roof/overview": 800, "gutters/close-up": 1600},
       "photos": [{
         "shows": ["roof/overview", "gutters/close-up"],
@@ -47,8 +50,50 @@ photograph that isn't needed is optional, and goes last.
       }]
     }]}
 
+`urgent` is true or false, and false if it's left out. Changing it resends nothing. Both links take
+urgent claims that can be completed, then others that can, urgent ones that can't, the rest, and
+optional pictures. Within each group, the claim with the fewest bytes left goes first, with ties as
+listed. The first in that order is called the nearest below.
+
 The program keeps the office's answers and the satellite's meter in `upload-state/` there. Removing
 that starts the allowance again.
+
+## What an allowance buys
+
+While the phone's latest try was answered, the satellite helps it with the nearest claim. Otherwise
+it's alone. It then takes the nearest claim that the rest of the allowance can finish, and spends
+nothing on the others. If it can finish none, it says that it's held back.
+
+`plan FOLDER [--allowance BYTES]` shows what `send` would do by satellite alone. It sends and writes
+nothing, needs no URL, and works during a `send`.
+
+    Ready for review: 1
+    To send: 2
+      B (urgent): 412,000 bytes
+      A: 90,000 bytes
+    Beyond the allowance: 1
+      D: 5,200,000 bytes
+    Can't be completed: 1
+      C
+        meter at quality 800: no photograph shows it
+    Allowance for the urgent claims: 2MB
+    Allowance for all: 8MB
+
+The bytes are those left of each claim's required pictures. "Can't be completed" has the views to go
+back for. The last two lines give the least `--allowance`, in whole MB, that leaves none of those
+claims beyond it. Earlier runs' bytes count against an allowance, and without one nothing is beyond
+it. `plan` exits with 0 if every claim is ready or under "To send", and otherwise as `status` does.
+
+"Can finish" is reckoned as the meter counts, from the pieces that aren't stored yet, with each try
+still needing its room. **It assumes that:**
+- Nothing is lost, refused or rejected.
+- One connection stays open. Each further one counts 13 KB, and the program itself reconnects if it
+  has paused for over a second between pieces, or four if the office sends a Keep-Alive timeout.
+- Replies are plain: not in chunks, and under 1 KB with their headers.
+
+If those hold and there's no phone, `send` with the same allowance makes the claims under "To send"
+ready, in that order. If it proves cheaper it may finish others, but only with what those don't
+need. After a loss or a rejection it goes by what's left, and may leave a claim partly sent.
 
 ## The office
 
@@ -88,7 +133,7 @@ or always ends. The numbers are those of the rules in NOTES.md.
 - A try's result is "accepted" only for the office's 200 that says so of the hash that was sent.
   During a run, only that result makes a picture accepted. A link reports and saves an answer only
   for the claim and the picture that it has just sent a piece of.
-- A run starts with every claim and view that was parsed from claims.json, and with no picture that
+- A run starts with every claim, mark and view that was parsed from claims.json, and with no picture that
   isn't listed there with those views and that quality. A picture only starts out accepted if
   answers.jsonl has an accepted line for that claim, file, views, size and date. If the file can no
   longer be read, the size and date are the line's own, and a line for that same file has to have
@@ -118,19 +163,32 @@ failure doesn't ask, and that it asks again is only tested.
   has been given up. It's otherwise only given an optional piece when every view that can be
   covered has a picture that's accepted or wholly on its way.
 - The satellite is only given such a piece too, for a lacking view of a claim that can be completed,
-  and within the schedule's budget. It only leaves such a claim waiting if the budget is too low for
-  a piece of a nearest claim, plus what's kept back. Nothing is kept back unless another claim's
-  required piece is on its way.
+  and within the schedule's budget. While it's helping the phone, it only leaves such a claim
+  waiting if the budget is too low for a piece of a nearest claim, plus what's kept back. Nothing is
+  then kept back unless another claim's required piece is on its way.
 
 **The nearest claim first (4)**
-- On either link, a piece in turn that's required is from the nearest claim that has one waiting:
-  one that can be completed if there is any, and of those, one whose required pictures have the
-  fewest bytes left.
+- On either link, a piece in turn that's required is from the nearest claim that has one waiting, in
+  the order given above. For the satellite alone, that's among the claims that it may take.
+- In turn, the phone is given nothing else while an urgent claim that can be completed has a
+  required piece waiting.
 - A link only goes out of turn if it's passing over the picture that's due, and it only passes over
   one for which it has counted three failures. It's then given a piece for a lacking view, which
   would be required of the nearest claim without those pictures. After an answer it passes none over.
 - While a link holds no strikes, a failure on it gives none and sets nothing aside, unless that
   picture has been set aside for failing before.
+
+**The satellite alone, and the plan (4, 8 and 9)**, as the program reckons a claim's tries
+- A try by phone leaves the satellite alone exactly if it wasn't answered. Alone, it's only given a
+  piece of a claim that the budget can finish, without any pictures that it's passing over.
+- While the rest of the planned claims fit, it's only given a piece of another in turn if they'd
+  still fit after all of that one. If no piece is on its way, it leaves no claim waiting that it may
+  take by these two rules.
+- If some tries fit a budget, the next has its room, and after a plain reply the rest still fit.
+- The plan is worked out from the allowance less the meter and the room. Each claim that can be
+  completed and isn't ready is either to send or beyond the allowance. Those to send fit together,
+  and none of the others would fit with them. The exit code follows from that.
+- `plan` writes no file and uses no network.
 
 **Rejections (5)**
 - No piece is given out of a picture that has a verdict, from this run or a saved one, or that a
@@ -151,6 +209,10 @@ failure doesn't ask, and that it asks again is only tested.
   chunked pages.
 - That the chosen set has the fewest bytes. The search is exact for up to nine views, and bounded
   beyond. Which size of an optional photograph is sent, and that it's sent at all.
+- That a run by satellite alone makes the plan's claims ready in order (8), taken as a whole. It's
+  compared with a model of the meter, and with forty claims over real sockets. So is adding up a
+  claim's tries. The plan's order, its text and its least allowances are only tested too, as are
+  when the plan stops binding and the report's "(urgent)".
 - Parsing claims.json and the settings, such as which URL is the satellite's. Leaving none of the
   listed pictures out, telling which files can be read, and the report's reason for a lacking view.
 - That a request has the right bytes, hash, claim and views.
