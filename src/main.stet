@@ -67,6 +67,8 @@ table Ending  | code: u8 {
 }
 
 fn complain(ending: Ending, message: Str) -> u8 {
+  claim result == ending.code
+
   io.report(ending.code, "wholeclaims: {system.unquoted_line(message)}")
 }
 
@@ -78,10 +80,14 @@ fn print_report(inspections: [Inspection], footer: Str) -> u8 {
     result == if every each in inspections { each.is_covered() } { 0 } else { 1 }
   }
 
-  io.write_stdout(report.describe(inspections) + footer) catch e {
+  text = report.describe(inspections) + footer
+  io.write_stdout(text) catch e {
     return complain(:output_lost, "the report is incomplete: {e}")
   }
 
+  prove text.bytes == report.listing(inspections) + footer.bytes
+  prove io.printed() == text.bytes
+  prove io.printed() == report.listing(inspections) + footer.bytes
   ending: Ending = if inspections.all(each => each.is_ready()) { :all_ready } else { :some_lack }
   ending.code
 }

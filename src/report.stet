@@ -12,13 +12,18 @@ pub spec fn listing(inspections: [Inspection]) -> [u8] {
   ready = inspections.filter(each => each.is_covered())
   others = inspections.filter(each => not each.is_covered())
   "Ready for review: {ready.size}\n".bytes
-    + ready.flat_map(each => "  {title(each)}\n".bytes)
+    + ready.flat_map(each => indented_name(each) + "\n".bytes)
     + "Not ready: {others.size}\n".bytes
     + others.flat_map(each => gap_listing(each))
 }
 
+spec fn indented_name(inspection: Inspection) -> [u8] {
+  "  {inspection.id}".bytes + if inspection.is_urgent { " (urgent)".bytes } else { "".bytes }
+}
+
 spec fn gap_listing(inspection: Inspection) -> [u8] {
-  "  {title(inspection)} lacks\n".bytes
+  indented_name(inspection)
+    + " lacks\n".bytes
     + inspection.needs
       .filter(need => not is_acknowledged(need, inspection.pictures))
       .flat_map(
@@ -34,7 +39,7 @@ pub fn describe(inspections: [Inspection]) -> Text {
   prove identical(ready, inspections.filter(each => each.is_covered()))
   prove identical(others, inspections.filter(each => not each.is_covered()))
   ids = ready.map(each => "  {title(each)}\n").join("")
-  prove ids.bytes == ready.flat_map(each => "  {title(each)}\n".bytes)
+  prove ids.bytes == ready.flat_map(each => indented_name(each) + "\n".bytes)
   gaps = others.map(describe_gaps).join("")
   prove gaps.bytes == others.flat_map(each => gap_listing(each))
   "Ready for review: {ready.size}\n{ids}Not ready: {others.size}\n{gaps}"
