@@ -60,8 +60,8 @@ SPEC.md is a brief, so these are decided for now, and the owner may want otherwi
   allowance won't finish it, since the phone can do the rest.
 - Alone, the satellite counts a piece that the phone is carrying as its own to send. It only goes on
   from a claim whose last piece that is if the allowance can finish both, and otherwise waits.
-- When a required picture is accepted, its claim's other pictures are only swapped for a set that has
-  no more bytes, and counts for no more by satellite.
+- When a required picture is accepted, its claim's other pictures are only swapped for a set that
+  has no more bytes, and counts for no more by satellite.
 - A satellite try needs room for its worst case, and for 512 KiB of excess reply with its packets.
   So 570 to 680 KB of the allowance goes unused, and a smaller allowance sends nothing. A try that
   broke off counts in full, and one that couldn't connect counts 1 to 17 KB.
@@ -94,7 +94,8 @@ SPEC.md is a brief, so these are decided for now, and the owner may want otherwi
 - A picture that was set aside for failing, as README.md describes, gets three more tries when no
   other claim can be finished, and three more if a verdict has come since. For this and for refused
   pictures, a claim can't be finished while all that a link could try is failing. Nor do they wait
-  for claims that are beyond the allowance, if the satellite is alone and could finish one of theirs.
+  for claims that are beyond the allowance, if the satellite is alone and could finish their
+  claim.
 - A file that's missing, empty, outside the folder or changed during the run is planned around.
 - A file whose size, date or views have changed is a new picture, even if it had been rejected. A
   verdict stands if the file is removed or emptied, as long as claims.json gives it the quality that

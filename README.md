@@ -133,14 +133,14 @@ or always ends. The numbers are those of the rules in NOTES.md.
 - A try's result is "accepted" only for the office's 200 that says so of the hash that was sent.
   During a run, only that result makes a picture accepted. A link reports and saves an answer only
   for the claim and the picture that it has just sent a piece of.
-- A run starts with every claim, mark and view that was parsed from claims.json, and with no picture that
-  isn't listed there with those views and that quality. A picture only starts out accepted if
+- A run starts with every claim, mark and view that was parsed from claims.json, and with no
+  picture that isn't listed there with those views and that quality. One only starts out accepted if
   answers.jsonl has an accepted line for that claim, file, views, size and date. If the file can no
   longer be read, the size and date are the line's own, and a line for that same file has to have
   the quality that claims.json gives it now.
 - The printed report has exactly the ready claims as ready, and every other with exactly its lacking
-  views. The exit code after it is 0 if all are ready and 1 if not, or 3 if it couldn't be printed,
-  unless a signal ends the run.
+  views. It marks exactly the urgent ones. The exit code after it is 0 if all are ready and 1 if not,
+  or 3 if it couldn't be printed, unless a signal ends the run.
 
 **The allowance (2)**, as the program reckons bytes
 - A run's count starts from the total in satellite.json, or from 0 only if that file is missing.
@@ -211,8 +211,8 @@ failure doesn't ask, and that it asks again is only tested.
   beyond. Which size of an optional photograph is sent, and that it's sent at all.
 - That a run by satellite alone makes the plan's claims ready in order (8), taken as a whole. It's
   compared with a model of the meter, and with forty claims over real sockets. So is adding up a
-  claim's tries. The plan's order, its text and its least allowances are only tested too, as are
-  when the plan stops binding and the report's "(urgent)".
+  claim's tries. The plan's order, its text and its least allowances are only tested too, as is when
+  the plan stops binding.
 - Parsing claims.json and the settings, such as which URL is the satellite's. Leaving none of the
   listed pictures out, telling which files can be read, and the report's reason for a lacking view.
 - That a request has the right bytes, hash, claim and views.
