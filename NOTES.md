@@ -26,16 +26,13 @@ SPEC.md is a brief, so these are decided for now, and the owner may want otherwi
   under 150 KB. With long, garbled or large chunked pages it counts for more, up to 14 MB.
 - **May the satellite carry anything that won't make a claim ready?** No. Optional pictures, and
   those of a claim that can't be completed, wait for the phone.
-- **Is the satellite alone before the phone's first answer?** Yes, and after a refusal, which isn't
-  an answer. A try that's still on its way doesn't count, so the one before it decides.
-- **May what a run saves buy a claim that the plan left out?** Only if all of "To send" still fits,
-  even if that claim is urgent and comes first. That's rule 8. After a loss by satellite, a
-  rejection, a missing verdict, a refusal that counts, an unreadable file or an answer by phone, the
-  plan no longer binds. Nor does it while it doesn't fit.
+- **Should `resend` forget the office's rejections too?** Its ticket says "afresh", but rule 5 says
+  that a rejected picture isn't sent again. So they stand, and still rule out other sizes, even one
+  that had been accepted. To have a rejected file judged again, change its date.
 
 ## Rules that must always hold
 1. A claim is called ready only when pictures that the office has acknowledged cover every required
-   view at sufficient quality.
+   view at sufficient quality. Those from before the claim's latest `resend` don't count.
 2. Satellite bytes never exceed the allowance, counting retries, and runs that were killed.
 3. An optional picture never takes a connection that a sendable required picture could use.
 4. Whole claims go first: the nearest is finished before the others, so the phone carries nothing
@@ -51,6 +48,9 @@ SPEC.md is a brief, so these are decided for now, and the owner may want otherwi
 8. With no phone, the same allowance and README.md's assumptions true, `send` makes every claim that
    `plan` has under "To send" ready, in that order. It may finish others, but never in their place.
 9. `plan` sends and writes nothing.
+10. `resend` leaves every other claim exactly as it stood, even one that uses the same file.
+11. If the power fails during `resend`, the claim is either as it was or wholly started again. Once
+    the heading is printed, the change lasts.
 
 ## Other rules
 - "Nearest" means first in this order: urgent claims that can be completed, others that can, urgent
@@ -58,6 +58,12 @@ SPEC.md is a brief, so these are decided for now, and the owner may want otherwi
   What can be covered of a claim that can't be completed is still sent before optional pictures.
 - While the phone's latest try was answered, the satellite works on the nearest claim even if the
   allowance won't finish it, since the phone can do the rest.
+- The satellite is alone before the phone's first answer, and after a refusal, which isn't an answer.
+  A try that's still on its way doesn't count, so the one before it decides.
+- What a run saves only buys a claim that the plan left out if all of "To send" still fits, even if
+  that claim is urgent and comes first. That's rule 8. After a loss by satellite, a rejection, a
+  missing verdict, a refusal that counts, an unreadable file or an answer by phone, the plan no
+  longer binds. Nor does it while it doesn't fit.
 - Alone, the satellite counts a piece that the phone is carrying as its own to send. It only goes on
   from a claim whose last piece that is if the allowance can finish both, and otherwise waits.
 - When a required picture is accepted, its claim's other pictures are only swapped for a set that
@@ -100,5 +106,10 @@ SPEC.md is a brief, so these are decided for now, and the owner may want otherwi
 - A file whose size, date or views have changed is a new picture, even if it had been rejected. A
   verdict stands if the file is removed or emptied, as long as claims.json gives it the quality that
   it had when it was sent. Answers that were saved without a quality need their file.
+- A removed file goes by its latest verdict. If `resend` has undone that, the file is just missing,
+  and the rejection of an earlier file of that name doesn't come back.
+- `resend` gives no satellite bytes back (rule 2). Like `status`, it refuses a folder whose meter is
+  damaged.
 - A claim with no needs, a repeated claim, or a file that's listed twice in one claim is refused.
-- Only one `send` runs on a folder at a time.
+- Only one `send` runs on a folder at a time, and never beside a `resend`: whichever comes second is
+  refused. Several `resend`s may run together.
