@@ -1,4 +1,5 @@
 // The office's answers, a line for each, so that a later run goes on where this one stopped.
+// A line of another kind says that a claim was started again.
 import io
 import json { Json }
 import ./picture { Answer, Label, Picture, Stamp }
@@ -10,13 +11,33 @@ pub data Subject { claim_id: Text, file: Text, shows: List<Text> }
 pub data Line { subject: Subject, stamp: Stamp, quality: Int? = none, piece: Size, answer: Answer }
 Line is Json { is_saved = true }
 
-pub type History { lines: Map<Subject, List<Line>> }
-  claim every key, group in @lines {
-    every line in group { line.subject == key }
-  }
+// Of the answers above this line for its claim, only the rejections still count.
+data Restart { started_again: Text }
+Restart is Json { is_saved = true }
 
+// `number` is how many answers came before it.
+data Numbered { number: Size, line: Line }
+
+// `restarts` has how many answers came before each claim's latest restart.
+pub type History {
+  lines: Map<Subject, List<Numbered>> = Map(),
+  restarts: Map<Text, Size> = Map(),
+  size: Size = 0,
+}
+  claim every key, group in @lines {
+    every saved in group { saved.line.subject == key and saved.number < @size }
+  }
+  claim every _, number in @restarts { number <= @size }
+
+fn History.counts(self, saved: Numbered) -> Bool {
+  saved.line.answer is :rejected(_)
+    or saved.number >= (@restarts.get(saved.line.subject.claim_id) else 0)
+}
+
+// Whether it has this answer, and that still counts.
 pub spec fn History.has(self, line: Line) -> Bool {
-  @lines.get(line.subject) is some(group) and group.has(line)
+  @lines.get(line.subject) is some(group)
+    and any saved in group { saved.line == line and @counts(saved) }
 }
 
 // Whether a line is about this claim, and about the picture's file, views and stamp.
@@ -45,9 +66,21 @@ pub spec fn History.has_verdict(self, claim_id: Str, picture: Picture) -> Bool {
   }
 }
 
-// Whether one of the lines of a file reads as this one.
-spec fn is_saved_in(line: Line, saved: [u8]) -> Bool {
-  any text in saved.parts('\n') { parse_line(text) == line }
+// Whether one of a file's lines reads as this one, and is a rejection or has no restart of its
+// claim below it.
+spec fn stands_in(line: Line, texts: [[u8]]) -> Bool {
+  any at, text in texts {
+    parse_line(text) == line
+      and (line.answer is :rejected(_) or every later in at + 1..texts.size {
+        not is_restart(texts[later], line.subject.claim_id)
+      })
+  }
+}
+
+spec fn is_restart(text: [u8], claim_id: Str) -> Bool {
+  parse_line(text) is none
+    and parse_restart(text) is some(restart)
+    and restart.started_again == claim_id
 }
 
 pub fn subject(claim_id: Str, label: Label) -> Subject {
@@ -69,33 +102,44 @@ pub fn add(state: Path, line: Line) {
 pub fn read(state: Path) -> History {
   claim if succeeds {
     (any io.read(path, _) returned saved {
-      path == file_in(state) and every line: Line { result.has(line) == is_saved_in(line, saved) }
+      path == file_in(state)
+        and every line: Line { result.has(line) == stands_in(line, saved.parts('\n')) }
     })
       or (io.read failed io.Error { reason: :missing, .. }
         and every line: Line { not result.has(line) })
   }
 
-  saved = io.read(file_in(state)) catch io.Error { reason: :missing, .. } {
-    return History { lines: Map() }
-  }
-
+  saved = io.read(file_in(state)) catch io.Error { reason: :missing, .. } { return History {} }
   History(saved)
 }
 
 fn parse_line(text: [u8]) -> Line? { json.try_decode<Line>(try text.utf8()) }
 
-// A dying battery can tear a line. It's skipped, which only means that its piece is sent again.
-fn History.new(saved: [u8]) -> History {
-  claim every line: Line { result.has(line) == is_saved_in(line, saved) }
+fn parse_restart(text: [u8]) -> Restart? { json.try_decode<Restart>(try text.utf8()) }
 
-  var lines = Map<Subject, List<Line>>()
+// A dying battery can tear a line. It's skipped, which only means that its piece is sent again, or
+// that its restart never happened.
+fn History.new(saved: [u8]) -> History {
+  claim every line: Line { result.has(line) == stands_in(line, saved.parts('\n')) }
+
+  var history = History {}
   for text in saved.split('\n') {
-    line = parse_line(text) else continue
-    lines.get_or_insert(copy line.subject, []).push(line)
+    if parse_line(text) is some(line) {
+      history.push(line)
+    } else if parse_restart(text) is some(restart) {
+      history.start_again(restart.started_again)
+    }
   }
 
-  History { lines }
+  history
 }
+
+fn History.push(edit self, take line: Line) {
+  @lines.get_or_insert(copy line.subject, []).push(Numbered { number: @size, line })
+  @size += 1
+}
+
+pub fn History.start_again(edit self, claim_id: Str) { @restarts[claim_id] = @size }
 
 // Returns the picture as earlier runs left it.
 pub fn History.restore(self, claim_id: Str, take found: Picture) -> Picture {
@@ -116,27 +160,31 @@ pub fn History.restore(self, claim_id: Str, take found: Picture) -> Picture {
   claim if result.is_in_play() { not @has_verdict(claim_id, result) }
 
   lines = @lines.get(subject(claim_id, found.label)) else return found
+  if found.status is not :unreadable(_) { return @replay(lines, found) }
 
   // The office's verdict stands even if the file has since been taken off the laptop. There's then
-  // no stamp to go by, and another quality may mean that another file has had its name.
-  var picture = take found
-  if picture.status is :unreadable(_) {
-    verdict = lines.last_where(
-      line => line.answer is not :stored and line.quality == picture.label.quality
-    ) else return picture
-    picture = Picture(picture.label, verdict.stamp)
-  }
+  // no stamp to go by, and another quality may mean that another file has had its name. The latest
+  // verdict tells which file it was, even if that one no longer counts.
+  verdict = lines.last_where(
+    saved => saved.line.answer is not :stored and saved.line.quality == found.label.quality
+  ) else return found
+  picture = @replay(lines, Picture(found.label, verdict.line.stamp))
+  if picture.status is :accepted | :rejected(_) { picture } else { found }
+}
 
-  for at, line in lines {
+fn History.replay(self, lines: [Numbered], take picture: Picture) -> Picture {
+  for at, saved in lines {
     invariant every earlier in lines[..at] {
-      if earlier.stamp == picture.stamp
-          and earlier.piece < picture.pieces.size
-          and earlier.answer is not :stored {
+      if @counts(earlier)
+          and earlier.line.stamp == picture.stamp
+          and earlier.line.piece < picture.pieces.size
+          and earlier.line.answer is not :stored {
         picture.status is :accepted | :rejected(_)
       }
     }
 
-    if line.stamp == picture.stamp and line.piece < picture.pieces.size {
+    line = saved.line
+    if @counts(saved) and line.stamp == picture.stamp and line.piece < picture.pieces.size {
       picture.replay(line.piece, line.answer)
     }
   }

@@ -51,3 +51,44 @@ test "a line with no quality, from an earlier release, holds only while its file
   expect History(text).restore("A", photograph()).status is :accepted
   expect History(text).restore("A", gone).status is :unreadable(_)
 }
+
+fn restart(claim_id: Str) -> Text { "\n{json.encode(Restart { started_again: claim_id })}\n" }
+
+fn removed() -> Picture { Picture.unreadable(photograph().label, "it's missing") }
+
+test "a restart undoes what was stored or accepted, even of a file that's gone" {
+  text = each(saved([(0, :stored)]), saved([(0, :stored), (1, :accepted)]))
+  history = History(text + restart("A"))
+  picture = history.restore("A", photograph())
+  expect picture.status == :open and picture.pieces == [:unsent, :unsent]
+  expect history.restore("A", removed()).status == :unreadable("it's missing")
+}
+
+test "answers after a restart count, until the next one" {
+  text = saved([(0, :stored)]) + restart("A") + saved([(1, :stored)])
+  expect History(text).restore("A", photograph()).pieces == [:unsent, :stored]
+
+  whole = text + "\n" + saved([(0, :accepted)])
+  found = each(photograph(), removed())
+  expect History(whole).restore("A", found).status is :accepted
+  expect History(whole + restart("A")).restore("A", found).status == found.status
+}
+
+test "a restart that's torn, or is another claim's, undoes nothing" {
+  line = each(restart("a"), restart("AA"), restart("A").replace("\}", ""))
+  expect History(saved([(1, :accepted)]) + line).restore("A", photograph()).status is :accepted
+}
+
+test "a rejection outlasts a restart" {
+  history = History(saved([(0, :stored), (1, :rejected(:too_small))]) + restart("A"))
+  expect history.restore("A", each(photograph(), removed())).status == :rejected(:too_small)
+}
+
+test "a restart doesn't pin an earlier file's rejection on the one that replaced it" {
+  size = 2 * piece_size
+  earlier = saved([(1, :rejected(:unusable))]).replace("{size}", "{size + 1}")
+  history = History("{earlier}\n{saved([(1, :accepted)])}{restart("A")}")
+  expect history.restore("A", removed()).status == :unreadable("it's missing")
+  expect history.restore("A", photograph()).status is :open
+  expect history.restore("A", sample(0, "ab", 2, size + 1)).status is :rejected(_)
+}
