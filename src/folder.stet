@@ -6,7 +6,7 @@ import sha256
 import system
 import ./inspection { Inspection }
 import ./journal { History }
-import ./manifest { Entry }
+import ./manifest { Entry, Manifest }
 import ./picture { Label, Need, Picture, Stamp }
 
 // Where the program keeps what it has to remember between runs.
@@ -54,12 +54,24 @@ pub fn load(folder: Path) -> List<Inspection> {
   }
 
   history = journal.read(state_of(folder))
+  read_manifest(folder).claims.map(entry => load_claim(folder, history, entry))
+}
+
+// Returns one claim as it would stand if it were started again.
+pub fn load_afresh(folder: Path, claim_id: Str) -> Inspection {
+  var history = journal.read(state_of(folder))
+  listed = read_manifest(folder)
+  entry = listed.claims.first_where(entry => entry.id == claim_id)
+    else fail error.other("no claim has the id {system.unquoted_line(claim_id)}")
+  history.start_again(claim_id)
+  load_claim(folder, history, entry)
+}
+
+fn read_manifest(folder: Path) -> Manifest {
   text = io.read("{folder}/claims.json")
-  listed = manifest.parse(text) catch e {
+  manifest.parse(text) catch e {
     fail error.other("claims.json: {system.unquoted_line("{e}")}")
   }
-
-  listed.claims.map(entry => load_claim(folder, history, entry))
 }
 
 fn load_claim(folder: Path, history: History, entry: Entry) -> Inspection {

@@ -99,6 +99,12 @@ pub fn add(state: Path, line: Line) {
   io.append_lines(file_in(state), "{json.encode(line)}\n")
 }
 
+// It only adds a line, so no other claim's answers are at risk. That's durable when this returns,
+// and is cut off again if this fails.
+pub fn add_restart(state: Path, claim_id: Str) {
+  io.append_lines(file_in(state), "{json.encode(Restart { started_again: claim_id })}\n")
+}
+
 pub fn read(state: Path) -> History {
   claim if succeeds {
     (any io.read(path, _) returned saved {

@@ -1,6 +1,7 @@
 // wholeclaims send FOLDER [--allowance BYTES] [--battery TIME]
 // wholeclaims plan FOLDER [--allowance BYTES]
 // wholeclaims status FOLDER
+// wholeclaims resend FOLDER CLAIM
 //
 // Uploads an adjuster's photographs, whole claims first. README.md describes the folder.
 import cli
@@ -29,11 +30,21 @@ claim never uses Office.send except [uploader.run_phone, Satellite.send]
 // Only a try by satellite saves the meter, and nothing else is written but the journal and the
 // lock.
 claim never uses satellite.save_meter except [Satellite.send]
-claim never uses files except [files.read, satellite.save_meter, journal.add, lock]
+
+claim never uses files except [
+  files.read,
+  satellite.save_meter,
+  journal.add,
+  journal.add_restart,
+  lock,
+]
 
 // Only `record`, whose claims say what it passes on, tells the journal or the schedule an outcome.
 claim never uses journal.add except [uploader.record]
 claim never uses Schedule.finish except [uploader.record]
+
+// No other command starts a claim again.
+claim never uses journal.add_restart except [resend]
 
 // Uploads storm evidence over weak links, whole claims first.
 data Options { command: Command }
@@ -41,7 +52,8 @@ data Options { command: Command }
 type Command =
   | send(folder: cli.File, Send)  // upload, and then list what's ready and what's lacking
   | plan(folder: cli.File, Plan)  // show what the satellite alone would send, and send nothing
-  | status(folder: cli.File)      // only list, and send nothing
+  | status(folder: cli.File)  // only list, and send nothing
+  | resend(folder: cli.File, claim_id: cli.AnyText)  // have the next send start one claim afresh
 
 data Send is cli.Cli {
   // the satellite bytes that all runs on this folder may use together, as in 20MB
@@ -88,11 +100,12 @@ fn print_report(inspections: [Inspection], footer: Str) -> u8 {
   ending.code
 }
 
-fn lock(path: Path) -> io.Lock {
+// A `send` has the folder to itself, but `resend`s can share it, as each only adds a line.
+fn lock(path: Path, shared: Bool) -> io.Lock {
   _ = io.open("{path}/claims.json")  // A mistyped folder isn't created.
   state = folder.state_of(path)
   io.make_folders(state)
-  io.lock("{state}/lock", 0s) catch io.Error { reason: :busy, .. } {
+  io.lock("{state}/lock", 0s, shared) catch io.Error { reason: :busy, .. } {
     fail error.other("another run is already sending this folder")
   }
 }
@@ -128,7 +141,7 @@ fn send(path: Path, options: Send) -> u8 {
   // The meter is read once, from this folder, when no other run can change it.
   claim Satellite.new.calls.size <= 1
   claim before Satellite.new(_, state, allowance) {
-    lock(path) returned _
+    lock(path, false) returned _
       and state == folder.state_of(path)
       and last satellite_settings(_) returned some((_, allowed))
       and allowance == allowed
@@ -153,7 +166,7 @@ fn send(path: Path, options: Send) -> u8 {
     )
   }
 
-  _lock = lock(path)
+  _lock = lock(path, shared: false)
   var link: Satellite? = none
   if metered is some((office, allowance)) {
     link = Satellite(office, folder.state_of(path), allowance)
@@ -238,14 +251,33 @@ fn plan(path: Path, options: Plan) -> u8 {
   ending.code
 }
 
+// All that can fail with 2 comes before the change, or undoes it.
+fn resend(path: Path, claim_id: Str) -> u8 {
+  _lock = lock(path, shared: true)
+  inspection = folder.load_afresh(path, claim_id)
+
+  // A folder that `status` refuses is bad here too.
+  _ = satellite.read_meter(folder.state_of(path))
+  journal.add_restart(folder.state_of(path), claim_id) catch e {
+    fail error.other("the change can't be saved: {e}")
+  }
+
+  io.write_stdout(report.describe_restart(inspection)) catch e {
+    return complain(:output_lost, "the claim was started again, but the output is incomplete: {e}")
+  }
+
+  0
+}
+
 fn main() -> u8 {
-  // The exit code is the report's or the plan's, unless the command line was refused or the command
-  // failed.
+  // The exit code is the report's, the plan's or `resend`'s, unless the command line was refused or
+  // the command failed.
   claim (last print_report returned code and result == code)
     or (last plan returned planned and result == planned)
-    or (result == 2 and (send failed _ or plan failed _ or status failed _))
+    or (last resend returned restarted and result == restarted)
+    or (result == 2 and (send failed _ or plan failed _ or status failed _ or resend failed _))
     or cli.read<Options> failed _
-  claim never uses Stdout except [print_report, plan, cli.read, cli.report]
+  claim never uses Stdout except [print_report, plan, resend, cli.read, cli.report]
 
   options = cli.read<Options>("wholeclaims") catch e { return cli.report(e) }
   {
@@ -253,6 +285,7 @@ fn main() -> u8 {
       :send(named, how) => send(named.path(), how)
       :plan(named, how) => plan(named.path(), how)
       :status(named) => status(named.path())
+      :resend(named, claim_id) => resend(named.path(), claim_id.text())
     }
   } catch e {
     complain(:bad_input, "{e}")

@@ -1327,3 +1327,116 @@ test "a picture stays aside, with its reason, if the allowance couldn't finish i
     expect result.stdout.contains("a.jpg was refused with HTTP status 415")
   })
 }
+
+const journal_file = "storm/upload-state/answers.jsonl"
+
+fn starting_again(lines: Str) -> CommandResult {
+  CommandResult { stdout: "Starting again:\n{lines}" }
+}
+
+test "resend starts one claim again, even if its accepted file has been removed" with scenarios {
+  with_tool(() => {
+    sizes = photo(["roof"], [("a.jpg", 800, 100), ("big.jpg", 1600, 10)])
+    write_claims([entry("A", ["roof"], [sizes]), roof_claim("B", 100)])
+    for file in ["a.jpg", "b.jpg"] { scenarios.remove_file("storm/{file}") }
+    write_file(
+      journal_file,
+      saved_answer("A", "a.jpg", `"accepted"`) + saved_answer("B", "b.jpg", `"accepted"`),
+    )
+    lines = "  A lacks\n    roof at quality 800: big.jpg has 10 bytes left to send\n"
+    expect run_command("PHONE_URL= resend storm A") == starting_again(lines)
+    expect run_command("status storm")
+      == CommandResult { exit_code: 1, stdout: "Ready for review: 1\n  B\nNot ready: 1\n{lines}" }
+
+    expect run_command("resend storm A") == starting_again(lines)
+    expect run_command("plan storm") == CommandResult {
+      stdout: """
+        Ready for review: 1
+        To send: 1
+          A: 10 bytes
+        Can't be completed: 0
+        Allowance for all: 1MB
+
+        """,
+    }
+
+    expect Peers.calls.is_empty()
+  })
+}
+
+test "resend matches the id exactly, and leaves a claim that uses the same file" with scenarios {
+  with_tool(() => {
+    fence = Photo { shows: ["fence"], sizes: [Rendition { file: "fence.jpg", quality: 800 }] }
+    write_claims([
+      urgent(entry("H-1", ["fence", "roof"], [fence, photo(["roof"], [("r.jpg", 800, 7)])])),
+      entry("H-10", ["fence"], [fence]),
+    ])
+    answers = ["H-1", "H-10"].map(id => saved_answer(id, "fence.jpg", `"accepted"`))
+    write_file(journal_file, answers.join("").replace("roof", "fence"))
+    lines = """
+        H-1 (urgent) lacks
+          fence at quality 800: fence.jpg can't be read (it's missing)
+          roof at quality 800: r.jpg has 7 bytes left to send
+
+      """
+    expect run_command("resend storm H-1") == starting_again(lines)
+    expect run_command("resend storm h-10")
+      == CommandResult { exit_code: 2, stderr: "wholeclaims: no claim has the id h-10\n" }
+    expect run_command("status storm") == CommandResult {
+      exit_code: 1,
+      stdout: "Ready for review: 1\n  H-10\nNot ready: 1\n{lines}",
+    }
+  })
+}
+
+test "resend takes a claim that was never sent, whatever its id" with scenarios {
+  with_tool(() => {
+    id = each("B", "-north", "toit/é")
+    write_claims([roof_claim("A", 5), urgent(Entry { ..roof_claim("B", 9), id })])
+    expect run_command("resend storm {id}") == starting_again(
+      "  {id} (urgent) lacks\n    roof at quality 800: b.jpg has 9 bytes left to send\n"
+    )
+  })
+}
+
+// The office loses all that it was sent.
+fn forget_everything() { (Peers.pieces, Peers.calls) = (Map(), []) }
+
+test "after each resend, one send carries all of that claim and no other" with scenarios {
+  with_tool(() => {
+    write_two_claims()
+    expect run_command(send_storm).stdout == both_ready
+    for _ in 0..2 {
+      forget_everything()
+      expect run_command("resend storm A").exit_code == 0
+      for _ in 0..2 { expect run_command(send_storm).stdout == both_ready }
+      expect Peers.calls.map(call => call.1) == ["wide", "wide", "street"]
+    }
+  })
+}
+
+test "resend takes a partly sent picture from its beginning, for that claim alone" with scenarios {
+  with_tool(() => {
+    write_two_claims()
+    set_peer("phone", :slow(10s))
+    expect run_command("{send_storm} --battery 25s").stdout == only_b_ready
+    expect run_command("resend storm B").exit_code == 0
+    expect run_command("status storm").stdout.contains("wide has 4,464 bytes left")
+    expect run_command("resend storm A").stdout.contains("wide has 70,000 bytes left")
+    expect run_command("status storm").stdout.contains("wide has 70,000 bytes left")
+  })
+}
+
+test "resend brings back neither a rejected picture nor the satellite's bytes"
+    with scenarios, Peers = FakeOffice { verdicts: Map.of_pairs([("wide", "too_small")]) } {
+  with_tool(() => {
+    write_two_claims()
+    expect run_command(by_one_link("satellite")).exit_code == 0
+    spent = saved_meter()
+    forget_everything()
+    expect run_command("resend storm A").stdout.contains("wide-large has 80,000 bytes left")
+    expect saved_meter() == spent
+    expect run_command(by_one_link("satellite")).exit_code == 0
+    expect Peers.calls.map(call => call.1) == ["wide-large", "wide-large"]
+  })
+}

@@ -45,6 +45,11 @@ pub fn describe(inspections: [Inspection]) -> Text {
   "Ready for review: {ready.size}\n{ids}Not ready: {others.size}\n{gaps}"
 }
 
+// A claim that has been started again always lacks something.
+pub fn describe_restart(inspection: Inspection) -> Text {
+  "Starting again:\n{describe_gaps(inspection)}"
+}
+
 pub fn satellite_use(spent: Size, allowance: Size?) -> Text {
   out_of = allowance.map(bytes => " of {bytes.with_commas()}") else ""
   "Satellite bytes used: {spent.with_commas()}{out_of}\n"
