@@ -110,6 +110,8 @@ SPEC.md is a brief, so these are decided for now, and the owner may want otherwi
   and the rejection of an earlier file of that name doesn't come back.
 - `resend` gives no satellite bytes back (rule 2). Like `status`, it refuses a folder whose meter is
   damaged.
+- If the disk fails to save a `resend` and then refuses to undo it, the claim may have been started
+  again all the same. It exits with 2, and says so.
 - A claim with no needs, a repeated claim, or a file that's listed twice in one claim is refused.
 - Only one `send` runs on a folder at a time, and never beside a `resend`: whichever comes second is
   refused. Several `resend`s may run together.

@@ -1,7 +1,9 @@
 // The office's answers, a line for each, so that a later run goes on where this one stopped.
 // A line of another kind says that a claim was started again.
+import error
 import io
 import json { Json }
+import system
 import ./picture { Answer, Label, Picture, Stamp }
 
 // An answer holds only for the file as it then was, and for the views that the office was told of.
@@ -99,11 +101,23 @@ pub fn add(state: Path, line: Line) {
   io.append_lines(file_in(state), "{json.encode(line)}\n")
 }
 
-// It only adds a line, so no other claim's answers are at risk. That's durable when this returns,
-// and is cut off again if this fails.
+// It only adds a line, so no other claim's answers are at risk. That's durable when this returns.
+// One that can't be saved is cut off again, but a failing disk may refuse that too.
 pub fn add_restart(state: Path, claim_id: Str) {
-  io.append_lines(file_in(state), "{json.encode(Restart { started_again: claim_id })}\n")
+  size = file_size(state)
+  io.append_lines(file_in(state), "{json.encode(Restart { started_again: claim_id })}\n") catch e {
+    warning = if is_cut_back(state, size) { "" } else { ", and may not have been undone" }
+    fail error.other("the change can't be saved{system.unquoted_line(warning)}: {e}")
+  }
 }
+
+// Without the sync, a power cut could bring the line back.
+fn is_cut_back(state: Path, size: Size) -> Bool {
+  io.sync(file_in(state)) catch _ { return false }
+  (file_size(state) == size) catch _ { false }
+}
+
+fn file_size(state: Path) -> Size { io.stat(file_in(state))?.size else 0 }
 
 pub fn read(state: Path) -> History {
   claim if succeeds {

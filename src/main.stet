@@ -251,17 +251,14 @@ fn plan(path: Path, options: Plan) -> u8 {
   ending.code
 }
 
-// All that can fail with 2 comes before the change, or undoes it.
+// The output is worked out first, so that a bad folder can't be found after the change.
 fn resend(path: Path, claim_id: Str) -> u8 {
   _lock = lock(path, shared: true)
   inspection = folder.load_afresh(path, claim_id)
 
   // A folder that `status` refuses is bad here too.
   _ = satellite.read_meter(folder.state_of(path))
-  journal.add_restart(folder.state_of(path), claim_id) catch e {
-    fail error.other("the change can't be saved: {e}")
-  }
-
+  journal.add_restart(folder.state_of(path), claim_id)
   io.write_stdout(report.describe_restart(inspection)) catch e {
     return complain(:output_lost, "the claim was started again, but the output is incomplete: {e}")
   }

@@ -1440,3 +1440,127 @@ test "resend brings back neither a rejected picture nor the satellite's bytes"
     expect Peers.calls.map(call => call.1) == ["wide-large", "wide-large"]
   })
 }
+
+// Both claims are ready, and they share a file. A also has one of its own, and an optional one.
+fn send_claims_that_share_a_file() {
+  fence = photo(["fence"], [("fence", 800, 50)])
+  others = [photo(["roof"], [("roof", 800, 60)]), photo([], [("street", 800, 70)])]
+  write_claims([entry("A", ["fence", "roof"], others + [fence]), entry("B", ["fence"], [fence])])
+  expect run_command(send_storm).stdout == both_ready
+}
+
+test "a resend that's refused leaves every claim as it stood" with scenarios {
+  with_tool(() => {
+    send_claims_that_share_a_file()
+    before = scenarios.read_file(journal_file)
+    (command, message): (Str, Str) = match each(0..6) {
+      0 => ("resend calm A", "no such file")
+      1 => ("resend storm AB", "no claim has the id AB")
+      2 => {
+        write_claims([roof_claim("A", 5), roof_claim("B", 5), roof_claim("B", 5)])
+        ("resend storm A", "listed twice")
+      }
+      3 => {
+        write_file("storm/upload-state/satellite.json", `{"spent":`)
+        ("resend storm A", "damaged")
+      }
+      4 => {
+        set_disk_fault(:full)
+        ("resend storm A", "the change can't be saved: ")
+      }
+      else => {
+        set_disk_fault(:error_after(each(0, 1)))
+        ("resend storm A", "upload-state")
+      }
+    }
+
+    result = run_command(command)
+    expect result.exit_code == 2 and result.stdout == "" and result.stderr.contains(message)
+    expect scenarios.read_file(journal_file) == before
+  })
+}
+
+test "a resend is turned away during a send" with scenarios {
+  with_tool(() => {
+    write_two_claims()
+    set_peer("phone", :slow(10s))
+    process = start_command(send_storm)
+    wait(15s)
+    expect run_command("resend storm B") == CommandResult {
+      exit_code: 2,
+      stderr: "wholeclaims: another run is already sending this folder\n",
+    }
+
+    expect process.wait_for_exit(2m) == 0 and run_command("status storm").stdout == both_ready
+  })
+}
+
+test "a resend whose output is lost ends with 3, and has still happened" with scenarios {
+  with_tool(() => {
+    send_claims_that_share_a_file()
+    process = start_command("resend storm A")
+    process.close_output()
+    expect process.wait_for_exit(1m) == 3
+    expect run_command("status storm").stdout.starts_with("Ready for review: 1\n  B\n")
+  })
+}
+
+test "a resend happens wholly or not at all, even after a torn line" with scenarios {
+  set_time_limit(120s)
+  with_tool(() => {
+    send_claims_that_share_a_file()
+    saved = scenarios.read_file(journal_file) else panic("it was written")
+    write_file(journal_file, saved + each("", `{"subject":{"cla`))
+    scenarios.check_all_or_nothing("resend storm A", reads: ["status storm"])
+  })
+}
+
+test "whatever fails, a resend that prints lasts, and one that's refused changes nothing"
+    with scenarios {
+  set_time_limit(120s)
+  with_tool(() => {
+    send_claims_that_share_a_file()
+    result = simulate(() => run_command("resend storm A"))
+    if each(true, false) { scenarios.power_loss() }
+    restarted = """
+      Ready for review: 1
+        B
+      Not ready: 1
+        A lacks
+          fence at quality 800: fence has 50 bytes left to send
+          roof at quality 800: roof has 60 bytes left to send
+
+      """
+    now = run_command("status storm").stdout
+    expect now == both_ready or now == restarted
+    if result.stdout != "" { expect now == restarted }
+    if result.exit_code == 2 and not result.stderr.contains(not_undone) { expect now == both_ready }
+  })
+}
+
+const not_undone = "can't be saved, and may not have been undone"
+
+test "a resend only warns that it may have happened if the disk refuses to undo it" with scenarios {
+  with_tool(() => {
+    send_claims_that_share_a_file()
+    is_stuck = each(false, true)
+    cut = if is_stuck { ", error(Disk.truncate_and_reopen, 1, failed(other))" } else { "" }
+    result = simulate(
+      replay: "error(Disk.sync_yielding, 3, failed(other)){cut}",
+      () => run_command("resend storm A"),
+    )
+    expect result.exit_code == 2 and result.stderr.contains(not_undone) == is_stuck
+    scenarios.power_loss()
+    expect (run_command("status storm").stdout == both_ready) != is_stuck
+  })
+}
+
+test "a resend can run at the same time as another command" with scenarios {
+  set_time_limit(120s)
+  with_tool(() => {
+    send_claims_that_share_a_file()
+    (other, busy): (Str, List<Text>) =
+      each(("resend storm B", []), ("status storm", []), (send_storm, ["already sending"]))
+    scenarios.check_concurrent("resend storm A", other, reads: ["status storm"], busy: busy)
+  })
+}
