@@ -59,6 +59,14 @@ pub fn load(folder: Path) -> List<Inspection> {
 
 // Returns one claim as it would stand if it were started again.
 pub fn load_afresh(folder: Path, claim_id: Str) -> Inspection {
+  claim if succeeds {
+    result.id == claim_id
+      and (every picture in result.pictures { picture.status is not :accepted })
+      and any manifest.parse(_) returned listed {
+        any entry in listed.claims { is_as_listed(result, entry) }
+      }
+  }
+
   var history = journal.read(state_of(folder))
   listed = read_manifest(folder)
   entry = listed.claims.first_where(entry => entry.id == claim_id)

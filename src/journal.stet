@@ -104,6 +104,13 @@ pub fn add(state: Path, line: Line) {
 // It only adds a line, so no other claim's answers are at risk. That's durable when this returns.
 // One that can't be saved is cut off again, but a failing disk may refuse that too.
 pub fn add_restart(state: Path, claim_id: Str) {
+  claim before io.append_lines(path, text, _, _) {
+    path == file_in(state)
+      and text == json.encode(Restart { started_again: claim_id }).bytes + ['\n']
+  }
+
+  claim succeeds == (io.append_lines returned _)
+
   size = file_size(state)
   io.append_lines(file_in(state), "{json.encode(Restart { started_again: claim_id })}\n") catch e {
     warning = if is_cut_back(state, size) { "" } else { ", and may not have been undone" }
@@ -143,7 +150,11 @@ fn History.new(saved: [u8]) -> History {
   claim every line: Line { result.has(line) == stands_in(line, saved.parts('\n')) }
 
   var history = History {}
-  for text in saved.split('\n') {
+  for at, text in saved.split('\n') {
+    invariant every line: Line {
+      history.has(line) == stands_in(line, saved.parts('\n')[..at])
+    }
+
     if parse_line(text) is some(line) {
       history.push(line)
     } else if parse_restart(text) is some(restart) {
@@ -155,11 +166,22 @@ fn History.new(saved: [u8]) -> History {
 }
 
 fn History.push(edit self, take line: Line) {
+  claim every other: Line { @has(other) == ((old self).has(other) or other == old line) }
+
   @lines.get_or_insert(copy line.subject, []).push(Numbered { number: @size, line })
   @size += 1
 }
 
-pub fn History.start_again(edit self, claim_id: Str) { @restarts[claim_id] = @size }
+pub fn History.start_again(edit self, claim_id: Str) {
+  // It undoes all of this claim's answers but its rejections, and none of another claim's.
+  claim every line: Line {
+    @has(line)
+      == ((old self).has(line)
+        and (line.subject.claim_id != claim_id or line.answer is :rejected(_)))
+  }
+
+  @restarts[claim_id] = @size
+}
 
 // Returns the picture as earlier runs left it.
 pub fn History.restore(self, claim_id: Str, take found: Picture) -> Picture {
@@ -180,19 +202,19 @@ pub fn History.restore(self, claim_id: Str, take found: Picture) -> Picture {
   claim if result.is_in_play() { not @has_verdict(claim_id, result) }
 
   lines = @lines.get(subject(claim_id, found.label)) else return found
-  if found.status is not :unreadable(_) { return @replay(lines, found) }
 
   // The office's verdict stands even if the file has since been taken off the laptop. There's then
-  // no stamp to go by, and another quality may mean that another file has had its name. The latest
-  // verdict tells which file it was, even if that one no longer counts.
-  verdict = lines.last_where(
-    saved => saved.line.answer is not :stored and saved.line.quality == found.label.quality
-  ) else return found
-  picture = @replay(lines, Picture(found.label, verdict.line.stamp))
-  if picture.status is :accepted | :rejected(_) { picture } else { found }
-}
+  // no stamp to go by, and another quality may mean that another file has had its name. If a
+  // restart has undone the latest verdict, an earlier one may be about another file too.
+  var picture = take found
+  if picture.status is :unreadable(_) {
+    verdict = lines.last_where(
+      saved => saved.line.answer is not :stored and saved.line.quality == picture.label.quality
+    ) else return picture
+    if not @counts(verdict) { return picture }
+    picture = Picture(picture.label, verdict.line.stamp)
+  }
 
-fn History.replay(self, lines: [Numbered], take picture: Picture) -> Picture {
   for at, saved in lines {
     invariant every earlier in lines[..at] {
       if @counts(earlier)

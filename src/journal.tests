@@ -92,3 +92,9 @@ test "a restart doesn't pin an earlier file's rejection on the one that replaced
   expect history.restore("A", photograph()).status is :open
   expect history.restore("A", sample(0, "ab", 2, size + 1)).status is :rejected(_)
 }
+
+test "an undone verdict doesn't lend its quality to a later one" {
+  accepted = saved([(1, :accepted)])
+  later = accepted.replace(`"quality":2,`, `"quality":1,`)
+  expect History(accepted + restart("A") + later).restore("A", removed()).status is :unreadable(_)
+}

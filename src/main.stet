@@ -253,6 +253,23 @@ fn plan(path: Path, options: Plan) -> u8 {
 
 // The output is worked out first, so that a bad folder can't be found after the change.
 fn resend(path: Path, claim_id: Str) -> u8 {
+  claim never uses network
+
+  // Only a claim that's listed is started again, and only while no `send` can run.
+  claim before journal.add_restart(state, id) {
+    lock(path, _) returned _
+      and folder.load_afresh(path, claim_id) returned _
+      and state == folder.state_of(path)
+      and id == claim_id
+  }
+
+  // Nothing is printed until the change has been saved, and after that it can't end with 2.
+  claim before io.write_stdout(_) { journal.add_restart returned _ }
+  claim succeeds == (journal.add_restart returned _)
+  claim if succeeds {
+    result == if io.write_stdout failed _ { 3 } else { 0 }
+  }
+
   _lock = lock(path, shared: true)
   inspection = folder.load_afresh(path, claim_id)
 
