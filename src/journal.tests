@@ -98,3 +98,34 @@ test "an undone verdict doesn't lend its quality to a later one" {
   later = accepted.replace(`"quality":2,`, `"quality":1,`)
   expect History(accepted + restart("A") + later).restore("A", removed()).status is :unreadable(_)
 }
+
+// What happens to one of two claims that share a file. `answer` is none for a restart.
+data Event { is_a: Bool, is_first_piece: Bool, answer: Answer? }
+
+fn history_of(events: [Event]) -> History {
+  lines = events.map(event => {
+    id = if event.is_a { "A" } else { "B" }
+    answer = event.answer else return restart(id)
+    saved([(if event.is_first_piece { 0 } else { 1 }, answer)]).replace(`"A"`, "\"{id}\"")
+  })
+
+  History(lines.join("\n"))
+}
+
+test "a claim stands as if it alone had been sent, and only rejected before its last restart" (
+  events: List<Event>,
+) {
+  var kept = List<Event>()
+  for event in events.filter(event => event.is_a) {
+    if event.answer is none {
+      kept.retain(earlier => earlier.answer is some(:rejected(_)))
+    } else {
+      kept.push(event)
+    }
+  }
+
+  history = history_of(events)
+  expect history.restore("A", photograph()) == history_of(kept).restore("A", photograph())
+  expect history.restore("A", removed())
+    == history_of(events.filter(event => event.is_a)).restore("A", removed())
+}
