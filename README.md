@@ -95,6 +95,28 @@ If those hold and there's no phone, `send` with the same allowance makes the cla
 ready, in that order. If it proves cheaper it may finish others, but only with what those don't
 need. After a loss or a rejection it goes by what's left, and may leave a claim partly sent.
 
+## Sending one claim again
+
+If the office loses a claim's pictures, `resend FOLDER CLAIM` starts that claim afresh. Nothing that
+was sent for it counts as delivered any more, so `status`, `plan` and the next `send` take it from
+the beginning, with its partly sent, optional and removed pictures. It sends nothing, needs no URL,
+and prints how the claim now stands:
+
+    Starting again:
+      B (urgent) lacks
+        roof at quality 800: b.jpg has 9 bytes left to send
+
+Other claims stay as they are. **The office's rejections still stand,** and the satellite's bytes
+stay spent.
+
+It exits with 0, or with 3 if it started the claim again but couldn't print. It exits with 2, and
+changes no claim, if the folder is bad, a `send` is running on it, no claim has exactly that id or
+the change can't be saved. If a failing disk won't undo the change either, the message says so.
+
+The change is a line that's added to `upload-state/answers.jsonl`, and is synced before anything is
+printed. Only a disk that has failed to sync that file before, with nothing undone, can still lose it
+in a power cut. Releases without `resend` skip that line, and would call the claim ready.
+
 ## The office
 
 Each file is sent in pieces of 64 KiB, which may come in any order, by either link, or twice:
@@ -135,9 +157,10 @@ or always ends. The numbers are those of the rules in NOTES.md.
   for the claim and the picture that it has just sent a piece of.
 - A run starts with every claim, mark and view that was parsed from claims.json, and with no
   picture that isn't listed there with those views and that quality. One only starts out accepted if
-  answers.jsonl has an accepted line for that claim, file, views, size and date. If the file can no
-  longer be read, the size and date are the line's own, and a line for that same file has to have
-  the quality that claims.json gives it now.
+  answers.jsonl has an accepted line for that claim, file, views, size and date, with no line below
+  it that starts the claim again. If the file can no longer be read, the size and date are the
+  line's own, and a line that still counts for that same file has to have the quality that
+  claims.json gives it now.
 - The printed report has exactly the ready claims as ready, and every other with exactly its lacking
   views. It marks exactly the urgent ones. The exit code after it is 0 if all are ready and 1 if not,
   or 3 if it couldn't be printed, unless a signal ends the run.
@@ -192,9 +215,18 @@ failure doesn't ask, and that it asks again is only tested.
 
 **Rejections (5)**
 - No piece is given out of a picture that has a verdict, from this run or a saved one, or that a
-  rejection has ruled out. A piece that's already on its way isn't called back.
+  rejection has ruled out. The exception is an acceptance from before its claim was started again.
+  A piece that's already on its way isn't called back.
 - A rejection rules out only the sizes that NOTES.md says, so a replacement becomes required if
   there is one. While there's a phone, the schedule isn't over until that has been given out.
+
+**Starting a claim again (10 and 11)**
+- A saved answer stops counting exactly if it isn't a rejection, and a line below it starts its own
+  claim again.
+- Only `resend` adds such a line. It does so for the id that it was given, after locking the folder
+  and finding that id in claims.json. It uses no network.
+- It prints nothing until adding that line has succeeded. It then exits with 0, or with 3 if it
+  couldn't print.
 
 ## What's checked as it runs
 
@@ -224,6 +256,10 @@ failure doesn't ask, and that it asks again is only tested.
   link's refusals from a picture's, leaving optional pictures, saying that the allowance has held
   the satellite back, giving a link up, stopping, and the lock.
 - That a verdict outlasts its file.
+- That after `resend` the claim's pictures go from their first piece, and other claims stand exactly
+  as they did (10). Its text, and that its line reads back. That it's all or nothing, lasts once it
+  has printed (11) and is undone if it can't be saved, under simulated kills, power cuts and disk
+  faults, and beside other commands.
 - That a saved answer reads back as it was written, and that answers and the meter outlast a crash.
   Those are tested under simulated kills, power cuts, disk faults and lost replies. A verdict that
   wasn't saved is asked for again, so a rejected picture's piece can then be sent once more.
