@@ -114,8 +114,8 @@ changes no claim, if the folder is bad, a `send` is running on it, no claim has 
 the change can't be saved. If a failing disk won't undo the change either, the message says so.
 
 The change is a line that's added to `upload-state/answers.jsonl`, and is synced before anything is
-printed. Only a disk that has failed to sync that file before, with nothing undone, can still lose it
-in a power cut. Releases without `resend` skip that line, and would call the claim ready.
+printed. If the disk failed an earlier sync of that file, and that write was never undone, a power
+cut may still lose it. Releases without `resend` skip that line, and would call the claim ready.
 
 ## The office
 
