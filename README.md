@@ -149,6 +149,10 @@ This is a guess, and it can be wrong both ways:
 These hold for every input, of the calls that return. It isn't proved that the program never panics
 or always ends. The numbers are those of the rules in NOTES.md.
 
+Below, a picture that's been set aside or can't be read counts as one that can't be sent. So a claim
+that depends on it can't be completed, and optional pictures may go ahead of it. Which pictures those
+are is only tested.
+
 **Ready, and lacking (1 and 6)**
 - A claim counts as ready exactly when accepted pictures cover each of its views at sufficient
   quality, and its lacking views are exactly the others.
@@ -156,10 +160,11 @@ or always ends. The numbers are those of the rules in NOTES.md.
   During a run, only that result makes a picture accepted. A link reports and saves an answer only
   for the claim and the picture that it has just sent a piece of.
 - A run starts with every claim, mark and view that was parsed from claims.json, and with no
-  picture that isn't listed there with those views and that quality. One only starts out accepted if
-  answers.jsonl has an accepted line for that claim, file, views, size and date, with no line below
-  it that starts the claim again. If the file can no longer be read, the size and date are the
-  line's own, and a line that still counts for that same file has to have the quality that
+  picture that isn't listed there with those views and that quality.
+- A picture only starts out accepted if answers.jsonl has an acceptance for that claim, file, views,
+  size and date, from after the claim's latest `resend`. Reading a file's size and date, and so
+  noticing that it has changed, is only tested.
+- A file that can no longer be read only keeps a verdict if it was sent with the quality that
   claims.json gives it now.
 - The printed report has exactly the ready claims as ready, and every other with exactly its lacking
   views. It marks exactly the urgent ones. The exit code after it is 0 if all are ready and 1 if not,
@@ -174,9 +179,9 @@ or always ends. The numbers are those of the rules in NOTES.md.
 - Nothing else saves the meter. It's saved durably, never below the count so far, and in a form that
   reads back as the same number.
 - Whatever is replied, the count never passes the allowance, unless that was lowered below it.
-- A reply counts as the whole 512 KiB of excess, unless none came, it was read to its end or it
-  stated its length. It then counts any excess that it could have had, up to that much. What a try
-  counts for never gives the satellite up.
+- A reply of unknown length counts as the whole 512 KiB of excess. One that was read to its end, or
+  stated its length, counts any excess that it could have had, up to that much. The satellite is
+  never given up because of what a try counted for.
 
 **Required before optional (3)**, whenever a link asks for a piece. One that's waiting after a
 failure doesn't ask, and that it asks again is only tested.
@@ -185,35 +190,42 @@ failure doesn't ask, and that it asks again is only tested.
 - While a required piece is waiting, the phone is given one, or one out of turn as below, unless it
   has been given up. It's otherwise only given an optional piece when every view that can be
   covered has a picture that's accepted or wholly on its way.
-- The satellite is only given such a piece too, for a lacking view of a claim that can be completed,
-  and within the schedule's budget. While it's helping the phone, it only leaves such a claim
-  waiting if the budget is too low for a piece of a nearest claim, plus what's kept back. Nothing is
-  then kept back unless another claim's required piece is on its way.
+- The satellite is only given a required piece, or one out of turn. It's always for a lacking view
+  of a claim that can be completed, and fits the budget: what's left of the allowance, less the room
+  for a long reply.
+- While it's helping the phone, the satellite only leaves such a claim waiting if the budget is too
+  low for a piece of the nearest. It may first keep some of the budget back, but only while another
+  claim's required piece is on its way.
 
 **The nearest claim first (4)**
-- On either link, a piece in turn that's required is from the nearest claim that has one waiting, in
-  the order given above. For the satellite alone, that's among the claims that it may take.
+- A link goes in turn unless it's passing over a picture that keeps failing. In turn, a required
+  piece is from the nearest claim that has one waiting. For the satellite alone, that's among the
+  claims that it may take, as below.
 - In turn, the phone is given nothing else while an urgent claim that can be completed has a
   required piece waiting.
 - A link only goes out of turn if it's passing over the picture that's due, and it only passes over
   one for which it has counted three failures. It's then given a piece for a lacking view, which
   would be required of the nearest claim without those pictures. After an answer it passes none over.
-- While a link holds no strikes, a failure on it gives none and sets nothing aside, unless that
-  picture has been set aside for failing before.
+- While no picture has a strike on a link, a 502, a timeout or a drop there gives none. Nor does it
+  set anything aside, unless that picture has been set aside for failing before.
 
 **The satellite alone, and the plan (4, 8 and 9)**, as the program reckons a claim's tries
-- A try by phone leaves the satellite alone exactly if it wasn't answered. Alone, it's only given a
-  piece of a claim that the budget can finish, without any pictures that it's passing over.
-- While the rest of the planned claims fit, it's only given a piece of another in turn if they'd
+- After a try by phone, the satellite is alone exactly if that try wasn't answered. That it's alone
+  before any such try, as when there's no phone, is only tested.
+- Alone, it's only given a piece of a claim that the budget can finish. Out of turn, that's reckoned
+  without the pictures that it's passing over.
+- While the rest of the planned claims fit the budget, it only takes another claim in turn if they'd
   still fit after all of that one. If no piece is on its way, it leaves no claim waiting that it may
   take by these two rules.
-- If some tries fit a budget, the next has its room, and after a plain reply the rest still fit.
+- If a claim's tries fit the budget, the next one can be made, and after a plain reply the rest
+  still fit.
 - The plan is worked out from the allowance less the meter and the room. Each claim that can be
   completed and isn't ready is either to send or beyond the allowance. Those to send fit together,
   and none of the others would fit with them. The exit code follows from that.
 - `plan` writes no file and uses no network.
 
-**Rejections (5)**
+**Rejections (5)**, once the program has taken note of one. Recognizing it in the office's reply,
+passing it on, and keeping its reason for a later run are only tested.
 - No piece is given out of a picture that has a verdict, from this run or a saved one, or that a
   rejection has ruled out. The exception is an acceptance from before its claim was started again.
   A piece that's already on its way isn't called back.
@@ -250,8 +262,9 @@ failure doesn't ask, and that it asks again is only tested.
 - That a request has the right bytes, hash, claim and views.
 - How the two links share one schedule: that they never carry the same piece, that the report shows
   the schedule as they left it, the satellite's budget and how much of it is kept back.
-- That a picture that can't get through stops no other claim (7). Which tries count as failures,
-  counting them and the strikes, and that repeated outages set nothing aside.
+- That a picture that can't get through stops no other claim (7), given allowance to spare. Without
+  that, its retries can use up what another claim needed (see REVIEWS.md). Which tries count as
+  failures, counting them and the strikes, and that repeated outages set nothing aside.
 - Retries and their waits, setting pictures aside and how often they're tried again, telling a
   link's refusals from a picture's, leaving optional pictures, saying that the allowance has held
   the satellite back, giving a link up, stopping, and the lock.
