@@ -1564,3 +1564,40 @@ test "a resend can run at the same time as another command" with scenarios {
     scenarios.check_concurrent("resend storm A", other, reads: ["status storm"], busy: busy)
   })
 }
+
+const changed_news = "wholeclaims: claims.json changed during the run\n"
+
+test "a view that's added to a claim during the run is reported as lacking" with scenarios {
+  with_tool(() => {
+    listed = roof_claim("A", 100)
+    write_claims([listed])
+    set_peer("phone", :slow(10s))
+    process = start_command(send_storm)
+    wait(5s)
+    write_claims([entry("A", ["roof", "wall"], listed.photos)])
+    expect process.wait_for_exit(1m) == 1 and process.stderr().ends_with(changed_news)
+    expect process.stdout() == """
+      Ready for review: 0
+      Not ready: 1
+        A lacks
+          wall at quality 800: no photograph shows it
+
+      """
+    expect run_command("status storm") == CommandResult { exit_code: 1, stdout: process.stdout() }
+  })
+}
+
+test "a claims.json that's left half written during the run ends it with 2" with scenarios {
+  with_tool(() => {
+    write_claims([roof_claim("A", 100)])
+    set_peer("phone", :slow(10s))
+    process = start_command(send_storm)
+    wait(5s)
+    write_file("storm/claims.json", `{"claims": [{"id": "A", "needs": {"roof": 800, "wa`)
+    expect process.wait_for_exit(1m) == 2 and process.stdout() == ""
+
+    status = run_command("status storm")
+    expect status.exit_code == 2 and status.stdout == "" and status.stderr.contains("claims.json")
+    expect process.stderr().ends_with(changed_news + status.stderr)
+  })
+}
