@@ -1601,3 +1601,69 @@ test "a claims.json that's left half written during the run ends it with 2" with
     expect process.stderr().ends_with(changed_news + status.stderr)
   })
 }
+
+// What may happen to claims.json. The first two leave its bytes as they were.
+type Edit =
+  | nothing
+  | saved_again
+  | spacing
+  | more_views
+  | fewer_views
+  | higher_quality
+  | new_claim
+  | dropped_claim
+  | new_id
+  | new_mark
+  | no_photographs
+  | torn
+  | removed
+
+fn edit_claims(change: Edit) {
+  text = scenarios.read_file("storm/claims.json") else panic("it was written")
+  var claims = manifest.parse(text.bytes).claims
+  match change {
+    :nothing => return
+    :saved_again => {}
+    :spacing => return write_file("storm/claims.json", "{text}\n")
+    :more_views => claims[1].needs["step"] = 800
+    :fewer_views => _ = claims[0].needs.swap_remove("wall")
+    :higher_quality => claims[1].needs["door"] = 801
+    :new_claim => claims.push(roof_claim("C", 5))
+    :dropped_claim => _ = claims.remove(0)
+    :new_id => claims[1].id = "D"
+    :new_mark => claims[0].urgent = true
+    :no_photographs => claims[1].photos = []
+    :torn => return write_file("storm/claims.json", text.first_bytes(40))
+    :removed => return scenarios.remove_file("storm/claims.json")
+  }
+
+  write_claims(claims)
+}
+
+fn without_meter(report: Str) -> Text { report.cut_text("Satellite bytes used").0 }
+
+type Stop = finished | battery | signal
+type Second = Int where 1 <= it <= 14
+
+test "however claims.json is edited and the run ends, it reports what status then does" (
+  change: Edit,
+  at: Second,
+  stop: Stop,
+  links: Links,
+) with scenarios, Peers = FakeOffice { delay_ms: 10_000 } {
+  set_time_limit(120s)
+  with_tool(() => {
+    write_two_claims()
+    process = start_command(send_by(links) + if stop is :battery { " --battery 15s" } else { "" })
+    wait(1s * at)
+    edit_claims(change)
+    if stop is :signal { process.signal(:int) }
+    code = process.wait_for_exit(2m)
+
+    status = run_command("status storm")
+    expect without_meter(process.stdout()) == without_meter(status.stdout)
+    expect code == if stop is :signal { 130 } else { status.exit_code }
+    expect process.stderr().ends_with(status.stderr)
+    expect process.stderr().contains(changed_news) == (change is not :nothing | :saved_again)
+  })
+}
