@@ -32,7 +32,8 @@ SPEC.md is a brief, so these are decided for now, and the owner may want otherwi
 
 ## Rules that must always hold
 1. A claim is called ready only when pictures that the office has acknowledged cover every required
-   view at sufficient quality. Those from before the claim's latest `resend` don't count.
+   view at sufficient quality. Those from before the claim's latest `resend` don't count. The
+   closing report goes by what claims.json requires when the run ends.
 2. Satellite bytes never exceed the allowance, counting retries, and runs that were killed.
 3. An optional picture never takes a connection that a sendable required picture could use.
 4. Whole claims go first: the nearest is finished before the others, so the phone carries nothing
@@ -102,6 +103,8 @@ SPEC.md is a brief, so these are decided for now, and the owner may want otherwi
   pictures, a claim can't be finished while all that a link could try is failing. Nor do they wait
   for claims that are beyond the allowance, if the satellite is alone and could finish their
   claim.
+- claims.json has changed if its bytes differ from those that the run began with, or it's gone. If it
+  can't be read when the run ends, there's no report and the code is 2.
 - A file that's missing, empty, outside the folder or changed during the run is planned around.
 - A file whose size, date or views have changed is a new picture, even if it had been rejected. A
   verdict stands if the file is removed or emptied, as long as claims.json gives it the quality that

@@ -21,6 +21,9 @@ others lack.
 same report and sends nothing. Both exit with 0 if every claim is ready, 1 if some aren't, 2 for a
 mistake in the settings or the folder, and 3 if the report couldn't be printed.
 
+A run sends what claims.json asked for when it began. If that file differs when the run ends, `send`
+says so on standard error, and lists the claims and exits as `status` then would.
+
 | Setting | Meaning |
 |-|-|
 | `PHONE_URL`, `SATELLITE_URL` | The office's address over each link. Set either or both. |
@@ -161,6 +164,8 @@ are is only tested.
   for the claim and the picture that it has just sent a piece of.
 - A run starts with every claim, mark and view that was parsed from claims.json, and with no
   picture that isn't listed there with those views and that quality.
+- The closing report is the run's own only if claims.json, read again after the upload, has the bytes
+  that the run began with. Otherwise its claims are loaded afresh from that file.
 - A picture only starts out accepted if answers.jsonl has an acceptance for that claim, file, views,
   size and date, from after the claim's latest `resend`. Reading a file's size and date, and so
   noticing that it has changed, is only tested.

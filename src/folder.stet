@@ -35,8 +35,11 @@ spec fn is_listed(label: Label, entry: Entry) -> Bool {
     and any size in photo.sizes { size.file == label.file and size.quality == label.quality }
 }
 
-// This only looks at each file's size and date, since reading them all would drain the battery.
-pub fn load(folder: Path) -> List<Inspection> {
+pub fn read_claims(folder: Path) -> List<u8> { io.read("{folder}/claims.json") }
+
+// `text` is what claims.json holds. This only looks at each picture's size and date, since reading
+// them all would drain the battery.
+pub fn load(folder: Path, text: [u8]) -> List<Inspection> {
   claim if succeeds {
     any journal.read(state) returned history {
       state == state_of(folder) and every inspection in result {
@@ -47,14 +50,15 @@ pub fn load(folder: Path) -> List<Inspection> {
 
   // No claim or view of the manifest's is left out, and no picture is better than it says.
   claim if succeeds {
-    any manifest.parse(_) returned listed {
-      result.size == listed.claims.size
+    any manifest.parse(parsed) returned listed {
+      parsed == text
+        and result.size == listed.claims.size
         and every at, entry in listed.claims { is_as_listed(result[at], entry) }
     }
   }
 
   history = journal.read(state_of(folder))
-  read_manifest(folder).claims.map(entry => load_claim(folder, history, entry))
+  parse_manifest(text).claims.map(entry => load_claim(folder, history, entry))
 }
 
 // Returns one claim as it would stand if it were started again.
@@ -68,15 +72,14 @@ pub fn load_afresh(folder: Path, claim_id: Str) -> Inspection {
   }
 
   var history = journal.read(state_of(folder))
-  listed = read_manifest(folder)
+  listed = parse_manifest(read_claims(folder))
   entry = listed.claims.first_where(entry => entry.id == claim_id)
     else fail error.other("no claim has the id {system.unquoted_line(claim_id)}")
   history.start_again(claim_id)
   load_claim(folder, history, entry)
 }
 
-fn read_manifest(folder: Path) -> Manifest {
-  text = io.read("{folder}/claims.json")
+fn parse_manifest(text: [u8]) -> Manifest {
   manifest.parse(text) catch e {
     fail error.other("claims.json: {system.unquoted_line("{e}")}")
   }

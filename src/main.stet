@@ -148,14 +148,17 @@ fn send(path: Path, options: Send) -> u8 {
   }
 
   claim before uploader.upload(_, given, _, _) {
-    last folder.load(path) returned loaded and given == loaded
+    last folder.load(path, _) returned loaded and given == loaded
   }
 
-  claim before print_report(shown, _) {
-    any uploader.upload returned ended { shown == ended }
+  // The run's own account is only given for the claims.json that it started from.
+  claim before close_run(_, listed, shown, _) {
+    folder.load(path, listed) returned _ and any uploader.upload returned ended { shown == ended }
   }
 
-  claim if succeeds { last print_report returned code and result == code }
+  claim if succeeds {
+    (last print_report returned code and result == code) or (result == 2 and close_run failed _)
+  }
 
   phone = phone_office(options)
   metered = satellite_settings(options)
@@ -174,18 +177,46 @@ fn send(path: Path, options: Send) -> u8 {
 
   // A link's failures are told once, and not at every try.
   with Http = client.new_pool(quiet: true) {
-    loaded = folder.load(path)
+    listed = folder.read_claims(path)
+    loaded = folder.load(path, listed)
     (inspections, signal) = sockets.until_signal([:int, :term, :hup], 10s, () => {
       while_battery_lasts(options.battery, () => uploader.upload(path, loaded, phone, edit link))
     })
 
     footer = link.map(used => report.satellite_use(used.spent, used.allowance)) else ""
-    code = print_report(inspections, footer)
+    code = close_run(path, listed, inspections, footer) catch e { complain(:bad_input, "{e}") }
 
     // Shells expect a program to end by the signal that it received.
     if signal is some(received) { Signals.exit_with_signal(received) }
     code
   }
+}
+
+// Prints the closing report. `listed` is what claims.json held when the run began.
+fn close_run(path: Path, listed: [u8], ended: [Inspection], footer: Str) -> u8 {
+  // Either way, the report is of the claims that claims.json has now.
+  claim before print_report(shown, _) {
+    (last folder.read_claims(path) returned now and now == listed and shown == ended)
+      or (last folder.read_claims(path) returned edited
+        and last folder.load(path, text) returned loaded
+        and text == edited
+        and shown == loaded)
+  }
+
+  claim if succeeds { last print_report returned code and result == code }
+
+  if not has_changed(path, listed) { return print_report(ended, footer) }
+  news.tell("claims.json changed during the run")
+  inspections = folder.load(path, folder.read_claims(path))
+
+  // A folder that `status` refuses is bad here too.
+  _ = satellite.read_meter(folder.state_of(path))
+  print_report(inspections, footer)
+}
+
+fn has_changed(path: Path, listed: [u8]) -> Bool {
+  now = folder.read_claims(path) catch io.Error { reason: :missing, .. } { return true }
+  now != listed
 }
 
 fn while_battery_lasts(battery: Span?, upload: fn() -> List<Inspection>) -> List<Inspection> {
@@ -199,10 +230,13 @@ fn while_battery_lasts(battery: Span?, upload: fn() -> List<Inspection>) -> List
 }
 
 fn status(path: Path) -> u8 {
-  claim before print_report(shown, _) { last folder.load(path) returned loaded and shown == loaded }
+  claim before print_report(shown, _) {
+    last folder.load(path, _) returned loaded and shown == loaded
+  }
+
   claim if succeeds { last print_report returned code and result == code }
 
-  inspections = folder.load(path)
+  inspections = folder.load(path, folder.read_claims(path))
   spent = satellite.read_meter(folder.state_of(path))
   print_report(inspections, if spent > 0 { report.satellite_use(spent, none) } else { "" })
 }
@@ -214,7 +248,7 @@ fn plan(path: Path, options: Plan) -> u8 {
   claim if succeeds and io.write_stdout failed _ { result == 3 }
   claim if succeeds and not io.write_stdout failed _ {
     last Forecast.new(shown, _) returned outlook
-      and last folder.load(path) returned loaded
+      and last folder.load(path, _) returned loaded
       and shown == loaded
       and result
         == if outlook.beyond.is_empty() and every each in loaded { each.is_completable() } {
@@ -237,7 +271,7 @@ fn plan(path: Path, options: Plan) -> u8 {
   }
 
   allowance = options.allowance.map(text => parse_allowance(text))
-  inspections = folder.load(path)
+  inspections = folder.load(path, folder.read_claims(path))
   spent = satellite.read_meter(folder.state_of(path))
   outlook = Forecast(inspections, allowance.map(bytes => cost.budget(bytes, spent)))
   io.write_stdout(
@@ -289,7 +323,12 @@ fn main() -> u8 {
   claim (last print_report returned code and result == code)
     or (last plan returned planned and result == planned)
     or (last resend returned restarted and result == restarted)
-    or (result == 2 and (send failed _ or plan failed _ or status failed _ or resend failed _))
+    or (result == 2
+      and (send failed _
+        or close_run failed _
+        or plan failed _
+        or status failed _
+        or resend failed _))
     or cli.read<Options> failed _
   claim never uses Stdout except [print_report, plan, resend, cli.read, cli.report]
 
