@@ -1667,3 +1667,42 @@ test "however claims.json is edited and the run ends, it reports what status the
     expect process.stderr().contains(changed_news) == (change is not :nothing | :saved_again)
   })
 }
+
+// A claim like the demo's, with two photographs of each view in this many sizes.
+fn claim_with_choices(id: Str, views: [Str], size_count: Size, least: Int) -> Entry {
+  photos = views.flat_map(
+    view => ["a", "b"]
+      .map(shot => {
+        names = List.filled_by(size_count, n => "{id}/{view}-{shot}-{n}")
+        photo([view], List.filled_by(size_count, n => (names[n][..], 800 + n, least + n)))
+      })
+      .map(each => each)
+  )
+  entry(id, views, photos)
+}
+
+fn files_of(listed: Entry) -> List<Text> {
+  listed.photos.flat_map(each => each.sizes).map(size => "{size.file}")
+}
+
+fn ready_count(news: Str) -> Int { news.count(" is ready for review\n") }
+
+test "an urgent claim that only gets 404s holds the others up for under two minutes"
+    with scenarios, Peers = FakeOffice { failure: FakeResponse { status: 404 } } {
+  with_tool(() => {
+    claims = List.filled_by(5, n => claim_with_choices("H-00{n + 1}", ["roof", "wall"], 3, 900))
+    write_claims([urgent(claims[0])] + claims[1..])
+    Peers.failing = files_of(claims[0])
+    link = each("phone", "satellite")
+    process = start_command(by_one_link(link))
+    wait(2m)
+    expect ready_count(process.stderr()) == 4
+    expect process.stderr().count(
+      "wholeclaims: H-001: 6 refusals in a row by {link} (HTTP status 404), so others go first\n"
+    ) == 1
+
+    // It's still being tried.
+    Peers.failing = []
+    expect process.wait_for_exit(5m) == 0
+  })
+}
