@@ -1706,3 +1706,28 @@ test "an urgent claim that only gets 404s holds the others up for under two minu
     expect process.wait_for_exit(5m) == 0
   })
 }
+
+type Choices = Int where 1 <= it <= 3
+
+test "whatever a refused claim has to offer, the others are ready within two minutes" (
+  size_count: Choices,
+  view_count: Choices,
+  is_urgent: Bool,
+  is_404: Bool,
+  links: Links,
+) with scenarios {
+  set_time_limit(120s)
+  with_tool(() => {
+    refused = claim_with_choices("R", ["roof", "wall", "door"][..view_count], size_count, 50)
+    write_claims([
+      Entry { ..refused, urgent: is_urgent },
+      roof_claim("A", 70_000),
+      roof_claim("B", 900),
+    ])
+    Peers.failing = files_of(refused)
+    Peers.failure = FakeResponse { status: if is_404 { 404 } else { 500 } }
+    process = start_command(send_by(links))
+    wait(2m)
+    expect ready_count(process.stderr()) == 2
+  })
+}

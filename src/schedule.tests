@@ -514,3 +514,38 @@ test "nothing stays reserved for a planned claim whose picture the office keeps 
   expect schedule.run(:satellite, [stored, stored]) == [job(0, 0), job(0, 0)]
   expect schedule.begin(:satellite) == job(1, 0)
 }
+
+// A claim with this many photographs of its one view, of which any will do.
+fn claim_with_choices(count: Size, is_urgent: Bool = false) -> Inspection {
+  Inspection("A", needs_of("a"), List.filled_by(count, n => sample(n, "a", 2, 10)), is_urgent)
+}
+
+// The office refuses all of a claim's tries, or it takes them, perhaps after the first three.
+type Reception = refused | taken | briefly_refused | briefly_failing
+type Choices = Int where 1 <= it <= 8
+
+test "a refused claim gets six tries before the rest are ready, and one for each outage of theirs" (
+  claims: [(Reception, Choices, Bool); 4],
+  link: Link,
+) {
+  var schedule = Schedule(
+    claims.map(((_, count, is_urgent)) => claim_with_choices(count, is_urgent)),
+    has_phone: link is :phone,
+    satellite_budget: if link is :phone { 0 } else { 1 << 30 },
+  )
+  outages = claims.count(each => each.0 is :briefly_failing)
+  var tries = [0; 4], waiting = claims.count(each => each.0 is not :refused)
+  while waiting > 0 {
+    next = schedule.begin(link) else panic("a claim was left that the office would take")
+    tries[next.inspection] += 1
+    outcome: Outcome = match (claims[next.inspection].0, tries[next.inspection]) {
+      (:refused, _) | (:briefly_refused, 1..=3) => :refused(404)
+      (:briefly_failing, 1..=3) => :failed
+      else => accepted
+    }
+
+    expect tries[next.inspection] <= 6 + outages
+    schedule.finish(link, next, outcome)
+    if outcome == accepted { waiting -= 1 }
+  }
+}
