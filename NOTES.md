@@ -20,7 +20,8 @@ SPEC.md is a brief, so these are decided for now, and the owner may want otherwi
 - **Should a 401 or a 403 for one picture end its link?** It's taken to be about the token, so it
   does. That's an exception to rule 7, as is a long Retry-After that only one picture gets.
 - **Should the office's refusals slow a link down?** Those of required pictures count as its
-  failures, in case the whole office is at fault. So each costs a wait.
+  failures, in case the whole office is at fault. So each costs a wait, and by satellite two claims
+  that are always refused can hold the rest up for 24 minutes.
 - **Should costlier errors make the satellite wait longer?** Its waits stop at five minutes, which
   allows 20 tries in the first hour and 12 in each after. That's within 3 MB while a try counts for
   under 150 KB. With long, garbled or large chunked pages it counts for more, up to 14 MB.
@@ -39,13 +40,15 @@ SPEC.md is a brief, so these are decided for now, and the owner may want otherwi
 4. Whole claims go first: the nearest is finished before the others, so the phone carries nothing
    else while an urgent claim that can be completed has a required piece waiting. But after three
    tries in a row at a picture get a 502 or the like, a timeout or a drop, a link may try what would
-   be required without it, out of turn, until it gets an answer. And unless the phone's latest try
-   was answered, the satellite takes the nearest claim that the allowance can finish, and spends
-   nothing on the others.
+   be required without it, out of turn, until it gets an answer. After six refusals in a row for a
+   claim, a link first sends the others that it could finish, even if that one is urgent. And unless
+   the phone's latest try was answered, the satellite takes the nearest claim that the allowance can
+   finish, and spends nothing on the others.
 5. When the office rejects a picture, a larger or another one is sent if there is one, and the
    rejected one isn't sent again.
 6. Every claim that isn't ready is listed with exactly the views that it lacks.
-7. A picture that can't get through never stops another claim from becoming ready.
+7. A picture, claim or link that can't get through stops no other claim, except as README.md's
+   limits say.
 8. With no phone, the same allowance and README.md's assumptions true, `send` makes every claim that
    `plan` has under "To send" ready, in that order. It may finish others, but never in their place.
 9. `plan` sends and writes nothing.
@@ -95,6 +98,9 @@ SPEC.md is a brief, so these are decided for now, and the owner may want otherwi
   finished. After nine refusals in a row, or a third sending, it's left for the next run. A refusal
   doesn't count while the other link could carry the piece, and its last try didn't fail. For the
   satellite, that takes an allowance that can finish the claim.
+- Each link counts a claim's six refusals for itself, with those that don't count against a picture
+  but not those of optional ones. Only an answer for that claim, on either link, ends the row.
+  Deferred claims take one try each in turn, and still go before those that can't be completed.
 - "A 502 or the like" is any try that sent a piece and got neither an answer nor a refusal. One that
   couldn't connect says nothing about the picture. If all that a link could try has failed, it
   starts again from the nearest claim. A piece stored out of turn may make its claim the nearest.
@@ -102,7 +108,7 @@ SPEC.md is a brief, so these are decided for now, and the owner may want otherwi
   other claim can be finished, and three more if a verdict has come since. For this and for refused
   pictures, a claim can't be finished while all that a link could try is failing. Nor do they wait
   for claims that are beyond the allowance, if the satellite is alone and could finish their
-  claim.
+  claim, or for deferred claims, unless their own is one.
 - claims.json has changed if its bytes differ from those that the run began with, or it's gone. If it
   can't be read when the run ends, there's no report and the code is 2.
 - A file that's missing, empty, outside the folder or changed during the run is planned around.

@@ -147,6 +147,17 @@ This is a guess, and it can be wrong both ways:
 - A bad picture is never set aside if no other is answered on that link while it's failing. Then
   it and any others that haven't had their five strikes are retried as in an outage.
 
+## A claim that's refused
+
+A refusal is a 500, or a 4xx other than 401, 403, 407, 408 and 429. After six in a row for one claim,
+whichever its pictures, a link defers that claim: it first sends the others that it could finish,
+even if that one is urgent. Standard error names the claim and the status. The claim is still tried
+afterward, and an answer gives it its place back.
+
+Each refusal costs a wait, which is about a minute for the first six. By satellite each also uses the
+allowance, and the waits go on doubling until there's an answer, so a second refused claim can hold
+the rest up for 23 minutes more.
+
 ## What's proved
 
 These hold for every input, of the calls that return. It isn't proved that the program never panics
@@ -207,7 +218,10 @@ failure doesn't ask, and that it asks again is only tested.
   piece is from the nearest claim that has one waiting. For the satellite alone, that's among the
   claims that it may take, as below.
 - In turn, the phone is given nothing else while an urgent claim that can be completed has a
-  required piece waiting.
+  required piece waiting, unless it has counted six refusals for that claim.
+- In turn, a link that has counted six for a claim is given none of it while it may take another
+  that can be completed, has a piece waiting and has fewer. An answer ends the count on both links.
+  Counting the refusals is only tested.
 - A link only goes out of turn if it's passing over the picture that's due, and it only passes over
   one for which it has counted three failures. It's then given a piece for a lacking view, which
   would be required of the nearest claim without those pictures. After an answer it passes none over.

@@ -224,6 +224,10 @@ pub fn Inspection.blame(edit self, picture: Size) {
 
 // Gives the pictures that were set aside another chance.
 pub fn Inspection.reopen(edit self) {
+  claim @pictures.size == old @pictures.size and every at, now in @pictures {
+    if old @pictures[at].status is :open { now.status is :open }
+  }
+
   if not @can_reopen() { return }
   for edit picture in @pictures { picture.reopen() }
   @roles = plan.roles(@needs, @pictures)

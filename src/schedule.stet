@@ -1,10 +1,12 @@
 // Decides which piece a link sends next. A link asks again after every piece, so a picture that
 // has become required never waits for more than one.
 import ./cost { Load }
+import ./cover { positions }
 import ./forecast { Forecast }
 import ./inspection { Inspection, has_no_new_acceptance, is_acknowledged, is_ruled_out }
 import ./picture { Need, Outcome, Picture, Status }
 import ./plan { Role }
+import ./refusals { Refusals }
 import ./suspects { Spot, Suspects }
 
 // The positions of a claim, of one of its pictures, and of one of that picture's pieces.
@@ -21,9 +23,10 @@ pub type Schedule {
   promised: List<Size>,  // the claims that `plan` had under "To send", while its assumptions hold
   in_flight: List<Job> = [],
   sends_optional: Bool = true,
-  may_reopen: Bool = true,
+  reopened: Set<Size> = Set(),  // the claims that have had another chance since the last verdict
   suspects: [Suspects; 2] = [Suspects(), Suspects()],  // for each link
-  was_answered: [Bool; 2] = [false, false],            // each link's latest try
+  refusals: [Refusals; 2] = [Refusals(), Refusals()],  // likewise
+  was_answered: [Bool; 2] = [false, false],  // each link's latest try
 }
   claim every method except [finish] {
     @inspections.size == old @inspections.size and every at, now in @inspections {
@@ -72,16 +75,30 @@ spec fn Schedule.is_nearest(self, link: Link, at: Size) -> Bool {
   chosen = @inspections.get(at) else return false
   @may_take(link, at, @reserved()) and every place, other in @inspections {
     if has_required_piece(other) and @may_take(link, place, @reserved()) {
-      is_as_near(chosen, other, at <= place)
+      is_as_near(chosen, other, @delay(link, at) - @delay(link, place), at <= place)
     }
   }
 }
 
-spec fn is_as_near(one: Inspection, other: Inspection, wins_tie: Bool) -> Bool {
+spec fn is_as_near(one: Inspection, other: Inspection, extra_delay: Int, wins_tie: Bool) -> Bool {
   if one.is_completable() != other.is_completable() { return one.is_completable() }
+  if extra_delay != 0 { return extra_delay < 0 }
   if one.is_urgent != other.is_urgent { return one.is_urgent }
   if one.distance() != other.distance() { return one.distance() < other.distance() }
   wins_tie
+}
+
+pub fn Schedule.refusal_count(self, link: Link, at: Size) -> Size { @refusals[Int(link)].count(at) }
+
+fn Schedule.delay(self, link: Link, at: Size) -> Int { @refusals[Int(link)].delay(at) }
+
+fn Schedule.is_deferred(self, link: Link, at: Size) -> Bool { @delay(link, at) > 0 }
+
+// The order of the claims on this link, lowest first. One that it has deferred comes after the
+// others that can be completed, even if it's urgent.
+fn Schedule.rank(self, link: Link, at: Size) -> (Bool, Int, Bool, Int) {
+  (is_hopeless, is_ordinary, bytes_left) = @inspections[at].rank()
+  (is_hopeless, @delay(link, at), is_ordinary, bytes_left)
 }
 
 // Whether this is the satellite, and it can't count on the phone to finish what it starts.
@@ -154,12 +171,9 @@ fn Schedule.required_piece(self, link: Link) -> Job? {
 
   reserved = @reserved()
   var best: Job? = none
-  for at, inspection in @inspections {
+  for at in 0..@inspections.size {
     job = @required_piece_of(at) else continue
-    if best is some(rival) and @inspections[rival.inspection].rank() <= inspection.rank() {
-      continue
-    }
-
+    if best is some(rival) and @rank(link, rival.inspection) <= @rank(link, at) { continue }
     if @may_take(link, at, reserved) { best = job }
   }
 
@@ -212,6 +226,10 @@ fn Schedule.is_required(self, job: Job) -> Bool {
   @inspections.get(job.inspection)?.roles.get(job.picture) == Role.required
 }
 
+pub fn Schedule.is_optional(self, job: Job) -> Bool {
+  @inspections[job.inspection].roles[job.picture] is :optional and not job.is_out_of_turn
+}
+
 // What the satellite has to be able to afford, if it's alone, before it sends this piece: the rest
 // of its claim, and of any nearer one that it may have to finish if the phone drops a piece.
 fn Schedule.load_through(self, job: Job) -> Load {
@@ -219,13 +237,12 @@ fn Schedule.load_through(self, job: Job) -> Load {
     and result.bytes >= @inspections[job.inspection].load().bytes
   claim if @in_flight.is_empty() { result == @inspections[job.inspection].load() }
 
-  chosen = @inspections[job.inspection]
-  var total = chosen.load()
+  place = (@rank(:satellite, job.inspection), job.inspection)
+  var total = @inspections[job.inspection].load()
   for other in @in_flight {
-    carried = @inspections[other.inspection]
-    is_nearer = (carried.rank(), other.inspection) < (chosen.rank(), job.inspection)
+    is_nearer = (@rank(:satellite, other.inspection), other.inspection) < place
     if is_nearer and @may_take(:satellite, other.inspection, @reserved()) {
-      total = total.plus(carried.load())
+      total = total.plus(@inspections[other.inspection].load())
     }
   }
 
@@ -243,7 +260,7 @@ fn Schedule.is_worth_satellite(self, job: Job) -> Bool {
 // Whether a piece is waiting that only the budget keeps from the satellite. What's kept back
 // doesn't count, as that's free again when the phone's try ends.
 pub fn Schedule.is_short_of_budget(self) -> Bool {
-  job = @required_piece(:phone) else return false
+  job = @required_piece(if @is_alone(:satellite) { :phone } else { :satellite }) else return false
   if not @inspections[job.inspection].can_be_completed() { return false }
   if @is_alone(:satellite) { return not @can_finish_any() }
   @cost_of(job) > @satellite_budget
@@ -409,12 +426,29 @@ pub fn Schedule.begin(edit self, link: Link) -> Job? {
     }
   }
 
-  // In turn, the phone keeps to urgent claims that can be completed while any has a piece waiting.
+  // In turn, the phone keeps to urgent claims that can be completed while any has a piece waiting,
+  // unless it has had six refusals in a row for that one.
   claim if link is :phone and result is some(job) and not job.is_out_of_turn {
     chosen = (old @inspections)[job.inspection]
-    every other in old @inspections {
-      if other.is_urgent and other.is_completable() and has_required_piece(other) {
+    every at, other in old @inspections {
+      if other.is_urgent
+          and other.is_completable()
+          and has_required_piece(other)
+          and (old self).refusal_count(link, at) < 6 {
         chosen.is_urgent and chosen.is_completable() and (old self).is_unsent(job, :required)
+      }
+    }
+  }
+
+  // After six refusals in a row for a claim, no other that the link could finish waits for it.
+  claim if result is some(job)
+      and not job.is_out_of_turn
+      and (old self).refusal_count(link, job.inspection) >= 6 {
+    every at, other in old @inspections {
+      if other.is_completable()
+          and has_required_piece(other)
+          and (old self).may_take(link, at, (old self).reserved()) {
+        (old self).refusal_count(link, at) >= 6
       }
     }
   }
@@ -541,6 +575,11 @@ pub fn Schedule.finish(edit self, link: Link, job: Job, outcome: Outcome) {
   // So a link has at most one piece stored out of turn before it tries the nearest claim again.
   claim if outcome is :answered(_) { @passed_over(link).is_empty() }
 
+  // An answer gives a claim its place back on both links.
+  claim if outcome is :answered(_) {
+    every each: Link { @refusal_count(each, job.inspection) == 0 }
+  }
+
   // An outage sets nothing aside: until an answer has given a strike, no failure blames a picture
   // for the first time, or gives a strike itself.
   claim if outcome is :failed and (old self).has_no_evidence(link, job.spot()) {
@@ -550,16 +589,18 @@ pub fn Schedule.finish(edit self, link: Link, job: Job, outcome: Outcome) {
   // A file that can't be read is never tried.
   if outcome is not :unreadable(_) { @was_answered[Int(link)] = outcome is :answered(_) }
 
+  is_optional = @is_optional(job)
   @in_flight.retain(other => other != job)
   @inspections[job.inspection].finish(job.picture, job.piece, outcome)
   if not is_as_planned(link, outcome) or (outcome is :answered(_) and not @is_stored(job)) {
     @promised = []
   }
 
-  if outcome is :answered(:accepted | :rejected(_)) { @may_reopen = true }
+  if outcome is :answered(:accepted | :rejected(_)) { @reopened.clear() }
   if outcome is :answered(_) { @heed_answer(link, job.spot()) }
   if outcome is :failed { @heed_failure(link, job.spot()) }
-  @reopen_if_stuck()
+  if outcome is :refused(_) | :excused and not is_optional { @heed_refusal(link, job.spot()) }
+  @reopen_if_stuck(link)
 }
 
 // An answered piece isn't stored if its picture has to start again, for want of a verdict.
@@ -570,13 +611,26 @@ fn Schedule.is_stored(self, job: Job) -> Bool {
 // Whether the plan's assumptions still hold after a try. A dead phone is as good as none.
 table is_as_planned(link: Link, outcome: Outcome) -> Bool {
   :satellite | :answered(:stored) or :answered(:accepted) => true
-  :phone     | :lost or :failed => true
-  _          | _                => false
+  :phone     | :lost or :failed or :excused => true
+  _          | _                            => false
 }
 
 fn Schedule.heed_answer(edit self, link: Link, spot: Spot) {
   for edit each in @suspects { each.clear(spot) }
+  for edit each in @refusals { each.clear(spot.inspection) }
   @strike(link)
+}
+
+fn Schedule.heed_refusal(edit self, link: Link, spot: Spot) {
+  @refusals[Int(link)].add(spot.inspection)
+
+  // Only an answer would end a detour, so one to a deferred claim could keep the others waiting.
+  if @passed_over(link).is_empty() { return }
+  if @detour(link) is some(next) and @is_deferred(link, next.inspection) {
+    for other in @passed_over(link).filter(each => not @is_deferred(link, each.inspection)) {
+      @suspects[Int(link)].recall(other)
+    }
+  }
 }
 
 fn Schedule.heed_failure(edit self, link: Link, spot: Spot) {
@@ -595,7 +649,7 @@ fn Schedule.heed_failure(edit self, link: Link, spot: Spot) {
   // Otherwise it looks like an outage, and the link starts again from the nearest claim. But what's
   // left may never get through, so the pictures that were set aside don't wait for it.
   @suspects[Int(link)] = Suspects()
-  @reopen()
+  @reopen(positions(@inspections.size))
 }
 
 fn Schedule.strike(edit self, link: Link) {
@@ -610,29 +664,39 @@ fn Schedule.blame(edit self, spot: Spot) {
 }
 
 // The trouble may have been the office's or the link's, so pictures that were set aside get another
-// chance once no other claim can be made ready.
-fn Schedule.reopen_if_stuck(edit self) {
+// chance once no other claim can be made ready. They don't wait for one that a link has deferred.
+fn Schedule.reopen_if_stuck(edit self, link: Link) {
   if not @inspections.any(each => each.can_reopen()) { return }
-  has_others = @inspections.any(each => each.can_be_completed() and not each.is_ready())
-  if not has_others or @is_stuck_alone() { @reopen() }
+  all = positions(@inspections.size)
+  ahead = all.filter(at => not @is_deferred(link, at))
+  if @are_stuck(all) { @reopen(all) } else if @are_stuck(ahead) { @reopen(ahead) }
 }
 
-// Whether the satellite is alone, and could only finish a claim by a picture that was set aside.
-fn Schedule.is_stuck_alone(self) -> Bool {
-  if not @is_alone(:satellite) or @can_finish_any() { return false }
-  @inspections.any(each => {
-    if not each.can_reopen() or each.is_ready() { return false }
-    var reopened = copy each
+// Whether none of these claims can be made ready, or the satellite is alone and could only finish
+// one by a picture that was set aside.
+fn Schedule.are_stuck(self, claims: [Size]) -> Bool {
+  unready = claims.filter(at => not @inspections[at].is_ready())
+  if not unready.any(at => @inspections[at].can_be_completed()) { return true }
+  if not @is_alone(:satellite) or unready.any(at => @can_finish(@inspections[at])) { return false }
+  unready.any(at => {
+    if not @inspections[at].can_reopen() { return false }
+    var reopened = copy @inspections[at]
     reopened.reopen()
     @can_finish(reopened)
   })
 }
 
-// It takes a verdict to earn the next chance.
-fn Schedule.reopen(edit self) {
+// It takes a verdict to earn a claim its next chance.
+fn Schedule.reopen(edit self, claims: [Size]) {
   claim keeps_open(old @inspections, @inspections)
 
-  if not @may_reopen or not @inspections.any(each => each.can_reopen()) { return }
-  for edit inspection in @inspections { inspection.reopen() }
-  @may_reopen = false
+  due = claims.filter(at => not @reopened.has(at))
+  if not due.any(at => @inspections[at].can_reopen()) { return }
+  for at in due {
+    invariant keeps_open(old @inspections, @inspections)
+
+    @inspections[at].reopen()
+  }
+
+  @reopened.extend(due)
 }

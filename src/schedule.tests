@@ -549,3 +549,37 @@ test "a refused claim gets six tries before the rest are ready, and one for each
     if outcome == accepted { waiting -= 1 }
   }
 }
+
+fn refusals_of(count: Size) -> List<Outcome> { List.filled(count, Outcome.refused(404)) }
+
+fn claims_in(jobs: [Job]) -> List<Size> { jobs.map(each => each.inspection) }
+
+test "a deferred claim is still tried before a hopeless one, and an answer gives its place back" {
+  var schedule = Schedule([
+    claim_with_choices(8, is_urgent: true),
+    claim_of(5),
+    claim_of(2 * piece_size),
+    claim_of(5, views: "az"),
+  ])
+  outcomes = refusals_of(6) + [accepted, stored, accepted] + refusals_of(1) + [stored]
+  expect claims_in(schedule.run(:phone, outcomes)) == List.filled(6, Size(0)) + [1, 2, 2, 0, 0]
+  expect schedule.refusal_count(:phone, 0) == 0
+}
+
+test "one link's refusals don't defer a claim on the other, whose answer ends them" {
+  claims = [claim_of(3 * piece_size, is_urgent: true), claim_of(5)]
+  var schedule = Schedule(claims, satellite_budget: 1 << 30)
+  expect claims_in(schedule.run(:phone, List.filled(7, Outcome.excused)))[5..] == [0, 1]
+  expect schedule.run(:satellite, [stored]) == [job(0, 0)]
+  expect schedule.begin(:phone) == job(0, 0, 1)
+}
+
+test "claims that have all been deferred take turns" {
+  var schedule = Schedule([claim_with_choices(8, is_urgent: true), claim_with_choices(8)])
+  expect claims_in(schedule.run(:phone, refusals_of(16)))[11..] == [1, 0, 1, 0, 1]
+}
+
+test "a deferred claim goes on to its next size, and not back to those that were set aside" {
+  var schedule = Schedule([claim_with_choices(3)])
+  expect Set.of(schedule.run(:phone, refusals_of(7))).size == 3
+}

@@ -57,6 +57,9 @@ pub fn Suspects.strike(edit self) -> List<Spot> {
   blamed
 }
 
+// Gives a picture that's been passed over its turn back, with no strike.
+pub fn Suspects.recall(edit self, spot: Spot) { @passed_over.retain(other => other != spot) }
+
 // Whether each picture that's been passed over was already failing when another got through.
 pub fn Suspects.have_all_been_struck(self) -> Bool { @passed_over.all(spot => @strikes.has(spot)) }
 

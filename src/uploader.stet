@@ -7,6 +7,7 @@ import ./journal
 import ./news
 import ./office { Attempt, Office, Piece }
 import ./picture { Label, Outcome, Stamp, piece_size }
+import ./refusals { refusals_to_defer }
 import ./satellite { Satellite }
 import ./schedule { Job, Link, Schedule }
 
@@ -26,6 +27,7 @@ shared port Board = Dispatcher {
   set_failing,
   has_working_link_for,
   finish,
+  refusal_count,
   set_satellite_budget,
   is_newly_short_of_budget,
   drop_optional,
@@ -67,7 +69,7 @@ fn Dispatcher.next(edit self, link: Link) -> tasks.Next<Work>? {
   job = @schedule.begin(link) else return if @is_over() { :done } else { none }
   inspection = @schedule.inspections[job.inspection]
   picture = inspection.pictures[job.picture]
-  is_optional = inspection.roles[job.picture] is :optional and not job.is_out_of_turn
+  is_optional = @schedule.is_optional(job)
   :ok(Work {
     link,
     job,
@@ -94,6 +96,10 @@ fn Dispatcher.finish(edit self, link: Link, job: Job, outcome: Outcome) -> Bool 
   @schedule.finish(link, job, outcome)
   changed.wake_all()
   not was_ready and @schedule.inspections[job.inspection].is_ready()
+}
+
+fn Dispatcher.refusal_count(self, link: Link, job: Job) -> Size {
+  @schedule.refusal_count(link, job.inspection)
 }
 
 fn Dispatcher.set_satellite_budget(edit self, bytes: Size) { @schedule.set_satellite_budget(bytes) }
@@ -183,9 +189,13 @@ fn run_link(path: Path, link: Link, send: fn(Piece) -> Attempt) {
     Board.set_failing(link, attempt.outcome is not :answered(_))
     record(path, work, outcome_of(work, attempt))
 
-    if work.is_optional and attempt.outcome is :refused(code) {
-      news.tell("{work.claim_id}: the optional {work.label.file} got HTTP status {code}")
-      continue
+    if attempt.outcome is :refused(code) {
+      if work.is_optional {
+        news.tell("{work.claim_id}: the optional {work.label.file} got HTTP status {code}")
+        continue
+      }
+
+      tell_if_deferred(work, code)
     }
 
     fault = attempt.fault else {
@@ -223,7 +233,7 @@ fn outcome_of(work: Work, attempt: Attempt) -> Outcome {
   match attempt.outcome {
     // A refusal may be this link's own, as when its URL is wrong. So it isn't held against the
     // picture while the other link works and could carry the piece.
-    :refused(_) if Board.has_working_link_for(work.job) => :lost
+    :refused(_) if Board.has_working_link_for(work.job) => :excused
     :lost if attempt.was_sent and not tasks.is_canceled() => :failed
     else => attempt.outcome
   }
@@ -260,6 +270,12 @@ fn tell_if_held_back(link: Link) {
   if link is :satellite and Board.is_newly_short_of_budget() {
     news.tell("the satellite is held back, as too little of its allowance is left")
   }
+}
+
+fn tell_if_deferred(work: Work, code: u16) {
+  if Board.refusal_count(work.link, work.job) != refusals_to_defer { return }
+  streak = "{refusals_to_defer} refusals in a row by {work.link.name} (HTTP status {code})"
+  news.tell("{work.claim_id}: {streak}, so others go first")
 }
 
 fn read_piece(edit reader: Reader, work: Work) -> Piece {
@@ -308,6 +324,6 @@ fn record(path: Path, work: Work, outcome: Outcome) {
       }
     }
     :unreadable(reason) => news.tell("{claim_id}: {label.file} can't be read ({reason})")
-    :lost | :failed | :refused(_) => {}
+    :lost | :failed | :refused(_) | :excused => {}
   }
 }
