@@ -583,3 +583,54 @@ test "a deferred claim goes on to its next size, and not back to those that were
   var schedule = Schedule([claim_with_choices(3)])
   expect Set.of(schedule.run(:phone, refusals_of(7))).size == 3
 }
+
+// What a failed try counts for: a short page, all that it could take, or the room for a reply too.
+type Damage = page | drop | garbled
+
+// A claim's picture gets through, or fails, or fails in its small size alone.
+type Luck = good | bad | good_if_large
+type Budget = Int where 0 <= it <= 1_500_000
+
+test "alone, once the satellite has got past a failing picture to a claim, it finishes that claim" (
+  drawn: [(Luck, Bulk, Bool); 3],
+  damage: Damage,
+  spare: Budget,
+) {
+  claims = [claim_of(60_000, is_urgent: true)] + drawn.map(((luck, size, is_urgent)) => {
+    sizes: List<Picture> = if luck is :good_if_large {
+      [sample(0, "a", 2, size / 4 + 1)]
+    } else {
+      []
+    }
+
+    Inspection("A", needs_of("a"), sizes + [sample(0, "a", 3, 3 * size)], is_urgent)
+  })
+
+  var budget = spare + if damage is :garbled { 3 * cost.overrun_room } else { 0 }
+  var schedule = Schedule(claims, has_phone: false, satellite_budget: budget)
+  var begun = Set<Size>(), is_connected = false
+  while schedule.begin(:satellite) is some(next) {
+    picture = copy schedule.inspections[next.inspection].pictures[next.picture]
+    size = picture.size_of_piece(next.piece)
+    is_answered = next.inspection > 0
+      and drawn[next.inspection - 1].0 is not :bad
+      and picture.label.quality == 3
+    most = cost.at_most("A", picture.label, size)
+    plain = cost.exchange(cost.request_head("A", picture.label) + size, 1024, not is_connected)
+    expect most <= budget
+
+    taken = match if is_answered { Damage.page } else { damage } {
+      :page => plain
+      :drop => most
+      :garbled => most + cost.overrun_room
+    }
+
+    (budget, is_connected) = (max(budget - taken, 0), is_answered)
+    schedule.set_satellite_budget(budget)
+    answer = if picture.bytes_left() == size { accepted } else { stored }
+    schedule.finish(:satellite, next, if is_answered { answer } else { :failed })
+    if is_answered { begun.add(next.inspection) }
+  }
+
+  for at in begun { expect schedule.inspections[at].is_ready() }
+}
