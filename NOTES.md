@@ -25,6 +25,9 @@ SPEC.md is a brief, so these are decided for now, and the owner may want otherwi
 - **Should costlier errors make the satellite wait longer?** Its waits stop at five minutes, which
   allows 20 tries in the first hour and 12 in each after. That's within 3 MB while a try counts for
   under 150 KB. With long, garbled or large chunked pages it counts for more, up to 14 MB.
+- **Should a failing picture's retries leave enough for its own claim's larger size?** Only if another
+  claim's picture is failing too. Otherwise a short outage could have the larger size take the rest
+  of the allowance. So with little to spare, a bad small size can still cost its own claim.
 - **May the satellite carry anything that won't make a claim ready?** No. Optional pictures, and
   those of a claim that can't be completed, wait for the phone.
 - **Should `resend` forget the office's rejections too?** Its ticket says "afresh", but rule 5 says
@@ -43,12 +46,13 @@ SPEC.md is a brief, so these are decided for now, and the owner may want otherwi
    be required without it, out of turn, until it gets an answer. After six refusals in a row for a
    claim, a link first sends the others that it could finish, even if that one is urgent. And unless
    the phone's latest try was answered, the satellite takes the nearest claim that the allowance can
-   finish, and spends nothing on the others.
+   finish, and spends nothing on the others. It also stays out of turn while rule 7 withholds a retry.
 5. When the office rejects a picture, a larger or another one is sent if there is one, and the
    rejected one isn't sent again.
 6. Every claim that isn't ready is listed with exactly the views that it lacks.
 7. A picture, claim or link that can't get through stops no other claim, except as README.md's
-   limits say.
+   limits say. So once the satellite, alone, has passed over a failing picture and had another
+   claim's piece answered, that picture's retries leave enough to finish that claim.
 8. With no phone, the same allowance and README.md's assumptions true, `send` makes every claim that
    `plan` has under "To send" ready, in that order. It may finish others, but never in their place.
 9. `plan` sends and writes nothing.
@@ -104,6 +108,9 @@ SPEC.md is a brief, so these are decided for now, and the owner may want otherwi
 - "A 502 or the like" is any try that sent a piece and got neither an answer nor a refusal. One that
   couldn't connect says nothing about the picture. If all that a link could try has failed, it
   starts again from the nearest claim. A piece stored out of turn may make its claim the nearest.
+- For rule 7's retries, a picture is failing from its third sent try with no answer, counting
+  refusals, until the satellite has a piece of it answered. Nothing is kept for a claim that's out of
+  reach anyway, or that depends on a failing picture from which the satellite has gone on.
 - A picture that was set aside for failing, as README.md describes, gets three more tries when no
   other claim can be finished, and three more if a verdict has come since. For this and for refused
   pictures, a claim can't be finished while all that a link could try is failing. Nor do they wait

@@ -147,6 +147,15 @@ This is a guess, and it can be wrong both ways:
 - A bad picture is never set aside if no other is answered on that link while it's failing. Then
   it and any others that haven't had their five strikes are retried as in an outage.
 
+By satellite, each try uses the allowance. Once the satellite, alone, has passed over a failing
+picture and had another claim's piece answered, it only retries that picture if another failure would
+leave enough to finish that claim. Otherwise it finishes that claim first. If a retry gets through,
+the picture has its place back. That has limits:
+- **A picture's first three tries may still put another claim out of reach.** So may its later ones,
+  for a claim that hasn't had a piece answered yet.
+- "Enough" is reckoned with the assumptions under "What an allowance buys". A retry is reckoned as a
+  drop, or as that picture's dearest failure so far, so its first long or garbled reply can take more.
+
 ## A claim that's refused
 
 A refusal is a 500, or a 4xx other than 401, 403, 407, 408 and 429. After six in a row for one claim,
@@ -214,7 +223,7 @@ failure doesn't ask, and that it asks again is only tested.
   claim's required piece is on its way.
 
 **The nearest claim first (4)**
-- A link goes in turn unless it's passing over a picture that keeps failing. In turn, a required
+- A link goes in turn unless it's avoiding a picture that keeps failing. In turn, a required
   piece is from the nearest claim that has one waiting. For the satellite alone, that's among the
   claims that it may take, as below.
 - In turn, the phone is given nothing else while an urgent claim that can be completed has a
@@ -222,9 +231,13 @@ failure doesn't ask, and that it asks again is only tested.
 - In turn, a link that has counted six for a claim is given none of it while it may take another
   that can be completed, has a piece waiting and has fewer. An answer ends the count on both links.
   Counting the refusals is only tested.
-- A link only goes out of turn if it's passing over the picture that's due, and it only passes over
-  one for which it has counted three failures. It's then given a piece for a lacking view, which
-  would be required of the nearest claim without those pictures. After an answer it passes none over.
+- A link only goes out of turn if it's avoiding the picture that's due: it's passing that over, or
+  the satellite is withholding its retry. It's then given a piece for a lacking view, which would be
+  required of the nearest claim without those pictures.
+- It only passes over a picture for which it has counted three failures, and after an answer it
+  passes none over.
+- A withheld picture is only given out if nothing else can be, and no piece is on its way. Which
+  retries are withheld is only tested.
 - While no picture has a strike on a link, a 502, a timeout or a drop there gives none. Nor does it
   set anything aside, unless that picture has been set aside for failing before.
 
@@ -232,7 +245,7 @@ failure doesn't ask, and that it asks again is only tested.
 - After a try by phone, the satellite is alone exactly if that try wasn't answered. That it's alone
   before any such try, as when there's no phone, is only tested.
 - Alone, it's only given a piece of a claim that the budget can finish. Out of turn, that's reckoned
-  without the pictures that it's passing over.
+  without the pictures that it's avoiding.
 - While the rest of the planned claims fit the budget, it only takes another claim in turn if they'd
   still fit after all of that one. If no piece is on its way, it leaves no claim waiting that it may
   take by these two rules.
@@ -281,9 +294,9 @@ passing it on, and keeping its reason for a later run are only tested.
 - That a request has the right bytes, hash, claim and views.
 - How the two links share one schedule: that they never carry the same piece, that the report shows
   the schedule as they left it, the satellite's budget and how much of it is kept back.
-- That a picture that can't get through stops no other claim (7), given allowance to spare. Without
-  that, its retries can use up what another claim needed (see REVIEWS.md). Which tries count as
-  failures, counting them and the strikes, and that repeated outages set nothing aside.
+- That a picture, claim or link that can't get through stops no other claim (7), within the limits
+  above. Tight allowances are tried against a model of the meter, and over real sockets. Which tries
+  count as failures, counting them and the strikes, and that repeated outages set nothing aside.
 - Retries and their waits, setting pictures aside and how often they're tried again, telling a
   link's refusals from a picture's, leaving optional pictures, saying that the allowance has held
   the satellite back, giving a link up, stopping, and the lock.

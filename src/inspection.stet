@@ -195,9 +195,9 @@ pub fn Inspection.finish(edit self, picture: Size, piece: Size, outcome: Outcome
   @roles = plan.roles(@needs, @pictures)
 }
 
-// With fewer views left, the search may find a smaller set. But it may also break a tie another
+// With less left to send, the search may find a smaller set. But it may also break a tie another
 // way, and the satellite has counted on the rest of this one.
-fn Inspection.replan_unless_dearer(edit self) {
+pub fn Inspection.replan_unless_dearer(edit self) {
   claim identical(@pictures, old @pictures)
   claim @distance() <= (old self).distance() and @load().bytes <= (old self).load().bytes
 

@@ -2,6 +2,7 @@
 // has become required never waits for more than one.
 import ./cost { Load }
 import ./cover { positions }
+import ./debts { Debt, Debts }
 import ./forecast { Forecast }
 import ./inspection { Inspection, has_no_new_acceptance, is_acknowledged, is_ruled_out }
 import ./picture { Need, Outcome, Picture, Status }
@@ -27,6 +28,8 @@ pub type Schedule {
   suspects: [Suspects; 2] = [Suspects(), Suspects()],  // for each link
   refusals: [Refusals; 2] = [Refusals(), Refusals()],  // likewise
   was_answered: [Bool; 2] = [false, false],  // each link's latest try
+  debts: Debts = Debts(),
+  latest_cost: Size = 0,  // what the satellite's latest try took from the budget
 }
   claim every method except [finish] {
     @inspections.size == old @inspections.size and every at, now in @inspections {
@@ -351,11 +354,55 @@ fn Schedule.without(self, spots: [Spot]) -> Schedule {
 
 fn Schedule.passed_over(self, link: Link) -> [Spot] { @suspects[Int(link)].passed_over }
 
-// A piece that would be required if it weren't for the pictures that this link is passing over.
-fn Schedule.detour(self, link: Link) -> Job? {
+// What it takes to finish the claims that a failing picture owes, without any picture that's in
+// debt. One that's out of reach even so is left out.
+fn Schedule.load_owed(self, debt: Debt) -> Load {
+  var total = Load {}
+  for at in debt.owed.filter(at => not @inspections[at].is_ready()) {
+    var rest = copy @inspections[at]
+    for spot, other in @debts.by_picture {
+      if spot.inspection == at and not other.owed.is_empty() { rest.blame(spot.picture) }
+    }
+
+    if @can_finish(rest) { total = total.plus(rest.load()) }
+  }
+
+  total
+}
+
+// Whether another failure at this picture could leave too little for the claims that it owes. That
+// may count for as much as a drop does, or as an earlier one did, and lose the connection.
+fn Schedule.would_overspend(self, spot: Spot, debt: Debt) -> Bool {
+  picture = @inspections[spot.inspection].pictures[spot.picture]
+  if picture.status is not :open { return false }
+  piece = picture.pieces.find(:unsent) else return false
+  retry = @cost_of(Job { inspection: spot.inspection, picture: spot.picture, piece })
+  owed = @load_owed(debt)
+  owed.tries > 0 and max(retry, debt.dearest) + owed.budget_needed(false) > @satellite_budget
+}
+
+// The failing pictures that the satellite, alone, can't afford to try again for now.
+fn Schedule.withheld(self, link: Link) -> List<Spot> {
+  if not @is_alone(link) { return [] }
+  @debts.by_picture.filter_map((spot, debt) => if @would_overspend(spot, debt) {
+    spot
+  } else {
+    none
+  })
+}
+
+// If all that's left has been passed over or withheld, it's the former that are tried again.
+fn Schedule.avoided(self, link: Link) -> List<Spot> {
+  withheld = @withheld(link)
+  both = withheld + @passed_over(link)
+  if withheld.is_empty() or @detour(link, both) is not none { both } else { withheld }
+}
+
+// A piece that would be required if it weren't for these pictures.
+fn Schedule.detour(self, link: Link, spots: [Spot]) -> Job? {
   claim if result is some(job) {
-    rest = @without(@passed_over(link))
-    job.is_out_of_turn and rest.is_unsent(job, :required) and rest.is_nearest(link, job.inspection)
+    left = @without(spots)
+    job.is_out_of_turn and left.is_unsent(job, :required) and left.is_nearest(link, job.inspection)
   }
 
   claim if result is some(job) { @is_waiting(job) and @fills_a_gap(job) }
@@ -363,19 +410,31 @@ fn Schedule.detour(self, link: Link) -> Job? {
     @inspections[job.inspection].is_completable() and @cost_of(job) <= @satellite_budget
   }
 
-  claim if result is some(job) and @is_alone(link) { @without(@passed_over(link)).buys_whole(job) }
+  claim if result is some(job) and @is_alone(link) { @without(spots).buys_whole(job) }
 
-  job = try @without(@passed_over(link)).pick(link)
+  rest = @without(spots)
+  job = try rest.pick(link)
+  proof gap_is_real(self, rest, job)
   Job { ..job, is_out_of_turn: true }
+}
+
+// A picture that's required once others have been set aside meets a view that was lacking before.
+proof fn gap_is_real(whole: Schedule, rest: Schedule, job: Job) {
+  require rest.is_unsent(job, :required), job.inspection < whole.inspections.size
+  require rest.inspections[job.inspection].follows(whole.inspections[job.inspection])
+  claim whole.fills_a_gap(job)
+
+  prove rest.fills_a_gap(job)
 }
 
 fn Schedule.choose(self, link: Link) -> Job? {
   due = try @pick(link)
-  if @is_required(due) and @passed_over(link).has(due.spot()) {
-    @detour(link) else due
-  } else {
-    due
-  }
+  avoided = @avoided(link)
+  if not @is_required(due) or not avoided.has(due.spot()) { return due }
+  if @detour(link, avoided) is some(job) { return job }
+
+  // The phone may yet drop the last piece of a claim that's owed.
+  if @withheld(link).has(due.spot()) and not @in_flight.is_empty() { none } else { due }
 }
 
 // An idle link stays while a piece is in flight, since its outcome may bring more work.
@@ -398,7 +457,11 @@ pub fn Schedule.has_only_optional_left(self) -> Bool {
   @in_flight.is_empty() and @required_piece(:phone) is none and @optional_piece() is not none
 }
 
-pub fn Schedule.set_satellite_budget(edit self, bytes: Size) { @satellite_budget = bytes }
+// This comes after each try by satellite, and before its `finish`.
+pub fn Schedule.set_satellite_budget(edit self, bytes: Size) {
+  @latest_cost = max(@satellite_budget - bytes, 0)
+  @satellite_budget = bytes
+}
 
 pub fn Schedule.drop_optional(edit self) { @sends_optional = false }
 
@@ -453,12 +516,12 @@ pub fn Schedule.begin(edit self, link: Link) -> Job? {
     }
   }
 
-  // A link only goes out of turn from a picture that it's passing over. It then takes what would be
+  // A link only goes out of turn from a picture that it's avoiding. It then takes what would be
   // required of the nearest claim without such pictures, which is always for a lacking view.
   claim if result is some(job) and job.is_out_of_turn {
-    rest = (old self).without((old self).passed_over(link))
+    rest = (old self).without((old self).avoided(link))
     (old self).required_piece(link) is some(due)
-      and (old self).passed_over(link).has(due.spot())
+      and (old self).avoided(link).has(due.spot())
       and rest.is_unsent(job, :required)
       and rest.is_nearest(link, job.inspection)
       and (old self).fills_a_gap(job)
@@ -490,10 +553,16 @@ pub fn Schedule.begin(edit self, link: Link) -> Job? {
   }
 
   // Alone, it only spends on a claim that it can finish. Out of turn, that's without the pictures
-  // that it's passing over.
+  // that it's avoiding.
   claim if (old self).is_alone(link) and result is some(job) {
-    rest = (old self).without((old self).passed_over(link))
+    rest = (old self).without((old self).avoided(link))
     if job.is_out_of_turn { rest.buys_whole(job) } else { (old self).buys_whole(job) }
+  }
+
+  // A retry that could cost another claim its bytes is only made if nothing else can be sent, and
+  // nothing is on its way.
+  claim if result is some(job) and (old self).withheld(link).has(job.spot()) {
+    (old @in_flight).is_empty() and (old self).without((old self).withheld(link)).pick(link) is none
   }
 
   // While the promised claims fit, it only turns to another if they'd all still fit after that one.
@@ -597,6 +666,7 @@ pub fn Schedule.finish(edit self, link: Link, job: Job, outcome: Outcome) {
   }
 
   if outcome is :answered(:accepted | :rejected(_)) { @reopened.clear() }
+  if link is :satellite { @update_debts(job, outcome) }
   if outcome is :answered(_) { @heed_answer(link, job.spot()) }
   if outcome is :failed { @heed_failure(link, job.spot()) }
   if outcome is :refused(_) | :excused and not is_optional { @heed_refusal(link, job.spot()) }
@@ -615,6 +685,20 @@ table is_as_planned(link: Link, outcome: Outcome) -> Bool {
   _          | _                            => false
 }
 
+fn Schedule.update_debts(edit self, job: Job, outcome: Outcome) {
+  match outcome {
+    :answered(_) => @debts.add_answer(job.spot())
+    :failed | :refused(_) | :excused => @debts.add_failure(job.spot(), @latest_cost)
+    :lost | :unreadable(_) => {}
+  }
+
+  // What's kept for a claim may only be enough for the rest of this picture, and not for the
+  // failing one that it stands in for.
+  if outcome is :answered(:stored) and not @is_required(job) and @debts.is_owed(job.inspection) {
+    @inspections[job.inspection].replan_unless_dearer()
+  }
+}
+
 fn Schedule.heed_answer(edit self, link: Link, spot: Spot) {
   for edit each in @suspects { each.clear(spot) }
   for edit each in @refusals { each.clear(spot.inspection) }
@@ -626,7 +710,7 @@ fn Schedule.heed_refusal(edit self, link: Link, spot: Spot) {
 
   // Only an answer would end a detour, so one to a deferred claim could keep the others waiting.
   if @passed_over(link).is_empty() { return }
-  if @detour(link) is some(next) and @is_deferred(link, next.inspection) {
+  if @detour(link, @avoided(link)) is some(next) and @is_deferred(link, next.inspection) {
     for other in @passed_over(link).filter(each => not @is_deferred(link, each.inspection)) {
       @suspects[Int(link)].recall(other)
     }
@@ -641,7 +725,7 @@ fn Schedule.heed_failure(edit self, link: Link, spot: Spot) {
   @suspects[Int(link)].add_failure(spot)
   if not @suspects[Int(link)].has(spot) { return }
   if @inspections[spot.inspection].pictures[spot.picture].was_blamed() { return @blame(spot) }
-  if @detour(link) is not none { return }
+  if @detour(link, @avoided(link)) is not none { return }
 
   // With nothing else to try, the answers that the link has already had are all there is to go by.
   if @suspects[Int(link)].have_all_been_struck() { return @strike(link) }

@@ -634,3 +634,44 @@ test "alone, once the satellite has got past a failing picture to a claim, it fi
 
   for at in begun { expect schedule.inspections[at].is_ready() }
 }
+
+// The urgent claim's picture has failed three times, and the first of the other's two pieces has
+// been stored. The budget has room for a drop at the one and then the rest of the other, plus
+// `spare`.
+fn after_a_detour(spare: Int) -> Schedule {
+  claims = [claim_of(1000, is_urgent: true), claim_of(2 * piece_size)]
+  var schedule = Schedule(claims, satellite_budget: 1 << 20)
+  expect schedule.run(:satellite, failures(3) + [stored])[3] == out_of_turn(1, 0)
+  schedule.satellite_budget =
+    schedule.cost_of(job(0, 0)) + schedule.inspections[1].load().budget_needed(false) + spare
+  schedule
+}
+
+test "a failing picture is retried if that leaves just enough, and otherwise after the other claim" {
+  expect after_a_detour(0).run(:satellite, [accepted]) == [job(0, 0)]
+  expect after_a_detour(-1).run(:satellite, [accepted, accepted])
+    == [out_of_turn(1, 0, 1), job(0, 0)]
+}
+
+test "a retry stays withheld while the other claim has an outage, or its last piece is on its way" {
+  var schedule = after_a_detour(-1)
+  expect schedule.run(:satellite, failures(7)) == List.filled(7, out_of_turn(1, 0, 1))
+
+  expect schedule.run(:phone, failures(3)) == List.filled(3, job(0, 0))
+  expect schedule.begin(:phone) == out_of_turn(1, 0, 1) and schedule.begin(:satellite) is none
+}
+
+test "no retry is withheld while the satellite helps the phone" {
+  var schedule = after_a_detour(-1)
+  _ = schedule.run(:phone, [stored])
+  expect schedule.begin(:satellite) == job(0, 0)
+}
+
+test "a claim that's owed goes on with its larger size once the failing one is beyond the budget" {
+  sizes = [sample(0, "a", 2, 5000), sample(0, "a", 3, piece_size + 2)]
+  claims = [claim_of(1000, is_urgent: true), Inspection("B", needs_of("a"), sizes)]
+  var schedule = Schedule(claims, satellite_budget: 1 << 20)
+  expect schedule.run(:satellite, failures(6) + [stored])[6] == out_of_turn(1, 1)
+  schedule.satellite_budget = schedule.cost_of(job(1, 1, 1))
+  expect schedule.begin(:satellite) == job(1, 1, 1)
+}

@@ -5,7 +5,7 @@
 pub data Spot { inspection: Size, picture: Size }
 
 // A picture is a suspect once this many tries in a row at it have failed.
-const failures_to_suspect = 3
+pub const failures_to_suspect = 3
 
 // A suspect is blamed once it has this many strikes. Each takes another failure, so a link has to
 // drop seven tries in a row at one picture, between its answers, to get it blamed by chance.
