@@ -1731,3 +1731,27 @@ test "whatever a refused claim has to offer, the others are ready within two min
     expect ready_count(process.stderr()) == 2
   })
 }
+
+test "a phone URL that only gives 404s gets no claim given up that the satellite hasn't tried"
+    with scenarios, Peers = FakeOffice { failing: ["a.jpg", "c.jpg"] } {
+  with_tool(() => {
+    write_claims([roof_claim("A", 10_000), roof_claim("C", 10_000), roof_claim("B", 50_000)])
+    Peers.failure = Failure.timeout.response
+    set_peer("phone", :status(404))
+    result = simulate(only: [], () => run_command("{send_by_both(50_000_000)} --battery 9m"))
+    expect result.stdout.starts_with("Ready for review: 1\n  B\n")
+  })
+}
+
+test "a satellite URL that only gives 404s doesn't end the run during a minute of 502s by phone"
+    with scenarios {
+  with_tool(() => {
+    write_claims([roof_claim("A", 10_000)])
+    set_peer("satellite", :status(404))
+    set_peer("phone", :status(502))
+    process = start_command(send_by_both(50_000_000))
+    wait(1m)
+    set_peer("phone", :ok)
+    expect process.wait_for_exit(1m) == 0
+  })
+}
