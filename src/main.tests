@@ -965,6 +965,21 @@ fn send_by(links: Links) -> Text {
 // A claim has a picture in two sizes, and the office treats each in its own way.
 data Evidence { pieces: Pieces, fates: [Fate; 2] }
 
+fn write_evidence(claims: [Evidence]) {
+  var entries = List<Entry>()
+  for n, evidence in claims {
+    size = (evidence.pieces - 1) * 65_536 + 50
+    sizes = photo(["roof"], [("{n}-0", 800, size), ("{n}-1", 1600, size + 50)])
+    entries.push(entry("{n}", ["roof"], [sizes]))
+    for at, fate in evidence.fates {
+      if fate is :failing { Peers.failing.push("{n}-{at}") }
+      if fate is :refused { Peers.refused.push("{n}-{at}") }
+    }
+  }
+
+  write_claims(entries)
+}
+
 test "whichever pictures can't get through, every claim that can do without them becomes ready" (
   claims: [Evidence; 4],
   failure: Failure,
@@ -973,18 +988,7 @@ test "whichever pictures can't get through, every claim that can do without them
   set_time_limit(120s)
   with_tool(() => {
     Peers.failure = failure.response
-    var entries = List<Entry>()
-    for n, evidence in claims {
-      size = (evidence.pieces - 1) * 65_536 + 50
-      sizes = photo(["roof"], [("{n}-0", 800, size), ("{n}-1", 1600, size + 50)])
-      entries.push(entry("{n}", ["roof"], [sizes]))
-      for at, fate in evidence.fates {
-        if fate is :failing { Peers.failing.push("{n}-{at}") }
-        if fate is :refused { Peers.refused.push("{n}-{at}") }
-      }
-    }
-
-    write_claims(entries)
+    write_evidence(claims)
     process = start_command("{send_by(links)} --battery 3h")
     expect process.wait_for_exit(4h) is not none
     for n, evidence in claims {
@@ -1753,5 +1757,30 @@ test "a satellite URL that only gives 404s doesn't end the run during a minute o
     wait(1m)
     set_peer("phone", :ok)
     expect process.wait_for_exit(1m) == 0
+  })
+}
+
+test "a link that never works costs no claim that the other could send after an outage" (
+  claims: [Evidence; 2],
+  is_phone_good: Bool,
+  lasting: Trouble,
+  outage: Trouble,
+  length: Minutes,
+) with scenarios {
+  set_time_limit(120s)
+  with_tool(() => {
+    write_evidence(claims)
+    (good, bad) = if is_phone_good { ("phone", "satellite") } else { ("satellite", "phone") }
+    set_peer(bad, lasting.response, optional: true)
+
+    // A refusal isn't an outage, so that stands for none.
+    if outage is not :not_found { set_peer(good, outage.response, optional: true) }
+    process = start_command("{send_by_both(50_000_000)} --battery 3h")
+    wait(1m * length)
+    set_peer(good, :ok, optional: true)
+    expect process.wait_for_exit(4h) is not none
+    for n, evidence in claims {
+      expect process.stdout().contains("\n  {n}\n") == evidence.fates.has(:taken)
+    }
   })
 }
