@@ -42,11 +42,12 @@ SPEC.md is a brief, so these are decided for now, and the owner may want otherwi
 3. An optional picture never takes a connection that a sendable required picture could use.
 4. Whole claims go first: the nearest is finished before the others, so the phone carries nothing
    else while an urgent claim that can be completed has a required piece waiting. But after three
-   tries in a row at a picture get a 502 or the like, a timeout or a drop, a link may try what would
-   be required without it, out of turn, until it gets an answer. After six refusals in a row for a
-   claim, a link first sends the others that it could finish, even if that one is urgent. And unless
-   the phone's latest try was answered, the satellite takes the nearest claim that the allowance can
-   finish, and spends nothing on the others. It also stays out of turn while rule 7 withholds a retry.
+   tries in a row at a picture get a 502 or the like, a timeout, a drop or a refusal that's doubted
+   as below, a link may try what would be required without it, out of turn, until it gets an answer.
+   After six refusals in a row for a claim, a link first sends the others that it could finish, even
+   if that one is urgent. And unless the phone's latest try was answered, the satellite takes the
+   nearest claim that the allowance can finish, and spends nothing on the others. It also stays out
+   of turn while rule 7 withholds a retry.
 5. When the office rejects a picture, a larger or another one is sent if there is one, and the
    rejected one isn't sent again.
 6. Every claim that isn't ready is listed with exactly the views that it lacks.
@@ -102,12 +103,16 @@ SPEC.md is a brief, so these are decided for now, and the owner may want otherwi
   finished. After nine refusals in a row, or a third sending, it's left for the next run. A refusal
   doesn't count while the other link could carry the piece, and its last try didn't fail. For the
   satellite, that takes an allowance that can finish the claim.
+- Nor does a refusal count from a link that has had no piece answered in this run, while the other
+  could carry the picture, however it's failing, and hasn't refused it since its claim's last answer.
+  Such a refusal is doubted: after three, the link passes that picture over as it would after 502s.
 - Each link counts a claim's six refusals for itself, with those that don't count against a picture
   but not those of optional ones. Only an answer for that claim, on either link, ends the row.
   Deferred claims take one try each in turn, and still go before those that can't be completed.
 - "A 502 or the like" is any try that sent a piece and got neither an answer nor a refusal. One that
   couldn't connect says nothing about the picture. If all that a link could try has failed, it
-  starts again from the nearest claim. A piece stored out of turn may make its claim the nearest.
+  starts again from the nearest claim. But alone, the satellite first waits for a piece that the phone
+  is carrying, if it could try that. A piece stored out of turn may make its claim the nearest.
 - For rule 7's retries, a picture is failing from its third sent try with no answer, counting
   refusals, until the satellite has a piece of it answered. Nothing is kept for a claim that's out of
   reach anyway, or that depends on a failing picture from which the satellite has gone on.

@@ -167,6 +167,10 @@ Each refusal costs a wait, which is about a minute for the first six. By satelli
 allowance, and the waits go on doubling until there's an answer, so a second refused claim can hold
 the rest up for 23 minutes more.
 
+A link that has had no piece answered in this run may just have the wrong URL. So its refusals don't
+give a picture up while the other link could carry it and hasn't refused it too, even if that link is
+failing for now. If it never recovers, the run lasts until the battery limit.
+
 ## What's proved
 
 These hold for every input, of the calls that return. It isn't proved that the program never panics
@@ -236,10 +240,11 @@ failure doesn't ask, and that it asks again is only tested.
   required of the nearest claim without those pictures.
 - It only passes over a picture for which it has counted three failures, and after an answer it
   passes none over.
-- A withheld picture is only given out if nothing else can be, and no piece is on its way. Which
-  retries are withheld is only tested.
+- A withheld picture is only given out if nothing else can be, even if the phone drops its piece.
+  Which retries are withheld is only tested.
 - While no picture has a strike on a link, a 502, a timeout or a drop there gives none. Nor does it
   set anything aside, unless that picture has been set aside for failing before.
+- A refusal that's been put down to the link sets nothing aside. Which those are is only tested.
 
 **The satellite alone, and the plan (4, 8 and 9)**, as the program reckons a claim's tries
 - After a try by phone, the satellite is alone exactly if that try wasn't answered. That it's alone

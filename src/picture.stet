@@ -27,11 +27,16 @@ pub type Reason = too_small | unusable
 pub type Answer = stored | accepted | rejected(Reason)
 pub Answer is Json
 
-// How a try at sending a piece ended. `lost` says nothing about the picture. `failed` was sent and
-// got a 502 or the like, a timeout or a drop, which is usually the link's fault. `refused` has an
-// HTTP status that may be the picture's. `excused` is a refusal that isn't held against the
-// picture, as the other link works and could carry it.
-pub type Outcome = answered(Answer) | lost | failed | refused(u16) | excused | unreadable(Text)
+// How a try at sending a piece ended.
+pub type Outcome =
+  | answered(Answer)
+  | lost          // says nothing about the picture
+  | failed        // sent, and got a 502 or the like, a timeout or a drop: usually the link's fault
+  | refused(u16)  // with an HTTP status that may be the picture's fault
+  | excused       // refused, but the other link works and could carry it
+  // refused, but only by a link that has never been answered, and the other could carry it
+  | doubted
+  | unreadable(Text)
 
 pub type Status =
   | open
@@ -134,7 +139,7 @@ pub fn Picture.finish(edit self, piece: Size, outcome: Outcome) {
     @status == :rejected(reason)
   }
 
-  claim if outcome is :lost | :failed | :excused { @status == old @status }
+  claim if outcome is :lost | :failed | :excused | :doubted { @status == old @status }
   claim @label == old @label
 
   if @status is :accepted | :rejected(_) { return }
@@ -146,7 +151,7 @@ pub fn Picture.finish(edit self, piece: Size, outcome: Outcome) {
       (@refusals, @blames) = (0, 0)
       if @pieces.all(progress => progress is :stored) { @restart() }
     }
-    :lost | :failed | :excused => {}
+    :lost | :failed | :excused | :doubted => {}
     :refused(code) => {
       if (@refusals + 1) % refusals_per_chance == 0 { @set_aside(:refused(code)) }
       @refusals += 1

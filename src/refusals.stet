@@ -1,10 +1,11 @@
 // What the office has refused on one link. Claims are given by their positions.
+import ./suspects { Spot }
 
 // A claim is deferred once it has had this many refusals in a row, whichever its pictures.
 pub const refusals_to_defer = 6
 
 // A claim's refusals since its last answer. `latest` is the last one's number on this link.
-data Streak { count: Size = 0, latest: Size = 0 }
+data Streak { count: Size = 0, latest: Size = 0, pictures: List<Size> = [] }
 
 pub type Refusals { streaks: Map<Size, Streak> = Map(), total: Size = 0 }
 
@@ -21,13 +22,20 @@ pub fn Refusals.delay(self, inspection: Size) -> Int {
   if streak.count >= refusals_to_defer { 1 + streak.latest } else { 0 }
 }
 
-pub fn Refusals.add(edit self, inspection: Size) {
+pub fn Refusals.has(self, spot: Spot) -> Bool {
+  @streaks.get(spot.inspection) is some(streak) and streak.pictures.has(spot.picture)
+}
+
+pub fn Refusals.add(edit self, spot: Spot) {
   claim every other: Size {
-    @count(other) == (old self).count(other) + if other == inspection { 1 } else { 0 }
+    @count(other) == (old self).count(other) + if other == spot.inspection { 1 } else { 0 }
   }
 
   @total += 1
-  @streaks[inspection] = Streak { count: @count(inspection) + 1, latest: @total }
+  edit streak = @streaks.get_or_insert(spot.inspection, Streak {})
+  streak.count += 1
+  streak.latest = @total
+  streak.pictures.push_unique(spot.picture)
 }
 
 // A piece of this claim has been answered, on either link.

@@ -28,6 +28,7 @@ pub type Schedule {
   suspects: [Suspects; 2] = [Suspects(), Suspects()],  // for each link
   refusals: [Refusals; 2] = [Refusals(), Refusals()],  // likewise
   was_answered: [Bool; 2] = [false, false],  // each link's latest try
+  has_worked: [Bool; 2] = [false, false],  // any of its tries
   debts: Debts = Debts(),
   latest_cost: Size = 0,  // what the satellite's latest try took from the budget
 }
@@ -282,6 +283,17 @@ pub fn Schedule.could_carry(self, link: Link, job: Job) -> Bool {
   }
 }
 
+// Whether nothing shows that this link reaches the office, and the other could carry the picture
+// and hasn't refused it too. A size that's tried out of turn may come to be required.
+pub fn Schedule.doubts_refusal(self, link: Link, job: Job) -> Bool {
+  (other, is_able): (Link, Bool) = match link {
+    :satellite => (:phone, @is_phone_open)
+    :phone => (:satellite, not @is_optional(job) and @can_finish(@inspections[job.inspection]))
+  }
+
+  is_able and not @has_worked[Int(link)] and not @refusals[Int(other)].has(job.spot())
+}
+
 // Whether this picture meets a view of its claim that no acknowledged picture does.
 spec fn Schedule.fills_a_gap(self, job: Job) -> Bool {
   chosen = @inspections.get(job.inspection) else return false
@@ -432,9 +444,25 @@ fn Schedule.choose(self, link: Link) -> Job? {
   avoided = @avoided(link)
   if not @is_required(due) or not avoided.has(due.spot()) { return due }
   if @detour(link, avoided) is some(job) { return job }
+  if @awaits_phone(link) { none } else { due }
+}
 
-  // The phone may yet drop the last piece of a claim that's owed.
-  if @withheld(link).has(due.spot()) and not @in_flight.is_empty() { none } else { due }
+// Whether the satellite is alone, and would have a detour if the phone dropped its piece. That's
+// likely, and better waited for than another failure.
+fn Schedule.awaits_phone(self, link: Link) -> Bool {
+  claim if result { @is_alone(link) and not @in_flight.is_empty() }
+
+  if not @is_alone(link) or @in_flight.is_empty() { return false }
+  var dropped = Schedule { ..self, in_flight: [] }
+  for job in @in_flight {
+    dropped.inspections[job.inspection].finish(job.picture, job.piece, :lost)
+  }
+
+  dropped.detour(link, @avoided(link)) is not none
+}
+
+fn Schedule.has_detour(self, link: Link) -> Bool {
+  @detour(link, @avoided(link)) is not none or @awaits_phone(link)
 }
 
 // An idle link stays while a piece is in flight, since its outcome may bring more work.
@@ -559,10 +587,11 @@ pub fn Schedule.begin(edit self, link: Link) -> Job? {
     if job.is_out_of_turn { rest.buys_whole(job) } else { (old self).buys_whole(job) }
   }
 
-  // A retry that could cost another claim its bytes is only made if nothing else can be sent, and
-  // nothing is on its way.
+  // A retry that could cost another claim its bytes is only made if nothing else can be sent, even
+  // if the phone drops its piece.
   claim if result is some(job) and (old self).withheld(link).has(job.spot()) {
-    (old @in_flight).is_empty() and (old self).without((old self).withheld(link)).pick(link) is none
+    (old self).without((old self).withheld(link)).pick(link) is none
+      and not (old self).awaits_phone(link)
   }
 
   // While the promised claims fit, it only turns to another if they'd all still fit after that one.
@@ -655,6 +684,9 @@ pub fn Schedule.finish(edit self, link: Link, job: Job, outcome: Outcome) {
     @suspects[Int(link)].has_no_strikes() and keeps_open(old @inspections, @inspections)
   }
 
+  // A refusal that may be the link's own sets no picture aside.
+  claim if outcome is :excused | :doubted { keeps_open(old @inspections, @inspections) }
+
   // A file that can't be read is never tried.
   if outcome is not :unreadable(_) { @was_answered[Int(link)] = outcome is :answered(_) }
 
@@ -669,7 +701,11 @@ pub fn Schedule.finish(edit self, link: Link, job: Job, outcome: Outcome) {
   if link is :satellite { @update_debts(job, outcome) }
   if outcome is :answered(_) { @heed_answer(link, job.spot()) }
   if outcome is :failed { @heed_failure(link, job.spot()) }
-  if outcome is :refused(_) | :excused and not is_optional { @heed_refusal(link, job.spot()) }
+  if outcome is :doubted { @heed_doubt(link, job.spot()) }
+  if outcome is :refused(_) | :excused | :doubted and not is_optional {
+    @heed_refusal(link, job.spot())
+  }
+
   @reopen_if_stuck(link)
 }
 
@@ -681,14 +717,14 @@ fn Schedule.is_stored(self, job: Job) -> Bool {
 // Whether the plan's assumptions still hold after a try. A dead phone is as good as none.
 table is_as_planned(link: Link, outcome: Outcome) -> Bool {
   :satellite | :answered(:stored) or :answered(:accepted) => true
-  :phone     | :lost or :failed or :excused => true
-  _          | _                            => false
+  :phone     | :lost or :failed or :excused or :doubted => true
+  _          | _                                        => false
 }
 
 fn Schedule.update_debts(edit self, job: Job, outcome: Outcome) {
   match outcome {
     :answered(_) => @debts.add_answer(job.spot())
-    :failed | :refused(_) | :excused => @debts.add_failure(job.spot(), @latest_cost)
+    :failed | :refused(_) | :excused | :doubted => @debts.add_failure(job.spot(), @latest_cost)
     :lost | :unreadable(_) => {}
   }
 
@@ -700,13 +736,14 @@ fn Schedule.update_debts(edit self, job: Job, outcome: Outcome) {
 }
 
 fn Schedule.heed_answer(edit self, link: Link, spot: Spot) {
+  @has_worked[Int(link)] = true
   for edit each in @suspects { each.clear(spot) }
   for edit each in @refusals { each.clear(spot.inspection) }
   @strike(link)
 }
 
 fn Schedule.heed_refusal(edit self, link: Link, spot: Spot) {
-  @refusals[Int(link)].add(spot.inspection)
+  @refusals[Int(link)].add(spot)
 
   // Only an answer would end a detour, so one to a deferred claim could keep the others waiting.
   if @passed_over(link).is_empty() { return }
@@ -725,13 +762,25 @@ fn Schedule.heed_failure(edit self, link: Link, spot: Spot) {
   @suspects[Int(link)].add_failure(spot)
   if not @suspects[Int(link)].has(spot) { return }
   if @inspections[spot.inspection].pictures[spot.picture].was_blamed() { return @blame(spot) }
-  if @detour(link, @avoided(link)) is not none { return }
+  if @has_detour(link) { return }
 
   // With nothing else to try, the answers that the link has already had are all there is to go by.
   if @suspects[Int(link)].have_all_been_struck() { return @strike(link) }
+  @heed_outage(link)
+}
 
-  // Otherwise it looks like an outage, and the link starts again from the nearest claim. But what's
-  // left may never get through, so the pictures that were set aside don't wait for it.
+// The picture stays open for the other link. This one passes it over as if it were failing, since
+// an answer for another would show that its refusals can be believed.
+fn Schedule.heed_doubt(edit self, link: Link, spot: Spot) {
+  claim keeps_open(old @inspections, @inspections)
+
+  @suspects[Int(link)].add_failure(spot)
+  if @suspects[Int(link)].has(spot) and not @has_detour(link) { @heed_outage(link) }
+}
+
+// All that the link could try has failed, so it starts again from the nearest claim. But what's
+// left may never get through, so the pictures that were set aside don't wait for it.
+fn Schedule.heed_outage(edit self, link: Link) {
   @suspects[Int(link)] = Suspects()
   @reopen(positions(@inspections.size))
 }

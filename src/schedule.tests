@@ -675,3 +675,39 @@ test "a claim that's owed goes on with its larger size once the failing one is b
   schedule.satellite_budget = schedule.cost_of(job(1, 1, 1))
   expect schedule.begin(:satellite) == job(1, 1, 1)
 }
+
+test "a refusal is doubted until its link has been answered, or the other has refused it too" {
+  (link, other) = each((Link.phone, Link.satellite), (Link.satellite, Link.phone))
+  var schedule = claims_of([2, 3])
+  _ = schedule.run(other, [:failed, :lost])
+  expect schedule.doubts_refusal(link, job(0, 0))
+  match each("answered", "refused", "closed") {
+    "answered" => _ = schedule.run(link, [stored])
+    "refused" => {
+      _ = schedule.run(other, [:doubted])
+      expect schedule.doubts_refusal(link, job(1, 0))
+    }
+    else => schedule.close(other)
+  }
+
+  expect not schedule.doubts_refusal(link, job(0, 0))
+}
+
+test "a link whose refusals are doubted goes round all the sizes, and the other keeps the smallest" {
+  var schedule = Schedule(
+    [Inspection("A", needs_of("a"), List.filled_by(3, n => sample(0, "a", 2 + n, 10 + n)))],
+    satellite_budget: 1 << 30,
+  )
+  tried = schedule.run(:phone, List.filled(12, Outcome.doubted)).map(each => each.picture)
+  expect tried == [0, 0, 0, 1, 1, 1, 2, 2, 2, 0, 0, 0] and schedule.begin(:satellite) == job(0, 0)
+}
+
+test "alone, the satellite waits for the one piece that it hasn't tried while the phone has it" {
+  var schedule = claims_of([1, 1])
+  _ = schedule.run(:satellite, failures(2))
+  expect schedule.begin(:satellite) == job(0, 0) and schedule.begin(:phone) == job(1, 0)
+  schedule.finish(:satellite, job(0, 0), :failed)
+  expect schedule.begin(:satellite) is none
+  schedule.finish(:phone, job(1, 0), :doubted)
+  expect schedule.begin(:satellite) == out_of_turn(1, 0)
+}

@@ -26,6 +26,7 @@ shared port Board = Dispatcher {
   next,
   set_failing,
   has_working_link_for,
+  doubts_refusal,
   finish,
   refusal_count,
   set_satellite_budget,
@@ -86,6 +87,10 @@ fn Dispatcher.set_failing(edit self, link: Link, is_failing: Bool) {
 
 fn Dispatcher.has_working_link_for(self, job: Job) -> Bool {
   Link.all.any(link => not @is_failing[Int(link)] and @schedule.could_carry(link, job))
+}
+
+fn Dispatcher.doubts_refusal(self, link: Link, job: Job) -> Bool {
+  @schedule.doubts_refusal(link, job)
 }
 
 // Returns true if this has made the claim ready.
@@ -232,8 +237,9 @@ fn run_link(path: Path, link: Link, send: fn(Piece) -> Attempt) {
 fn outcome_of(work: Work, attempt: Attempt) -> Outcome {
   match attempt.outcome {
     // A refusal may be this link's own, as when its URL is wrong. So it isn't held against the
-    // picture while the other link works and could carry the piece.
+    // picture while the other link works and could carry the piece, or may yet do so.
     :refused(_) if Board.has_working_link_for(work.job) => :excused
+    :refused(_) if Board.doubts_refusal(work.link, work.job) => :doubted
     :lost if attempt.was_sent and not tasks.is_canceled() => :failed
     else => attempt.outcome
   }
@@ -324,6 +330,6 @@ fn record(path: Path, work: Work, outcome: Outcome) {
       }
     }
     :unreadable(reason) => news.tell("{claim_id}: {label.file} can't be read ({reason})")
-    :lost | :failed | :refused(_) | :excused => {}
+    :lost | :failed | :refused(_) | :excused | :doubted => {}
   }
 }
