@@ -1784,3 +1784,90 @@ test "a link that never works costs no claim that the other could send after an 
     }
   })
 }
+
+test "after resend, a size that was accepted is sent again though a larger one was rejected"
+    with scenarios {
+  with_tool(() => {
+    Peers.verdicts["big.jpg"] = each("unusable", "too_small")
+    both = photo(["roof", "wall"], [("small.jpg", 800, 100), ("big.jpg", 1600, 900)])
+    var listed = entry("A", ["roof"], [both])
+    write_claims([listed])
+    expect run_command(send_storm).exit_code == 0
+
+    listed.needs["wall"] = 1600
+    listed.photos.push(photo(["wall"], [("w.jpg", 1600, 1000)]))
+    write_claims([listed])
+    expect run_command(send_storm).exit_code == 0
+    expect Peers.judged == ["small.jpg", "big.jpg", "w.jpg"]
+
+    forget_everything()
+    lines = """
+        A lacks
+          roof at quality 800: small.jpg has 100 bytes left to send
+          wall at quality 1600: w.jpg has 1,000 bytes left to send
+
+      """
+    expect run_command("resend storm A") == starting_again(lines)
+    expect run_command("status storm").stdout.ends_with(lines)
+    expect run_command("plan storm").stdout.contains("To send: 1\n  A: 1,100 bytes\n")
+    expect run_command(send_storm).exit_code == 0
+    expect Peers.calls.map(call => call.1) == ["small.jpg", "w.jpg"]
+  })
+}
+
+// The entry of a photograph whose files are gone, or are written apart.
+fn listed_photo(shows: [Str], sizes: [(Str, Int)]) -> Photo {
+  Photo {
+    shows: shows.map(view => "{view}"),
+    sizes: sizes.map(((file, quality)) => Rendition { file, quality }),
+  }
+}
+
+fn saved_at_1600(file: Str, answer: Str) -> Text {
+  saved_answer("A", file, answer).replace(`"quality": 800`, `"quality": 1600`)
+}
+
+test "after resend, a size that was never judged stays ruled out" with scenarios {
+  with_tool(() => {
+    sizes = [("small.jpg", 800), ("medium.jpg", 1200), ("big.jpg", 1600)]
+    photos = [listed_photo(["roof", "wall"], sizes), listed_photo(["wall"], [("w.jpg", 1600)])]
+    write_claims([Entry { id: "A", needs: Map.of_pairs([("roof", 800), ("wall", 1600)]), photos }])
+    write_file("storm/medium.jpg", "12345")
+    verdicts = saved_answer("A", "small.jpg", `"accepted"`)
+      + saved_at_1600("big.jpg", `{"rejected": "unusable"}`)
+    write_file(
+      journal_file,
+      verdicts.replace(`"roof"`, `"roof", "wall"`)
+        + saved_at_1600("w.jpg", `"accepted"`).replace("roof", "wall"),
+    )
+    expect run_command("status storm")
+      == CommandResult { stdout: "Ready for review: 1\n  A\nNot ready: 0\n" }
+    expect run_command("resend storm A") == starting_again("""
+        A lacks
+          roof at quality 800: small.jpg can't be read (it's missing); medium.jpg is ruled out by the rejection of another size; big.jpg was rejected as unusable
+          wall at quality 1600: small.jpg only has quality 800; medium.jpg only has quality 1200; big.jpg was rejected as unusable; w.jpg can't be read (it's missing)
+
+      """)
+  })
+}
+
+test "an acceptance doesn't spare a file that has since changed, or been rejected" with scenarios {
+  with_tool(() => {
+    accepted = saved_answer("A", "small.jpg", `"accepted"`)
+    var sizes: List<(Str, Int)> = [("small.jpg", 800)]
+    reason = if each(true, false) {
+      sizes.push(("big.jpg", 1600))
+      write_file("storm/small.jpg", "1234567")
+      write_file(journal_file, accepted + saved_at_1600("big.jpg", `{"rejected": "too_small"}`))
+      "is ruled out by the rejection of another size; big.jpg was rejected as too small"
+    } else {
+      rejected = saved_answer("A", "small.jpg", `{"rejected": "unusable"}`)
+      write_file(journal_file, "{accepted}\{\"started_again\":\"A\"\}\n{rejected}")
+      "was rejected as unusable"
+    }
+
+    write_claims([entry("A", ["roof"], [listed_photo(["roof"], sizes)])])
+    expect run_command("resend storm A")
+      == starting_again("  A lacks\n    roof at quality 800: small.jpg {reason}\n")
+  })
+}
