@@ -1,5 +1,6 @@
-import ./picture { piece_size }
-import ./samples { sample }
+import ./inspection { Inspection }
+import ./picture { Reason, Status, piece_size }
+import ./samples { needs_of, sample }
 
 fn photograph() -> Picture { sample(0, "ab", 2, 2 * piece_size) }
 
@@ -128,4 +129,58 @@ test "a claim stands as if it alone had been sent, and only rejected before its 
   expect history.restore("A", photograph()) == history_of(kept).restore("A", photograph())
   expect history.restore("A", removed())
     == history_of(events.filter(event => event.is_a)).restore("A", removed())
+}
+
+type Rung = Int where 0 <= it <= 2
+
+// What may happen to a photograph with three sizes, which claims A and B share.
+type Step = judge(size: Rung, reason: Reason?, is_a: Bool) | retake(size: Rung) | start_again
+
+test "a rejection rules out the usual sizes, but never an unchanged one that was last accepted" (
+  steps: [Step; 6],
+  live: (Rung, Reason)?,
+) {
+  var files = List.filled_by(3, n => sample(0, "a", 2 + n, 10)), text = ""
+  var latest: [Answer?; 3] = [none, none, none], is_delivered = [false; 3]
+  for step in steps {
+    match step {
+      :judge(size, reason, is_a) => {
+        // The program sends no picture that has a verdict.
+        if is_a and (is_delivered[size] or latest[size] is some(:rejected(_))) { continue }
+        answer: Answer = if reason is some(why) { :rejected(why) } else { :accepted }
+        about = subject(if is_a { "A" } else { "B" }, files[size].label)
+        text.add(
+          "{json.encode(Line { subject: about, stamp: files[size].stamp, piece: 0, answer })}\n"
+        )
+        if is_a {
+          (latest[size], is_delivered[size]) = (answer, reason is none)
+        }
+      }
+      :retake(size) => {
+        files[size] = sample(0, "a", 2 + size, files[size].stamp.size + 1)
+        (latest[size], is_delivered[size]) = (none, false)
+      }
+      :start_again => {
+        text.add(restart("A"))
+        is_delivered = [false; 3]
+      }
+    }
+  }
+
+  // One more rejection may come during the run.
+  history = History(text)
+  var inspection = Inspection("A", needs_of("a"), files.map(file => history.restore("A", file)))
+  if live is some((size, reason)) and inspection.pictures[size].status is :open {
+    inspection.finish(size, 0, :answered(:rejected(reason)))
+    latest[size] = :rejected(reason)
+  }
+
+  for size, picture in inspection.pictures {
+    is_barred = latest.has(:rejected(:unusable)) or latest[size..].has(:rejected(:too_small))
+    expect picture.status == match latest[size] {
+      some(:rejected(reason)) => Status.rejected(reason)
+      some(_) => if is_delivered[size] { Status.accepted } else { Status.open }
+      none => if is_barred { Status.ruled_out } else { Status.open }
+    }
+  }
 }
