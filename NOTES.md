@@ -30,9 +30,6 @@ SPEC.md is a brief, so these are decided for now, and the owner may want otherwi
   of the allowance. So with little to spare, a bad small size can still cost its own claim.
 - **May the satellite carry anything that won't make a claim ready?** No. Optional pictures, and
   those of a claim that can't be completed, wait for the phone.
-- **Should `resend` forget the office's rejections too?** Its ticket says "afresh", but rule 5 says
-  that a rejected picture isn't sent again. So they stand, and still rule out other sizes, even one
-  that had been accepted. To have a rejected file judged again, change its date.
 
 ## Rules that must always hold
 1. A claim is called ready only when pictures that the office has acknowledged cover every required
@@ -49,7 +46,8 @@ SPEC.md is a brief, so these are decided for now, and the owner may want otherwi
    nearest claim that the allowance can finish, and spends nothing on the others. It also stays out
    of turn while rule 7 withholds a retry.
 5. When the office rejects a picture, a larger or another one is sent if there is one, and the
-   rejected one isn't sent again.
+   rejected one isn't sent again, even after `resend`. A rejection never rules out an unchanged file
+   whose latest verdict for that claim was acceptance.
 6. Every claim that isn't ready is listed with exactly the views that it lacks.
 7. A picture, claim or link that can't get through stops no other claim, except as README.md's
    limits say. So once the satellite, alone, has passed over a failing picture and had another

@@ -110,7 +110,8 @@ and prints how the claim now stands:
         roof at quality 800: b.jpg has 9 bytes left to send
 
 Other claims stay as they are. **The office's rejections still stand,** and the satellite's bytes
-stay spent.
+stay spent. But a rejection doesn't rule out another size that the office had accepted for that claim,
+if that file is unchanged. To have a rejected file judged again, change its date.
 
 It exits with 0, or with 3 if it started the claim again but couldn't print. It exits with 2, and
 changes no claim, if the folder is bad, a `send` is running on it, no claim has exactly that id or
@@ -268,6 +269,8 @@ passing it on, and keeping its reason for a later run are only tested.
   A piece that's already on its way isn't called back.
 - A rejection rules out only the sizes that NOTES.md says, so a replacement becomes required if
   there is one. While there's a phone, the schedule isn't over until that has been given out.
+- It never rules out a file for which an acceptance was read from answers.jsonl, with that claim and
+  the same views, size and date. That those from before a `resend` are read is only tested.
 
 **Starting a claim again (10 and 11)**
 - A saved answer stops counting exactly if it isn't a rejection, and a line below it starts its own

@@ -13,10 +13,13 @@ import ./picture { Label, Need, Picture, Stamp }
 pub fn state_of(folder: Path) -> Path { "{folder}/upload-state" }
 
 // A picture is only accepted if the journal has the office's word for it, and is only in play if
-// the journal has no verdict on it.
+// the journal has no verdict on it. One that the office has ever accepted can't be ruled out.
 spec fn agrees_with(history: History, claim_id: Str, picture: Picture) -> Bool {
   (if picture.status is :accepted { history.has_accepted(claim_id, picture) })
-    and if picture.is_in_play() { not history.has_verdict(claim_id, picture) }
+    and (if picture.is_in_play() { not history.has_verdict(claim_id, picture) })
+    and if picture.status is not :unreadable(_) {
+      picture.was_accepted == history.ever_accepted(claim_id, picture)
+    }
 }
 
 spec fn is_as_listed(inspection: Inspection, entry: Entry) -> Bool {
@@ -112,7 +115,7 @@ fn load_claim(folder: Path, history: History, entry: Entry) -> Inspection {
 
 // One bad file mustn't keep the other claims from being sent, so it's only marked.
 fn look_at(folder: Path, take label: Label) -> Picture {
-  claim result.label == old label and result.status is not :accepted
+  claim result.label == old label and result.status is not :accepted and not result.was_accepted
 
   path = folder.resolve_inside(label.file) catch _ {
     return Picture.unreadable(label, "it's outside the folder")

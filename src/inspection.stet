@@ -14,7 +14,8 @@ pub type Inspection {
   claim plan.is_sufficient(@needs, @pictures, @roles)
   // A picture is only required if a view would otherwise have none.
   claim plan.is_minimal(@needs, @pictures, @roles)
-  // No size of a photograph is in play once the office has rejected one that's as good.
+  // No size of a photograph is in play once the office has rejected one that's as good, unless it
+  // had accepted this one.
   claim every picture in @pictures {
     not (picture.is_in_play() and is_ruled_out(picture, @pictures))
   }
@@ -33,8 +34,9 @@ pub spec fn Inspection.follows(self, before: Inspection) -> Bool {
 }
 
 // `unusable` is about every size of a photograph, and `too_small` about those that are no better.
+// Neither outweighs what the office said of the file itself.
 pub spec fn is_ruled_out(picture: Picture, pictures: [Picture]) -> Bool {
-  any other in pictures {
+  not picture.was_accepted and any other in pictures {
     other.label.photo == picture.label.photo
       and (other.status is :rejected(:unusable)
         or (other.status is :rejected(:too_small) and picture.label.quality <= other.label.quality))

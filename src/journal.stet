@@ -68,6 +68,13 @@ pub spec fn History.has_verdict(self, claim_id: Str, picture: Picture) -> Bool {
   }
 }
 
+// Whether it has an acceptance of this very file, even one that a restart has undone.
+pub spec fn History.ever_accepted(self, claim_id: Str, picture: Picture) -> Bool {
+  @lines.get(subject(claim_id, picture.label)) is some(group) and any saved in group {
+    saved.line.stamp == picture.stamp and saved.line.answer is :accepted
+  }
+}
+
 // Whether one of a file's lines reads as this one, and is a rejection or has no restart of its
 // claim below it.
 spec fn stands_in(line: Line, texts: [[u8]]) -> Bool {
@@ -201,6 +208,11 @@ pub fn History.restore(self, claim_id: Str, take found: Picture) -> Picture {
   // A picture that the office judged in an earlier run isn't sent again.
   claim if result.is_in_play() { not @has_verdict(claim_id, result) }
 
+  // Exactly the files that it once accepted are spared from other sizes' rejections.
+  claim if not old found.was_accepted and result.status is not :unreadable(_) {
+    result.was_accepted == @ever_accepted(claim_id, result)
+  }
+
   lines = @lines.get(subject(claim_id, found.label)) else return found
 
   // The office's verdict stands even if the file has since been taken off the laptop. There's then
@@ -213,6 +225,11 @@ pub fn History.restore(self, claim_id: Str, take found: Picture) -> Picture {
     ) else return picture
     if not @counts(verdict) { return picture }
     picture = Picture(picture.label, verdict.line.stamp)
+  }
+
+  // An acceptance is the file's latest verdict unless there's a rejection, which is replayed below.
+  if lines.any(saved => saved.line.stamp == picture.stamp and saved.line.answer is :accepted) {
+    picture = picture.once_accepted()
   }
 
   for at, saved in lines {

@@ -126,7 +126,11 @@ test "a claim stands as if it alone had been sent, and only rejected before its 
   }
 
   history = history_of(events)
-  expect history.restore("A", photograph()) == history_of(kept).restore("A", photograph())
+
+  // All that's left of an undone acceptance is that it spares the file from being ruled out.
+  was_accepted = events.any(event => event.is_a and event.answer is some(:accepted))
+  found = if was_accepted { photograph().once_accepted() } else { photograph() }
+  expect history.restore("A", photograph()) == history_of(kept).restore("A", found)
   expect history.restore("A", removed())
     == history_of(events.filter(event => event.is_a)).restore("A", removed())
 }

@@ -54,11 +54,14 @@ pub type Picture {
   pub readonly stamp: Stamp,
   pub readonly status: Status,
   pub readonly pieces: List<Progress> = [],
+  // Whether an earlier run had this very file accepted, even if a `resend` has undone that.
+  pub readonly was_accepted: Bool = false,
   refusals: Size = 0,  // since a piece was last stored
   blames: Size = 0,    // likewise
   sendings: Size = 0,  // of every piece, with no verdict
 }
   claim if @status is :open { @has_tries_left() }
+  claim if @was_accepted { @status is not :ruled_out }
   claim every method { @follows(old self) }
 
 fn Picture.has_tries_left(self) -> Bool {
@@ -72,6 +75,7 @@ pub spec fn Picture.is_in_play(self) -> Bool { @status is :open | :set_aside(_) 
 pub spec fn Picture.follows(self, before: Picture) -> Bool {
   @label == before.label
     and @stamp == before.stamp
+    and @was_accepted == before.was_accepted
     and @pieces.size == before.pieces.size
     and (before.is_in_play() or not @is_in_play())
     and if before.status is :accepted | :rejected(_) { @status == before.status }
@@ -93,6 +97,12 @@ pub fn Picture.unreadable(take label: Label, take reason: Text) -> Picture {
     stamp: Stamp { size: 0, modified: system.FileTime.from_seconds(0) },
     status: :unreadable(reason),
   }
+}
+
+pub fn Picture.once_accepted(take self) -> Picture {
+  require @status is not :ruled_out
+
+  Picture { ..self, was_accepted: true }
 }
 
 pub fn Picture.size_of_piece(self, piece: Size) -> Size {
@@ -197,6 +207,7 @@ pub fn Picture.reopen(edit self) {
 
 // Takes note that the office has rejected the picture with this label.
 pub fn Picture.heed(edit self, rejected: Label, reason: Reason) {
+  if @was_accepted { return }
   is_no_better = reason is :unusable or @label.quality <= rejected.quality
   if @status is :open | :set_aside(_) and @label.photo == rejected.photo and is_no_better {
     @status = :ruled_out
