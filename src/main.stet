@@ -152,6 +152,7 @@ fn send(path: Path, options: Send) -> u8 {
   }
 
   // The run's own account is only given for the claims.json that it started from.
+  claim never uses print_report except [close_run]
   claim before close_run(_, listed, shown, _) {
     folder.load(path, listed) returned _ and any uploader.upload returned ended { shown == ended }
   }

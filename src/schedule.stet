@@ -396,14 +396,13 @@ fn Schedule.would_overspend(self, spot: Spot, debt: Debt) -> Bool {
 // The failing pictures that the satellite, alone, can't afford to try again for now.
 fn Schedule.withheld(self, link: Link) -> List<Spot> {
   if not @is_alone(link) { return [] }
-  @debts.by_picture.filter_map((spot, debt) => if @would_overspend(spot, debt) {
-    spot
-  } else {
-    none
+  @debts.by_picture.filter_map((spot, debt) => {
+    if @would_overspend(spot, debt) { spot } else { none }
   })
 }
 
-// If all that's left has been passed over or withheld, it's the former that are tried again.
+// The pictures that this link goes out of turn from. If that would leave it nothing, it goes back
+// to those that it's passing over sooner than to one that's withheld.
 fn Schedule.avoided(self, link: Link) -> List<Spot> {
   withheld = @withheld(link)
   both = withheld + @passed_over(link)
