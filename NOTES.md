@@ -62,6 +62,7 @@ SPEC.md is a brief, so these are decided for now, and the owner may want otherwi
 ## Other rules
 - "Nearest" means first in this order: urgent claims that can be completed, others that can, urgent
   ones that can't, and the rest. Within each, the fewest bytes left goes first, with ties as listed.
+  A claim that the link has deferred comes after the others that can be completed.
   What can be covered of a claim that can't be completed is still sent before optional pictures.
 - While the phone's latest try was answered, the satellite works on the nearest claim even if the
   allowance won't finish it, since the phone can do the rest.
@@ -113,7 +114,7 @@ SPEC.md is a brief, so these are decided for now, and the owner may want otherwi
   is carrying, if it could try that. A piece stored out of turn may make its claim the nearest.
 - For rule 7's retries, a picture is failing from its third sent try with no answer, counting
   refusals, until the satellite has a piece of it answered. Nothing is kept for a claim that's out of
-  reach anyway, or that depends on a failing picture from which the satellite has gone on.
+  reach anyway.
 - A picture that was set aside for failing, as README.md describes, gets three more tries when no
   other claim can be finished, and three more if a verdict has come since. For this and for refused
   pictures, a claim can't be finished while all that a link could try is failing. Nor do they wait

@@ -56,7 +56,7 @@ photograph that isn't needed is optional, and goes last.
 `urgent` is true or false, and false if it's left out. Changing it resends nothing. Both links take
 urgent claims that can be completed, then others that can, urgent ones that can't, the rest, and
 optional pictures. Within each group, the claim with the fewest bytes left goes first, with ties as
-listed. The first in that order is called the nearest below.
+listed. The first in that order is called the nearest below, unless its link has deferred it.
 
 The program keeps the office's answers and the satellite's meter in `upload-state/` there. Removing
 that starts the allowance again.
@@ -156,6 +156,10 @@ the picture has its place back. That has limits:
   for a claim that hasn't had a piece answered yet.
 - "Enough" is reckoned with the assumptions under "What an allowance buys". A retry is reckoned as a
   drop, or as that picture's dearest failure so far, so its first long or garbled reply can take more.
+- Nothing is kept while the satellite is helping the phone, or for a claim that depends on a failing
+  picture from which the satellite has gone on.
+
+A 401 or a 403 for one picture gives its link up for the run, and a Retry-After holds the whole link.
 
 ## A claim that's refused
 
@@ -306,8 +310,10 @@ passing it on, and keeping its reason for a later run are only tested.
   above. Tight allowances are tried against a model of the meter, and over real sockets. Which tries
   count as failures, counting them and the strikes, and that repeated outages set nothing aside.
 - Retries and their waits, setting pictures aside and how often they're tried again, telling a
-  link's refusals from a picture's, leaving optional pictures, saying that the allowance has held
-  the satellite back, giving a link up, stopping, and the lock.
+  link's refusals from a picture's, leaving optional pictures, giving a link up, stopping, and the
+  lock. Saying that the allowance has held the satellite back, that a claim has been deferred or
+  that claims.json has changed. slow/refusals.py tries refusals with the real waits, and is run by
+  hand, in an empty folder with the built program's path in `PROGRAM`.
 - That a verdict outlasts its file.
 - That after `resend` the claim's pictures go from their first piece, and other claims stand exactly
   as they did (10). Its text, and that its line reads back. That it's all or nothing, lasts once it
