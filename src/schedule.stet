@@ -5,17 +5,15 @@ import ./cover { positions }
 import ./debts { Debt, Debts }
 import ./forecast { Forecast }
 import ./inspection { Inspection, has_no_new_acceptance, is_acknowledged, is_ruled_out }
+import ./link { Link, LinkState }
 import ./picture { Need, Outcome, Picture, Status }
 import ./plan { Role }
-import ./refusals { Refusals }
 import ./suspects { Spot, Suspects }
 
 // The positions of a claim, of one of its pictures, and of one of that picture's pieces.
 pub data Job { inspection: Size, picture: Size, piece: Size, is_out_of_turn: Bool = false }
 
 fn Job.spot(self) -> Spot { Spot { inspection: @inspection, picture: @picture } }
-
-pub type Link = phone | satellite
 
 pub type Schedule {
   pub readonly inspections: List<Inspection>,
@@ -25,10 +23,7 @@ pub type Schedule {
   in_flight: List<Job> = [],
   sends_optional: Bool = true,
   reopened: Set<Size> = Set(),  // the claims that have had another chance since the last verdict
-  suspects: [Suspects; 2] = [Suspects(), Suspects()],  // for each link
-  refusals: [Refusals; 2] = [Refusals(), Refusals()],  // likewise
-  was_answered: [Bool; 2] = [false, false],  // each link's latest try
-  has_worked: [Bool; 2] = [false, false],  // any of its tries
+  links: [LinkState; 2] = [LinkState {}, LinkState {}],
   debts: Debts = Debts(),
   latest_cost: Size = 0,  // what the satellite's latest try took from the budget
 }
@@ -92,9 +87,11 @@ spec fn is_as_near(one: Inspection, other: Inspection, extra_delay: Int, wins_ti
   wins_tie
 }
 
-pub fn Schedule.refusal_count(self, link: Link, at: Size) -> Size { @refusals[Int(link)].count(at) }
+pub fn Schedule.refusal_count(self, link: Link, at: Size) -> Size {
+  @links[Int(link)].refusals.count(at)
+}
 
-fn Schedule.delay(self, link: Link, at: Size) -> Int { @refusals[Int(link)].delay(at) }
+fn Schedule.delay(self, link: Link, at: Size) -> Int { @links[Int(link)].refusals.delay(at) }
 
 fn Schedule.is_deferred(self, link: Link, at: Size) -> Bool { @delay(link, at) > 0 }
 
@@ -105,14 +102,14 @@ fn Schedule.rank(self, link: Link, at: Size) -> (Bool, Int, Bool, Int) {
   (is_hopeless, @delay(link, at), is_ordinary, bytes_left)
 }
 
+fn Schedule.was_answered(self, link: Link) -> Bool { @links[Int(link)].latest is :answered }
+
 // Whether this is the satellite, and it can't count on the phone to finish what it starts.
-fn Schedule.is_alone(self, link: Link) -> Bool {
-  link is :satellite and not @was_answered[Int(Link.phone)]
-}
+fn Schedule.is_alone(self, link: Link) -> Bool { link is :satellite and not @was_answered(:phone) }
 
 // An answered try leaves its connection open.
 fn Schedule.can_afford(self, load: Load) -> Bool {
-  load.budget_needed(@was_answered[Int(Link.satellite)]) <= @satellite_budget
+  load.budget_needed(@was_answered(:satellite)) <= @satellite_budget
 }
 
 // Whether the satellite could make this claim ready by itself.
@@ -275,7 +272,7 @@ fn Schedule.can_finish_any(self) -> Bool {
 }
 
 // Whether this link could carry a piece that the other was refused. The satellite is then alone.
-pub fn Schedule.could_carry(self, link: Link, job: Job) -> Bool {
+fn Schedule.could_carry(self, link: Link, job: Job) -> Bool {
   match link {
     :phone => @is_phone_open
     :satellite =>
@@ -283,15 +280,23 @@ pub fn Schedule.could_carry(self, link: Link, job: Job) -> Bool {
   }
 }
 
+// Whether the other link could carry the piece, and its latest try didn't fail.
+pub fn Schedule.excuses_refusal(self, link: Link, job: Job) -> Bool {
+  other = link.other()
+  @links[Int(other)].latest is not :unanswered and @could_carry(other, job)
+}
+
 // Whether nothing shows that this link reaches the office, and the other could carry the picture
 // and hasn't refused it too. A size that's tried out of turn may come to be required.
 pub fn Schedule.doubts_refusal(self, link: Link, job: Job) -> Bool {
-  (other, is_able): (Link, Bool) = match link {
-    :satellite => (:phone, @is_phone_open)
-    :phone => (:satellite, not @is_optional(job) and @can_finish(@inspections[job.inspection]))
+  is_able = match link {
+    :satellite => @is_phone_open
+    :phone => not @is_optional(job) and @can_finish(@inspections[job.inspection])
   }
 
-  is_able and not @has_worked[Int(link)] and not @refusals[Int(other)].has(job.spot())
+  is_able
+    and not @links[Int(link)].has_worked
+    and not @links[Int(link.other())].refusals.has(job.spot())
 }
 
 // Whether this picture meets a view of its claim that no acknowledged picture does.
@@ -352,7 +357,8 @@ spec fn is_without(rest: [Inspection], all: [Inspection], spots: [Spot]) -> Bool
 fn Schedule.without(self, spots: [Spot]) -> Schedule {
   claim is_without(result.inspections, @inspections, spots)
   claim result.satellite_budget == @satellite_budget and not result.sends_optional
-  claim result.is_phone_open == @is_phone_open and result.was_answered == @was_answered
+  claim result.is_phone_open == @is_phone_open
+    and every link: Link { result.was_answered(link) == @was_answered(link) }
 
   var inspections = copy @inspections
   for at, spot in spots {
@@ -364,7 +370,7 @@ fn Schedule.without(self, spots: [Spot]) -> Schedule {
   Schedule { ..self, inspections, sends_optional: false }
 }
 
-fn Schedule.passed_over(self, link: Link) -> [Spot] { @suspects[Int(link)].passed_over }
+fn Schedule.passed_over(self, link: Link) -> [Spot] { @links[Int(link)].suspects.passed_over }
 
 // What it takes to finish the claims that a failing picture owes, without any picture that's in
 // debt. One that's out of reach even so is left out.
@@ -628,7 +634,7 @@ pub fn Schedule.begin(edit self, link: Link) -> Job? {
 
 spec fn Schedule.has_no_evidence(self, link: Link, spot: Spot) -> Bool {
   picture = @inspections.get(spot.inspection)?.pictures.get(spot.picture) else return false
-  @suspects[Int(link)].has_no_strikes() and not picture.was_blamed()
+  @links[Int(link)].suspects.has_no_strikes() and not picture.was_blamed()
 }
 
 spec fn keeps_open(before: [Inspection], after: [Inspection]) -> Bool {
@@ -678,15 +684,13 @@ pub fn Schedule.finish(edit self, link: Link, job: Job, outcome: Outcome) {
   // An outage sets nothing aside: until an answer has given a strike, no failure blames a picture
   // for the first time, or gives a strike itself.
   claim if outcome is :failed and (old self).has_no_evidence(link, job.spot()) {
-    @suspects[Int(link)].has_no_strikes() and keeps_open(old @inspections, @inspections)
+    @links[Int(link)].suspects.has_no_strikes() and keeps_open(old @inspections, @inspections)
   }
 
   // A refusal that may be the link's own sets no picture aside.
   claim if outcome is :excused | :doubted { keeps_open(old @inspections, @inspections) }
 
-  // A file that can't be read is never tried.
-  if outcome is not :unreadable(_) { @was_answered[Int(link)] = outcome is :answered(_) }
-
+  @links[Int(link)].note_try(outcome)
   is_optional = @is_optional(job)
   @in_flight.retain(other => other != job)
   @inspections[job.inspection].finish(job.picture, job.piece, outcome)
@@ -733,36 +737,38 @@ fn Schedule.update_debts(edit self, job: Job, outcome: Outcome) {
 }
 
 fn Schedule.heed_answer(edit self, link: Link, spot: Spot) {
-  @has_worked[Int(link)] = true
-  for edit each in @suspects { each.clear(spot) }
-  for edit each in @refusals { each.clear(spot.inspection) }
+  for edit each in @links {
+    each.suspects.clear(spot)
+    each.refusals.clear(spot.inspection)
+  }
+
   @strike(link)
 }
 
 fn Schedule.heed_refusal(edit self, link: Link, spot: Spot) {
-  @refusals[Int(link)].add(spot)
+  @links[Int(link)].refusals.add(spot)
 
   // Only an answer would end a detour, so one to a deferred claim could keep the others waiting.
   if @passed_over(link).is_empty() { return }
   if @detour(link, @avoided(link)) is some(next) and @is_deferred(link, next.inspection) {
     for other in @passed_over(link).filter(each => not @is_deferred(link, each.inspection)) {
-      @suspects[Int(link)].recall(other)
+      @links[Int(link)].suspects.recall(other)
     }
   }
 }
 
 fn Schedule.heed_failure(edit self, link: Link, spot: Spot) {
   claim if (old self).has_no_evidence(link, spot) {
-    @suspects[Int(link)].has_no_strikes() and keeps_open(old @inspections, @inspections)
+    @links[Int(link)].suspects.has_no_strikes() and keeps_open(old @inspections, @inspections)
   }
 
-  @suspects[Int(link)].add_failure(spot)
-  if not @suspects[Int(link)].has(spot) { return }
+  @links[Int(link)].suspects.add_failure(spot)
+  if not @links[Int(link)].suspects.has(spot) { return }
   if @inspections[spot.inspection].pictures[spot.picture].was_blamed() { return @blame(spot) }
   if @has_detour(link) { return }
 
   // With nothing else to try, the answers that the link has already had are all there is to go by.
-  if @suspects[Int(link)].have_all_been_struck() { return @strike(link) }
+  if @links[Int(link)].suspects.have_all_been_struck() { return @strike(link) }
   @heed_outage(link)
 }
 
@@ -771,26 +777,26 @@ fn Schedule.heed_failure(edit self, link: Link, spot: Spot) {
 fn Schedule.heed_doubt(edit self, link: Link, spot: Spot) {
   claim keeps_open(old @inspections, @inspections)
 
-  @suspects[Int(link)].add_failure(spot)
-  if @suspects[Int(link)].has(spot) and not @has_detour(link) { @heed_outage(link) }
+  @links[Int(link)].suspects.add_failure(spot)
+  if @links[Int(link)].suspects.has(spot) and not @has_detour(link) { @heed_outage(link) }
 }
 
 // All that the link could try has failed, so it starts again from the nearest claim. But what's
 // left may never get through, so the pictures that were set aside don't wait for it.
 fn Schedule.heed_outage(edit self, link: Link) {
-  @suspects[Int(link)] = Suspects()
+  @links[Int(link)].suspects = Suspects()
   @reopen(positions(@inspections.size))
 }
 
 fn Schedule.strike(edit self, link: Link) {
   claim @passed_over(link).is_empty()
 
-  for spot in @suspects[Int(link)].strike() { @blame(spot) }
+  for spot in @links[Int(link)].suspects.strike() { @blame(spot) }
 }
 
 fn Schedule.blame(edit self, spot: Spot) {
   @inspections[spot.inspection].blame(spot.picture)
-  for edit each in @suspects { each.forget(spot) }
+  for edit each in @links { each.suspects.forget(spot) }
 }
 
 // The trouble may have been the office's or the link's, so pictures that were set aside get another

@@ -711,3 +711,13 @@ test "alone, the satellite waits for the one piece that it hasn't tried while th
   schedule.finish(:phone, job(1, 0), :doubted)
   expect schedule.begin(:satellite) == out_of_turn(1, 0)
 }
+
+test "a refusal is excused until the other link has failed, and again once that's answered" {
+  (link, other) = each((Link.phone, Link.satellite), (Link.satellite, Link.phone))
+  var schedule = claims_of([3])
+  expect schedule.excuses_refusal(link, job(0, 0))
+  _ = schedule.run(other, [each(Outcome.lost, Outcome.failed, Outcome.excused)])
+  expect not schedule.excuses_refusal(link, job(0, 0))
+  _ = schedule.run(other, [stored])
+  expect schedule.excuses_refusal(link, job(0, 0, 1))
+}

@@ -4,12 +4,13 @@ import tasks
 import ./folder { Reader }
 import ./inspection { Inspection }
 import ./journal
+import ./link { Link }
 import ./news
 import ./office { Attempt, Office, Piece }
 import ./picture { Label, Outcome, Stamp, piece_size }
 import ./refusals { refusals_to_defer }
 import ./satellite { Satellite }
-import ./schedule { Job, Link, Schedule }
+import ./schedule { Job, Schedule }
 
 // Optional pictures aren't worth draining the battery for, so they only get this many tries in a
 // row, and this long a wait.
@@ -24,8 +25,7 @@ const changed = tasks.Notify.new()
 
 shared port Board = Dispatcher {
   next,
-  set_failing,
-  has_working_link_for,
+  excuses_refusal,
   doubts_refusal,
   finish,
   refusal_count,
@@ -41,12 +41,7 @@ shared port Board = Dispatcher {
 // A job, with all that a link needs to do it.
 data Work { link: Link, job: Job, claim_id: Text, label: Label, stamp: Stamp, is_optional: Bool }
 
-// `is_failing` says, for each link, whether its latest try got no answer.
-type Dispatcher {
-  schedule: Schedule,
-  is_failing: [Bool; 2] = [false, false],
-  was_short_of_budget: Bool = false,
-}
+type Dispatcher { schedule: Schedule, was_short_of_budget: Bool = false }
 
 fn Dispatcher.is_over(self) -> Bool { @schedule.is_over() }
 
@@ -81,12 +76,8 @@ fn Dispatcher.next(edit self, link: Link) -> tasks.Next<Work>? {
   })
 }
 
-fn Dispatcher.set_failing(edit self, link: Link, is_failing: Bool) {
-  @is_failing[Int(link)] = is_failing
-}
-
-fn Dispatcher.has_working_link_for(self, job: Job) -> Bool {
-  Link.all.any(link => not @is_failing[Int(link)] and @schedule.could_carry(link, job))
+fn Dispatcher.excuses_refusal(self, link: Link, job: Job) -> Bool {
+  @schedule.excuses_refusal(link, job)
 }
 
 fn Dispatcher.doubts_refusal(self, link: Link, job: Job) -> Bool {
@@ -191,7 +182,6 @@ fn run_link(path: Path, link: Link, send: fn(Piece) -> Attempt) {
       continue
     }
 
-    Board.set_failing(link, attempt.outcome is not :answered(_))
     record(path, work, outcome_of(work, attempt))
 
     if attempt.outcome is :refused(code) {
@@ -238,7 +228,7 @@ fn outcome_of(work: Work, attempt: Attempt) -> Outcome {
   match attempt.outcome {
     // A refusal may be this link's own, as when its URL is wrong. So it isn't held against the
     // picture while the other link works and could carry the piece, or may yet do so.
-    :refused(_) if Board.has_working_link_for(work.job) => :excused
+    :refused(_) if Board.excuses_refusal(work.link, work.job) => :excused
     :refused(_) if Board.doubts_refusal(work.link, work.job) => :doubted
     :lost if attempt.was_sent and not tasks.is_canceled() => :failed
     else => attempt.outcome
