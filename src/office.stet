@@ -37,8 +37,9 @@ pub data Piece {
 // Why a link should wait before its next try, or give up if the fault is `lasting`.
 pub data Fault { message: Text, is_lasting: Bool = false, wait: Duration = 0s }
 
-// `was_sent` is false if the try ended before any of the piece could have left.
-pub data Attempt { outcome: Outcome, fault: Fault? = none, was_sent: Bool = false }
+// `was_sent` is false if the try ended before any of the piece could have left. `bytes` is what it
+// took on the link, or the most that it may have.
+pub data Attempt { outcome: Outcome, fault: Fault? = none, was_sent: Bool = false, bytes: Size = 0 }
 
 table Word  | answer: Answer {
   stored    | :stored
@@ -51,21 +52,21 @@ data Reply is Json { picture: Text, status: Word }
 
 pub fn Piece.most_bytes(self) -> Size { cost.at_most(@claim_id, @label, @bytes.size) }
 
-// Makes one try. Also returns the bytes that it took on the link, or the most that it may have.
-pub fn Office.send(self, piece: Piece) -> (Attempt, Size) {
-  claim result.1 <= piece.most_bytes() + cost.overrun_room
+// Makes one try.
+pub fn Office.send(self, piece: Piece) -> Attempt {
+  claim result.bytes <= piece.most_bytes() + cost.overrun_room
   claim last overrun(reply) returned extra
     and (extra > 0) == not is_no_longer(reply, max_reply)
     and if extra > 0 {
-      result.1 >= piece.most_bytes() + extra
+      result.bytes >= piece.most_bytes() + extra
     } else {
-      result.1 <= piece.most_bytes()
+      result.bytes <= piece.most_bytes()
     }
 
   claim last interpret(_, named, _) returned meaning
     and named == piece.digest
-    and result.0.outcome == meaning.outcome
-    and result.0.fault == meaning.fault
+    and result.outcome == meaning.outcome
+    and result.fault == meaning.fault
 
   var has_body_begun = false
   Piece { claim_id, label, digest, size, offset, bytes } = piece
@@ -86,7 +87,7 @@ pub fn Office.send(self, piece: Piece) -> (Attempt, Size) {
   )
   taken = bytes_taken(piece, sent, has_body_begun) + cost.in_packets(overrun(sent))
   was_sent = has_body_begun or sent is not :not_sent(_)
-  (Attempt { ..interpret(sent, digest, Clock.now()), was_sent }, taken)
+  Attempt { ..interpret(sent, digest, Clock.now()), was_sent, bytes: taken }
 }
 
 // A try that broke off counts in full, since there's no telling how much of it got out.

@@ -86,27 +86,31 @@ pub fn Satellite.send(edit self, piece: Piece) -> Attempt {
   claim before save_meter(state, total) { state == old @state and total >= old @spent }
   claim Office.send.calls.size <= 1
   claim Office.send called or @spent == old @spent
-  claim every Office.send(_, _) returned tried { @spent == old @spent + tried.1 }
+  claim @spent == old @spent + result.bytes
+  claim every Office.send(_, _) returned tried { @spent == old @spent + tried.bytes }
   claim every Office.send(_, _) returned tried {
-    every save_meter(_, total) returned _ { total >= old @spent + min(tried.1, piece.most_bytes()) }
+    every save_meter(_, total) returned _ {
+      total >= old @spent + min(tried.bytes, piece.most_bytes())
+    }
   }
 
   claim after Office.send(_, _) returned tried {
-    save_meter called and every save_meter(_, total) returned _ { total == old @spent + tried.1 }
+    save_meter called
+      and every save_meter(_, total) returned _ { total == old @spent + tried.bytes }
   }
 
   claim @spent <= @allowance and every save_meter(_, total) returned _ { total <= @allowance }
 
   // However many bytes a try took, the meter gives the link up for nothing but its own failure.
-  claim every Office.send(_, _) returned tried { result == tried.0 }
+  claim every Office.send(_, _) returned tried { result == tried }
 
   save_meter(@state, @spent + piece.most_bytes()) catch e {
     message = "its bytes can't be counted: {e}"
     return Attempt { outcome: :lost, fault: Fault { message, is_lasting: true } }
   }
 
-  (attempt, taken) = @office.send(piece)
-  @spent += taken
+  attempt = @office.send(piece)
+  @spent += attempt.bytes
 
   // If this fails, the meter stays at what was paid, which is too high unless the reply overran.
   as_cleanup(() => save_meter(@state, @spent)) catch _ {}

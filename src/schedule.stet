@@ -25,7 +25,6 @@ pub type Schedule {
   reopened: Set<Size> = Set(),  // the claims that have had another chance since the last verdict
   links: [LinkState; 2] = [LinkState {}, LinkState {}],
   debts: Debts = Debts(),
-  latest_cost: Size = 0,  // what the satellite's latest try took from the budget
 }
   claim every method except [finish] {
     @inspections.size == old @inspections.size and every at, now in @inspections {
@@ -488,12 +487,6 @@ pub fn Schedule.has_only_optional_left(self) -> Bool {
   @in_flight.is_empty() and @required_piece(:phone) is none and @optional_piece() is not none
 }
 
-// This comes after each try by satellite, and before its `finish`.
-pub fn Schedule.set_satellite_budget(edit self, bytes: Size) {
-  @latest_cost = max(@satellite_budget - bytes, 0)
-  @satellite_budget = bytes
-}
-
 pub fn Schedule.drop_optional(edit self) { @sends_optional = false }
 
 pub fn Schedule.close(edit self, link: Link) {
@@ -645,7 +638,8 @@ spec fn keeps_open(before: [Inspection], after: [Inspection]) -> Bool {
   }
 }
 
-pub fn Schedule.finish(edit self, link: Link, job: Job, outcome: Outcome) {
+// `bytes` is what the try counted for on its link.
+pub fn Schedule.finish(edit self, link: Link, job: Job, outcome: Outcome, bytes: Size = 0) {
   // The outcome goes to the job's own picture.
   claim every at, inspection in @inspections {
     every picture, now in inspection.pictures {
@@ -699,7 +693,7 @@ pub fn Schedule.finish(edit self, link: Link, job: Job, outcome: Outcome) {
   }
 
   if outcome is :answered(:accepted | :rejected(_)) { @reopened.clear() }
-  if link is :satellite { @update_debts(job, outcome) }
+  if link is :satellite { @charge(job, outcome, bytes) }
   if outcome is :answered(_) { @heed_answer(link, job.spot()) }
   if outcome is :failed { @heed_failure(link, job.spot()) }
   if outcome is :doubted { @heed_doubt(link, job.spot()) }
@@ -722,10 +716,12 @@ table is_as_planned(link: Link, outcome: Outcome) -> Bool {
   _          | _                                        => false
 }
 
-fn Schedule.update_debts(edit self, job: Job, outcome: Outcome) {
+// Takes a try by satellite from its budget. A long reply may count for more than that had left.
+fn Schedule.charge(edit self, job: Job, outcome: Outcome, bytes: Size) {
+  @satellite_budget = max(@satellite_budget - bytes, 0)
   match outcome {
     :answered(_) => @debts.add_answer(job.spot())
-    :failed | :refused(_) | :excused | :doubted => @debts.add_failure(job.spot(), @latest_cost)
+    :failed | :refused(_) | :excused | :doubted => @debts.add_failure(job.spot(), bytes)
     :lost | :unreadable(_) => {}
   }
 

@@ -451,9 +451,9 @@ fn Schedule.send_alone(edit self, reply: Size) -> List<Size> {
     expect cost.at_most(inspection.id, picture.label, size) <= @satellite_budget
 
     request = cost.request_head(inspection.id, picture.label) + size
-    @set_satellite_budget(@satellite_budget - cost.exchange(request, reply, is_first))
+    answer = if picture.bytes_left() == size { accepted } else { stored }
+    @finish(:satellite, next, answer, cost.exchange(request, reply, is_first))
     is_first = false
-    @finish(:satellite, next, if picture.bytes_left() == size { accepted } else { stored })
     if @inspections[next.inspection].is_ready() { ready.push(next.inspection) }
   }
 
@@ -626,9 +626,8 @@ test "alone, once the satellite has got past a failing picture to a claim, it fi
     }
 
     (budget, is_connected) = (max(budget - taken, 0), is_answered)
-    schedule.set_satellite_budget(budget)
     answer = if picture.bytes_left() == size { accepted } else { stored }
-    schedule.finish(:satellite, next, if is_answered { answer } else { :failed })
+    schedule.finish(:satellite, next, if is_answered { answer } else { :failed }, taken)
     if is_answered { begun.add(next.inspection) }
   }
 

@@ -29,7 +29,6 @@ shared port Board = Dispatcher {
   doubts_refusal,
   finish,
   refusal_count,
-  set_satellite_budget,
   is_newly_short_of_budget,
   drop_optional,
   close,
@@ -85,11 +84,13 @@ fn Dispatcher.doubts_refusal(self, link: Link, job: Job) -> Bool {
 }
 
 // Returns true if this has made the claim ready.
-fn Dispatcher.finish(edit self, link: Link, job: Job, outcome: Outcome) -> Bool {
-  claim before Schedule.finish(_, by, done, told) { by == link and done == job and told == outcome }
+fn Dispatcher.finish(edit self, link: Link, job: Job, outcome: Outcome, bytes: Size) -> Bool {
+  claim before Schedule.finish(_, by, done, told, _) {
+    by == link and done == job and told == outcome
+  }
 
   was_ready = @schedule.inspections[job.inspection].is_ready()
-  @schedule.finish(link, job, outcome)
+  @schedule.finish(link, job, outcome, bytes)
   changed.wake_all()
   not was_ready and @schedule.inspections[job.inspection].is_ready()
 }
@@ -97,8 +98,6 @@ fn Dispatcher.finish(edit self, link: Link, job: Job, outcome: Outcome) -> Bool 
 fn Dispatcher.refusal_count(self, link: Link, job: Job) -> Size {
   @schedule.refusal_count(link, job.inspection)
 }
-
-fn Dispatcher.set_satellite_budget(edit self, bytes: Size) { @schedule.set_satellite_budget(bytes) }
 
 // Returns true only once in a run.
 fn Dispatcher.is_newly_short_of_budget(edit self) -> Bool {
@@ -145,32 +144,28 @@ pub fn upload(
 // Whether the latest try was at a piece of this work's picture, and ended in this way.
 spec fn is_outcome_of(work: Work, outcome: Outcome) -> Bool {
   last Office.send(_, piece) returned tried
-    and tried.0.outcome == outcome
+    and tried.outcome == outcome
     and piece.claim_id == work.claim_id
     and piece.label == work.label
 }
 
 fn run_phone(path: Path, phone: Office) {
   claim before Board.next(link) { link is :phone }
-  claim before record(_, work, outcome) {
+  claim before record(_, work, outcome, _) {
     if outcome is :answered(_) { is_outcome_of(work, outcome) }
   }
 
-  run_link(path, :phone, piece => phone.send(piece).0)
+  run_link(path, :phone, piece => phone.send(piece))
 }
 
 fn run_satellite(path: Path, edit satellite: Satellite) {
   claim before Board.next(link) { link is :satellite }
-  claim before record(_, work, outcome) {
+  claim before record(_, work, outcome, _) {
     if outcome is :answered(_) { is_outcome_of(work, outcome) }
   }
 
-  run_link(path, :satellite, piece => {
-    // allow(slow-guard): it only measures one picture's names, once for each piece.
-    attempt = satellite.send(piece)
-    Board.set_satellite_budget(satellite.budget())
-    attempt
-  })
+  // allow(slow-guard): it only measures one picture's names, once for each piece.
+  run_link(path, :satellite, piece => satellite.send(piece))
 }
 
 fn run_link(path: Path, link: Link, send: fn(Piece) -> Attempt) {
@@ -182,7 +177,7 @@ fn run_link(path: Path, link: Link, send: fn(Piece) -> Attempt) {
       continue
     }
 
-    record(path, work, outcome_of(work, attempt))
+    record(path, work, outcome_of(work, attempt), attempt.bytes)
 
     if attempt.outcome is :refused(code) {
       if work.is_optional {
@@ -281,9 +276,9 @@ fn read_piece(edit reader: Reader, work: Work) -> Piece {
   Piece { claim_id, label, digest, size: stamp.size, offset, bytes }
 }
 
-fn record(path: Path, work: Work, outcome: Outcome) {
+fn record(path: Path, work: Work, outcome: Outcome, bytes: Size = 0) {
   // The schedule and the journal are told of this picture and this outcome, and no other.
-  claim before Board.finish(link, job, told) {
+  claim before Board.finish(link, job, told, _) {
     link == work.link and job == work.job and told == outcome
   }
 
@@ -299,7 +294,7 @@ fn record(path: Path, work: Work, outcome: Outcome) {
   claim if outcome is :answered(_) { journal.add called }
 
   Work { link, job, claim_id, label, stamp, .. } = work
-  if Board.finish(link, job, outcome) { news.tell("{claim_id} is ready for review") }
+  if Board.finish(link, job, outcome, bytes) { news.tell("{claim_id} is ready for review") }
   match outcome {
     :answered(answer) => {
       if answer is :rejected(reason) {
