@@ -168,6 +168,10 @@ pub fn Inspection.can_reopen(self) -> Bool { @pictures.any(picture => picture.ca
 
 pub fn Inspection.begin(edit self, picture: Size, piece: Size) { @pictures[picture].begin(piece) }
 
+pub fn Inspection.put_back(edit self, picture: Size, piece: Size) {
+  @pictures[picture].put_back(piece)
+}
+
 pub fn Inspection.finish(edit self, picture: Size, piece: Size, outcome: Outcome) {
   // No picture becomes accepted but the one that the office has just accepted.
   claim @needs == old @needs and @pictures.size == old @pictures.size

@@ -2,6 +2,7 @@
 import json { Json }
 import settings
 import streams
+import tasks
 import web
 import ./cost { max_reply, max_reply_body, max_reply_head }
 import ./picture { Answer, Label, Outcome }
@@ -37,9 +38,8 @@ pub data Piece {
 // Why a link should wait before its next try, or give up if the fault is `lasting`.
 pub data Fault { message: Text, is_lasting: Bool = false, wait: Duration = 0s }
 
-// `was_sent` is false if the try ended before any of the piece could have left. `bytes` is what it
-// took on the link, or the most that it may have.
-pub data Attempt { outcome: Outcome, fault: Fault? = none, was_sent: Bool = false, bytes: Size = 0 }
+// `bytes` is what the try took on the link, or the most that it may have.
+pub data Attempt { outcome: Outcome, fault: Fault? = none, bytes: Size = 0 }
 
 table Word  | answer: Answer {
   stored    | :stored
@@ -63,7 +63,7 @@ pub fn Office.send(self, piece: Piece) -> Attempt {
       result.bytes <= piece.most_bytes()
     }
 
-  claim last interpret(_, named, _) returned meaning
+  claim last interpret(_, named, _, _) returned meaning
     and named == piece.digest
     and result.outcome == meaning.outcome
     and result.fault == meaning.fault
@@ -86,8 +86,8 @@ pub fn Office.send(self, piece: Piece) -> Attempt {
     },
   )
   taken = bytes_taken(piece, sent, has_body_begun) + cost.in_packets(overrun(sent))
-  was_sent = has_body_begun or sent is not :not_sent(_)
-  Attempt { ..interpret(sent, digest, Clock.now()), was_sent, bytes: taken }
+  is_aborted = (sent is :not_sent(_) and not has_body_begun) or tasks.is_canceled()
+  Attempt { ..interpret(sent, digest, Clock.now(), is_aborted), bytes: taken }
 }
 
 // A try that broke off counts in full, since there's no telling how much of it got out.
@@ -152,7 +152,8 @@ fn reply_size(response: web.Response) -> Int? {
   response.headers.head.size + body + response.trailers.head.size
 }
 
-fn interpret(sent: web.SendResult, digest: Str, now: Moment) -> Attempt {
+// Says what came back. `is_aborted` is true if none of the piece left, or the run has been stopped.
+fn interpret(sent: web.SendResult, digest: Str, now: Moment, is_aborted: Bool) -> Attempt {
   // A 200 alone acknowledges nothing, as a hotel's sign-in page answers everything with one.
   claim (result.outcome is :answered(:accepted))
     == (sent is :response(response)
@@ -161,9 +162,10 @@ fn interpret(sent: web.SendResult, digest: Str, now: Moment) -> Attempt {
       and reply.picture == digest
       and reply.status is :accepted)
 
+  miss: Outcome = if is_aborted { :aborted } else { :failed }
   :response(response) = sent else {
     is_lasting = sent is :not_sent(reason) and reason.is_lasting()
-    return Attempt { outcome: :lost, fault: Fault { message: sent.describe(), is_lasting } }
+    return Attempt { outcome: miss, fault: Fault { message: sent.describe(), is_lasting } }
   }
 
   if response.status == 200 {
@@ -172,7 +174,7 @@ fn interpret(sent: web.SendResult, digest: Str, now: Moment) -> Attempt {
       return Attempt { outcome: :answered(reply.status.answer) }
     }
 
-    return Attempt { outcome: :lost, fault: Fault { message: "the reply isn't the office's" } }
+    return Attempt { outcome: miss, fault: Fault { message: "the reply isn't the office's" } }
   }
 
   fault = Fault {
@@ -181,12 +183,15 @@ fn interpret(sent: web.SendResult, digest: Str, now: Moment) -> Attempt {
     wait: response.retry_after(now) else 0s,
   }
 
-  Attempt { outcome: outcome_of(response.status), fault }
+  Attempt {
+    outcome: if is_refusal(response.status) { :refused(response.status) } else { miss },
+    fault,
+  }
 }
 
 // Only some statuses could be about the picture. The rest are about the link or the whole office.
-table outcome_of(status: u16) -> Outcome {
-  401 or 403 or 407 or 408 or 429 => :lost
-  400..=500                       => :refused(status)
-  else                            => :lost
+table is_refusal(status: u16) -> Bool {
+  401 or 403 or 407 or 408 or 429 => false
+  400..=500                       => true
+  else                            => false
 }

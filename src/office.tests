@@ -1,5 +1,6 @@
-fn read_reply(status: u16, body: Str = "") -> Attempt {
-  interpret(:response(web.Response { status, body: copy body.bytes }), "abc", Moment.epoch())
+fn read_reply(status: u16, body: Str = "", is_aborted: Bool = false) -> Attempt {
+  response = web.Response { status, body: copy body.bytes }
+  interpret(:response(response), "abc", Moment.epoch(), is_aborted)
 }
 
 test "each of the office's words is understood" {
@@ -17,16 +18,22 @@ test "nothing else is taken for an acknowledgment" {
   expect read_reply(
     200,
     each("", "<h1>Sign in</h1>", `{"picture":"xyz","status":"accepted"}`),
-  ).outcome == :lost
-  expect read_reply(503, `{"picture":"abc","status":"accepted"}`).outcome == :lost
+  ).outcome == :failed
+  expect read_reply(503, `{"picture":"abc","status":"accepted"}`).outcome == :failed
 }
 
 test "a status counts against the picture, the link or neither" {
   expect read_reply(413).outcome == :refused(413) and read_reply(500).outcome == :refused(500)
   expect read_reply(each(302, 408, 429, 502))
-    is Attempt { outcome: :lost, fault: some(Fault { is_lasting: false, .. }), .. }
+    is Attempt { outcome: :failed, fault: some(Fault { is_lasting: false, .. }), .. }
   expect read_reply(each(401, 403))
-    is Attempt { outcome: :lost, fault: some(Fault { is_lasting: true, .. }), .. }
+    is Attempt { outcome: :failed, fault: some(Fault { is_lasting: true, .. }), .. }
+}
+
+test "a try that was aborted hasn't failed, though a refusal still stands" {
+  expect interpret(:not_sent(:timed_out), "abc", Moment.epoch(), true).outcome == :aborted
+  expect read_reply(each(200, 502), is_aborted: true).outcome == :aborted
+  expect read_reply(413, is_aborted: true).outcome == :refused(413)
 }
 
 fn piece_of(size: Size) -> Piece {

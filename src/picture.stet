@@ -27,15 +27,12 @@ pub type Reason = too_small | unusable
 pub type Answer = stored | accepted | rejected(Reason)
 pub Answer is Json
 
-// How a try at sending a piece ended.
+// What came back from a try at sending a piece. The schedule decides what to make of it.
 pub type Outcome =
   | answered(Answer)
-  | lost          // says nothing about the picture
-  | failed        // sent, and got a 502 or the like, a timeout or a drop: usually the link's fault
   | refused(u16)  // with an HTTP status that may be the picture's fault
-  | excused       // refused, but the other link works and could carry it
-  // refused, but only by a link that has never been answered, and the other could carry it
-  | doubted
+  | failed        // sent, and got a 502 or the like, a timeout or a drop: usually the link's fault
+  | aborted       // none of it could be sent, or the run was stopped during it
   | unreadable(Text)
 
 pub type Status =
@@ -137,6 +134,13 @@ pub fn Picture.covers(self, need: Need) -> Bool {
 
 pub fn Picture.begin(edit self, piece: Size) { @pieces[piece] = :sending }
 
+// Makes a piece wait again, with nothing held against the picture.
+pub fn Picture.put_back(edit self, piece: Size) {
+  claim @status == old @status
+
+  if @status is not :accepted | :rejected(_) { @pieces[piece] = :unsent }
+}
+
 pub fn Picture.finish(edit self, piece: Size, outcome: Outcome) {
   // Only the office's word makes a picture accepted, and its first verdict is final.
   claim if old @status is :accepted | :rejected(_) {
@@ -149,7 +153,7 @@ pub fn Picture.finish(edit self, piece: Size, outcome: Outcome) {
     @status == :rejected(reason)
   }
 
-  claim if outcome is :lost | :failed | :excused | :doubted { @status == old @status }
+  claim if outcome is :failed | :aborted { @status == old @status }
   claim @label == old @label
 
   if @status is :accepted | :rejected(_) { return }
@@ -161,7 +165,7 @@ pub fn Picture.finish(edit self, piece: Size, outcome: Outcome) {
       (@refusals, @blames) = (0, 0)
       if @pieces.all(progress => progress is :stored) { @restart() }
     }
-    :lost | :failed | :excused | :doubted => {}
+    :failed | :aborted => {}
     :refused(code) => {
       if (@refusals + 1) % refusals_per_chance == 0 { @set_aside(:refused(code)) }
       @refusals += 1

@@ -4,7 +4,7 @@ test "only the pieces that the office confirms count as sent" {
   var picture = sample(0, "a", 2, 2 * piece_size + 5)
   picture.begin(0)
   picture.begin(2)
-  picture.finish(0, :lost)
+  picture.finish(0, :aborted)
   picture.finish(2, :answered(:stored))
   expect picture.pieces == [:unsent, :unsent, :stored] and picture.bytes_left() == 2 * piece_size
 }
@@ -22,7 +22,7 @@ test "three refusals in a row set a picture aside, but a bad link never does" {
   for _ in 0..2 { picture.finish(0, :refused(500)) }
   picture.finish(0, :answered(:stored))
   for _ in 0..2 { picture.finish(1, :refused(500)) }
-  for _ in 0..100 { picture.finish(1, :lost) }
+  for _ in 0..100 { picture.finish(1, :failed) }
   expect picture.status == :open
 
   picture.finish(1, :refused(500))

@@ -106,7 +106,7 @@ pub fn Satellite.send(edit self, piece: Piece) -> Attempt {
 
   save_meter(@state, @spent + piece.most_bytes()) catch e {
     message = "its bytes can't be counted: {e}"
-    return Attempt { outcome: :lost, fault: Fault { message, is_lasting: true } }
+    return Attempt { outcome: :aborted, fault: Fault { message, is_lasting: true } }
   }
 
   attempt = @office.send(piece)

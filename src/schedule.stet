@@ -6,7 +6,7 @@ import ./debts { Debt, Debts }
 import ./forecast { Forecast }
 import ./inspection { Inspection, has_no_new_acceptance, is_acknowledged, is_ruled_out }
 import ./link { Link, LinkState }
-import ./picture { Need, Outcome, Picture, Status }
+import ./picture { Answer, Need, Outcome, Picture, Status }
 import ./plan { Role }
 import ./suspects { Spot, Suspects }
 
@@ -26,7 +26,7 @@ pub type Schedule {
   links: [LinkState; 2] = [LinkState {}, LinkState {}],
   debts: Debts = Debts(),
 }
-  claim every method except [finish] {
+  claim every method except [finish, settle] {
     @inspections.size == old @inspections.size and every at, now in @inspections {
       has_no_new_acceptance((old @inspections)[at].pictures, now.pictures)
     }
@@ -270,6 +270,19 @@ fn Schedule.can_finish_any(self) -> Bool {
   @inspections.any(each => not each.is_ready() and @can_finish(each))
 }
 
+// What's made of a try's outcome. A refusal may be the link's own, as when its URL is wrong, and
+// then it isn't held against the picture.
+type Judgment =
+  | believed  // it's taken as it came
+  | excused   // a refusal, but the other link works and could carry the piece
+  | doubted   // a refusal, but from a link that has never been answered
+
+fn Schedule.judge(self, link: Link, job: Job, outcome: Outcome) -> Judgment {
+  if outcome is not :refused(_) { return :believed }
+  if @excuses_refusal(link, job) { return :excused }
+  if @doubts_refusal(link, job) { :doubted } else { :believed }
+}
+
 // Whether this link could carry a piece that the other was refused. The satellite is then alone.
 fn Schedule.could_carry(self, link: Link, job: Job) -> Bool {
   match link {
@@ -280,14 +293,14 @@ fn Schedule.could_carry(self, link: Link, job: Job) -> Bool {
 }
 
 // Whether the other link could carry the piece, and its latest try didn't fail.
-pub fn Schedule.excuses_refusal(self, link: Link, job: Job) -> Bool {
+fn Schedule.excuses_refusal(self, link: Link, job: Job) -> Bool {
   other = link.other()
   @links[Int(other)].latest is not :unanswered and @could_carry(other, job)
 }
 
 // Whether nothing shows that this link reaches the office, and the other could carry the picture
 // and hasn't refused it too. A size that's tried out of turn may come to be required.
-pub fn Schedule.doubts_refusal(self, link: Link, job: Job) -> Bool {
+fn Schedule.doubts_refusal(self, link: Link, job: Job) -> Bool {
   is_able = match link {
     :satellite => @is_phone_open
     :phone => not @is_optional(job) and @can_finish(@inspections[job.inspection])
@@ -457,7 +470,7 @@ fn Schedule.awaits_phone(self, link: Link) -> Bool {
   if not @is_alone(link) or @in_flight.is_empty() { return false }
   var dropped = Schedule { ..self, in_flight: [] }
   for job in @in_flight {
-    dropped.inspections[job.inspection].finish(job.picture, job.piece, :lost)
+    dropped.inspections[job.inspection].put_back(job.picture, job.piece)
   }
 
   dropped.detour(link, @avoided(link)) is not none
@@ -682,23 +695,40 @@ pub fn Schedule.finish(edit self, link: Link, job: Job, outcome: Outcome, bytes:
   }
 
   // A refusal that may be the link's own sets no picture aside.
-  claim if outcome is :excused | :doubted { keeps_open(old @inspections, @inspections) }
-
-  @links[Int(link)].note_try(outcome)
-  is_optional = @is_optional(job)
-  @in_flight.retain(other => other != job)
-  @inspections[job.inspection].finish(job.picture, job.piece, outcome)
-  if not is_as_planned(link, outcome) or (outcome is :answered(_) and not @is_stored(job)) {
-    @promised = []
+  claim if (old self).judge(link, job, outcome) is not :believed {
+    keeps_open(old @inspections, @inspections)
   }
 
-  if outcome is :answered(:accepted | :rejected(_)) { @reopened.clear() }
+  @settle(link, job, outcome, @judge(link, job, outcome), bytes)
+}
+
+fn Schedule.settle(
+  edit self,
+  link: Link,
+  job: Job,
+  outcome: Outcome,
+  judgment: Judgment,
+  bytes: Size = 0,
+) {
+  was_optional = @is_optional(job)
+  @links[Int(link)].note_try(outcome)
+  @in_flight.retain(other => other != job)
+  if judgment is :believed {
+    @inspections[job.inspection].finish(job.picture, job.piece, outcome)
+  } else {
+    @inspections[job.inspection].put_back(job.picture, job.piece)
+  }
+
+  if not @is_as_planned(link, job, outcome, judgment) { @promised = [] }
   if link is :satellite { @charge(job, outcome, bytes) }
-  if outcome is :answered(_) { @heed_answer(link, job.spot()) }
-  if outcome is :failed { @heed_failure(link, job.spot()) }
-  if outcome is :doubted { @heed_doubt(link, job.spot()) }
-  if outcome is :refused(_) | :excused | :doubted and not is_optional {
-    @heed_refusal(link, job.spot())
+  match outcome {
+    :answered(answer) => @heed_answer(link, job.spot(), answer)
+    :refused(_) => {
+      if judgment is :doubted { @heed_doubt(link, job.spot()) }
+      if not was_optional { @heed_refusal(link, job.spot()) }
+    }
+    :failed => @heed_failure(link, job.spot())
+    :aborted | :unreadable(_) => {}
   }
 
   @reopen_if_stuck(link)
@@ -710,10 +740,17 @@ fn Schedule.is_stored(self, job: Job) -> Bool {
 }
 
 // Whether the plan's assumptions still hold after a try. A dead phone is as good as none.
-table is_as_planned(link: Link, outcome: Outcome) -> Bool {
-  :satellite | :answered(:stored) or :answered(:accepted) => true
-  :phone     | :lost or :failed or :excused or :doubted => true
-  _          | _                                        => false
+fn Schedule.is_as_planned(
+  self,
+  link: Link,
+  job: Job,
+  outcome: Outcome,
+  judgment: Judgment,
+) -> Bool {
+  match link {
+    :satellite => outcome is :answered(:stored | :accepted) and @is_stored(job)
+    :phone => outcome is :failed | :aborted or judgment is not :believed
+  }
 }
 
 // Takes a try by satellite from its budget. A long reply may count for more than that had left.
@@ -721,8 +758,8 @@ fn Schedule.charge(edit self, job: Job, outcome: Outcome, bytes: Size) {
   @satellite_budget = max(@satellite_budget - bytes, 0)
   match outcome {
     :answered(_) => @debts.add_answer(job.spot())
-    :failed | :refused(_) | :excused | :doubted => @debts.add_failure(job.spot(), bytes)
-    :lost | :unreadable(_) => {}
+    :refused(_) | :failed => @debts.add_failure(job.spot(), bytes)
+    :aborted | :unreadable(_) => {}
   }
 
   // What's kept for a claim may only be enough for the rest of this picture, and not for the
@@ -732,7 +769,8 @@ fn Schedule.charge(edit self, job: Job, outcome: Outcome, bytes: Size) {
   }
 }
 
-fn Schedule.heed_answer(edit self, link: Link, spot: Spot) {
+fn Schedule.heed_answer(edit self, link: Link, spot: Spot, answer: Answer) {
+  if answer is not :stored { @reopened.clear() }
   for edit each in @links {
     each.suspects.clear(spot)
     each.refusals.clear(spot.inspection)

@@ -77,7 +77,7 @@ test "both links work on the nearest claim, each on a piece of its own" {
     satellite_budget: 1_000_000,
   )
   expect schedule.begin(:phone) == job(1, 0, 0) and schedule.begin(:satellite) == job(1, 0, 1)
-  schedule.finish(:phone, job(1, 0, 0), :lost)
+  schedule.finish(:phone, job(1, 0, 0), :aborted)
   schedule.finish(:satellite, job(1, 0, 1), :answered(:stored))
   expect schedule.begin(:satellite) == job(1, 0, 0)
 }
@@ -103,7 +103,7 @@ test "the satellite's last bytes are kept for a claim whose last piece the phone
     satellite_budget: 2 * piece_size,
   )
   expect schedule.begin(:phone) == job(0, 0) and schedule.begin(:satellite) is none
-  schedule.finish(:phone, job(0, 0), :lost)
+  schedule.finish(:phone, job(0, 0), :aborted)
   expect schedule.begin(:satellite) == job(0, 0)
 }
 
@@ -147,7 +147,7 @@ test "in any order and with any losses, a claim ends ready if the office would t
     }
 
     if is_lost {
-      schedule.finish(link, done, :lost)
+      schedule.finish(link, done, :aborted)
       continue
     }
 
@@ -242,7 +242,7 @@ test "a picture that the office never takes gets few tries, however much else th
 
     if done.inspection == 0 and done.picture == 0 {
       tries += 1
-      schedule.finish(link, done, if is_refused { :refused(413) } else { :answered(:stored) })
+      schedule.settle(link, done, if is_refused { :refused(413) } else { stored }, :believed)
     } else {
       taken += 1
       schedule.finish(link, done, accepted)
@@ -258,11 +258,17 @@ fn out_of_turn(inspection: Size, picture: Size, piece: Size = 0) -> Job {
   Job { inspection, picture, piece, is_out_of_turn: true }
 }
 
-// Ends the link's next tries in these ways, and returns what they were at.
-fn Schedule.run(edit self, link: Link, outcomes: [Outcome]) -> List<Job> {
+// Ends the link's next tries in these ways, and returns what they were at. The test says what's
+// made of a refusal, so that it needn't set up the other link.
+fn Schedule.run(
+  edit self,
+  link: Link,
+  outcomes: [Outcome],
+  judgment: Judgment = :believed,
+) -> List<Job> {
   outcomes.map(outcome => {
     next = @begin(link) else panic("there's nothing to send")
-    @finish(link, next, outcome)
+    @settle(link, next, outcome, judgment)
     next
   })
 }
@@ -280,14 +286,14 @@ fn claims_of(pieces: [Size]) -> Schedule {
 test "each picture has three tries before a link goes out of turn, and then it starts again" {
   var schedule = claims_of([1, 3])
   link = each(Link.all)
-  expect schedule.run(link, List.filled(5, Outcome.lost) + failures(7))
+  expect schedule.run(link, List.filled(5, Outcome.aborted) + failures(7))
     == List.filled(8, job(0, 0)) + List.filled(3, out_of_turn(1, 0)) + [job(0, 0)]
 }
 
 test "only one piece is stored out of turn, and the other link keeps to the nearest claim" {
   var schedule = claims_of([1, 3])
   _ = schedule.run(:phone, failures(3))
-  expect schedule.run(:satellite, [:lost]) == [job(0, 0)]
+  expect schedule.run(:satellite, [:aborted]) == [job(0, 0)]
   expect not schedule.could_carry(:satellite, out_of_turn(1, 0))
   expect schedule.run(:phone, [:answered(:stored), accepted]) == [out_of_turn(1, 0), job(0, 0)]
 }
@@ -396,15 +402,15 @@ fn short_of_the_urgent_claim() -> Schedule {
 
 test "the satellite only helps with a claim that it can't finish while the phone is answered" {
   var schedule = short_of_the_urgent_claim()
-  expect schedule.run(:satellite, [:lost]) == [job(1, 0)]
+  expect schedule.run(:satellite, [:aborted]) == [job(1, 0)]
   _ = schedule.run(:phone, [stored])
-  expect schedule.run(:satellite, [:lost]) == [job(0, 0, 1)]
+  expect schedule.run(:satellite, [:aborted]) == [job(0, 0, 1)]
 
   // The phone's next try doesn't count until it ends.
   expect schedule.begin(:phone) == job(0, 0, 1)
-  expect schedule.run(:satellite, [:lost]) == [job(0, 0, 2)]
-  schedule.finish(:phone, job(0, 0, 1), each(Outcome.lost, Outcome.failed, Outcome.refused(500)))
-  expect schedule.run(:satellite, [:lost]) == [job(1, 0)]
+  expect schedule.run(:satellite, [:aborted]) == [job(0, 0, 2)]
+  schedule.finish(:phone, job(0, 0, 1), each(Outcome.aborted, Outcome.failed, Outcome.refused(500)))
+  expect schedule.run(:satellite, [:aborted]) == [job(1, 0)]
 }
 
 test "a file that can't be read says nothing about the phone" {
@@ -495,12 +501,12 @@ test "the plan outlasts a dead phone, but not a loss by satellite or an answer b
   (link, outcome, next) = each(
     (Link.phone, Outcome.failed, 2),
     (Link.phone, stored, 1),
-    (Link.satellite, Outcome.lost, 1),
+    (Link.satellite, Outcome.aborted, 1),
   )
 
   // The first claim proves so cheap that either of the others fits, but not both.
   _ = schedule.run(:satellite, [accepted])
-  _ = schedule.run(link, [outcome, :lost])
+  _ = schedule.run(link, [outcome, :aborted])
   expect schedule.begin(:satellite) == job(next, 0)
 }
 
@@ -569,7 +575,7 @@ test "a deferred claim is still tried before a hopeless one, and an answer gives
 test "one link's refusals don't defer a claim on the other, whose answer ends them" {
   claims = [claim_of(3 * piece_size, is_urgent: true), claim_of(5)]
   var schedule = Schedule(claims, satellite_budget: 1 << 30)
-  expect claims_in(schedule.run(:phone, List.filled(7, Outcome.excused)))[5..] == [0, 1]
+  expect claims_in(schedule.run(:phone, refusals_of(7), :excused))[5..] == [0, 1]
   expect schedule.run(:satellite, [stored]) == [job(0, 0)]
   expect schedule.begin(:phone) == job(0, 0, 1)
 }
@@ -678,12 +684,12 @@ test "a claim that's owed goes on with its larger size once the failing one is b
 test "a refusal is doubted until its link has been answered, or the other has refused it too" {
   (link, other) = each((Link.phone, Link.satellite), (Link.satellite, Link.phone))
   var schedule = claims_of([2, 3])
-  _ = schedule.run(other, [:failed, :lost])
+  _ = schedule.run(other, [:failed, :aborted])
   expect schedule.doubts_refusal(link, job(0, 0))
   match each("answered", "refused", "closed") {
     "answered" => _ = schedule.run(link, [stored])
     "refused" => {
-      _ = schedule.run(other, [:doubted])
+      _ = schedule.run(other, refusals_of(1), :doubted)
       expect schedule.doubts_refusal(link, job(1, 0))
     }
     else => schedule.close(other)
@@ -697,7 +703,7 @@ test "a link whose refusals are doubted goes round all the sizes, and the other 
     [Inspection("A", needs_of("a"), List.filled_by(3, n => sample(0, "a", 2 + n, 10 + n)))],
     satellite_budget: 1 << 30,
   )
-  tried = schedule.run(:phone, List.filled(12, Outcome.doubted)).map(each => each.picture)
+  tried = schedule.run(:phone, refusals_of(12), :doubted).map(each => each.picture)
   expect tried == [0, 0, 0, 1, 1, 1, 2, 2, 2, 0, 0, 0] and schedule.begin(:satellite) == job(0, 0)
 }
 
@@ -707,16 +713,18 @@ test "alone, the satellite waits for the one piece that it hasn't tried while th
   expect schedule.begin(:satellite) == job(0, 0) and schedule.begin(:phone) == job(1, 0)
   schedule.finish(:satellite, job(0, 0), :failed)
   expect schedule.begin(:satellite) is none
-  schedule.finish(:phone, job(1, 0), :doubted)
+  schedule.settle(:phone, job(1, 0), :refused(404), :doubted)
   expect schedule.begin(:satellite) == out_of_turn(1, 0)
 }
 
-test "a refusal is excused until the other link has failed, and again once that's answered" {
+test "a refusal is excused unless the other link's latest try failed, and is then doubted" {
   (link, other) = each((Link.phone, Link.satellite), (Link.satellite, Link.phone))
   var schedule = claims_of([3])
-  expect schedule.excuses_refusal(link, job(0, 0))
-  _ = schedule.run(other, [each(Outcome.lost, Outcome.failed, Outcome.excused)])
-  expect not schedule.excuses_refusal(link, job(0, 0))
+  expect schedule.judge(link, job(0, 0), :refused(404)) == :excused
+  _ = schedule.run(other, [each(Outcome.aborted, Outcome.failed)])
+  expect schedule.judge(link, job(0, 0), :refused(404)) == :doubted
+  _ = schedule.run(other, refusals_of(1), :excused)
+  expect schedule.judge(link, job(0, 0), :refused(404)) == :believed
   _ = schedule.run(other, [stored])
-  expect schedule.excuses_refusal(link, job(0, 0, 1))
+  expect schedule.judge(link, job(0, 0, 1), :refused(404)) == :excused
 }

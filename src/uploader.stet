@@ -25,8 +25,6 @@ const changed = tasks.Notify.new()
 
 shared port Board = Dispatcher {
   next,
-  excuses_refusal,
-  doubts_refusal,
   finish,
   refusal_count,
   is_newly_short_of_budget,
@@ -73,14 +71,6 @@ fn Dispatcher.next(edit self, link: Link) -> tasks.Next<Work>? {
     stamp: picture.stamp,
     is_optional,
   })
-}
-
-fn Dispatcher.excuses_refusal(self, link: Link, job: Job) -> Bool {
-  @schedule.excuses_refusal(link, job)
-}
-
-fn Dispatcher.doubts_refusal(self, link: Link, job: Job) -> Bool {
-  @schedule.doubts_refusal(link, job)
 }
 
 // Returns true if this has made the claim ready.
@@ -173,11 +163,11 @@ fn run_link(path: Path, link: Link, send: fn(Piece) -> Attempt) {
   var retries = backoff.Backoff.new(max_attempts: Int.max_value(), first_delay: 1s, max_delay: 30s)
   while not tasks.is_canceled() and wait_for_work(link) is some(work) {
     attempt = send(read_piece(edit reader, work)) catch e {
-      record(path, work, if tasks.is_canceled() { :lost } else { :unreadable("{e.reason}") })
+      record(path, work, if tasks.is_canceled() { :aborted } else { :unreadable("{e.reason}") })
       continue
     }
 
-    record(path, work, outcome_of(work, attempt), attempt.bytes)
+    record(path, work, attempt.outcome, attempt.bytes)
 
     if attempt.outcome is :refused(code) {
       if work.is_optional {
@@ -209,24 +199,12 @@ fn run_link(path: Path, link: Link, send: fn(Piece) -> Attempt) {
     if work.is_optional and failures >= max_optional_failures { leave_optional() }
 
     var wait = retries.next_delay()
-    if link is :satellite and attempt.was_sent {
+    if link is :satellite and attempt.outcome is not :aborted {
       costly_failures += 1
       wait = backoff.delay_after(costly_failures, 1s, max_costly_wait)
     }
 
     pause(link, max(wait, fault.wait))
-  }
-}
-
-// What a try says about its picture.
-fn outcome_of(work: Work, attempt: Attempt) -> Outcome {
-  match attempt.outcome {
-    // A refusal may be this link's own, as when its URL is wrong. So it isn't held against the
-    // picture while the other link works and could carry the piece, or may yet do so.
-    :refused(_) if Board.excuses_refusal(work.link, work.job) => :excused
-    :refused(_) if Board.doubts_refusal(work.link, work.job) => :doubted
-    :lost if attempt.was_sent and not tasks.is_canceled() => :failed
-    else => attempt.outcome
   }
 }
 
@@ -315,6 +293,6 @@ fn record(path: Path, work: Work, outcome: Outcome, bytes: Size = 0) {
       }
     }
     :unreadable(reason) => news.tell("{claim_id}: {label.file} can't be read ({reason})")
-    :lost | :failed | :refused(_) | :excused | :doubted => {}
+    :refused(_) | :failed | :aborted => {}
   }
 }
