@@ -1,14 +1,14 @@
 // Runs a task for each link, which sends what the schedule picks and waits out its failures.
-import backoff
 import tasks
 import ./folder { Reader }
 import ./inspection { Inspection }
 import ./journal
 import ./link { Link }
 import ./news
-import ./office { Attempt, Office, Piece }
+import ./office { Attempt, Fault, Office, Piece }
 import ./picture { Label, Outcome, Stamp, piece_size }
 import ./refusals { refusals_to_defer }
+import ./retries { Retries }
 import ./satellite { Satellite }
 import ./schedule { Job, Schedule }
 
@@ -16,10 +16,6 @@ import ./schedule { Job, Schedule }
 // row, and this long a wait.
 const max_optional_failures = 10
 const max_optional_wait = 1m
-
-// A satellite try that sends a piece uses the allowance even if it fails. Its waits double up to
-// this, with no jitter to shorten them, so an hour has at most 20 such tries.
-const max_costly_wait = 5m
 
 const changed = tasks.Notify.new()
 
@@ -159,8 +155,7 @@ fn run_satellite(path: Path, edit satellite: Satellite) {
 }
 
 fn run_link(path: Path, link: Link, send: fn(Piece) -> Attempt) {
-  var reader = Reader(path), failures = 0, costly_failures = 0
-  var retries = backoff.Backoff.new(max_attempts: Int.max_value(), first_delay: 1s, max_delay: 30s)
+  var reader = Reader(path), retries = Retries(link)
   while not tasks.is_canceled() and wait_for_work(link) is some(work) {
     attempt = send(read_piece(edit reader, work)) catch e {
       record(path, work, if tasks.is_canceled() { :aborted } else { :unreadable("{e.reason}") })
@@ -168,44 +163,37 @@ fn run_link(path: Path, link: Link, send: fn(Piece) -> Attempt) {
     }
 
     record(path, work, attempt.outcome, attempt.bytes)
-
-    if attempt.outcome is :refused(code) {
-      if work.is_optional {
-        news.tell("{work.claim_id}: the optional {work.label.file} got HTTP status {code}")
-        continue
-      }
-
-      tell_if_deferred(work, code)
-    }
-
     fault = attempt.fault else {
-      if failures > 0 { news.tell("the {link.name} is working again") }
-      (failures, costly_failures) = (0, 0)
-      retries.reset()
+      resume(edit retries, link)
       continue
     }
 
+    // A refused optional picture is simply left, and isn't a failure of the link.
+    if work.is_optional and attempt.outcome is :refused(_) { continue }
     if tasks.is_canceled() { return }
-    if fault.is_lasting {
-      news.tell("giving up on the {link.name}: {fault.message}")
-      return Board.close(link)
-    }
-
-    if failures == 0 {
-      news.tell("the {link.name} failed, and will be tried again: {fault.message}")
-    }
-
-    failures += 1
-    if work.is_optional and failures >= max_optional_failures { leave_optional() }
-
-    var wait = retries.next_delay()
-    if link is :satellite and attempt.outcome is not :aborted {
-      costly_failures += 1
-      wait = backoff.delay_after(costly_failures, 1s, max_costly_wait)
-    }
-
-    pause(link, max(wait, fault.wait))
+    if fault.is_lasting { return give_up(link, fault) }
+    back_off(edit retries, work, attempt.outcome, fault)
   }
+}
+
+fn resume(edit retries: Retries, link: Link) {
+  if retries.failures > 0 { news.tell("the {link.name} is working again") }
+  retries.reset()
+}
+
+fn give_up(link: Link, fault: Fault) {
+  news.tell("giving up on the {link.name}: {fault.message}")
+  Board.close(link)
+}
+
+fn back_off(edit retries: Retries, work: Work, outcome: Outcome, fault: Fault) {
+  if retries.failures == 0 {
+    news.tell("the {work.link.name} failed, and will be tried again: {fault.message}")
+  }
+
+  wait = retries.add_failure(outcome)
+  if work.is_optional and retries.failures >= max_optional_failures { leave_optional() }
+  pause(work.link, max(wait, fault.wait))
 }
 
 // Returns none once the run is over.
@@ -241,12 +229,6 @@ fn tell_if_held_back(link: Link) {
   }
 }
 
-fn tell_if_deferred(work: Work, code: u16) {
-  if Board.refusal_count(work.link, work.job) != refusals_to_defer { return }
-  streak = "{refusals_to_defer} refusals in a row by {work.link.name} (HTTP status {code})"
-  news.tell("{work.claim_id}: {streak}, so others go first")
-}
-
 fn read_piece(edit reader: Reader, work: Work) -> Piece {
   Work { job, claim_id, label, stamp, .. } = work
   offset = job.piece * piece_size
@@ -273,26 +255,36 @@ fn record(path: Path, work: Work, outcome: Outcome, bytes: Size = 0) {
 
   Work { link, job, claim_id, label, stamp, .. } = work
   if Board.finish(link, job, outcome, bytes) { news.tell("{claim_id} is ready for review") }
+  tell_of_trouble(work, outcome)
+
+  :answered(answer) = outcome else return
+  line = journal.Line {
+    subject: journal.subject(claim_id, label),
+    stamp,
+    quality: label.quality,
+    piece: job.piece,
+    answer,
+  }
+
+  // A full disk is no reason to waste the battery, as the office has the piece either way.
+  as_cleanup(() => journal.add(folder.state_of(path), line)) catch e {
+    news.tell("a later run may send some of {label.file} again: {e}")
+  }
+}
+
+// Tells the adjuster what went wrong with a picture or its claim, if anything did.
+fn tell_of_trouble(work: Work, outcome: Outcome) {
+  Work { link, job, claim_id, label, .. } = work
   match outcome {
-    :answered(answer) => {
-      if answer is :rejected(reason) {
-        news.tell("{claim_id}: the office rejected {label.file} ({reason.name})")
-      }
-
-      // A full disk is no reason to waste the battery, as the office has the piece either way.
-      line = journal.Line {
-        subject: journal.subject(claim_id, label),
-        stamp,
-        quality: label.quality,
-        piece: job.piece,
-        answer,
-      }
-
-      as_cleanup(() => journal.add(folder.state_of(path), line)) catch e {
-        news.tell("a later run may send some of {label.file} again: {e}")
-      }
-    }
+    :answered(:rejected(reason)) =>
+      news.tell("{claim_id}: the office rejected {label.file} ({reason.name})")
     :unreadable(reason) => news.tell("{claim_id}: {label.file} can't be read ({reason})")
-    :refused(_) | :failed | :aborted => {}
+    :refused(code) if work.is_optional =>
+      news.tell("{claim_id}: the optional {label.file} got HTTP status {code}")
+    :refused(code) => if Board.refusal_count(link, job) == refusals_to_defer {
+      streak = "{refusals_to_defer} refusals in a row by {link.name} (HTTP status {code})"
+      news.tell("{claim_id}: {streak}, so others go first")
+    }
+    :answered(:stored | :accepted) | :failed | :aborted => {}
   }
 }
