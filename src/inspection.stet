@@ -133,6 +133,11 @@ pub fn Inspection.bytes_left(self) -> Int {
   total
 }
 
+// The most that a try at one of its pieces can take.
+pub fn Inspection.most_bytes(self, picture: Size, piece: Size) -> Size {
+  cost.at_most(@id, @pictures[picture].label, @pictures[picture].size_of_piece(piece))
+}
+
 // The tries that would send what the office lacks of the required pictures.
 pub fn Inspection.load(self) -> Load {
   // A budget that can finish the claim has room for a try at any of its pieces.

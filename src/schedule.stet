@@ -1,8 +1,9 @@
 // Decides which piece a link sends next. A link asks again after every piece, so a picture that
 // has become required never waits for more than one.
+import ./budget { Budget }
 import ./cost { Load }
 import ./cover { positions }
-import ./debts { Debt, Debts }
+import ./debts { Debts }
 import ./forecast { Forecast }
 import ./inspection { Inspection, has_no_new_acceptance, is_acknowledged, is_ruled_out }
 import ./link { Link, LinkState }
@@ -107,27 +108,22 @@ fn Schedule.was_answered(self, link: Link) -> Bool { @links[Int(link)].latest is
 fn Schedule.is_alone(self, link: Link) -> Bool { link is :satellite and not @was_answered(:phone) }
 
 // An answered try leaves its connection open.
-fn Schedule.can_afford(self, load: Load) -> Bool {
-  load.budget_needed(@was_answered(:satellite)) <= @satellite_budget
-}
-
-// Whether the satellite could make this claim ready by itself.
-fn Schedule.can_finish(self, inspection: Inspection) -> Bool {
-  inspection.can_be_completed() and @can_afford(inspection.load())
+fn Schedule.budget(self) -> Budget {
+  Budget { bytes: @satellite_budget, is_connected: @was_answered(:satellite) }
 }
 
 // What the promised claims still take, unless the budget can no longer keep the promise.
 fn Schedule.reserved(self) -> Load {
   load = forecast.total_load(@inspections, @promised)
-  if @can_afford(load) { load } else { Load {} }
+  if @budget().can_afford(load) { load } else { Load {} }
 }
 
 // Alone, the satellite only buys whole claims. A run that proves cheaper than its plan may come to
 // afford a claim that wasn't promised, which mustn't take what's reserved for those that were.
 fn Schedule.may_take(self, link: Link, at: Size, reserved: Load) -> Bool {
   if not @is_alone(link) { return true }
-  @can_finish(@inspections[at])
-    and (@promised.has(at) or @can_afford(reserved.plus(@inspections[at].load())))
+  @budget().can_finish(@inspections[at])
+    and (@promised.has(at) or @budget().can_afford(reserved.plus(@inspections[at].load())))
 }
 
 // Returns the first unsent piece of a picture, if the picture has this role.
@@ -198,9 +194,7 @@ fn Schedule.optional_piece(self) -> Job? {
 }
 
 fn Schedule.cost_of(self, job: Job) -> Size {
-  inspection = @inspections[job.inspection]
-  picture = inspection.pictures[job.picture]
-  cost.at_most(inspection.id, picture.label, picture.size_of_piece(job.piece))
+  @inspections[job.inspection].most_bytes(job.picture, job.piece)
 }
 
 // Before it helps with the next claim, the satellite keeps back enough for a piece of another that
@@ -253,21 +247,27 @@ fn Schedule.is_worth_satellite(self, job: Job) -> Bool {
   claim if result and @is_unsent(job, :required) { @cost_of(job) <= @satellite_budget }
 
   if not @inspections[job.inspection].can_be_completed() { return false }
-  if @is_alone(:satellite) { return @can_afford(@load_through(job)) }
+  if @is_alone(:satellite) { return @budget().can_afford(@load_through(job)) }
   @cost_of(job) + @kept_back(job) <= @satellite_budget
 }
 
 // Whether a piece is waiting that only the budget keeps from the satellite. What's kept back
 // doesn't count, as that's free again when the phone's try ends.
 pub fn Schedule.is_short_of_budget(self) -> Bool {
-  job = @required_piece(if @is_alone(:satellite) { :phone } else { :satellite }) else return false
-  if not @inspections[job.inspection].can_be_completed() { return false }
-  if @is_alone(:satellite) { return not @can_finish_any() }
-  @cost_of(job) > @satellite_budget
+  if @is_alone(:satellite) { return @has_work_for_satellite() and not @can_finish_any() }
+  job = @required_piece(:satellite) else return false
+  @inspections[job.inspection].can_be_completed() and @cost_of(job) > @satellite_budget
+}
+
+// Whether a piece is waiting that the satellite would carry if its budget had no limit.
+fn Schedule.has_work_for_satellite(self) -> Bool {
+  any at, inspection in @inspections {
+    @required_piece_of(at) is not none and inspection.can_be_completed()
+  }
 }
 
 fn Schedule.can_finish_any(self) -> Bool {
-  @inspections.any(each => not each.is_ready() and @can_finish(each))
+  @inspections.any(each => not each.is_ready() and @budget().can_finish(each))
 }
 
 // What's made of a try's outcome. A refusal may be the link's own, as when its URL is wrong, and
@@ -287,8 +287,9 @@ fn Schedule.judge(self, link: Link, job: Job, outcome: Outcome) -> Judgment {
 fn Schedule.could_carry(self, link: Link, job: Job) -> Bool {
   match link {
     :phone => @is_phone_open
-    :satellite =>
-      not job.is_out_of_turn and @is_required(job) and @can_finish(@inspections[job.inspection])
+    :satellite => not job.is_out_of_turn
+      and @is_required(job)
+      and @budget().can_finish(@inspections[job.inspection])
   }
 }
 
@@ -303,7 +304,7 @@ fn Schedule.excuses_refusal(self, link: Link, job: Job) -> Bool {
 fn Schedule.doubts_refusal(self, link: Link, job: Job) -> Bool {
   is_able = match link {
     :satellite => @is_phone_open
-    :phone => not @is_optional(job) and @can_finish(@inspections[job.inspection])
+    :phone => not @is_optional(job) and @budget().can_finish(@inspections[job.inspection])
   }
 
   is_able
@@ -323,7 +324,7 @@ spec fn Schedule.fills_a_gap(self, job: Job) -> Bool {
 // Whether the budget is enough for every piece that this job's claim lacks.
 spec fn Schedule.buys_whole(self, job: Job) -> Bool {
   chosen = @inspections.get(job.inspection) else return false
-  chosen.is_completable() and @can_afford(chosen.load())
+  chosen.is_completable() and @budget().can_afford(chosen.load())
 }
 
 fn Schedule.pick(self, link: Link) -> Job? {
@@ -384,39 +385,9 @@ fn Schedule.without(self, spots: [Spot]) -> Schedule {
 
 fn Schedule.passed_over(self, link: Link) -> [Spot] { @links[Int(link)].suspects.passed_over }
 
-// What it takes to finish the claims that a failing picture owes, without any picture that's in
-// debt. One that's out of reach even so is left out.
-fn Schedule.load_owed(self, debt: Debt) -> Load {
-  var total = Load {}
-  for at in debt.owed.filter(at => not @inspections[at].is_ready()) {
-    var rest = copy @inspections[at]
-    for spot, other in @debts.by_picture {
-      if spot.inspection == at and not other.owed.is_empty() { rest.blame(spot.picture) }
-    }
-
-    if @can_finish(rest) { total = total.plus(rest.load()) }
-  }
-
-  total
-}
-
-// Whether another failure at this picture could leave too little for the claims that it owes. That
-// may count for as much as a drop does, or as an earlier one did, and lose the connection.
-fn Schedule.would_overspend(self, spot: Spot, debt: Debt) -> Bool {
-  picture = @inspections[spot.inspection].pictures[spot.picture]
-  if picture.status is not :open { return false }
-  piece = picture.pieces.find(:unsent) else return false
-  retry = @cost_of(Job { inspection: spot.inspection, picture: spot.picture, piece })
-  owed = @load_owed(debt)
-  owed.tries > 0 and max(retry, debt.dearest) + owed.budget_needed(false) > @satellite_budget
-}
-
 // The failing pictures that the satellite, alone, can't afford to try again for now.
 fn Schedule.withheld(self, link: Link) -> List<Spot> {
-  if not @is_alone(link) { return [] }
-  @debts.by_picture.filter_map((spot, debt) => {
-    if @would_overspend(spot, debt) { spot } else { none }
-  })
+  if @is_alone(link) { @debts.withheld(@inspections, @budget()) } else { [] }
 }
 
 // The pictures that this link goes out of turn from. If that would leave it nothing, it goes back
@@ -606,8 +577,8 @@ pub fn Schedule.begin(edit self, link: Link) -> Job? {
   // While the promised claims fit, it only turns to another if they'd all still fit after that one.
   claim if (old self).is_alone(link) and result is some(job) and not job.is_out_of_turn {
     promised = forecast.total_load(old @inspections, old @promised)
-    if (old self).can_afford(promised) and not (old @promised).has(job.inspection) {
-      (old self).can_afford(promised.plus((old @inspections)[job.inspection].load()))
+    if (old self).budget().can_afford(promised) and not (old @promised).has(job.inspection) {
+      (old self).budget().can_afford(promised.plus((old @inspections)[job.inspection].load()))
     }
   }
 
@@ -847,13 +818,11 @@ fn Schedule.reopen_if_stuck(edit self, link: Link) {
 fn Schedule.are_stuck(self, claims: [Size]) -> Bool {
   unready = claims.filter(at => not @inspections[at].is_ready())
   if not unready.any(at => @inspections[at].can_be_completed()) { return true }
-  if not @is_alone(:satellite) or unready.any(at => @can_finish(@inspections[at])) { return false }
-  unready.any(at => {
-    if not @inspections[at].can_reopen() { return false }
-    var reopened = copy @inspections[at]
-    reopened.reopen()
-    @can_finish(reopened)
-  })
+  if not @is_alone(:satellite) or unready.any(at => @budget().can_finish(@inspections[at])) {
+    return false
+  }
+
+  unready.any(at => @budget().can_finish_if_reopened(@inspections[at]))
 }
 
 // It takes a verdict to earn a claim its next chance.

@@ -440,6 +440,12 @@ test "alone, the satellite is only short of budget once it can finish no claim" 
   expect schedule.is_short_of_budget() and schedule.begin(:satellite) is none
 }
 
+test "alone, it isn't short of budget for a claim that can't be completed, or is on its way" {
+  var schedule = Schedule([claim_of(5, views: "az"), claim_of(5)])
+  expect schedule.is_short_of_budget()
+  expect schedule.begin(:phone) == job(1, 0) and not schedule.is_short_of_budget()
+}
+
 test "out of turn, the satellite still only takes a claim that it can finish" {
   claims = [claim_of(5, is_urgent: true), claim_of(9 * piece_size, is_urgent: true), claim_of(7)]
   var schedule = Schedule(claims, satellite_budget: 200_000)
@@ -488,7 +494,8 @@ test "alone, the satellite makes the planned claims ready in order, and leaves n
       expect ready.filter(at => planned.has(at)) == planned
       for at, inspection in schedule.inspections {
         if not ready.has(at) {
-          expect inspection.bytes_left() == drawn[at].1 and not schedule.can_finish(inspection)
+          expect inspection.bytes_left() == drawn[at].1
+            and not schedule.budget().can_finish(inspection)
         }
       }
     }
@@ -595,12 +602,12 @@ type Damage = page | drop | garbled
 
 // A claim's picture gets through, or fails, or fails in its small size alone.
 type Luck = good | bad | good_if_large
-type Budget = Int where 0 <= it <= 1_500_000
+type Spare = Int where 0 <= it <= 1_500_000
 
 test "alone, once the satellite has got past a failing picture to a claim, it finishes that claim" (
   drawn: [(Luck, Bulk, Bool); 3],
   damage: Damage,
-  spare: Budget,
+  spare: Spare,
 ) {
   claims = [claim_of(60_000, is_urgent: true)] + drawn.map(((luck, size, is_urgent)) => {
     sizes: List<Picture> = if luck is :good_if_large {
