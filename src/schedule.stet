@@ -1,6 +1,7 @@
 // Decides which piece a link sends next. A link asks again after every piece, so a picture that
 // has become required never waits for more than one.
 import ./budget { Budget }
+import ./chances { Chances, are_stuck, keeps_open }
 import ./cost { Load }
 import ./cover { positions }
 import ./debts { Debts }
@@ -23,7 +24,7 @@ pub type Schedule {
   promised: List<Size>,  // the claims that `plan` had under "To send", while its assumptions hold
   in_flight: List<Job> = [],
   sends_optional: Bool = true,
-  reopened: Set<Size> = Set(),  // the claims that have had another chance since the last verdict
+  chances: Chances = Chances(),
   links: [LinkState; 2] = [LinkState {}, LinkState {}],
   debts: Debts = Debts(),
 }
@@ -614,14 +615,6 @@ spec fn Schedule.has_no_evidence(self, link: Link, spot: Spot) -> Bool {
   @links[Int(link)].suspects.has_no_strikes() and not picture.was_blamed()
 }
 
-spec fn keeps_open(before: [Inspection], after: [Inspection]) -> Bool {
-  after.size == before.size and every at, now in after {
-    now.pictures.size == before[at].pictures.size and every n, picture in now.pictures {
-      if before[at].pictures[n].status is :open { picture.status is :open }
-    }
-  }
-}
-
 // `bytes` is what the try counted for on its link.
 pub fn Schedule.finish(edit self, link: Link, job: Job, outcome: Outcome, bytes: Size = 0) {
   // The outcome goes to the job's own picture.
@@ -741,7 +734,7 @@ fn Schedule.charge(edit self, job: Job, outcome: Outcome, bytes: Size) {
 }
 
 fn Schedule.heed_answer(edit self, link: Link, spot: Spot, answer: Answer) {
-  if answer is not :stored { @reopened.clear() }
+  if answer is not :stored { @chances.renew() }
   for edit each in @links {
     each.suspects.clear(spot)
     each.refusals.clear(spot.inspection)
@@ -790,7 +783,7 @@ fn Schedule.heed_doubt(edit self, link: Link, spot: Spot) {
 // left may never get through, so the pictures that were set aside don't wait for it.
 fn Schedule.heed_outage(edit self, link: Link) {
   @links[Int(link)].suspects = Suspects()
-  @reopen(positions(@inspections.size))
+  @chances.give(edit @inspections, positions(@inspections.size))
 }
 
 fn Schedule.strike(edit self, link: Link) {
@@ -804,33 +797,16 @@ fn Schedule.blame(edit self, spot: Spot) {
   for edit each in @links { each.suspects.forget(spot) }
 }
 
-// The trouble may have been the office's or the link's, so pictures that were set aside get another
-// chance once no other claim can be made ready. They don't wait for one that a link has deferred.
+// Pictures that were set aside get another chance once no other claim can be made ready. They don't
+// wait for one that this link has deferred.
 fn Schedule.reopen_if_stuck(edit self, link: Link) {
   if not @inspections.any(each => each.can_reopen()) { return }
+  alone: Budget? = if @is_alone(:satellite) { @budget() } else { none }
   all = positions(@inspections.size)
   ahead = all.filter(at => not @is_deferred(link, at))
-  if @are_stuck(all) { @reopen(all) } else if @are_stuck(ahead) { @reopen(ahead) }
-}
-
-// Whether none of these claims can be made ready, or the satellite is alone and could only finish
-// one by a picture that was set aside.
-fn Schedule.are_stuck(self, claims: [Size]) -> Bool {
-  unready = claims.filter(at => not @inspections[at].is_ready())
-  if not unready.any(at => @inspections[at].can_be_completed()) { return true }
-  if not @is_alone(:satellite) or unready.any(at => @budget().can_finish(@inspections[at])) {
-    return false
+  if are_stuck(@inspections, all, alone) {
+    @chances.give(edit @inspections, all)
+  } else if are_stuck(@inspections, ahead, alone) {
+    @chances.give(edit @inspections, ahead)
   }
-
-  unready.any(at => @budget().can_finish_if_reopened(@inspections[at]))
-}
-
-// It takes a verdict to earn a claim its next chance.
-fn Schedule.reopen(edit self, claims: [Size]) {
-  claim keeps_open(old @inspections, @inspections)
-
-  due = claims.filter(at => not @reopened.has(at))
-  if not due.any(at => @inspections[at].can_reopen()) { return }
-  for at in due { @inspections[at].reopen() }
-  @reopened.extend(due)
 }
