@@ -13,9 +13,9 @@ pub fn Refusals.new() -> Refusals { Refusals {} }
 
 pub fn Refusals.count(self, inspection: Size) -> Size { @streaks.get(inspection)?.count else 0 }
 
-// Claims with a lower number go first. It's 0 unless the claim is deferred. Those that are take
+// Claims with a lower rank go first. It's 0 unless the claim is deferred. Those that are take
 // turns, so that one which is always refused can't keep the link from one that no longer would be.
-pub fn Refusals.delay(self, inspection: Size) -> Int {
+pub fn Refusals.deferral_rank(self, inspection: Size) -> Int {
   claim result >= 0 and (result > 0) == (@count(inspection) >= 6)
 
   streak = @streaks.get(inspection) else return 0

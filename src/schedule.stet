@@ -1,5 +1,18 @@
 // Decides which piece a link sends next. A link asks again after every piece, so a picture that
 // has become required never waits for more than one.
+//
+// There are several ways in which work that isn't getting through loses its turn:
+// - A link *passes over* a picture that has failed there three times, until its next answer. That
+//   answer gives the picture a strike, and its turn back (suspects.stet).
+// - The satellite, alone, *withholds* a failing picture's retry while another failure could leave
+//   too little for a claim that it has turned to (debts.stet).
+// - A link *avoids* the pictures that it's passing over or withholding. They stay required, so the
+//   other link may still send them, and what this one sends in their place is *out of turn*.
+// - A picture is *set aside* after three refusals, two sendings with no verdict, or being *blamed*,
+//   which takes five strikes. Neither link sends it then, and its claim's pictures are chosen
+//   without it until it gets another chance (chances.stet).
+// - A link *defers* a whole claim that it has had refused six times in a row. That only moves the
+//   claim down this link's order, and its pictures stay as they are (refusals.stet).
 part schedule/order, schedule/spending, schedule/detours, schedule/judging
 
 import ./budget { Budget }
@@ -27,7 +40,7 @@ pub type Schedule {
   in_flight: List<Job> = [],
   sends_optional: Bool = true,
   chances: Chances = Chances(),
-  links: [LinkState; 2] = [LinkState {}, LinkState {}],
+  links: [LinkState; 2] = [LinkState {}, LinkState {}],  // in the order of Link's cases
   debts: Debts = Debts(),
 }
   claim every method except [finish, settle] {

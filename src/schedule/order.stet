@@ -85,12 +85,14 @@ fn Schedule.piece_of(self, inspection: Size, picture: Size, role: Role) -> Job? 
 // others that can be completed, even if it's urgent.
 fn Schedule.rank(self, link: Link, at: Size) -> (Bool, Int, Bool, Int) {
   (is_hopeless, is_ordinary, bytes_left) = @inspections[at].rank()
-  (is_hopeless, @delay(link, at), is_ordinary, bytes_left)
+  (is_hopeless, @deferral_rank(link, at), is_ordinary, bytes_left)
 }
 
-fn Schedule.delay(self, link: Link, at: Size) -> Int { @links[Int(link)].refusals.delay(at) }
+fn Schedule.deferral_rank(self, link: Link, at: Size) -> Int {
+  @links[Int(link)].refusals.deferral_rank(at)
+}
 
-fn Schedule.is_deferred(self, link: Link, at: Size) -> Bool { @delay(link, at) > 0 }
+fn Schedule.is_deferred(self, link: Link, at: Size) -> Bool { @deferral_rank(link, at) > 0 }
 
 pub fn Schedule.refusal_count(self, link: Link, at: Size) -> Size {
   @links[Int(link)].refusals.count(at)
@@ -109,14 +111,14 @@ spec fn Schedule.is_nearest(self, link: Link, at: Size) -> Bool {
   chosen = @inspections.get(at) else return false
   @may_take(link, at, @reserved()) and every place, other in @inspections {
     if has_required_piece(other) and @may_take(link, place, @reserved()) {
-      is_as_near(chosen, other, @delay(link, at) - @delay(link, place), at <= place)
+      is_as_near(chosen, other, @deferral_rank(link, at) - @deferral_rank(link, place), at <= place)
     }
   }
 }
 
-spec fn is_as_near(one: Inspection, other: Inspection, extra_delay: Int, wins_tie: Bool) -> Bool {
+spec fn is_as_near(one: Inspection, other: Inspection, rank_gap: Int, wins_tie: Bool) -> Bool {
   if one.is_completable() != other.is_completable() { return one.is_completable() }
-  if extra_delay != 0 { return extra_delay < 0 }
+  if rank_gap != 0 { return rank_gap < 0 }
   if one.is_urgent != other.is_urgent { return one.is_urgent }
   if one.distance() != other.distance() { return one.distance() < other.distance() }
   wins_tie
