@@ -1,6 +1,8 @@
 // Finds a cheap set of offers that covers a list of needs. This is weighted set cover, which has no
-// quick exact method, so the search is bounded. It only proposes: plan.stet makes sure of the
-// cover.
+// quick exact method, so the search is bounded. It only proposes: selection.stet makes sure of
+// the cover.
+
+import ./lists { positions }
 
 // `covers` has the positions of needs.
 pub data Offer { cost: Size, covers: List<Size> }
@@ -60,5 +62,3 @@ fn keep_if_cheaper(edit best: Map<List<Size>, Partial>, take partial: Partial) {
   if best.get(partial.ahead) is some(rival) and rival.cost <= partial.cost { return }
   best[copy partial.ahead] = partial
 }
-
-pub fn positions(count: Size) -> List<Size> { List.filled_by(count, at => at) }

@@ -16,6 +16,7 @@ test "the best value for a start isn't always part of the cheapest set" {
 test "it's as cheap as trying every set" (drawn: [(u8, [Bool; 9]); 9]) {
   offers =
     drawn.map(((cost, shows)) => Offer { cost, covers: positions(9).filter(need => shows[need]) })
+
   coverable = Set.of(offers.flat_map(offer => offer.covers))
 
   var least = Int.max_value()

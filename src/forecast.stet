@@ -1,7 +1,8 @@
-// Works out which claims the satellite would finish alone, if all went well.
+// Works out which claims the satellite would finish alone, if all went well. The `plan` command
+// prints that, and the schedule keeps to it.
 import ./cost { Load }
-import ./cover { positions }
 import ./inspection { Inspection }
+import ./lists { positions }
 
 // The positions of the claims that aren't ready and can be completed, each list in sending order.
 pub data Forecast { to_send: List<Size>, beyond: List<Size> }

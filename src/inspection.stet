@@ -1,7 +1,7 @@
 // An insurance claim's evidence. It's called an inspection here, as `claim` is a word of Stet's.
 import ./cost { Load }
 import ./picture { Need, Outcome, Picture, Status }
-import ./plan { Role }
+import ./selection { Role }
 
 pub type Inspection {
   pub readonly id: Text,
@@ -11,9 +11,9 @@ pub type Inspection {
   pub readonly roles: List<Role>,
 }
   // Every view that can still be covered has a picture that's acknowledged or required.
-  claim plan.is_sufficient(@needs, @pictures, @roles)
+  claim selection.is_sufficient(@needs, @pictures, @roles)
   // A picture is only required if a view would otherwise have none.
-  claim plan.is_minimal(@needs, @pictures, @roles)
+  claim selection.is_minimal(@needs, @pictures, @roles)
   // No size of a photograph is in play once the office has rejected one that's as good, unless it
   // had accepted this one.
   claim every picture in @pictures {
@@ -63,7 +63,7 @@ pub fn Inspection.new(
   }
 
   heed_rejections(edit pictures)
-  roles = plan.roles(needs, pictures)
+  roles = selection.roles(needs, pictures)
   Inspection { id, is_urgent, needs, pictures, roles }
 }
 
@@ -112,7 +112,7 @@ pub spec fn Inspection.is_completable(self) -> Bool {
 pub fn Inspection.can_be_completed(self) -> Bool {
   claim result == @is_completable()
 
-  @needs.all(need => plan.is_possible(need, @pictures))
+  @needs.all(need => selection.is_possible(need, @pictures))
 }
 
 // How far a claim is from complete: the bytes of its required pictures that the office lacks.
@@ -197,23 +197,23 @@ pub fn Inspection.finish(edit self, picture: Size, piece: Size, outcome: Outcome
   @pictures[picture].finish(piece, outcome)
   if @roles[picture] is :required and outcome is :answered(:accepted) {
     @roles[picture] = :spare
-    return @replan_unless_dearer()
+    return @reselect_unless_dearer()
   }
 
-  // Mere progress only makes the planned pictures cheaper, so the plan stands.
+  // Mere progress only makes the required pictures cheaper, so they stay as they are.
   if @pictures[picture].status == before and outcome is not :refused(_) { return }
   heed_rejections(edit @pictures)
-  @roles = plan.roles(@needs, @pictures)
+  @roles = selection.roles(@needs, @pictures)
 }
 
 // With less left to send, the search may find a smaller set. But it may also break a tie another
 // way, and the satellite has counted on the rest of this one.
-pub fn Inspection.replan_unless_dearer(edit self) {
+pub fn Inspection.reselect_unless_dearer(edit self) {
   claim identical(@pictures, old @pictures)
   claim @distance() <= (old self).distance() and @load().bytes <= (old self).load().bytes
 
   (left, load) = (@bytes_left(), @load())
-  kept = replace(edit @roles, plan.roles(@needs, @pictures))
+  kept = replace(edit @roles, selection.roles(@needs, @pictures))
   if @bytes_left() > left or @load().bytes > load.bytes { @roles = kept }
 }
 
@@ -230,7 +230,7 @@ pub fn Inspection.blame(edit self, picture: Size) {
   }
 
   @pictures[picture].blame()
-  @roles = plan.roles(@needs, @pictures)
+  @roles = selection.roles(@needs, @pictures)
 }
 
 // Gives the pictures that were set aside another chance.
@@ -241,7 +241,7 @@ pub fn Inspection.reopen(edit self) {
 
   if not @can_reopen() { return }
   for edit picture in @pictures { picture.reopen() }
-  @roles = plan.roles(@needs, @pictures)
+  @roles = selection.roles(@needs, @pictures)
 }
 
 fn heed_rejections(edit pictures: [Picture]) {

@@ -2,7 +2,7 @@
 import ./forecast { Forecast }
 import ./inspection { Inspection, is_acknowledged }
 import ./picture { Need, Picture }
-import ./plan
+import ./selection
 
 const megabyte = 1_000_000
 
@@ -73,7 +73,7 @@ pub fn describe_plan(
   for inspection in hopeless {
     text.add("  {title(inspection)}\n")
     for need in inspection.needs {
-      if not plan.is_possible(need, inspection.pictures) {
+      if not selection.is_possible(need, inspection.pictures) {
         text.add(describe_gap(inspection, need))
       }
     }

@@ -18,13 +18,13 @@ part schedule/order, schedule/spending, schedule/detours, schedule/judging
 import ./budget { Budget }
 import ./chances { Chances, are_stuck, keeps_open }
 import ./cost { Load }
-import ./cover { positions }
 import ./debts { Debts }
 import ./forecast { Forecast }
 import ./inspection { Inspection, has_no_new_acceptance, is_acknowledged, is_ruled_out }
 import ./link { Link, LinkState }
+import ./lists { positions }
 import ./picture { Answer, Need, Outcome, Picture, Status }
-import ./plan { Role }
+import ./selection { Role }
 import ./suspects { Spot, Suspects }
 
 // The positions of a claim, of one of its pictures, and of one of that picture's pieces.

@@ -125,7 +125,7 @@ spec fn is_as_near(one: Inspection, other: Inspection, rank_gap: Int, wins_tie: 
 }
 
 // Whether a view is lacking, and nothing for it is on its way, though something could be. This
-// doesn't look at the plan, so it would catch a plan that called a needed picture optional.
+// doesn't look at the roles, so it would catch a selection that called a needed picture optional.
 spec fn is_neglected(need: Need, pictures: [Picture]) -> Bool {
   (any picture in pictures { picture.status is :open and picture.covers(need) })
     and not any picture in pictures {

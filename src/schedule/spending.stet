@@ -104,7 +104,7 @@ fn Schedule.charge(edit self, job: Job, outcome: Outcome, bytes: Size) {
   // What's kept for a claim may only be enough for the rest of this picture, and not for the
   // failing one that it stands in for.
   if outcome is :answered(:stored) and not @is_required(job) and @debts.is_owed(job.inspection) {
-    @inspections[job.inspection].replan_unless_dearer()
+    @inspections[job.inspection].reselect_unless_dearer()
   }
 }
 

@@ -1,5 +1,6 @@
 // Decides which of a claim's pictures are required, which are optional and which aren't sent.
-import ./cover { Offer, positions }
+import ./cover { Offer }
+import ./lists { positions }
 import ./picture { Need, Picture }
 
 pub type Role = required | optional | spare
@@ -10,7 +11,7 @@ pub fn is_possible(need: Need, pictures: [Picture]) -> Bool {
 }
 
 // Whether a picture that meets this need is at the office, or is required.
-pub fn is_planned(need: Need, pictures: [Picture], roles: [Role]) -> Bool {
+pub fn is_selected(need: Need, pictures: [Picture], roles: [Role]) -> Bool {
   require roles.size == pictures.size
 
   any at in 0..pictures.size {
@@ -21,7 +22,7 @@ pub fn is_planned(need: Need, pictures: [Picture], roles: [Role]) -> Bool {
 
 pub spec fn is_sufficient(needs: [Need], pictures: [Picture], roles: [Role]) -> Bool {
   roles.size == pictures.size and every need in needs {
-    if is_possible(need, pictures) { is_planned(need, pictures, roles) }
+    if is_possible(need, pictures) { is_selected(need, pictures, roles) }
   }
 }
 
@@ -66,7 +67,7 @@ pub fn roles(needs: [Need], pictures: [Picture]) -> List<Role> {
     invariant every later in order[turn..] { chosen[later] is :required }
 
     chosen[at] = :spare
-    if needs.any(need => pictures[at].covers(need) and not is_planned(need, pictures, chosen)) {
+    if needs.any(need => pictures[at].covers(need) and not is_selected(need, pictures, chosen)) {
       if pictures[at].status is :open { chosen[at] = :required }
     }
   }
