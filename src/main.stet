@@ -22,6 +22,7 @@ import ./office { Office }
 import ./report
 import ./satellite { Satellite }
 import ./schedule { Schedule }
+import ./survey { Survey }
 import ./uploader
 
 // Nothing reaches the office but through the phone's task or the satellite's meter.
@@ -208,11 +209,7 @@ fn close_run(path: Path, listed: [u8], ended: [Inspection], footer: Str) -> u8 {
 
   if not has_changed(path, listed) { return print_report(ended, footer) }
   news.tell("claims.json changed during the run")
-  inspections = folder.load(path, folder.read_claims(path))
-
-  // A folder that `status` refuses is bad here too.
-  _ = satellite.read_meter(folder.state_of(path))
-  print_report(inspections, footer)
+  print_report(Survey.of_all(path).inspections, footer)
 }
 
 fn has_changed(path: Path, listed: [u8]) -> Bool {
@@ -237,8 +234,7 @@ fn status(path: Path) -> u8 {
 
   claim if succeeds { last print_report returned code and result == code }
 
-  inspections = folder.load(path, folder.read_claims(path))
-  spent = satellite.read_meter(folder.state_of(path))
+  Survey { inspections, spent } = Survey.of_all(path)
   print_report(inspections, if spent > 0 { report.satellite_use(spent, none) } else { "" })
 }
 
@@ -272,8 +268,7 @@ fn plan(path: Path, options: Plan) -> u8 {
   }
 
   allowance = options.allowance.map(text => parse_allowance(text))
-  inspections = folder.load(path, folder.read_claims(path))
-  spent = satellite.read_meter(folder.state_of(path))
+  Survey { inspections, spent } = Survey.of_all(path)
   outlook = Forecast(inspections, allowance.map(bytes => cost.budget(bytes, spent)))
   io.write_stdout(
     report.describe_plan(inspections, outlook, spent, allowance is not none)
@@ -306,12 +301,9 @@ fn resend(path: Path, claim_id: Str) -> u8 {
   }
 
   _lock = lock(path, shared: true)
-  inspection = folder.load_afresh(path, claim_id)
-
-  // A folder that `status` refuses is bad here too.
-  _ = satellite.read_meter(folder.state_of(path))
+  restarted = Survey.of_restart(path, claim_id).inspections
   journal.add_restart(folder.state_of(path), claim_id)
-  io.write_stdout(report.describe_restart(inspection)) catch e {
+  io.write_stdout(report.describe_restart(restarted)) catch e {
     return complain(:output_lost, "the claim was started again, but the output is incomplete: {e}")
   }
 

@@ -46,8 +46,8 @@ pub fn describe(inspections: [Inspection]) -> Text {
 }
 
 // A claim that has been started again always lacks something.
-pub fn describe_restart(inspection: Inspection) -> Text {
-  "Starting again:\n{describe_gaps(inspection)}"
+pub fn describe_restart(inspections: [Inspection]) -> Text {
+  "Starting again:\n{inspections.map(describe_gaps).join("")}"
 }
 
 pub fn satellite_use(spent: Size, allowance: Size?) -> Text {
