@@ -214,24 +214,34 @@ pub fn History.restore(self, claim_id: Str, take found: Picture) -> Picture {
   }
 
   lines = @lines.get(subject(claim_id, found.label)) else return found
-
-  // The office's verdict stands even if the file has since been taken off the laptop. There's then
-  // no stamp to go by, and another quality may mean that another file has had its name. If a
-  // restart has undone the latest verdict, an earlier one may be about another file too.
   var picture = take found
   if picture.status is :unreadable(_) {
-    verdict = lines.last_where(
-      saved => saved.line.answer is not :stored and saved.line.quality == picture.label.quality
-    ) else return picture
-    if not @counts(verdict) { return picture }
-    picture = Picture(picture.label, verdict.line.stamp)
+    stamp = @stamp_when_judged(lines, picture.label.quality) else return picture
+    picture = Picture(picture.label, stamp)
   }
 
-  // An acceptance is the file's latest verdict unless there's a rejection, which is replayed below.
-  if lines.any(saved => saved.line.stamp == picture.stamp and saved.line.answer is :accepted) {
-    picture = picture.once_accepted()
-  }
+  if has_acceptance(lines, picture.stamp) { picture = picture.once_accepted() }
+  @replay(lines, edit picture)
+  picture
+}
 
+// The office's verdict stands even if the file has since been taken off the laptop. There's then no
+// stamp to go by, so this gives the one from its latest verdict, if that still counts. One with
+// another quality, or from before a verdict that's been undone, may be about another file.
+fn History.stamp_when_judged(self, lines: [Numbered], quality: Int) -> Stamp? {
+  verdict = try lines.last_where(
+    saved => saved.line.answer is not :stored and saved.line.quality == quality
+  )
+  if @counts(verdict) { verdict.line.stamp } else { none }
+}
+
+// Even one that a restart has undone will do. If a rejection came after it, that's replayed.
+fn has_acceptance(lines: [Numbered], stamp: Stamp) -> Bool {
+  lines.any(saved => saved.line.stamp == stamp and saved.line.answer is :accepted)
+}
+
+// Applies the answers that still count, and were for the file as it is now.
+fn History.replay(self, lines: [Numbered], edit picture: Picture) {
   for at, saved in lines {
     invariant every earlier in lines[..at] {
       if @counts(earlier)
@@ -247,6 +257,4 @@ pub fn History.restore(self, claim_id: Str, take found: Picture) -> Picture {
       picture.replay(line.piece, line.answer)
     }
   }
-
-  picture
 }

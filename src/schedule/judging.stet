@@ -1,8 +1,6 @@
 // What's made of a try once it has ended.
 part of schedule
 
-import ../lists
-
 // What's made of a try's outcome. A refusal may be the link's own, as when its URL is wrong, and
 // then it isn't held against the picture.
 type Judgment =
