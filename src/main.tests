@@ -94,7 +94,6 @@ test "a report that nobody gets ends with 3" with scenarios {
   })
 }
 
-const send_storm = "send storm"
 const both_ready = "Ready for review: 2\n  A\n  B\nNot ready: 0\n"
 
 // B is the smaller claim. A has a picture of two pieces, a larger size of it, and an optional one.
@@ -115,7 +114,7 @@ fn write_two_claims() {
 test "whole claims are sent first, and optional pictures last" with scenarios {
   with_tool(() => {
     write_two_claims()
-    expect run_command(send_storm) == CommandResult {
+    expect run_command(send_by(:phone)) == CommandResult {
       stdout: both_ready,
       stderr: "wholeclaims: B is ready for review\nwholeclaims: A is ready for review\n",
     }
@@ -129,7 +128,7 @@ test "a rejected picture is replaced, or else reported"
       Peers = FakeOffice { verdicts: Map.of_pairs([("wide", "too_small"), ("door", "unusable")]) } {
   with_tool(() => {
     write_two_claims()
-    result = run_command(send_storm)
+    result = run_command(send_by(:phone))
     expect Peers.judged == ["door", "wide", "wide-large", "street"]
     expect result.exit_code == 1 and result.stdout == """
       Ready for review: 1
@@ -146,7 +145,7 @@ test "an outage is waited out" with scenarios {
   with_tool(() => {
     write_two_claims()
     set_peer("phone", each(:down, :stall, :drop, :status(503), :status(200)))
-    process = start_command(send_storm)
+    process = start_command(send_by(:phone))
     wait(5m)
     expect process.exit_code() is none
     set_peer("phone", :ok)
@@ -158,7 +157,7 @@ test "a token that's refused ends the run" with scenarios {
   with_tool(() => {
     write_two_claims()
     set_peer("phone", :status(401))
-    result = run_command(send_storm)
+    result = run_command(send_by(:phone))
     expect result.exit_code == 1 and result.stdout.starts_with("Ready for review: 0")
     expect result.stderr == "wholeclaims: giving up on the phone: HTTP status 401\n"
   })
@@ -168,7 +167,7 @@ test "a file that changes during the run gives way to another" with scenarios {
   with_tool(() => {
     write_two_claims()
     set_peer("phone", :slow(10s))
-    process = start_command(send_storm)
+    process = start_command(send_by(:phone))
     wait(15s)
     write_file("storm/wide", "x".repeat(70_000))
     expect process.wait_for_exit(2m) == 0 and Peers.judged == ["door", "wide-large", "street"]
@@ -179,14 +178,14 @@ test "a later run sends only what's left" with scenarios {
   with_tool(() => {
     write_two_claims()
     set_peer("phone", :slow(10s))
-    first = start_command(send_storm)
+    first = start_command(send_by(:phone))
     wait(25s)
     first.signal(:kill)
     wait(1m)
     expect run_command("status storm").stdout.contains("wide has 4,464 bytes left to send")
 
-    expect run_command(send_storm).stdout == both_ready
-    expect run_command(send_storm) == CommandResult { stdout: both_ready }
+    expect run_command(send_by(:phone)).stdout == both_ready
+    expect run_command(send_by(:phone)) == CommandResult { stdout: both_ready }
     expect run_command("status storm") == CommandResult { stdout: both_ready }
     expect Peers.calls.map(call => call.1) == ["door", "wide", "wide", "wide", "street"]
   })
@@ -196,13 +195,13 @@ test "a rejection stands in later runs, until the file is replaced"
     with scenarios, Peers = FakeOffice { verdicts: Map.of_pairs([("wide", "unusable")]) } {
   with_tool(() => {
     write_two_claims()
-    first = run_command(send_storm)
+    first = run_command(send_by(:phone))
     expect first.exit_code == 1 and first.stdout.contains("wide-large is ruled out")
-    expect run_command(send_storm) == CommandResult { exit_code: 1, stdout: first.stdout }
+    expect run_command(send_by(:phone)) == CommandResult { exit_code: 1, stdout: first.stdout }
     expect Peers.calls.map(call => call.1) == ["door", "wide", "wide", "street"]
 
     write_file("storm/wide", "retaken")
-    _ = run_command(send_storm)
+    _ = run_command(send_by(:phone))
     expect Peers.calls[4..] == [("phone", "wide")]
   })
 }
@@ -211,7 +210,7 @@ test "a claim is no longer ready once its file is rewritten, or more is asked of
     with scenarios {
   with_tool(() => {
     write_two_claims()
-    expect run_command(send_storm).stdout == both_ready
+    expect run_command(send_by(:phone)).stdout == both_ready
     wait(1m)
     manifest = scenarios.read_file("storm/claims.json") else panic("it was written")
     match each("file", "quality", "views") {
@@ -229,7 +228,7 @@ test "a claim is no longer ready once its file is rewritten, or more is asked of
 test "an accepted thumbnail doesn't stand in for a better file that has since gone" with scenarios {
   with_tool(() => {
     write_claims([entry("A", ["roof"], [photo(["roof"], [("roof", 200, 50)])])])
-    expect run_command(send_storm).exit_code == 1 and Peers.judged == ["roof"]
+    expect run_command(send_by(:phone)).exit_code == 1 and Peers.judged == ["roof"]
 
     // The full picture is listed under the same name, but it's lost before it can be sent.
     write_claims([entry("A", ["roof"], [photo(["roof"], [("roof", 4000, 900)])])])
@@ -239,7 +238,7 @@ test "an accepted thumbnail doesn't stand in for a better file that has since go
       write_file("storm/roof", "")
     }
 
-    result = run_command(each(send_storm, "status storm"))
+    result = run_command(each("send storm", "status storm"))
     expect result.exit_code == 1
       and result.stdout.contains("roof at quality 800: roof can't be read")
   })
@@ -248,9 +247,9 @@ test "an accepted thumbnail doesn't stand in for a better file that has since go
 test "a claim stays ready once its accepted file is removed" with scenarios {
   with_tool(() => {
     write_two_claims()
-    expect run_command(send_storm).stdout == both_ready
+    expect run_command(send_by(:phone)).stdout == both_ready
     scenarios.remove_file("storm/wide")
-    expect run_command(send_storm) == CommandResult { stdout: both_ready }
+    expect run_command(send_by(:phone)) == CommandResult { stdout: both_ready }
   })
 }
 
@@ -258,7 +257,7 @@ test "a file that two claims share is judged for each of them" with scenarios {
   with_tool(() => {
     fence = photo(["fence"], [("fence", 800, 70_000)])
     write_claims([entry("A", ["fence"], [fence]), entry("B", ["fence"], [fence])])
-    expect run_command(send_by_both(1_000_000)).stdout.starts_with(both_ready)
+    expect run_command(send_by(:both, 1_000_000)).stdout.starts_with(both_ready)
     expect Peers.accepted.keys().sorted() == [("A", "fence"), ("B", "fence")]
   })
 }
@@ -267,9 +266,9 @@ test "a second run on the same folder is turned away" with scenarios {
   with_tool(() => {
     write_two_claims()
     set_peer("phone", :slow(10s))
-    first = start_command(send_storm)
+    first = start_command(send_by(:phone))
     wait(1s)
-    expect run_command(send_storm) == CommandResult {
+    expect run_command(send_by(:phone)) == CommandResult {
       exit_code: 2,
       stderr: "wholeclaims: another run is already sending this folder\n",
     }
@@ -282,7 +281,7 @@ test "a disk that fills doesn't stop the phone" with scenarios {
   with_tool(() => {
     write_two_claims()
     set_peer("phone", :slow(10s))
-    process = start_command(send_storm)
+    process = start_command(send_by(:phone))
     wait(1s)
     set_disk_fault(:full)
     expect process.wait_for_exit(2m) == 0 and process.stdout() == both_ready
@@ -290,12 +289,16 @@ test "a disk that fills doesn't stop the phone" with scenarios {
   })
 }
 
-fn send_by_both(allowance: Int) -> Text {
-  "SATELLITE_URL={peer_address("satellite")} {send_storm} --allowance {allowance}"
-}
+type Links = phone | satellite | both
 
-fn by_one_link(link: Str) -> Text {
-  if link == "phone" { send_storm } else { "PHONE_URL= {send_by_both(20_000_000)}" }
+// The command that sends the folder. `with_tool` has set PHONE_URL.
+fn send_by(links: Links, allowance: Int = 20_000_000) -> Text {
+  metered = "SATELLITE_URL={peer_address("satellite")} send storm --allowance {allowance}"
+  match links {
+    :phone => "send storm"
+    :satellite => "PHONE_URL= {metered}"
+    :both => metered
+  }
 }
 
 // What a satellite try needs beyond its own bytes: 512 KiB of reply, and a twelfth for its packets.
@@ -317,7 +320,7 @@ test "the two links send at the same time, and only the phone sends optional pic
     with scenarios, Peers = FakeOffice { delay_ms: 10_000 } {
   with_tool(() => {
     write_two_claims()
-    process = start_command(send_by_both(1_000_000))
+    process = start_command(send_by(:both, 1_000_000))
     expect process.wait_for_exit(35s) == 0 and process.stdout().starts_with(both_ready)
     expect Peers.calls.size == 4 and Peers.calls.has(("phone", "street"))
   })
@@ -327,12 +330,12 @@ test "the satellite stops at the allowance, which all runs share" with scenarios
   with_tool(() => {
     write_two_claims()
     for _ in 0..3 {
-      result = run_command("PHONE_URL= {send_by_both(room + 100_000)}")
+      result = run_command(send_by(:satellite, room + 100_000))
       expect result.exit_code == 1 and result.stdout.starts_with("Ready for review: 1\n  B\n")
       expect result.stdout.ends_with(" of 667,979\n") and Peers.calls == [("satellite", "door")]
     }
 
-    expect run_command("PHONE_URL= {send_by_both(room + 200_000)}").exit_code == 0
+    expect run_command(send_by(:satellite, room + 200_000)).exit_code == 0
     expect run_command("status storm").stdout.contains("Satellite bytes used: 1")
   })
 }
@@ -340,7 +343,7 @@ test "the satellite stops at the allowance, which all runs share" with scenarios
 test "an allowance in megabytes means millions of bytes" with scenarios {
   with_tool(() => {
     write_claims([])
-    command = "SATELLITE_URL={peer_address("satellite")} {send_storm} --allowance 20MB"
+    command = "SATELLITE_URL={peer_address("satellite")} send storm --allowance 20MB"
     expect run_command(command).stdout.ends_with("Satellite bytes used: 0 of 20,000,000\n")
   })
 }
@@ -349,7 +352,7 @@ test "an allowance that's lowered below the meter lets nothing through" with sce
   with_tool(() => {
     write_two_claims()
     write_file("storm/upload-state/satellite.json", `{"spent":500000}`)
-    result = run_command("PHONE_URL= {send_by_both(400_000)}")
+    result = run_command(send_by(:satellite, 400_000))
     expect result.exit_code == 1 and result.stdout.ends_with("used: 500,000 of 400,000\n")
     expect Peers.calls.is_empty() and saved_meter() == 500_000
   })
@@ -359,7 +362,7 @@ test "retries use up the allowance too" with scenarios {
   with_tool(() => {
     write_claims([entry("A", ["roof"], [photo(["roof"], [("roof", 800, 60_000)])])])
     set_peer("satellite", each(:drop, :stall, :status(503)))
-    expect run_command("PHONE_URL= {send_by_both(room + 400_000)}").exit_code == 1
+    expect run_command(send_by(:satellite, room + 400_000)).exit_code == 1
     expect 180_000 < satellite_bytes() <= 400_000
   })
 }
@@ -370,7 +373,7 @@ test "a picture that gets no verdict isn't sent again for every optional one"
   with_tool(() => {
     extras = List.filled_by(10, n => photo([], [("street {n}", 800, 50)]))
     write_claims([entry("A", ["roof"], extras + [photo(["roof"], [("roof", 800, 900)])])])
-    expect run_command(send_by_both(1_000_000)).stdout.contains("got no verdict")
+    expect run_command(send_by(:both, 1_000_000)).stdout.contains("got no verdict")
     expect Peers.calls.count(call => call.1 == "roof") == 3 and Peers.judged.size == 11
   })
 }
@@ -379,7 +382,7 @@ test "a page that's too long is counted, and retried while there's room"
     with scenarios, Peers = FakeOffice { satellite_page: 200_000, delay_ms: 10_000 } {
   with_tool(() => {
     write_two_claims()
-    result = run_command(send_by_both(1_000_000))
+    result = run_command(send_by(:both, 1_000_000))
     expect result.exit_code == 0 and result.stdout.starts_with(both_ready)
     expect result.stderr.contains(allowance_news) and not result.stderr.contains("giving up")
     expect Peers.calls.count(call => call.0 == "satellite") == 2
@@ -392,7 +395,7 @@ test "a garbled reply counts as all the room that was kept for it" with scenario
     write_two_claims()
     result = simulate(
       replay: "cut_short(satellite_reply, 1)",
-      () => run_command("PHONE_URL= {send_by_both(700_000)}"),
+      () => run_command(send_by(:satellite, 700_000)),
     )
     expect result.exit_code == 1 and room + satellite_bytes() <= saved_meter() <= 700_000
   })
@@ -403,7 +406,7 @@ test "garbled replies are retried while there's room" with scenarios {
     write_two_claims()
     result = simulate(
       replay: "cut_short(satellite_reply, 1), cut_short(satellite_reply, 2)",
-      () => run_command("PHONE_URL= {send_by_both(2_000_000)}"),
+      () => run_command(send_by(:satellite, 2_000_000)),
     )
     expect result.exit_code == 0 and result.stderr.contains("the satellite is working again")
   })
@@ -413,11 +416,11 @@ test "the room for a long reply is needed, but isn't counted as used, even after
     with scenarios {
   with_tool(() => {
     write_two_claims()
-    expect run_command("PHONE_URL= {send_by_both(room)}").exit_code == 1
+    expect run_command(send_by(:satellite, room)).exit_code == 1
     expect Peers.calls.is_empty() and saved_meter() == 0
 
     set_peer("satellite", :stall)
-    process = start_command("PHONE_URL= {send_by_both(700_000)}")
+    process = start_command(send_by(:satellite, 700_000))
     wait(5s)
     process.signal(:kill)
     wait(1s)
@@ -438,7 +441,7 @@ const allowance_news =
 test "an allowance that's too small for a first try is reported" with scenarios {
   with_tool(() => {
     write_ten_claims()
-    result = run_command("PHONE_URL= {send_by_both(120_000)}")
+    result = run_command(send_by(:satellite, 120_000))
     expect result.exit_code == 1 and result.stderr == allowance_news and Peers.calls.is_empty()
   })
 }
@@ -447,7 +450,7 @@ test "bytes that are kept back for a moment aren't blamed on the allowance" with
   with_tool(() => {
     write_two_claims()
     set_peer("phone", :down)
-    result = run_command(send_by_both(715_807))
+    result = run_command(send_by(:both, 715_807))
     expect result.exit_code == 0 and not result.stderr.contains("allowance")
   })
 }
@@ -459,7 +462,7 @@ test "the allowance is blamed once even if the phone does the rest"
     write_claims(
       List.filled_by(10, n => entry("{n}", ["roof"], [photo(["roof"], [("{n}", 800, size)])]))
     )
-    result = run_command(send_by_both(each(0, 600_000, 750_000, 850_000)))
+    result = run_command(send_by(:both, each(0, 600_000, 750_000, 850_000)))
     expect result.exit_code == 0 and result.stderr.count(allowance_news) == 1
   })
 }
@@ -476,8 +479,8 @@ test "the allowance is blamed once if it leaves work undone, and otherwise never
     write_two_claims()
     set_peer("phone", :down, optional: true)
     if is_failing { set_peer("satellite", :status(503), optional: true) }
-    command = "{send_by_both(allowance)} --battery 1h"
-    process = start_command(if has_phone { command } else { "PHONE_URL= {command}" })
+    links: Links = if has_phone { :both } else { :satellite }
+    process = start_command("{send_by(links, allowance)} --battery 1h")
     is_undone = process.wait_for_exit(2h) == 1
     expect process.stderr().count(allowance_news) == if is_undone { 1 } else { 0 }
   })
@@ -489,7 +492,7 @@ test "one long page doesn't end the satellite"
     with scenarios, Peers = FakeOffice { gateway: [error_page(20_000)] } {
   with_tool(() => {
     write_ten_claims()
-    expect run_command("PHONE_URL= {send_by_both(20_000_000)}").exit_code == 0
+    expect run_command(send_by(:satellite)).exit_code == 0
   })
 }
 
@@ -499,7 +502,7 @@ test "a satellite that only gets errors uses little, while the phone does everyt
     write_ten_claims()
     set_peer("phone", :slow(2m))
     set_peer("satellite", :status(each(404, 503)), optional: true)
-    process = start_command("{send_by_both(each(600_000, 20_000_000))} --timeout 3m")
+    process = start_command("{send_by(:both, each(600_000, 20_000_000))} --timeout 3m")
     expect process.wait_for_exit(61m) == 0 and saved_meter() <= 3_000_000
   })
 }
@@ -519,7 +522,7 @@ test "an hour of any errors costs the satellite at most 3 MB" (troubles: [Troubl
   with_tool(() => {
     write_ten_claims()
     set_peer("satellite", troubles[0].response, optional: true)
-    _process = start_command("PHONE_URL= {send_by_both(20_000_000)}")
+    _process = start_command(send_by(:satellite))
     for trouble in troubles {
       set_peer("satellite", trouble.response, optional: true)
       wait(10m)
@@ -533,16 +536,16 @@ test "only a satellite that has been sending pieces waits for more than 30 s" wi
   with_tool(() => {
     write_ten_claims()
     (link, trouble, longest) = each(
-      ("satellite", Trouble.unavailable, 5m),
-      ("satellite", Trouble.down, 30s),
-      ("phone", Trouble.unavailable, 30s),
+      (Links.satellite, Trouble.unavailable, 5m),
+      (Links.satellite, Trouble.down, 30s),
+      (Links.phone, Trouble.unavailable, 30s),
     )
-    set_peer(link, :status(503))
-    process = start_command(by_one_link(link))
+    set_peer(link.name, :status(503))
+    process = start_command(send_by(link))
     wait(20m)
-    set_peer(link, trouble.response)
+    set_peer(link.name, trouble.response)
     wait(20m)
-    set_peer(link, :ok)
+    set_peer(link.name, :ok)
     expect process.wait_for_exit(longest + 2s) == 0
   })
 }
@@ -551,7 +554,7 @@ test "an answer resets the satellite's wait" with scenarios {
   with_tool(() => {
     write_ten_claims()
     Peers.gateway = List.filled(6, some(error_page(0))) + [none, error_page(0)]
-    expect start_command(by_one_link("satellite")).wait_for_exit(63s + 1s + 2s) == 0
+    expect start_command(send_by(:satellite)).wait_for_exit(63s + 1s + 2s) == 0
   })
 }
 
@@ -559,7 +562,7 @@ test "the satellite takes over from a phone that's dead" with scenarios {
   with_tool(() => {
     write_claims([entry("A", ["roof"], [photo(["roof"], [("roof", 800, 140_000)])])])
     set_peer("phone", each(:down, :stall, :status(403)))
-    expect run_command(send_by_both(room + 400_000)).exit_code == 0
+    expect run_command(send_by(:both, room + 400_000)).exit_code == 0
   })
 }
 
@@ -568,7 +571,7 @@ test "a satellite that refuses everything doesn't end the run for a slow phone" 
     write_claims([entry("A", ["roof"], [photo(["roof"], [("roof", 800, 100_000)])])])
     set_peer("phone", :slow(40s))
     set_peer("satellite", :status(404))
-    expect start_command(send_by_both(5_000_000)).wait_for_exit(5m) == 0
+    expect start_command(send_by(:both, 5_000_000)).wait_for_exit(5m) == 0
   })
 }
 
@@ -589,7 +592,7 @@ test "either link gets every claim through, however slowly, while the other refu
     (good, bad) = if is_phone_good { ("phone", "satellite") } else { ("satellite", "phone") }
     set_peer(good, :slow(1s * delay))
     set_peer(bad, :status(if is_404 { 404 } else { 500 }), optional: true)
-    expect start_command(send_by_both(20_000_000)).wait_for_exit(1h) == 0
+    expect start_command(send_by(:both)).wait_for_exit(1h) == 0
   })
 }
 
@@ -597,7 +600,7 @@ test "a picture that's refused on every link that may carry it is still set asid
     with scenarios, Peers = FakeOffice { refused: ["wide", "street"], delay_ms: 1000 } {
   with_tool(() => {
     write_two_claims()
-    command = each("", "PHONE_URL= ") + send_by_both(2_000_000)
+    command = send_by(each(Links.both, Links.satellite), 2_000_000)
     expect start_command(command).wait_for_exit(10m) == 0
     expect Peers.judged == ["door", "wide-large"] and Peers.calls.size < 25
   })
@@ -607,12 +610,12 @@ test "nothing goes by satellite unless it can be counted" with scenarios {
   with_tool(() => {
     write_two_claims()
     write_file("storm/upload-state/satellite.json", "\{\"spe")
-    expect run_command(send_by_both(room + 400_000)).stderr.contains("satellite.json is damaged")
+    expect run_command(send_by(:both, room + 400_000)).stderr.contains("satellite.json is damaged")
 
     write_file("storm/upload-state/satellite.json", `{"spent":0}`)
     write_file("storm/upload-state/lock", "")
     set_disk_fault(:full)
-    expect run_command(send_by_both(room + 400_000)).exit_code == 0 and satellite_bytes() == 0
+    expect run_command(send_by(:both, room + 400_000)).exit_code == 0 and satellite_bytes() == 0
   })
 }
 
@@ -621,12 +624,12 @@ test "settings that would leave the satellite uncounted are refused" with scenar
     write_two_claims()
     url = "SATELLITE_URL={peer_address("satellite")}"
     for (command, message) in [
-      ("PHONE_URL= {send_storm}", "set PHONE_URL, SATELLITE_URL or both"),
-      ("{url} {send_storm}", "SATELLITE_URL needs --allowance"),
-      ("{send_storm} --allowance 1MB", "--allowance needs SATELLITE_URL"),
-      ("{url} {send_storm} --allowance lots", "has to be a size"),
-      ("PHONE_URL={peer_address("satellite")}/other {send_by_both(1)}", "the same link"),
-      ("OFFICE_TOKEN={"x".repeat(2048)} {send_by_both(1)}", "over 2048 bytes"),
+      ("PHONE_URL= send storm", "set PHONE_URL, SATELLITE_URL or both"),
+      ("{url} send storm", "SATELLITE_URL needs --allowance"),
+      ("send storm --allowance 1MB", "--allowance needs SATELLITE_URL"),
+      ("{url} send storm --allowance lots", "has to be a size"),
+      ("PHONE_URL={peer_address("satellite")}/other {send_by(:both, 1)}", "the same link"),
+      ("OFFICE_TOKEN={"x".repeat(2048)} {send_by(:both, 1)}", "over 2048 bytes"),
     ] {
       result = run_command(command)
       expect result.exit_code == 2 and result.stderr.contains(message)
@@ -650,7 +653,7 @@ test "when the battery's time is up, it stops and reports" with scenarios {
   with_tool(() => {
     write_two_claims()
     set_peer("phone", :slow(10s))
-    process = start_command("{send_storm} --battery 25s")
+    process = start_command("{send_by(:phone)} --battery 25s")
     expect process.wait_for_exit(26s) == 1 and process.stdout() == only_b_ready
     expect process.stderr().ends_with("stopped for the battery\n")
   })
@@ -661,7 +664,7 @@ test "the battery also ends the wait for a link that's down" with scenarios {
     write_two_claims()
     set_peer("phone", each(:down, :stall))
     set_peer("satellite", :down)
-    expect start_command("{send_by_both(room + 400_000)} --battery 5m").wait_for_exit(301s) == 1
+    expect start_command("{send_by(:both, room + 400_000)} --battery 5m").wait_for_exit(301s) == 1
   })
 }
 
@@ -669,7 +672,7 @@ test "Ctrl-C stops it, with a report" with scenarios {
   with_tool(() => {
     write_two_claims()
     set_peer("phone", :slow(10s))
-    process = start_command(send_storm)
+    process = start_command(send_by(:phone))
     wait(25s)
     process.signal(:int)
     expect process.wait_for_exit(1s) == 130 and process.stdout() == only_b_ready
@@ -681,7 +684,7 @@ test "a run that outlasts a timeout doesn't blame the battery" with scenarios {
   with_tool(() => {
     write_two_claims()
     set_peer("phone", :stall)
-    process = start_command("{send_storm} --battery 1h")
+    process = start_command("{send_by(:phone)} --battery 1h")
     wait(2m)
     set_peer("phone", :ok)
     expect process.wait_for_exit(5m) == 0 and not process.stderr().contains("battery")
@@ -706,11 +709,11 @@ test "whatever fails, the report is honest, the allowance holds and the next run
   with_tool(() => {
     write_two_claims()
     expect_honest(
-      simulate(() => run_command("{send_by_both(room + 250_000)} --battery 10m")).stdout
+      simulate(() => run_command("{send_by(:both, room + 250_000)} --battery 10m")).stdout
     )
     expect_honest(run_command("status storm").stdout)
 
-    result = run_command(send_by_both(room + 250_000))
+    result = run_command(send_by(:both, room + 250_000))
     expect result.stdout.starts_with(both_ready) and satellite_bytes() <= 250_000
     expect_honest(result.stdout)
   })
@@ -720,7 +723,7 @@ test "whatever fails, the meter is never below what the satellite has carried" w
   set_time_limit(120s)
   with_tool(() => {
     write_two_claims()
-    _ = simulate(() => run_command("PHONE_URL= {send_by_both(room + 200_000)} --battery 10m"))
+    _ = simulate(() => run_command("{send_by(:satellite, room + 200_000)} --battery 10m"))
     scenarios.power_loss()
     expect satellite_bytes() <= saved_meter() <= room + 200_000
   })
@@ -731,7 +734,7 @@ test "two flaky links still get every claim through" with scenarios {
   with_tool(() => {
     write_two_claims()
     for link in ["phone", "satellite"] { set_peer(link, :flaky(30), optional: true) }
-    result = simulate(only: [], () => run_command(send_by_both(room + 300_000)))
+    result = simulate(only: [], () => run_command(send_by(:both, room + 300_000)))
     expect result.stdout.starts_with(both_ready) and satellite_bytes() <= 300_000
   })
 }
@@ -740,7 +743,7 @@ test "optional pictures don't keep it waiting for a dead phone" with scenarios {
   with_tool(() => {
     write_two_claims()
     set_peer("phone", :down)
-    process = start_command(send_by_both(room + 400_000))
+    process = start_command(send_by(:both, room + 400_000))
     expect process.wait_for_exit(5m) == 0 and not Peers.judged.has("street")
     expect process.stderr().ends_with("leaving the optional pictures for a later run\n")
   })
@@ -756,7 +759,7 @@ test "refused optional pictures don't keep the larger ones from being sent"
     with scenarios, Peers = FakeOffice { refused: ["0", "1", "2", "3"] } {
   with_tool(() => {
     write_optional_pictures(6)
-    expect run_command(send_storm).exit_code == 0 and Peers.judged == ["roof", "4", "5"]
+    expect run_command(send_by(:phone)).exit_code == 0 and Peers.judged == ["roof", "4", "5"]
   })
 }
 
@@ -772,7 +775,7 @@ test "whichever optional pictures are refused, each is sent once a run, with no 
     write_optional_pictures(refusals.size)
     names = List.filled_by(refusals.size, n => "{n}")
     Peers.refused = names.filter(name => refusals[name.to_int() else panic("it's a number")])
-    for _ in 0..2 { expect start_command(send_storm).wait_for_exit(2s) == 0 }
+    for _ in 0..2 { expect start_command(send_by(:phone)).wait_for_exit(2s) == 0 }
     expect Peers.calls[3..].map(call => call.1) == names + Peers.refused
   })
 }
@@ -785,7 +788,7 @@ test "an hour's Retry-After doesn't hold a finished run"
     with scenarios, Peers = FakeOffice { gateway: [none, none, none, retry_after(3600)] } {
   with_tool(() => {
     write_optional_pictures(6)
-    process = start_command("{send_storm} --battery 40m")
+    process = start_command("{send_by(:phone)} --battery 40m")
     expect process.wait_for_exit(2s) == 0
     expect process.stderr().ends_with("leaving the optional pictures for a later run\n")
   })
@@ -799,7 +802,7 @@ test "a wait of over a minute is only sat out for a required picture" with scena
 
     // The satellite comes up once the phone has been told to wait.
     set_peer("satellite", :down, optional: true)
-    process = start_command(if has_satellite { send_by_both(20_000_000) } else { send_storm })
+    process = start_command(send_by(if has_satellite { :both } else { :phone }))
     wait(100ms)
     set_peer("satellite", :ok, optional: true)
 
@@ -819,7 +822,7 @@ test "names that mean something in a URL reach the office as they are" with scen
     dotted = Photo { shows: [".."], sizes: [Rendition { file: "./dotted", quality: 800 }] }
     write_file("storm/dotted", "picture")
     write_claims([entry("..", ["toit/é, &view=+", ".."], [odd, dotted])])
-    expect run_command("{send_storm} --battery 1m").exit_code == 0
+    expect run_command("{send_by(:phone)} --battery 1m").exit_code == 0
     expect Peers.judged == ["a b/100%&size=1#?.jpg", "./dotted"]
     expect Peers.accepted.keys() == [("..", "toit/é, &view=+"), ("..", "..")]
   })
@@ -902,7 +905,7 @@ test "a picture that always gets a 502 or a dropped connection holds up no other
 
     // It's only left for this run.
     Peers.failing = []
-    expect run_command(send_storm).exit_code == 0
+    expect run_command(send_by(:phone)).exit_code == 0
   })
 }
 
@@ -931,7 +934,7 @@ test "a failing picture gives way to another size or photograph, and the run end
     }
 
     write_claims([entry("A", ["roof"], photos)])
-    expect start_command(send_storm).wait_for_exit(2m) == 0 and Peers.judged == ["large"]
+    expect start_command(send_by(:phone)).wait_for_exit(2m) == 0 and Peers.judged == ["large"]
   })
 }
 
@@ -939,7 +942,7 @@ test "with nothing else to try, a failing picture is retried for as long as it t
     with scenarios, Peers = FakeOffice { failing: ["roof"] } {
   with_tool(() => {
     write_optional_pictures(2)
-    process = start_command(send_storm)
+    process = start_command(send_by(:phone))
     wait(20m)
     expect process.exit_code() is none and Peers.calls.all(call => call.1 == "roof")
     Peers.failing = []
@@ -956,11 +959,6 @@ table Failure | response: FakeResponse {
 }
 
 type Fate = taken | failing | refused
-type Links = phone | satellite | both
-
-fn send_by(links: Links) -> Text {
-  if links is :both { send_by_both(20_000_000) } else { by_one_link(links.name) }
-}
 
 // A claim has a picture in two sizes, and the office treats each in its own way.
 data Evidence { pieces: Pieces, fates: [Fate; 2] }
@@ -1074,12 +1072,13 @@ test "marking or unmarking a claim resends nothing" with scenarios {
     plain = roof_claim("A", 70_000)
     set_peer("phone", :slow(10s))
     write_claims([plain])
-    expect run_command("{send_storm} --battery 15s").exit_code == 1
+    expect run_command("{send_by(:phone)} --battery 15s").exit_code == 1
     wait(1m)
     write_claims([urgent(plain)])
-    expect run_command(send_storm).stdout == "Ready for review: 1\n  A (urgent)\nNot ready: 0\n"
+    expect run_command(send_by(:phone)).stdout
+      == "Ready for review: 1\n  A (urgent)\nNot ready: 0\n"
     write_claims([plain])
-    expect run_command(send_storm).stdout == "Ready for review: 1\n  A\nNot ready: 0\n"
+    expect run_command(send_by(:phone)).stdout == "Ready for review: 1\n  A\nNot ready: 0\n"
 
     // Only the piece that the battery broke off went twice.
     expect Peers.calls.size == 3
@@ -1089,7 +1088,7 @@ test "marking or unmarking a claim resends nothing" with scenarios {
 test "either link sends an urgent claim before a smaller one" with scenarios {
   with_tool(() => {
     write_claims([roof_claim("A", 50), urgent(roof_claim("B", 70_000))])
-    expect run_command(by_one_link(each("phone", "satellite"))).exit_code == 0
+    expect run_command(send_by(each(Links.phone, Links.satellite))).exit_code == 0
     expect Peers.calls.map(call => call.1) == ["b.jpg", "b.jpg", "a.jpg"]
   })
 }
@@ -1234,7 +1233,7 @@ test "a plan works during a send" with scenarios {
   with_tool(() => {
     write_two_claims()
     set_peer("phone", :slow(10s))
-    process = start_command(send_storm)
+    process = start_command(send_by(:phone))
     wait(25s)
     result = run_command("plan storm")
     expect result.exit_code == 0
@@ -1247,7 +1246,7 @@ test "alone, the satellite spends nothing on a claim that it can't finish" with 
   with_tool(() => {
     write_one_large_urgent_claim()
     set_peer("phone", each(:down, :stall, :status(401), :status(503)), optional: true)
-    process = start_command("{each("", "PHONE_URL= ")}{send_by_both(640_000)} --battery 10m")
+    process = start_command("{send_by(each(Links.both, Links.satellite), 640_000)} --battery 10m")
     expect process.wait_for_exit(11m) == 1 and process.stderr().count(allowance_news) == 1
     expect Peers.calls.filter(call => call.0 == "satellite").map(call => call.1)
       == ["b.jpg", "a.jpg"]
@@ -1258,7 +1257,7 @@ test "the satellite helps a working phone with a claim that it couldn't finish"
     with scenarios, Peers = FakeOffice { delay_ms: 1000 } {
   with_tool(() => {
     write_claims([roof_claim("A", 500_000)])
-    expect run_command(send_by_both(room + 200_000)).exit_code == 0
+    expect run_command(send_by(:both, room + 200_000)).exit_code == 0
     expect Peers.calls[0].0 == "phone"
     expect Peers.calls.count(call => call.0 == "satellite") == 2
   })
@@ -1268,7 +1267,7 @@ test "a loss can turn the satellite to a claim that it can still finish"
     with scenarios, Peers = FakeOffice { gateway: [FakeResponse { status: 0 }] } {
   with_tool(() => {
     write_claims([urgent(roof_claim("U", 130_000)), roof_claim("A", 60_000)])
-    expect run_command("PHONE_URL= {send_by_both(room + 220_000)}").exit_code == 1
+    expect run_command(send_by(:satellite, room + 220_000)).exit_code == 1
     expect Peers.calls.map(call => call.1) == ["u.jpg", "a.jpg"] and Peers.judged == ["a.jpg"]
   })
 }
@@ -1284,7 +1283,7 @@ test "a rejection can turn the satellite to a claim that was beyond the allowanc
     ])
     expect run_command("plan storm --allowance {room + 250_000}").stdout
       .contains("allowance: 1\n  U")
-    expect run_command("PHONE_URL= {send_by_both(room + 250_000)}").exit_code == 1
+    expect run_command(send_by(:satellite, room + 250_000)).exit_code == 1
     expect Peers.calls.map(call => call.1) == ["t1", "u.jpg", "u.jpg", "u.jpg"]
   })
 }
@@ -1304,7 +1303,7 @@ test "what a run saves only goes on an urgent claim if the planned ones still fi
     expect run_command("plan storm --allowance {room + budget}").stdout
       .contains("  A: 20,000 bytes\nBeyond the allowance: 1\n  U")
 
-    told = run_command("PHONE_URL= {send_by_both(room + budget)}").stderr.lines()
+    told = run_command(send_by(:satellite, room + budget)).stderr.lines()
     expect told
         .filter_map(line => line.strip_suffix(" is ready for review")?.last_bytes(1))
         .join("")
@@ -1318,7 +1317,7 @@ test "a picture that was set aside doesn't wait for a claim that's beyond the al
   with_tool(() => {
     write_claims([roof_claim("A", 50), roof_claim("B", 500_000)])
     set_peer("phone", :down, optional: true)
-    command = "{each("", "PHONE_URL= ")}{send_by_both(room + 200_000)} --battery 5m"
+    command = "{send_by(each(Links.both, Links.satellite), room + 200_000)} --battery 5m"
     expect start_command(command).wait_for_exit(6m) == 1 and Peers.judged == ["a.jpg"]
   })
 }
@@ -1327,7 +1326,7 @@ test "a picture stays aside, with its reason, if the allowance couldn't finish i
     with scenarios, Peers = FakeOffice { refused: ["a.jpg"] } {
   with_tool(() => {
     write_claims([roof_claim("A", 50), roof_claim("B", 500_000)])
-    result = run_command("PHONE_URL= {send_by_both(room + 80_000)}")
+    result = run_command(send_by(:satellite, room + 80_000))
     expect result.stdout.contains("a.jpg was refused with HTTP status 415")
   })
 }
@@ -1409,11 +1408,11 @@ fn forget_everything() { (Peers.pieces, Peers.calls) = (Map(), []) }
 test "after each resend, one send carries all of that claim and no other" with scenarios {
   with_tool(() => {
     write_two_claims()
-    expect run_command(send_storm).stdout == both_ready
+    expect run_command(send_by(:phone)).stdout == both_ready
     for _ in 0..2 {
       forget_everything()
       expect run_command("resend storm A").exit_code == 0
-      for _ in 0..2 { expect run_command(send_storm).stdout == both_ready }
+      for _ in 0..2 { expect run_command(send_by(:phone)).stdout == both_ready }
       expect Peers.calls.map(call => call.1) == ["wide", "wide", "street"]
     }
   })
@@ -1423,7 +1422,7 @@ test "resend takes a partly sent picture from its beginning, for that claim alon
   with_tool(() => {
     write_two_claims()
     set_peer("phone", :slow(10s))
-    expect run_command("{send_storm} --battery 25s").stdout == only_b_ready
+    expect run_command("{send_by(:phone)} --battery 25s").stdout == only_b_ready
     expect run_command("resend storm B").exit_code == 0
     expect run_command("status storm").stdout.contains("wide has 4,464 bytes left")
     expect run_command("resend storm A").stdout.contains("wide has 70,000 bytes left")
@@ -1435,12 +1434,12 @@ test "resend brings back neither a rejected picture nor the satellite's bytes"
     with scenarios, Peers = FakeOffice { verdicts: Map.of_pairs([("wide", "too_small")]) } {
   with_tool(() => {
     write_two_claims()
-    expect run_command(by_one_link("satellite")).exit_code == 0
+    expect run_command(send_by(:satellite)).exit_code == 0
     spent = saved_meter()
     forget_everything()
     expect run_command("resend storm A").stdout.contains("wide-large has 80,000 bytes left")
     expect saved_meter() == spent
-    expect run_command(by_one_link("satellite")).exit_code == 0
+    expect run_command(send_by(:satellite)).exit_code == 0
     expect Peers.calls.map(call => call.1) == ["wide-large", "wide-large"]
   })
 }
@@ -1450,7 +1449,7 @@ fn send_claims_that_share_a_file() {
   fence = photo(["fence"], [("fence", 800, 50)])
   others = [photo(["roof"], [("roof", 800, 60)]), photo([], [("street", 800, 70)])]
   write_claims([entry("A", ["fence", "roof"], others + [fence]), entry("B", ["fence"], [fence])])
-  expect run_command(send_storm).stdout == both_ready
+  expect run_command(send_by(:phone)).stdout == both_ready
 }
 
 test "a resend that's refused leaves every claim as it stood" with scenarios {
@@ -1488,7 +1487,7 @@ test "a resend is turned away during a send" with scenarios {
   with_tool(() => {
     write_two_claims()
     set_peer("phone", :slow(10s))
-    process = start_command(send_storm)
+    process = start_command(send_by(:phone))
     wait(15s)
     expect run_command("resend storm B") == CommandResult {
       exit_code: 2,
@@ -1564,7 +1563,7 @@ test "a resend can run at the same time as another command" with scenarios {
   with_tool(() => {
     send_claims_that_share_a_file()
     (other, busy): (Str, List<Text>) =
-      each(("resend storm B", []), ("status storm", []), (send_storm, ["already sending"]))
+      each(("resend storm B", []), ("status storm", []), ("send storm", ["already sending"]))
     scenarios.check_concurrent("resend storm A", other, reads: ["status storm"], busy: busy)
   })
 }
@@ -1576,7 +1575,7 @@ test "a view that's added to a claim during the run is reported as lacking" with
     listed = roof_claim("A", 100)
     write_claims([listed])
     set_peer("phone", :slow(10s))
-    process = start_command(send_storm)
+    process = start_command(send_by(:phone))
     wait(5s)
     write_claims([entry("A", ["roof", "wall"], listed.photos)])
     expect process.wait_for_exit(1m) == 1 and process.stderr().ends_with(changed_news)
@@ -1595,7 +1594,7 @@ test "a claims.json that's left half written during the run ends it with 2" with
   with_tool(() => {
     write_claims([roof_claim("A", 100)])
     set_peer("phone", :slow(10s))
-    process = start_command(send_storm)
+    process = start_command(send_by(:phone))
     wait(5s)
     write_file("storm/claims.json", `{"claims": [{"id": "A", "needs": {"roof": 800, "wa`)
     expect process.wait_for_exit(1m) == 2 and process.stdout() == ""
@@ -1697,12 +1696,12 @@ test "an urgent claim that only gets 404s holds the others up for under two minu
     claims = List.filled_by(5, n => claim_with_choices("H-00{n + 1}", ["roof", "wall"], 3, 900))
     write_claims([urgent(claims[0])] + claims[1..])
     Peers.failing = files_of(claims[0])
-    link = each("phone", "satellite")
-    process = start_command(by_one_link(link))
+    link = each(Links.phone, Links.satellite)
+    process = start_command(send_by(link))
     wait(2m)
     expect ready_count(process.stderr()) == 4
     expect process.stderr().count(
-      "wholeclaims: H-001: 6 refusals in a row by {link} (HTTP status 404), so others go first\n"
+      "wholeclaims: H-001: 6 refusals in a row by {link.name} (HTTP status 404), so others go first\n"
     ) == 1
 
     // It's still being tried.
@@ -1742,7 +1741,7 @@ test "a phone URL that only gives 404s gets no claim given up that the satellite
     write_claims([roof_claim("A", 10_000), roof_claim("C", 10_000), roof_claim("B", 50_000)])
     Peers.failure = Failure.timeout.response
     set_peer("phone", :status(404))
-    result = simulate(only: [], () => run_command("{send_by_both(50_000_000)} --battery 9m"))
+    result = simulate(only: [], () => run_command("{send_by(:both, 50_000_000)} --battery 9m"))
     expect result.stdout.starts_with("Ready for review: 1\n  B\n")
   })
 }
@@ -1753,7 +1752,7 @@ test "a satellite URL that only gives 404s doesn't end the run during a minute o
     write_claims([roof_claim("A", 10_000)])
     set_peer("satellite", :status(404))
     set_peer("phone", :status(502))
-    process = start_command(send_by_both(50_000_000))
+    process = start_command(send_by(:both, 50_000_000))
     wait(1m)
     set_peer("phone", :ok)
     expect process.wait_for_exit(1m) == 0
@@ -1775,7 +1774,7 @@ test "a link that never works costs no claim that the other could send after an 
 
     // A refusal isn't an outage, so that stands for none.
     if outage is not :not_found { set_peer(good, outage.response, optional: true) }
-    process = start_command("{send_by_both(50_000_000)} --battery 3h")
+    process = start_command("{send_by(:both, 50_000_000)} --battery 3h")
     wait(1m * length)
     set_peer(good, :ok, optional: true)
     expect process.wait_for_exit(4h) is not none
@@ -1792,12 +1791,12 @@ test "after resend, a size that was accepted is sent again though a larger one w
     both = photo(["roof", "wall"], [("small.jpg", 800, 100), ("big.jpg", 1600, 900)])
     var listed = entry("A", ["roof"], [both])
     write_claims([listed])
-    expect run_command(send_storm).exit_code == 0
+    expect run_command(send_by(:phone)).exit_code == 0
 
     listed.needs["wall"] = 1600
     listed.photos.push(photo(["wall"], [("w.jpg", 1600, 1000)]))
     write_claims([listed])
-    expect run_command(send_storm).exit_code == 0
+    expect run_command(send_by(:phone)).exit_code == 0
     expect Peers.judged == ["small.jpg", "big.jpg", "w.jpg"]
 
     forget_everything()
@@ -1810,7 +1809,7 @@ test "after resend, a size that was accepted is sent again though a larger one w
     expect run_command("resend storm A") == starting_again(lines)
     expect run_command("status storm").stdout.ends_with(lines)
     expect run_command("plan storm").stdout.contains("To send: 1\n  A: 1,100 bytes\n")
-    expect run_command(send_storm).exit_code == 0
+    expect run_command(send_by(:phone)).exit_code == 0
     expect Peers.calls.map(call => call.1) == ["small.jpg", "w.jpg"]
   })
 }
