@@ -21,9 +21,14 @@ fn photo(shows: [Str], sizes: [(Str, Int, Int)]) -> Photo {
     write_file("storm/{file}", file.repeat(size).first_bytes(size))
   }
 
+  listed_photo(shows, sizes.map(((file, quality, _)) => (file, quality)))
+}
+
+// The entry of a photograph whose files are gone, or are written apart.
+fn listed_photo(shows: [Str], sizes: [(Str, Int)]) -> Photo {
   Photo {
     shows: shows.map(view => "{view}"),
-    sizes: sizes.map(((file, quality, _)) => Rendition { file, quality }),
+    sizes: sizes.map(((file, quality)) => Rendition { file, quality }),
   }
 }
 
@@ -38,11 +43,7 @@ fn write_claims(take claims: List<Entry>) {
 
 test "status says why each view is lacking" with scenarios {
   with_tool(() => {
-    gone = Photo {
-      shows: ["door"],
-      sizes: [Rendition { file: "gone", quality: 800 }, Rendition { file: "../up", quality: 800 }],
-    }
-
+    gone = listed_photo(["door"], [("gone", 800), ("../up", 800)])
     write_claims([
       entry(
         "A",
@@ -312,7 +313,7 @@ fn satellite_bytes() -> Int {
 }
 
 fn saved_meter() -> Int {
-  meter = scenarios.read_file("storm/upload-state/satellite.json") else `{"spent":0}`
+  meter = scenarios.read_file(meter_file) else `{"spent":0}`
   json.parse(meter).at("spent").int()
 }
 
@@ -351,7 +352,7 @@ test "an allowance in megabytes means millions of bytes" with scenarios {
 test "an allowance that's lowered below the meter lets nothing through" with scenarios {
   with_tool(() => {
     write_two_claims()
-    write_file("storm/upload-state/satellite.json", `{"spent":500000}`)
+    write_meter(500_000)
     result = run_command(send_by(:satellite, 400_000))
     expect result.exit_code == 1 and result.stdout.ends_with("used: 500,000 of 400,000\n")
     expect Peers.calls.is_empty() and saved_meter() == 500_000
@@ -609,10 +610,10 @@ test "a picture that's refused on every link that may carry it is still set asid
 test "nothing goes by satellite unless it can be counted" with scenarios {
   with_tool(() => {
     write_two_claims()
-    write_file("storm/upload-state/satellite.json", "\{\"spe")
+    write_file(meter_file, "\{\"spe")
     expect run_command(send_by(:both, room + 400_000)).stderr.contains("satellite.json is damaged")
 
-    write_file("storm/upload-state/satellite.json", `{"spent":0}`)
+    write_meter(0)
     write_file("storm/upload-state/lock", "")
     set_disk_fault(:full)
     expect run_command(send_by(:both, room + 400_000)).exit_code == 0 and satellite_bytes() == 0
@@ -819,7 +820,7 @@ test "a wait of over a minute is only sat out for a required picture" with scena
 test "names that mean something in a URL reach the office as they are" with scenarios {
   with_tool(() => {
     odd = photo(["toit/é, &view=+"], [("a b/100%&size=1#?.jpg", 800, 50)])
-    dotted = Photo { shows: [".."], sizes: [Rendition { file: "./dotted", quality: 800 }] }
+    dotted = listed_photo([".."], [("./dotted", 800)])
     write_file("storm/dotted", "picture")
     write_claims([entry("..", ["toit/é, &view=+", ".."], [odd, dotted])])
     expect run_command("{send_by(:phone)} --battery 1m").exit_code == 0
@@ -828,63 +829,107 @@ test "names that mean something in a URL reach the office as they are" with scen
   })
 }
 
-// A line of answers.jsonl about a roof, as earlier releases saved it.
-fn saved_answer(claim_id: Str, file: Str, answer: Str) -> Text {
-  subject = `{"claim_id": "` + claim_id + `", "file": "` + file + `", "shows": ["roof"]}`
-  `{"subject": `
-    + subject
-    + `, "stamp": {"size": 100, "modified": "1799400000000000000"}, "quality": 800, "piece": 0`
-    + ", \"answer\": {answer}\}\n"
+const journal_file = "storm/upload-state/answers.jsonl"
+const meter_file = "storm/upload-state/satellite.json"
+
+fn write_meter(spent: Int) { write_file(meter_file, "\{\"spent\":{spent}\}") }
+
+fn damage_meter() { write_file(meter_file, `{"spent":`) }
+
+table Verdict | saved: Str {
+  accepted    | `"accepted"`
+  too_small   | `{"rejected": "too_small"}`
+  unusable    | `{"rejected": "unusable"}`
 }
 
-test "the state that earlier releases saved still opens" with scenarios {
-  with_tool(() => {
-    (meter, answers) = ("storm/upload-state/satellite.json", "storm/upload-state/answers.jsonl")
-    roof = photo(["roof"], [("a.jpg", 800, 5)])
-    a_lacks = "Not ready: 1\n  A lacks\n    roof at quality"
-    unsent = "{a_lacks} 800: a.jpg has 5 bytes left to send\n"
-    write_claims([entry("A", ["roof"], [roof])])
-    (exit_code, stdout): (Int, Text) = match each(0..6) {
-      0 => {
-        write_file(meter, `{"spent":308237}`)
-        (1, "Ready for review: 0\n{unsent}Satellite bytes used: 308,237\n")
-      }
-      1 => {
-        gone = Photo { shows: ["roof"], sizes: [Rendition { file: "b.jpg", quality: 800 }] }
-        write_claims([entry("A", ["roof"], [roof]), entry("B", ["roof"], [gone])])
-        write_file(answers, saved_answer("B", "b.jpg", `"accepted"`))
-        (1, "Ready for review: 1\n  B\n{unsent}")
-      }
-      2 => {
-        sizes = photo(["roof"], [("a.jpg", 800, 5), ("big.jpg", 1600, 10)])
-        write_claims([entry("A", ["roof"], [sizes])])
-        scenarios.remove_file("storm/a.jpg")
-        write_file(answers, saved_answer("A", "a.jpg", `{"rejected": "too_small"}`))
-        write_file(meter, `{"spent":19580}`)
-        larger = "{a_lacks} 800: big.jpg has 10 bytes left to send\n"
-        (1, "Ready for review: 0\n{larger}Satellite bytes used: 19,580\n")
-      }
-      3 => {
-        write_claims([entry("A", ["roof"], [roof, photo(["yard"], [("o.jpg", 800, 3)])])])
-        scenarios.remove_file("storm/a.jpg")
-        write_file(answers, saved_answer("A", "a.jpg", `"accepted"`))
-        (0, "Ready for review: 1\n  A\nNot ready: 0\n")
-      }
-      4 => {
-        emptied = photo(["roof"], [("a.jpg", 1600, 0)])
-        write_claims([Entry { id: "A", needs: Map.of_pairs([("roof", 1600)]), photos: [emptied] }])
-        write_file(answers, saved_answer("A", "a.jpg", `"accepted"`))
-        (1, "Ready for review: 0\n{a_lacks} 1600: a.jpg can't be read (it's empty)\n")
-      }
-      else => {
-        write_file(meter, `{"spent":`)
-        (2, "")
-      }
-    }
+// A line of answers.jsonl. It's spelled out as earlier releases saved it, so that a change to the
+// program's own format can't go unnoticed.
+fn saved_answer(
+  claim_id: Str,
+  file: Str,
+  verdict: Verdict,
+  quality: Int = 800,
+  shows: [Str] = ["roof"],
+) -> Text {
+  views = shows.map(view => "\"{view}\"").join(", ")
+  subject = "\{\"claim_id\": \"{claim_id}\", \"file\": \"{file}\", \"shows\": [{views}]\}"
+  stamp = `{"size": 100, "modified": "1799400000000000000"}`
+  "\{\"subject\": {subject}, \"stamp\": {stamp}, \"quality\": {quality}, "
+    + "\"piece\": 0, \"answer\": {verdict.saved}\}\n"
+}
 
+fn write_answers(lines: [Text]) { write_file(journal_file, lines.join("")) }
+
+const a_lacks = "Not ready: 1\n  A lacks\n    roof at quality"
+const a_is_unsent = "{a_lacks} 800: a.jpg has 5 bytes left to send\n"
+
+test "an earlier release's meter is still read" with scenarios {
+  with_tool(() => {
+    write_claims([roof_claim("A", 5)])
+    write_meter(308_237)
+    expect run_command("status storm") == CommandResult {
+      exit_code: 1,
+      stdout: "Ready for review: 0\n{a_is_unsent}Satellite bytes used: 308,237\n",
+    }
+  })
+}
+
+test "an earlier release's acceptance still counts, for its own claim" with scenarios {
+  with_tool(() => {
+    gone = listed_photo(["roof"], [("b.jpg", 800)])
+    write_claims([roof_claim("A", 5), entry("B", ["roof"], [gone])])
+    write_answers([saved_answer("B", "b.jpg", :accepted)])
+    expect run_command("status storm")
+      == CommandResult { exit_code: 1, stdout: "Ready for review: 1\n  B\n{a_is_unsent}" }
+  })
+}
+
+test "an earlier release's rejection still calls for the larger size" with scenarios {
+  with_tool(() => {
+    write_claims([
+      entry("A", ["roof"], [photo(["roof"], [("a.jpg", 800, 5), ("big.jpg", 1600, 10)])]),
+    ])
+    scenarios.remove_file("storm/a.jpg")
+    write_answers([saved_answer("A", "a.jpg", :too_small)])
+    write_meter(19_580)
+    larger = "{a_lacks} 800: big.jpg has 10 bytes left to send\n"
+    expect run_command("status storm") == CommandResult {
+      exit_code: 1,
+      stdout: "Ready for review: 0\n{larger}Satellite bytes used: 19,580\n",
+    }
+  })
+}
+
+test "an earlier release's ready claim isn't held back by an unsent optional picture"
+    with scenarios {
+  with_tool(() => {
+    photos = [listed_photo(["roof"], [("a.jpg", 800)]), photo(["yard"], [("o.jpg", 800, 3)])]
+    write_claims([entry("A", ["roof"], photos)])
+    write_answers([saved_answer("A", "a.jpg", :accepted)])
+    expect run_command("status storm")
+      == CommandResult { stdout: "Ready for review: 1\n  A\nNot ready: 0\n" }
+  })
+}
+
+test "an earlier release's acceptance doesn't cover an emptied file of another quality"
+    with scenarios {
+  with_tool(() => {
+    emptied = photo(["roof"], [("a.jpg", 1600, 0)])
+    write_claims([Entry { id: "A", needs: Map.of_pairs([("roof", 1600)]), photos: [emptied] }])
+    write_answers([saved_answer("A", "a.jpg", :accepted)])
+    expect run_command("status storm") == CommandResult {
+      exit_code: 1,
+      stdout: "Ready for review: 0\n{a_lacks} 1600: a.jpg can't be read (it's empty)\n",
+    }
+  })
+}
+
+test "status refuses a damaged meter" with scenarios {
+  with_tool(() => {
+    write_claims([roof_claim("A", 5)])
+    damage_meter()
     result = run_command("status storm")
-    expect result.exit_code == exit_code and result.stdout == stdout
-    expect result.stderr.contains("damaged") == (exit_code == 2)
+    expect result.exit_code == 2 and result.stdout == "" and result.stderr.contains("damaged")
   })
 }
 
@@ -1031,12 +1076,8 @@ fn urgent(take plain: Entry) -> Entry { Entry { ..plain, urgent: true } }
 
 // The office has accepted its picture, which has since been removed.
 fn ready_claim() -> Entry {
-  write_file("storm/upload-state/answers.jsonl", saved_answer("R", "r.jpg", `"accepted"`))
-  entry(
-    "R",
-    ["roof"],
-    [Photo { shows: ["roof"], sizes: [Rendition { file: "r.jpg", quality: 800 }] }],
-  )
+  write_answers([saved_answer("R", "r.jpg", :accepted)])
+  entry("R", ["roof"], [listed_photo(["roof"], [("r.jpg", 800)])])
 }
 
 test "the report marks urgent claims" with scenarios {
@@ -1111,11 +1152,10 @@ test "the plan has each claim under one heading" with scenarios {
       roof_claim("S", 7),
     ])
     scenarios.remove_file("storm/e-small.jpg")
-    write_file(
-      "storm/upload-state/answers.jsonl",
-      saved_answer("R", "r.jpg", `"accepted"`)
-        + saved_answer("E", "e-small.jpg", `{"rejected": "too_small"}`),
-    )
+    write_answers([
+      saved_answer("R", "r.jpg", :accepted),
+      saved_answer("E", "e-small.jpg", :too_small),
+    ])
     expect run_command("PHONE_URL= plan storm") == CommandResult {
       exit_code: 1,
       stdout: """
@@ -1170,7 +1210,7 @@ test "the plan shows what's beyond the allowance" with scenarios {
 test "earlier runs count against the plan's allowance" with scenarios {
   with_tool(() => {
     write_claims([roof_claim("A", 5)])
-    write_file("storm/upload-state/satellite.json", `{"spent":4500000}`)
+    write_meter(4_500_000)
     expect run_command("plan storm --allowance {each("5MB", "1MB", "0")}") == CommandResult {
       exit_code: 1,
       stdout: """
@@ -1191,10 +1231,7 @@ test "the plan's least allowance is only rounded up past a whole number of MB" w
     write_claims([roof_claim("A", 5)])
     over = each(0, 1)
     most = 38_323  // for its one try
-    write_file(
-      "storm/upload-state/satellite.json",
-      "\{\"spent\":{2_000_000 - room - most + over}\}",
-    )
+    write_meter(2_000_000 - room - most + over)
     result = run_command("plan storm --allowance 2MB")
     expect result.exit_code == over and result.stdout.ends_with("for all: {2 + over}MB\n")
   })
@@ -1203,7 +1240,7 @@ test "the plan's least allowance is only rounded up past a whole number of MB" w
 test "a plan with nothing to send names no allowance" with scenarios {
   with_tool(() => {
     write_claims([urgent(ready_claim())])
-    write_file("storm/upload-state/satellite.json", `{"spent":80000}`)
+    write_meter(80_000)
     expect run_command("plan storm")
       == CommandResult { stdout: "Ready for review: 1\nTo send: 0\nCan't be completed: 0\n" }
   })
@@ -1217,7 +1254,7 @@ test "a plan ends with 2 for a bad allowance or folder, and with 3 if nobody get
     process.close_output()
     expect process.wait_for_exit(1m) == 3
 
-    write_file("storm/upload-state/satellite.json", `{"spent":`)
+    damage_meter()
     for (command, message) in [
       ("plan storm --allowance plenty", "allowance"),
       ("plan calm", "no such file"),
@@ -1331,8 +1368,6 @@ test "a picture stays aside, with its reason, if the allowance couldn't finish i
   })
 }
 
-const journal_file = "storm/upload-state/answers.jsonl"
-
 fn starting_again(lines: Str) -> CommandResult {
   CommandResult { stdout: "Starting again:\n{lines}" }
 }
@@ -1342,10 +1377,7 @@ test "resend starts one claim again, even if its accepted file has been removed"
     sizes = photo(["roof"], [("a.jpg", 800, 100), ("big.jpg", 1600, 10)])
     write_claims([entry("A", ["roof"], [sizes]), roof_claim("B", 100)])
     for file in ["a.jpg", "b.jpg"] { scenarios.remove_file("storm/{file}") }
-    write_file(
-      journal_file,
-      saved_answer("A", "a.jpg", `"accepted"`) + saved_answer("B", "b.jpg", `"accepted"`),
-    )
+    write_answers([saved_answer("A", "a.jpg", :accepted), saved_answer("B", "b.jpg", :accepted)])
     lines = "  A lacks\n    roof at quality 800: big.jpg has 10 bytes left to send\n"
     expect run_command("PHONE_URL= resend storm A") == starting_again(lines)
     expect run_command("status storm")
@@ -1369,13 +1401,14 @@ test "resend starts one claim again, even if its accepted file has been removed"
 
 test "resend matches the id exactly, and leaves a claim that uses the same file" with scenarios {
   with_tool(() => {
-    fence = Photo { shows: ["fence"], sizes: [Rendition { file: "fence.jpg", quality: 800 }] }
+    fence = listed_photo(["fence"], [("fence.jpg", 800)])
     write_claims([
       urgent(entry("H-1", ["fence", "roof"], [fence, photo(["roof"], [("r.jpg", 800, 7)])])),
       entry("H-10", ["fence"], [fence]),
     ])
-    answers = ["H-1", "H-10"].map(id => saved_answer(id, "fence.jpg", `"accepted"`))
-    write_file(journal_file, answers.join("").replace("roof", "fence"))
+    write_answers(["H-1", "H-10"].map(id => saved_answer(id, "fence.jpg", :accepted, shows: [
+      "fence",
+    ])))
     lines = """
         H-1 (urgent) lacks
           fence at quality 800: fence.jpg can't be read (it's missing)
@@ -1452,26 +1485,28 @@ fn send_claims_that_share_a_file() {
   expect run_command(send_by(:phone)).stdout == both_ready
 }
 
+type Obstacle = no_folder | no_claim | bad_claims | damaged_meter | full_disk | failing_disk
+
 test "a resend that's refused leaves every claim as it stood" with scenarios {
   with_tool(() => {
     send_claims_that_share_a_file()
     before = scenarios.read_file(journal_file)
-    (command, message): (Str, Str) = match each(0..6) {
-      0 => ("resend calm A", "no such file")
-      1 => ("resend storm AB", "no claim has the id AB")
-      2 => {
+    (command, message): (Str, Str) = match each(Obstacle.all) {
+      :no_folder => ("resend calm A", "no such file")
+      :no_claim => ("resend storm AB", "no claim has the id AB")
+      :bad_claims => {
         write_claims([roof_claim("A", 5), roof_claim("B", 5), roof_claim("B", 5)])
         ("resend storm A", "listed twice")
       }
-      3 => {
-        write_file("storm/upload-state/satellite.json", `{"spent":`)
+      :damaged_meter => {
+        damage_meter()
         ("resend storm A", "damaged")
       }
-      4 => {
+      :full_disk => {
         set_disk_fault(:full)
         ("resend storm A", "the change can't be saved: ")
       }
-      else => {
+      :failing_disk => {
         set_disk_fault(:error_after(each(0, 1)))
         ("resend storm A", "upload-state")
       }
@@ -1814,31 +1849,17 @@ test "after resend, a size that was accepted is sent again though a larger one w
   })
 }
 
-// The entry of a photograph whose files are gone, or are written apart.
-fn listed_photo(shows: [Str], sizes: [(Str, Int)]) -> Photo {
-  Photo {
-    shows: shows.map(view => "{view}"),
-    sizes: sizes.map(((file, quality)) => Rendition { file, quality }),
-  }
-}
-
-fn saved_at_1600(file: Str, answer: Str) -> Text {
-  saved_answer("A", file, answer).replace(`"quality": 800`, `"quality": 1600`)
-}
-
 test "after resend, a size that was never judged stays ruled out" with scenarios {
   with_tool(() => {
     sizes = [("small.jpg", 800), ("medium.jpg", 1200), ("big.jpg", 1600)]
     photos = [listed_photo(["roof", "wall"], sizes), listed_photo(["wall"], [("w.jpg", 1600)])]
     write_claims([Entry { id: "A", needs: Map.of_pairs([("roof", 800), ("wall", 1600)]), photos }])
     write_file("storm/medium.jpg", "12345")
-    verdicts = saved_answer("A", "small.jpg", `"accepted"`)
-      + saved_at_1600("big.jpg", `{"rejected": "unusable"}`)
-    write_file(
-      journal_file,
-      verdicts.replace(`"roof"`, `"roof", "wall"`)
-        + saved_at_1600("w.jpg", `"accepted"`).replace("roof", "wall"),
-    )
+    write_answers([
+      saved_answer("A", "small.jpg", :accepted, 800, ["roof", "wall"]),
+      saved_answer("A", "big.jpg", :unusable, 1600, ["roof", "wall"]),
+      saved_answer("A", "w.jpg", :accepted, 1600, ["wall"]),
+    ])
     expect run_command("status storm")
       == CommandResult { stdout: "Ready for review: 1\n  A\nNot ready: 0\n" }
     expect run_command("resend storm A") == starting_again("""
@@ -1852,16 +1873,16 @@ test "after resend, a size that was never judged stays ruled out" with scenarios
 
 test "an acceptance doesn't spare a file that has since changed, or been rejected" with scenarios {
   with_tool(() => {
-    accepted = saved_answer("A", "small.jpg", `"accepted"`)
+    accepted = saved_answer("A", "small.jpg", :accepted)
     var sizes: List<(Str, Int)> = [("small.jpg", 800)]
     reason = if each(true, false) {
       sizes.push(("big.jpg", 1600))
       write_file("storm/small.jpg", "1234567")
-      write_file(journal_file, accepted + saved_at_1600("big.jpg", `{"rejected": "too_small"}`))
+      write_answers([accepted, saved_answer("A", "big.jpg", :too_small, 1600)])
       "is ruled out by the rejection of another size; big.jpg was rejected as too small"
     } else {
-      rejected = saved_answer("A", "small.jpg", `{"rejected": "unusable"}`)
-      write_file(journal_file, "{accepted}\{\"started_again\":\"A\"\}\n{rejected}")
+      rejected = saved_answer("A", "small.jpg", :unusable)
+      write_answers([accepted, "\{\"started_again\":\"A\"\}\n", rejected])
       "was rejected as unusable"
     }
 
