@@ -1,11 +1,21 @@
 // These tests run the real main on a simulated machine.
 import json
 import server/scenarios {
-  CommandResult, FakeResponse, Peers, peer_address, run_command, set_peer, set_disk_fault,
+  CommandResult, FakeResponse, Peers, peer_address, run_command, set_disk_fault, set_peer,
   start_command, wait, write_file,
 }
 import ./fake_office { FakeOffice }
-import ./manifest { Entry, Manifest, Photo, Rendition }
+import ./manifest { Entry, Manifest, Photo }
+import ./scenes/runs {
+  Evidence, Failure, Links, Minutes, Pieces, Trouble, allowance_news, error_page, forget_everything,
+  room, satellite_bytes, send_by, write_evidence,
+}
+import ./scenes/storm {
+  both_ready, damage_meter, entry, journal_file, listed_photo, meter_file, only_b_ready, photo,
+  ready_claim, roof_claim, saved_answer, saved_meter, urgent, write_answers, write_claims,
+  write_meter, write_one_large_urgent_claim, write_optional_pictures, write_ten_claims,
+  write_two_claims,
+}
 
 with Peers = FakeOffice {}
 
@@ -13,32 +23,6 @@ fn with_tool(story: fn()) {
   _ = peer_address("satellite")
   settings: [Str] = ["PHONE_URL={peer_address("phone")}", "OFFICE_TOKEN=secret"]
   scenarios.run(main, autostart: false, settings: settings, story)
-}
-
-// Writes a photograph's files, each given as its name, quality and size, and returns its entry.
-fn photo(shows: [Str], sizes: [(Str, Int, Int)]) -> Photo {
-  for (file, _, size) in sizes {
-    write_file("storm/{file}", file.repeat(size).first_bytes(size))
-  }
-
-  listed_photo(shows, sizes.map(((file, quality, _)) => (file, quality)))
-}
-
-// The entry of a photograph whose files are gone, or are written apart.
-fn listed_photo(shows: [Str], sizes: [(Str, Int)]) -> Photo {
-  Photo {
-    shows: shows.map(view => "{view}"),
-    sizes: sizes.map(((file, quality)) => Rendition { file, quality }),
-  }
-}
-
-// A claim that needs each of these views at quality 800.
-fn entry(id: Str, views: [Str], take photos: List<Photo>) -> Entry {
-  Entry { id, needs: Map.of(views, view => ("{view}", 800)), photos }
-}
-
-fn write_claims(take claims: List<Entry>) {
-  write_file("storm/claims.json", json.encode(Manifest { claims }))
 }
 
 test "status says why each view is lacking" with scenarios {
@@ -93,23 +77,6 @@ test "a report that nobody gets ends with 3" with scenarios {
     process.close_output()
     expect process.wait_for_exit(1m) == 3
   })
-}
-
-const both_ready = "Ready for review: 2\n  A\n  B\nNot ready: 0\n"
-
-// B is the smaller claim. A has a picture of two pieces, a larger size of it, and an optional one.
-fn write_two_claims() {
-  write_claims([
-    entry(
-      "A",
-      ["roof", "wall"],
-      [
-        photo(["roof", "wall"], [("wide", 800, 70_000), ("wide-large", 1600, 80_000)]),
-        photo([], [("street", 800, 50)]),
-      ],
-    ),
-    entry("B", ["door"], [photo(["door"], [("door", 800, 900)])]),
-  ])
 }
 
 test "whole claims are sent first, and optional pictures last" with scenarios {
@@ -290,33 +257,6 @@ test "a disk that fills doesn't stop the phone" with scenarios {
   })
 }
 
-type Links = phone | satellite | both
-
-// The command that sends the folder. `with_tool` has set PHONE_URL.
-fn send_by(links: Links, allowance: Int = 20_000_000) -> Text {
-  metered = "SATELLITE_URL={peer_address("satellite")} send storm --allowance {allowance}"
-  match links {
-    :phone => "send storm"
-    :satellite => "PHONE_URL= {metered}"
-    :both => metered
-  }
-}
-
-// What a satellite try needs beyond its own bytes: 512 KiB of reply, and a twelfth for its packets.
-const room = 567_979
-
-// Counts every request that reached the office by satellite, whether or not it was answered.
-fn satellite_bytes() -> Int {
-  scenarios.Checkpoint {}.outgoing_calls("")
-    .filter(call => call.peer == "satellite")
-    .sum(call => call.text.size)
-}
-
-fn saved_meter() -> Int {
-  meter = scenarios.read_file(meter_file) else `{"spent":0}`
-  json.parse(meter).at("spent").int()
-}
-
 test "the two links send at the same time, and only the phone sends optional pictures"
     with scenarios, Peers = FakeOffice { delay_ms: 10_000 } {
   with_tool(() => {
@@ -429,16 +369,6 @@ test "the room for a long reply is needed, but isn't counted as used, even after
   })
 }
 
-// Each has one picture of 190 KB, which is named after it. H-0 is the nearest, by its place.
-fn write_ten_claims() {
-  write_claims(List.filled_by(10, n => {
-    entry("H-{n}", ["roof"], [photo(["roof"], [("{n}.jpg", 800, 190_000)])])
-  }))
-}
-
-const allowance_news =
-  "wholeclaims: the satellite is held back, as too little of its allowance is left\n"
-
 test "an allowance that's too small for a first try is reported" with scenarios {
   with_tool(() => {
     write_ten_claims()
@@ -487,8 +417,6 @@ test "the allowance is blamed once if it leaves work undone, and otherwise never
   })
 }
 
-fn error_page(size: Size) -> FakeResponse { FakeResponse { status: 503, body: "x".repeat(size) } }
-
 test "one long page doesn't end the satellite"
     with scenarios, Peers = FakeOffice { gateway: [error_page(20_000)] } {
   with_tool(() => {
@@ -506,15 +434,6 @@ test "a satellite that only gets errors uses little, while the phone does everyt
     process = start_command("{send_by(:both, each(600_000, 20_000_000))} --timeout 3m")
     expect process.wait_for_exit(61m) == 0 and saved_meter() <= 3_000_000
   })
-}
-
-table Trouble  | response: scenarios.PeerResponse {
-  not_found    | :status(404)
-  unavailable  | :status(503)
-  sign_in_page | :status(200)
-  drop         | :drop
-  stall        | :stall
-  down         | :down
 }
 
 test "an hour of any errors costs the satellite at most 3 MB" (troubles: [Trouble; 6])
@@ -576,7 +495,6 @@ test "a satellite that refuses everything doesn't end the run for a slow phone" 
   })
 }
 
-type Pieces = Int where 1 <= it <= 3
 type Seconds = Int where 1 <= it < 60  // within the timeout
 
 test "either link gets every claim through, however slowly, while the other refuses everything" (
@@ -639,16 +557,6 @@ test "settings that would leave the satellite uncounted are refused" with scenar
     expect Peers.calls.is_empty()
   })
 }
-
-const only_b_ready = """
-  Ready for review: 1
-    B
-  Not ready: 1
-    A lacks
-      roof at quality 800: wide has 4,464 bytes left to send
-      wall at quality 800: wide has 4,464 bytes left to send
-
-  """
 
 test "when the battery's time is up, it stops and reports" with scenarios {
   with_tool(() => {
@@ -750,12 +658,6 @@ test "optional pictures don't keep it waiting for a dead phone" with scenarios {
   })
 }
 
-// One claim, and optional pictures that are named after their place in order of size.
-fn write_optional_pictures(count: Size) {
-  extras = List.filled_by(count, n => photo([], [("{n}", 800, 50 + n)]))
-  write_claims([entry("A", ["roof"], extras + [photo(["roof"], [("roof", 800, 190_000)])])])
-}
-
 test "refused optional pictures don't keep the larger ones from being sent"
     with scenarios, Peers = FakeOffice { refused: ["0", "1", "2", "3"] } {
   with_tool(() => {
@@ -829,38 +731,8 @@ test "names that mean something in a URL reach the office as they are" with scen
   })
 }
 
-const journal_file = "storm/upload-state/answers.jsonl"
-const meter_file = "storm/upload-state/satellite.json"
-
-fn write_meter(spent: Int) { write_file(meter_file, "\{\"spent\":{spent}\}") }
-
-fn damage_meter() { write_file(meter_file, `{"spent":`) }
-
-table Verdict | saved: Str {
-  accepted    | `"accepted"`
-  too_small   | `{"rejected": "too_small"}`
-  unusable    | `{"rejected": "unusable"}`
-}
-
-// A line of answers.jsonl. It's spelled out as earlier releases saved it, so that a change to the
-// program's own format can't go unnoticed.
-fn saved_answer(
-  claim_id: Str,
-  file: Str,
-  verdict: Verdict,
-  quality: Int = 800,
-  shows: [Str] = ["roof"],
-) -> Text {
-  views = shows.map(view => "\"{view}\"").join(", ")
-  subject = "\{\"claim_id\": \"{claim_id}\", \"file\": \"{file}\", \"shows\": [{views}]\}"
-  stamp = `{"size": 100, "modified": "1799400000000000000"}`
-  "\{\"subject\": {subject}, \"stamp\": {stamp}, \"quality\": {quality}, "
-    + "\"piece\": 0, \"answer\": {verdict.saved}\}\n"
-}
-
-fn write_answers(lines: [Text]) { write_file(journal_file, lines.join("")) }
-
 const a_lacks = "Not ready: 1\n  A lacks\n    roof at quality"
+
 const a_is_unsent = "{a_lacks} 800: a.jpg has 5 bytes left to send\n"
 
 test "an earlier release's meter is still read" with scenarios {
@@ -995,34 +867,6 @@ test "with nothing else to try, a failing picture is retried for as long as it t
   })
 }
 
-table Failure | response: FakeResponse {
-  bad_gateway | FakeResponse { status: 502 }
-  blocked     | FakeResponse { body: "<h1>Blocked</h1>" }
-  moved       | FakeResponse { status: 302 }
-  drop        | FakeResponse { status: 0 }
-  timeout     | FakeResponse { status: 504, delay_ms: 90_000 }
-}
-
-type Fate = taken | failing | refused
-
-// A claim has a picture in two sizes, and the office treats each in its own way.
-data Evidence { pieces: Pieces, fates: [Fate; 2] }
-
-fn write_evidence(claims: [Evidence]) {
-  var entries = List<Entry>()
-  for n, evidence in claims {
-    size = (evidence.pieces - 1) * 65_536 + 50
-    sizes = photo(["roof"], [("{n}-0", 800, size), ("{n}-1", 1600, size + 50)])
-    entries.push(entry("{n}", ["roof"], [sizes]))
-    for at, fate in evidence.fates {
-      if fate is :failing { Peers.failing.push("{n}-{at}") }
-      if fate is :refused { Peers.refused.push("{n}-{at}") }
-    }
-  }
-
-  write_claims(entries)
-}
-
 test "whichever pictures can't get through, every claim that can do without them becomes ready" (
   claims: [Evidence; 4],
   failure: Failure,
@@ -1039,8 +883,6 @@ test "whichever pictures can't get through, every claim that can do without them
     }
   })
 }
-
-type Minutes = Int where 1 <= it <= 15
 
 test "after an outage the nearest claim goes on, with a piece at most out of turn on each link" (
   length: Minutes,
@@ -1065,19 +907,6 @@ test "after an outage the nearest claim goes on, with a piece at most out of tur
     early = Peers.calls[..last].filter(call => call.1 != "0")
     for link in ["phone", "satellite"] { expect early.count(call => call.0 == link) <= 1 }
   })
-}
-
-// A claim that needs one picture of this size, which is named after it.
-fn roof_claim(id: Str, size: Int) -> Entry {
-  entry(id, ["roof"], [photo(["roof"], [("{id.lower_ascii()}.jpg", 800, size)])])
-}
-
-fn urgent(take plain: Entry) -> Entry { Entry { ..plain, urgent: true } }
-
-// The office has accepted its picture, which has since been removed.
-fn ready_claim() -> Entry {
-  write_answers([saved_answer("R", "r.jpg", :accepted)])
-  entry("R", ["roof"], [listed_photo(["roof"], [("r.jpg", 800)])])
 }
 
 test "the report marks urgent claims" with scenarios {
@@ -1177,16 +1006,6 @@ test "the plan has each claim under one heading" with scenarios {
         """,
     }
   })
-}
-
-// 640KB is enough for A and B, or for one of U's two pictures.
-fn write_one_large_urgent_claim() {
-  photos = [photo(["roof"], [("u1.jpg", 800, 15_000)]), photo(["wall"], [("u2.jpg", 800, 15_000)])]
-  write_claims([
-    roof_claim("A", 9),
-    urgent(entry("U", ["roof", "wall"], photos)),
-    roof_claim("B", 5),
-  ])
 }
 
 test "the plan shows what's beyond the allowance" with scenarios {
@@ -1435,9 +1254,6 @@ test "resend takes a claim that was never sent, whatever its id" with scenarios 
   })
 }
 
-// The office loses all that it was sent.
-fn forget_everything() { (Peers.pieces, Peers.calls) = (Map(), []) }
-
 test "after each resend, one send carries all of that claim and no other" with scenarios {
   with_tool(() => {
     write_two_claims()
@@ -1681,6 +1497,7 @@ fn edit_claims(change: Edit) {
 fn without_meter(report: Str) -> Text { report.cut_text("Satellite bytes used").0 }
 
 type Stop = finished | battery | signal
+
 type Second = Int where 1 <= it <= 14
 
 test "however claims.json is edited and the run ends, it reports what status then does" (
