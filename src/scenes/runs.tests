@@ -1,5 +1,5 @@
 // What several files of scenes need to start a run, trouble it and see what it did.
-import server/scenarios { FakeResponse, Peers, peer_address }
+import server/scenarios { CommandResult, FakeResponse, Peers, peer_address }
 import ../fake_office { FakeOffice }
 import ../manifest { Entry }
 import ./storm { entry, photo, write_claims }
@@ -33,6 +33,10 @@ pub fn satellite_bytes() -> Int {
 
 // The office loses all that it was sent.
 pub fn forget_everything() { (Peers.pieces, Peers.calls) = (Map(), []) }
+
+pub fn starting_again(lines: Str) -> CommandResult {
+  CommandResult { stdout: "Starting again:\n{lines}" }
+}
 
 pub fn error_page(size: Size) -> FakeResponse {
   FakeResponse { status: 503, body: "x".repeat(size) }
