@@ -22,7 +22,7 @@ fn Schedule.drain(edit self, outcome: Outcome) -> List<Job> {
 
 test "the nearest claim goes first, then one that can't be completed, then optional pictures" {
   var schedule = Schedule([
-    Inspection("hopeless", needs_of("az"), [sample(0, "a", 2, 5)]),
+    claim_of(5, views: "az"),
     Inspection("large", needs_of("ab"), [
       sample(0, "a", 2, 10),
       sample(1, "b", 2, 900),
@@ -49,15 +49,12 @@ test "a rejection interrupts an optional picture at its next piece" {
   expect schedule.begin(:phone) == job(0, 0)
   expect schedule.begin(:phone) == job(0, 2)
   schedule.finish(:phone, job(0, 0), :answered(:rejected(:too_small)))
-  schedule.finish(:phone, job(0, 2), :answered(:stored))
+  schedule.finish(:phone, job(0, 2), stored)
   expect schedule.drain(accepted) == [job(0, 1), job(0, 2, 1)]
 }
 
 test "a picture that's always refused holds up no other claim, and gets one more chance" {
-  var schedule = Schedule([
-    Inspection("poisoned", needs_of("a"), [sample(0, "a", 2, 10)]),
-    Inspection("fine", needs_of("a"), [sample(0, "a", 2, 20)]),
-  ])
+  var schedule = Schedule([claim_of(10), claim_of(20)])
   for _ in 0..3 {
     expect schedule.begin(:phone) == job(0, 0)
     schedule.finish(:phone, job(0, 0), :refused(500))
@@ -69,16 +66,11 @@ test "a picture that's always refused holds up no other claim, and gets one more
 }
 
 test "both links work on the nearest claim, each on a piece of its own" {
-  var schedule = Schedule(
-    [
-      Inspection("far", needs_of("a"), [sample(0, "a", 2, 3 * piece_size)]),
-      Inspection("near", needs_of("a"), [sample(0, "a", 2, 2 * piece_size)]),
-    ],
-    satellite_budget: 1_000_000,
-  )
+  var schedule =
+    Schedule([claim_of(3 * piece_size), claim_of(2 * piece_size)], satellite_budget: 1_000_000)
   expect schedule.begin(:phone) == job(1, 0, 0) and schedule.begin(:satellite) == job(1, 0, 1)
   schedule.finish(:phone, job(1, 0, 0), :aborted)
-  schedule.finish(:satellite, job(1, 0, 1), :answered(:stored))
+  schedule.finish(:satellite, job(1, 0, 1), stored)
   expect schedule.begin(:satellite) == job(1, 0, 0)
 }
 
@@ -95,13 +87,8 @@ test "the satellite carries neither an optional picture nor a claim that can't b
 }
 
 test "the satellite's last bytes are kept for a claim whose last piece the phone may drop" {
-  var schedule = Schedule(
-    [
-      Inspection("near", needs_of("a"), [sample(0, "a", 2, piece_size)]),
-      Inspection("far", needs_of("a"), [sample(0, "a", 2, 3 * piece_size)]),
-    ],
-    satellite_budget: 2 * piece_size,
-  )
+  var schedule =
+    Schedule([claim_of(piece_size), claim_of(3 * piece_size)], satellite_budget: 2 * piece_size)
   expect schedule.begin(:phone) == job(0, 0) and schedule.begin(:satellite) is none
   schedule.finish(:phone, job(0, 0), :aborted)
   expect schedule.begin(:satellite) == job(0, 0)
@@ -156,7 +143,7 @@ test "in any order and with any losses, a claim ends ready if the office would t
     count =
       arrived.count(other => other.inspection == done.inspection and other.picture == done.picture)
     if count < shot.pieces + done.picture % 2 {
-      schedule.finish(link, done, :answered(:stored))
+      schedule.finish(link, done, stored)
     } else {
       judged.add((done.inspection, done.picture))
       schedule.finish(
@@ -227,8 +214,7 @@ test "a picture that the office never takes gets few tries, however much else th
 ) {
   troubled = sample(0, if is_needed { "a" } else { "" }, 2, pieces * piece_size)
   optional = List.filled_by(crowds[0], n => sample(n + 1, "", 2, 10))
-  others = List.filled(crowds[1], Inspection("whole", needs_of("a"), [sample(0, "a", 2, 10)]))
-    + List.filled(crowds[2], Inspection("hopeless", needs_of("az"), [sample(0, "a", 2, 10)]))
+  others = List.filled(crowds[1], claim_of(10)) + List.filled(crowds[2], claim_of(10, views: "az"))
   var schedule = Schedule(
     [Inspection("troubled", needs_of("a"), [troubled] + optional)] + others,
     satellite_budget: 1 << 30,
@@ -277,10 +263,7 @@ fn failures(count: Size) -> List<Outcome> { List.filled(count, Outcome.failed) }
 
 // Each claim has one picture, with this many pieces.
 fn claims_of(pieces: [Size]) -> Schedule {
-  Schedule(
-    pieces.map(count => Inspection("A", needs_of("a"), [sample(0, "a", 2, count * piece_size)])),
-    satellite_budget: 1 << 30,
-  )
+  Schedule(pieces.map(count => claim_of(count * piece_size)), satellite_budget: 1 << 30)
 }
 
 test "each picture has three tries before a link goes out of turn, and then it starts again" {
@@ -295,7 +278,7 @@ test "only one piece is stored out of turn, and the other link keeps to the near
   _ = schedule.run(:phone, failures(3))
   expect schedule.run(:satellite, [:aborted]) == [job(0, 0)]
   expect not schedule.could_carry(:satellite, out_of_turn(1, 0))
-  expect schedule.run(:phone, [:answered(:stored), accepted]) == [out_of_turn(1, 0), job(0, 0)]
+  expect schedule.run(:phone, [stored, accepted]) == [out_of_turn(1, 0), job(0, 0)]
 }
 
 test "out of turn, a link sends only what a claim would need, and the satellite could complete" {
@@ -342,7 +325,7 @@ test "outages set nothing aside, however many there are" (outages: [(Outage, Out
     _ = schedule.run(:phone, failures(by_phone))
     _ = schedule.run(:satellite, failures(by_satellite))
     for link in Link.all {
-      expect schedule.run(link, List.filled(2, Outcome.answered(:stored)))[1].inspection == 0
+      expect schedule.run(link, List.filled(2, stored))[1].inspection == 0
     }
   }
 }
@@ -354,7 +337,7 @@ fn harm_of_random_drops(percent: Int, runs: Int) -> (Int, Int) {
     var schedule = claims_of(List.filled(10, Size(3))), has_blamed = false
     while schedule.begin(:phone) is some(next) {
       is_last = schedule.inspections[next.inspection].bytes_left() == piece_size
-      answer = if is_last { accepted } else { Outcome.answered(:stored) }
+      answer = if is_last { accepted } else { stored }
       schedule.finish(:phone, next, if chance.below(100) < percent { :failed } else { answer })
       if schedule.inspections.any(each => each.pictures[0].was_blamed()) { has_blamed = true }
     }
