@@ -8,7 +8,7 @@ import server/scenarios {
 import ./fake_office { FakeOffice }
 import ./manifest { Manifest }
 import ./scenes/runs { send_by }
-import ./scenes/storm { entry, roof_claim, urgent, write_claims, write_two_claims }
+import ./scenes/storm { damage_meter, entry, roof_claim, urgent, write_claims, write_two_claims }
 
 with Peers = FakeOffice {}
 
@@ -27,6 +27,17 @@ test "a missing or mistaken manifest is refused" with scenarios {
 
     write_claims([entry("A", ["roof"], []), entry("A", ["roof"], [])])
     expect run_command("status storm") == CommandResult {
+      exit_code: 2,
+      stderr: "wholeclaims: claims.json: claim A is listed twice\n",
+    }
+  })
+}
+
+test "a mistake in claims.json is named before a damaged meter" with scenarios {
+  with_tool(() => {
+    write_claims([roof_claim("A", 5), roof_claim("A", 5)])
+    damage_meter()
+    expect run_command(each("plan storm", "status storm", "resend storm A")) == CommandResult {
       exit_code: 2,
       stderr: "wholeclaims: claims.json: claim A is listed twice\n",
     }

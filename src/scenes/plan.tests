@@ -74,6 +74,21 @@ test "the plan shows what's beyond the allowance" with scenarios {
   })
 }
 
+test "one byte of allowance decides whether a claim is beyond it" with scenarios {
+  with_tool(() => {
+    write_claims([roof_claim("A", 5)])
+    (line, end) = ("  A: 5 bytes\n", "Can't be completed: 0\nAllowance for all: 1MB\n")
+    expect run_command("plan storm --allowance 606302") == CommandResult {
+      stdout: "Ready for review: 0\nTo send: 1\n{line}Beyond the allowance: 0\n{end}",
+    }
+
+    expect run_command("plan storm --allowance 606301") == CommandResult {
+      exit_code: 1,
+      stdout: "Ready for review: 0\nTo send: 0\nBeyond the allowance: 1\n{line}{end}",
+    }
+  })
+}
+
 test "earlier runs count against the plan's allowance" with scenarios {
   with_tool(() => {
     write_claims([roof_claim("A", 5)])

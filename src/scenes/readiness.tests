@@ -126,3 +126,22 @@ test "names that mean something in a URL reach the office as they are" with scen
     expect Peers.accepted.keys() == [("..", "toit/é, &view=+"), ("..", "..")]
   })
 }
+
+test "neither a file outside the folder nor a folder is taken for a picture" with scenarios {
+  with_tool(() => {
+    for file in ["a.jpg", "storm/shots/a.jpg"] { write_file(file, "12345") }
+    write_claims([
+      entry("A", ["roof"], [listed_photo(["roof"], [("../a.jpg", 800), ("shots", 800)])]),
+    ])
+    expect run_command("status storm") == CommandResult {
+      exit_code: 1,
+      stdout: """
+        Ready for review: 0
+        Not ready: 1
+          A lacks
+            roof at quality 800: ../a.jpg can't be read (it's outside the folder); shots can't be read (it isn't a file)
+
+        """,
+    }
+  })
+}

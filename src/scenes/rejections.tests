@@ -126,3 +126,29 @@ test "an acceptance doesn't spare a file that has since changed, or been rejecte
       == starting_again("  A lacks\n    roof at quality 800: small.jpg {reason}\n")
   })
 }
+
+test "a removed size's rejection still rules out the others that it speaks for" with scenarios {
+  with_tool(() => {
+    a = photo(["roof"], [("a1.jpg", 800, 3), ("a2.jpg", 1200, 5), ("a3.jpg", 1600, 9)])
+    b = photo(["roof"], [("b1.jpg", 800, 3), ("b2.jpg", 1200, 5), ("b3.jpg", 1600, 9)])
+    write_claims([entry("A", ["roof"], [a]), entry("B", ["roof"], [b])])
+    for file in ["a2.jpg", "b2.jpg"] { scenarios.remove_file("storm/{file}") }
+    write_answers([
+      saved_answer("A", "a2.jpg", :too_small, 1200),
+      saved_answer("B", "b2.jpg", :unusable, 1200),
+    ])
+    expect run_command("plan storm") == CommandResult {
+      exit_code: 1,
+      stdout: """
+        Ready for review: 0
+        To send: 1
+          A: 9 bytes
+        Can't be completed: 1
+          B
+            roof at quality 800: b1.jpg is ruled out by the rejection of another size; b2.jpg was rejected as unusable; b3.jpg is ruled out by the rejection of another size
+        Allowance for all: 1MB
+
+        """,
+    }
+  })
+}

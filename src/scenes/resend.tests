@@ -8,7 +8,7 @@ import ../manifest { Entry }
 import ./runs { forget_everything, send_by, starting_again }
 import ./storm {
   both_ready, damage_meter, entry, journal_file, listed_photo, only_b_ready, photo, roof_claim,
-  saved_answer, saved_meter, urgent, write_answers, write_claims, write_two_claims,
+  saved_answer, saved_meter, urgent, write_answers, write_claims, write_meter, write_two_claims,
 }
 
 with Peers = FakeOffice {}
@@ -155,6 +155,22 @@ test "a resend that's refused leaves every claim as it stood" with scenarios {
     result = run_command(command)
     expect result.exit_code == 2 and result.stdout == "" and result.stderr.contains(message)
     expect scenarios.read_file(journal_file) == before
+  })
+}
+
+test "a claim is still ready once the damaged meter that stopped its resend is mended"
+    with scenarios {
+  with_tool(() => {
+    write_claims([entry("A", ["roof"], [listed_photo(["roof"], [("a.jpg", 800)])])])
+    write_answers([saved_answer("A", "a.jpg", :accepted)])
+    damage_meter()
+    result = run_command("resend storm A")
+    expect result.exit_code == 2 and result.stdout == "" and result.stderr.contains("damaged")
+
+    write_meter(19_580)
+    expect run_command("status storm") == CommandResult {
+      stdout: "Ready for review: 1\n  A\nNot ready: 0\nSatellite bytes used: 19,580\n",
+    }
   })
 }
 

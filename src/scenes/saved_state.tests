@@ -83,3 +83,41 @@ test "status refuses a damaged meter" with scenarios {
     expect result.exit_code == 2 and result.stdout == "" and result.stderr.contains("damaged")
   })
 }
+
+test "a removed file only keeps a whole verdict that has its views, in any order, and its quality"
+    with scenarios {
+  with_tool(() => {
+    write_claims([
+      entry("A", ["roof"], [listed_photo(["wall", "roof"], [("a.jpg", 800)])]),
+      entry("B", ["roof"], [listed_photo(["roof", "wall"], [("b.jpg", 800)])]),
+      entry("C", ["roof"], [listed_photo(["roof"], [("c.jpg", 800)])]),
+      entry("D", ["roof"], [listed_photo(["roof"], [("d.jpg", 800)])]),
+      entry("E", ["roof"], [listed_photo(["roof"], [("e.jpg", 800)])]),
+    ])
+    torn = "{saved_answer("E", "e.jpg", :accepted).trim_suffix("epted\"\}\n")}\n"
+    write_answers([
+      saved_answer("B", "b.jpg", :accepted),
+      saved_answer("C", "c.jpg", :stored, size: 100_000),
+      saved_answer("D", "d.jpg", :accepted, quality: none),
+      torn,
+      saved_answer("A", "a.jpg", :accepted, shows: ["roof", "wall"]),
+    ])
+    expect run_command("status storm") == CommandResult {
+      exit_code: 1,
+      stdout: """
+        Ready for review: 1
+          A
+        Not ready: 4
+          B lacks
+            roof at quality 800: b.jpg can't be read (it's missing)
+          C lacks
+            roof at quality 800: c.jpg can't be read (it's missing)
+          D lacks
+            roof at quality 800: d.jpg can't be read (it's missing)
+          E lacks
+            roof at quality 800: e.jpg can't be read (it's missing)
+
+        """,
+    }
+  })
+}

@@ -94,10 +94,11 @@ pub fn write_one_large_urgent_claim() {
 
 pub const journal_file = "storm/upload-state/answers.jsonl"
 
-pub table Verdict | saved: Str {
-  accepted        | `"accepted"`
-  too_small       | `{"rejected": "too_small"}`
-  unusable        | `{"rejected": "unusable"}`
+pub table SavedAnswer | saved: Str {
+  stored              | `"stored"`
+  accepted            | `"accepted"`
+  too_small           | `{"rejected": "too_small"}`
+  unusable            | `{"rejected": "unusable"}`
 }
 
 // A line of answers.jsonl. It's spelled out as earlier releases saved it, so that a change to the
@@ -105,15 +106,17 @@ pub table Verdict | saved: Str {
 pub fn saved_answer(
   claim_id: Str,
   file: Str,
-  verdict: Verdict,
-  quality: Int = 800,
+  answer: SavedAnswer,
+  quality: Int? = 800,
   shows: [Str] = ["roof"],
+  size: Size = 100,
 ) -> Text {
   views = shows.map(view => "\"{view}\"").join(", ")
   subject = "\{\"claim_id\": \"{claim_id}\", \"file\": \"{file}\", \"shows\": [{views}]\}"
-  stamp = `{"size": 100, "modified": "1799400000000000000"}`
-  "\{\"subject\": {subject}, \"stamp\": {stamp}, \"quality\": {quality}, "
-    + "\"piece\": 0, \"answer\": {verdict.saved}\}\n"
+  stamp = "\{\"size\": {size}, \"modified\": \"1799400000000000000\"\}"
+  rating = quality.map(number => "\"quality\": {number}, ") else ""
+  "\{\"subject\": {subject}, \"stamp\": {stamp}, {rating}"
+    + "\"piece\": 0, \"answer\": {answer.saved}\}\n"
 }
 
 pub fn write_answers(lines: [Text]) { write_file(journal_file, lines.join("")) }
