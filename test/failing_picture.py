@@ -2,23 +2,23 @@
 """Fails the nearest of ten claims' pictures over real sockets, at each stage of its request."""
 import contextlib
 import json
-import os
-import pathlib
 import re
 import socket
-import subprocess
-import tempfile
+import sys
 import threading
 from concurrent.futures import ThreadPoolExecutor
 
+sys.dont_write_bytecode = True
+from harness import one_picture_each, run
+
 BAD_GATEWAY = b"HTTP/1.1 502 Bad Gateway\r\ncontent-length: 0\r\n\r\n"
-REASON = "0.jpg kept failing while other pictures got through"
+REASON = "h-0.jpg kept failing while other pictures got through"
 
 
 def serve(connection, reads_body, last_words):
     with contextlib.suppress(OSError), connection, connection.makefile("rb") as stream:
         while head := b" ".join(iter(lambda: stream.readline().rstrip(), b"")).decode():
-            is_bad = "name=0.jpg" in head
+            is_bad = "name=h-0.jpg" in head
             if reads_body or not is_bad:
                 stream.read(int(re.search(r"(?i)content-length: (\d+)", head)[1]))
             if is_bad:
@@ -28,7 +28,7 @@ def serve(connection, reads_body, last_words):
             connection.sendall(f"HTTP/1.1 200 OK\r\ncontent-length: {len(body)}\r\n\r\n{body}".encode())
 
 
-def check(setting, reads_body, last_words):
+def check(link, reads_body, last_words):
     listener = socket.create_server(("127.0.0.1", 0))
 
     def accept():
@@ -37,30 +37,18 @@ def check(setting, reads_body, last_words):
             threading.Thread(target=serve, args=arguments, daemon=True).start()
 
     threading.Thread(target=accept, daemon=True).start()
-    folder = pathlib.Path(tempfile.mkdtemp(dir="."))
-    claims = []
-    for n in range(10):
-        (folder / f"{n}.jpg").write_bytes(bytes([n]) * 190_000)
-        photo = {"shows": ["roof"], "sizes": [{"file": f"{n}.jpg", "quality": 1}]}
-        claims.append({"id": f"H-{n}", "needs": {"roof": 1}, "photos": [photo]})
-    (folder / "claims.json").write_text(json.dumps({"claims": claims}))
-
-    allowance = ["--allowance", "20MB"] if setting == "SATELLITE_URL" else []
+    folder = one_picture_each({f"H-{n}": 190_000 for n in range(10)})
+    allowance = ["--allowance", "20MB"] if link == "satellite" else []
     url = f"http://127.0.0.1:{listener.getsockname()[1]}"
-    run = subprocess.run(
-        [os.environ["PROGRAM"], "send", folder, "--battery", "2m", *allowance],
-        env={**os.environ, "PHONE_URL": "", "SATELLITE_URL": "", setting: url},
-        capture_output=True,
-        text=True,
-    )
-    case = (setting, reads_body, last_words, run.stdout, run.stderr)
-    assert run.stdout.startswith("Ready for review: 9\n") and REASON in run.stdout, case
-    assert run.returncode == 1 and "battery" not in run.stderr, case
+    sent = run("send", folder, "--battery", "2m", *allowance, **{link: url})
+    case = (link, reads_body, last_words, sent.stdout, sent.stderr)
+    assert sent.stdout.startswith("Ready for review: 9\n") and REASON in sent.stdout, case
+    assert sent.returncode == 1 and "battery" not in sent.stderr, case
 
 
 CASES = [
-    (setting, reads_body, last_words)
-    for setting in ["PHONE_URL", "SATELLITE_URL"]
+    (link, reads_body, last_words)
+    for link in ["phone", "satellite"]
     for reads_body in [True, False]
     for last_words in [BAD_GATEWAY, BAD_GATEWAY[:30], b""]
 ]

@@ -1,30 +1,21 @@
 #!/usr/bin/env python3
 """Compares `plan` with `send` by satellite alone, for forty claims over real sockets."""
 import bisect
-import json
 import os
-import pathlib
 import re
 import shutil
-import subprocess
 import sys
 
 sys.dont_write_bytecode = True
-sys.path.insert(0, str(pathlib.Path(__file__).resolve().parent.parent / "demo"))
+from harness import bytes_used, run, write_claims
 import storm
-from link import Link
 from office import Office
+from relay import Relay
 
 
 class EasyOffice(Office):
     def receive(self, digest, query, body):
         return super().receive(digest, {**query, "name": ""}, body)  # So nothing is rejected.
-
-
-def run(*arguments, url=""):
-    settings = {**os.environ, "PHONE_URL": "", "SATELLITE_URL": url}
-    command = [os.environ["PROGRAM"], *map(str, arguments)]
-    return subprocess.run(command, env=settings, capture_output=True, text=True)
 
 
 def planned(allowance):
@@ -37,8 +28,8 @@ def check(allowance):
 
     # A slow disk makes the client drop its idle connection, and the plan assumes that it doesn't.
     for _ in range(5):
-        link = Link(EasyOffice("received").listen(0))
-        sent = run("send", "storm", "--allowance", allowance, "--battery", "2m", url=link.url)
+        link = Relay(EasyOffice("received").listen(0))
+        sent = run("send", "storm", "--allowance", allowance, "--battery", "2m", satellite=link.url)
         left = run("status", "storm").stdout
         shutil.rmtree("storm/upload-state")
         ready = re.findall(r"(H-\d+) is ready", sent.stderr)
@@ -46,7 +37,7 @@ def check(allowance):
         if is_kept or link.connections == 1:
             break
 
-    counted = int(re.search(r"bytes used: ([\d,]+)", left)[1].replace(",", ""))
+    counted = bytes_used(left)
     print(f"{allowance:,}: {len(ids)} planned, {len(ready)} ready, {counted:,} counted")
     assert is_kept and link.carried <= counted <= allowance, (ids, ready, link.connections)
     assert sent.stderr.count("held back") == 1, sent.stderr
@@ -55,7 +46,7 @@ def check(allowance):
 claims = storm.make("storm", 40)
 for claim in claims:
     claim["urgent"] = len(claim["needs"]) > 4 * len(storm.VIEWS)  # four or more damaged areas
-pathlib.Path("storm/claims.json").write_text(json.dumps({"claims": claims}))
+write_claims("storm", claims)
 urgent = {claim["id"] for claim in claims if claim["urgent"]}
 
 text = run("plan", "storm").stdout

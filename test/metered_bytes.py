@@ -3,25 +3,22 @@
 import contextlib
 import itertools
 import json
-import os
-import pathlib
 import re
 import shutil
 import socket
 import ssl
 import subprocess
 import sys
-import tempfile
 import threading
 from concurrent.futures import ThreadPoolExecutor
 from dataclasses import dataclass
 from typing import Callable
 
 sys.dont_write_bytecode = True
-from link import Link
+from harness import ROOM, bytes_used, claim, new_folder, run, write_claims
+from relay import Relay
 
 CLAIMS = 40  # So many that the margin for one handshake can't hide a shortfall in each try.
-ROOM = 567_979  # What every try has to leave for a long reply.
 PACKET_HEADERS = 1500 / 1448  # The relay only sees what's inside the packets.
 
 
@@ -157,35 +154,23 @@ def start_office(case, scheme):
 
 
 def make_folder(case):
-    folder = pathlib.Path(tempfile.mkdtemp(dir="."))
-    (folder / case.file).parent.mkdir(parents=True, exist_ok=True)
-    (folder / case.file).write_bytes(bytes(case.size))
-    photos = [{"shows": case.views, "sizes": [{"file": case.file, "quality": 1}]}]
-    claims = [
-        {"id": f"{case.claim_id}{n}", "needs": {case.views[0]: 1}, "photos": photos}
-        for n in range(CLAIMS)
-    ]
-    (folder / "claims.json").write_text(json.dumps({"claims": claims}))
+    folder = new_folder({case.file: bytes(case.size)})
+    write_claims(folder, [claim(f"{case.claim_id}{n}", case.file, case.views) for n in range(CLAIMS)])
     return folder
 
 
 def check(case, scheme):
-    link = Link(start_office(case, scheme), scheme=scheme)
+    link = Relay(start_office(case, scheme), scheme=scheme)
     url = link.url + case.path
 
     # The token takes up all that the URL leaves, so that none of that margin is spare.
     token = "t" * (2048 - len(url) - len("Bearer "))
-    settings = {"SATELLITE_URL": url, "OFFICE_TOKEN": token, "SSL_CERT_FILE": "cert.pem"}
-    options = ["--allowance", str(case.allowance), "--battery", "1m"]
-    run = subprocess.run(
-        [os.environ["PROGRAM"], "send", make_folder(case), *options],
-        env={**os.environ, **settings, "PHONE_URL": ""},
-        capture_output=True,
-        text=True,
-    )
-    assert run.returncode == case.exit_code, (case.name, scheme, run.stderr)
+    settings = {"OFFICE_TOKEN": token, "SSL_CERT_FILE": "cert.pem"}
+    options = ["--allowance", case.allowance, "--battery", "1m"]
+    sent = run("send", make_folder(case), *options, satellite=url, settings=settings)
+    assert sent.returncode == case.exit_code, (case.name, scheme, sent.stderr)
 
-    counted = int(re.search(r"bytes used: ([\d,]+)", run.stdout)[1].replace(",", ""))
+    counted = bytes_used(sent.stdout)
     summary = f"{case.name} by {scheme}: {link.carried:,} carried, {counted:,} counted"
     assert case.least <= link.carried * PACKET_HEADERS <= counted <= case.allowance, summary
     return summary

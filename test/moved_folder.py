@@ -1,23 +1,13 @@
 #!/usr/bin/env python3
 """Moves the folder during a run, so that a picture's absolute name no longer leads into it."""
-import json
-import os
-import pathlib
-import subprocess
 import sys
 
 sys.dont_write_bytecode = True
-sys.path.insert(0, str(pathlib.Path(__file__).resolve().parent.parent / "demo"))
+from harness import claim, new_folder, run, url_of, write_claims
 from office import Office
 
-folder = pathlib.Path("storm").resolve()
-folder.mkdir()
-
-
-def claim(name, size):
-    (folder / name).write_bytes(bytes(size))
-    photo = {"shows": ["roof"], "sizes": [{"file": str(folder / name), "quality": 1}]}
-    return {"id": name, "needs": {"roof": 1}, "photos": [photo]}
+folder = new_folder({"A": bytes(10), "B": bytes(20)})
+write_claims(folder, [claim(name, folder / name) for name in "AB"])
 
 
 class MovingOffice(Office):
@@ -26,15 +16,8 @@ class MovingOffice(Office):
         return super().receive(*request)
 
 
-(folder / "claims.json").write_text(json.dumps({"claims": [claim("A", 10), claim("B", 20)]}))
-port = MovingOffice("received").listen(0)
-run = subprocess.run(
-    [os.environ["PROGRAM"], "send", ".", "--battery", "30s"],
-    cwd=folder,
-    env={**os.environ, "PHONE_URL": f"http://127.0.0.1:{port}", "SATELLITE_URL": ""},
-    capture_output=True,
-    text=True,
-)
-assert run.returncode == 1, run.stderr
-assert run.stdout.startswith("Ready for review: 1\n  A\nNot ready: 1\n  B lacks\n"), run.stdout
-assert "B can't be read" in run.stdout, run.stdout
+phone = url_of(MovingOffice("received").listen(0))
+sent = run("send", ".", "--battery", "30s", phone=phone, cwd=folder)
+assert sent.returncode == 1, sent.stderr
+assert sent.stdout.startswith("Ready for review: 1\n  A\nNot ready: 1\n  B lacks\n"), sent.stdout
+assert "B can't be read" in sent.stdout, sent.stdout

@@ -1,12 +1,9 @@
 #!/usr/bin/env python3
 """Has the office lose three of forty claims, and starts those again all at once."""
-import os
-import pathlib
-import subprocess
 import sys
 
 sys.dont_write_bytecode = True
-sys.path.insert(0, str(pathlib.Path(__file__).resolve().parent.parent / "demo"))
+from harness import finish, run, start, url_of
 import storm
 from office import Office
 
@@ -23,16 +20,8 @@ class RecordingOffice(Office):
         return super().receive(digest, query, body)
 
 
-def start(*args, office=None):
-    url = f"http://127.0.0.1:{office.listen(0)}" if office else ""
-    settings = {**os.environ, "PHONE_URL": url, "SATELLITE_URL": ""}
-    command = [os.environ["PROGRAM"], *args]
-    pipe = subprocess.PIPE
-    return subprocess.Popen(command, env=settings, stdout=pipe, stderr=pipe, text=True)
-
-
 def send(office):
-    return start("send", "storm", "--battery", "4m", office=office).communicate()[0]
+    return run("send", "storm", "--battery", "4m", phone=url_of(office.listen(0))).stdout
 
 
 claims = storm.make("storm", 40)
@@ -40,15 +29,15 @@ first, second = RecordingOffice("first"), RecordingOffice("second")
 report = send(first)
 assert report.startswith("Ready for review: 36\n"), report
 
-runs = [start("resend", "storm", claim_id) for claim_id in LOST]
-outputs = [run.communicate() for run in runs]
-status = start("status", "storm").communicate()[0]
+processes = [start("resend", "storm", claim_id) for claim_id in LOST]
+results = [finish(process) for process in processes]
+status = run("status", "storm").stdout
 assert status.startswith("Ready for review: 33\n"), status
-for claim_id, run, (out, error) in zip(LOST, runs, outputs):
-    assert run.returncode == 0, error
-    heading, lines = out.split("\n", 1)
-    assert heading == "Starting again:" and lines.startswith(f"  {claim_id} lacks\n"), out
-    assert lines in status, out
+for claim_id, result in zip(LOST, results):
+    assert result.returncode == 0, result.stderr
+    heading, lines = result.stdout.split("\n", 1)
+    assert heading == "Starting again:" and lines.startswith(f"  {claim_id} lacks\n"), result.stdout
+    assert lines in status, result.stdout
 
 # An office that has nothing gets those claims whole, and no picture that the first one rejected.
 assert send(second) == report

@@ -1,15 +1,11 @@
 """An office for the scripts that takes every piece, unless its link has trouble for that try."""
 import json
-import os
-import pathlib
-import subprocess
-import tempfile
 import threading
 from http.server import BaseHTTPRequestHandler, ThreadingHTTPServer
 from urllib.parse import parse_qsl, urlsplit
 
 
-class Link:
+class TroubledOffice:
     """`trouble` is given a try's query and the claims of the tries so far, including that one. It
     returns None for an answer, or a status, "drop", "garble" or "stall"."""
 
@@ -48,23 +44,3 @@ class Link:
         server.handle_error = lambda *_: None  # Broken connections are expected.
         threading.Thread(target=server.serve_forever, daemon=True).start()
         self.url = f"http://127.0.0.1:{server.server_port}"
-
-
-def make_folder(sizes, urgent=""):
-    """Each claim needs the roof, and has one picture of the given size."""
-    folder = pathlib.Path(tempfile.mkdtemp(dir="."))
-    claims = []
-    for name, size in sizes.items():
-        file = f"{name.lower()}.jpg"
-        (folder / file).write_bytes(name.encode() * size)
-        photos = [{"shows": ["roof"], "sizes": [{"file": file, "quality": 800}]}]
-        claims.append({"id": name, "urgent": name == urgent, "needs": {"roof": 800}, "photos": photos})
-    (folder / "claims.json").write_text(json.dumps({"claims": claims}))
-    return folder
-
-
-def send(folder, *options, phone=None, satellite=None):
-    urls = {"PHONE_URL": phone, "SATELLITE_URL": satellite}
-    settings = {**os.environ, **{name: link.url if link else "" for name, link in urls.items()}}
-    command = [os.environ["PROGRAM"], "send", folder, *options]
-    return subprocess.run(command, env=settings, capture_output=True, text=True)
