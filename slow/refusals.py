@@ -12,7 +12,7 @@ sys.dont_write_bytecode = True
 sys.path.insert(0, str(pathlib.Path(__file__).resolve().parent.parent / "test"))
 from harness import one_picture_each, run, write_claims
 import storm
-from troubled_office import TroubledOffice
+from raw_office import TroubledOffice
 
 
 def refused_claim(*links):

@@ -6,13 +6,14 @@ from concurrent.futures import ThreadPoolExecutor
 
 sys.dont_write_bytecode = True
 from harness import one_picture_each, run
-from troubled_office import TroubledOffice
+from raw_office import TroubledOffice
 
 
 def always_failing(failure, size, megabytes):
     folder = one_picture_each({"A": 60_000, "B": size})
     office = TroubledOffice(lambda query, _: failure if query["claim"] == "A" else None)
-    sent = run("send", folder, "--allowance", f"{megabytes}MB", "--battery", "30s", satellite=office.url)
+    options = ["--allowance", f"{megabytes}MB", "--battery", "30s"]
+    sent = run("send", folder, *options, satellite=office.url)
     case = (failure, size, "".join(office.tries), sent.stdout)
     assert sent.stdout.startswith("Ready for review: 1\n  B\n"), case
     spent = json.loads((folder / "upload-state/satellite.json").read_text())["spent"]

@@ -1,29 +1,20 @@
 #!/usr/bin/env python3
 """Compares the satellite's meter with real sockets, for unusual requests and replies."""
-import contextlib
 import itertools
-import json
-import re
 import shutil
-import socket
-import ssl
 import subprocess
 import sys
-import threading
 from concurrent.futures import ThreadPoolExecutor
 from dataclasses import dataclass
 from typing import Callable
 
 sys.dont_write_bytecode = True
 from harness import ROOM, bytes_used, claim, new_folder, run, write_claims
+from raw_office import RawOffice, whole
 from relay import Relay
 
 CLAIMS = 40  # So many that the margin for one handshake can't hide a shortfall in each try.
 PACKET_HEADERS = 1500 / 1448  # The relay only sees what's inside the packets.
-
-
-def whole(body, status=b"200 OK", headers=b""):
-    return b"HTTP/1.1 %s\r\n%scontent-length: %d\r\n\r\n%s" % (status, headers, len(body), body)
 
 
 def chunked(body, step, status=b"200 OK", trailers=b"", extension=b""):
@@ -126,36 +117,20 @@ def make_certificate():
     )
 
 
-def serve(connection, case, scheme, turns):
-    with contextlib.suppress(OSError):
-        if scheme == "https":
-            context = ssl.SSLContext(ssl.PROTOCOL_TLS_SERVER)
-            context.load_cert_chain("cert.pem", "key.pem")
-            connection = context.wrap_socket(connection, server_side=True)
-        with connection, connection.makefile("rb") as stream:
-            while head := b" ".join(iter(lambda: stream.readline().rstrip(), b"")):
-                stream.read(int(re.search(rb"(?i)content-length: (\d+)", head)[1]))
-                digest = re.search(rb"/pictures/(\w+)", head)[1].decode()
-                answer = json.dumps({"picture": digest, "status": "accepted"})
-                connection.sendall(case.reply(answer.encode(), next(turns)))
-
-
 def start_office(case, scheme):
-    listener = socket.create_server(("127.0.0.1", 0))
     turns = itertools.count()
 
-    def accept():
-        while True:
-            arguments = (listener.accept()[0], case, scheme, turns)
-            threading.Thread(target=serve, args=arguments, daemon=True).start()
+    def respond(request):
+        request.read_body()
+        request.reply(case.reply(request.answer("accepted"), next(turns)))
 
-    threading.Thread(target=accept, daemon=True).start()
-    return listener.getsockname()[1]
+    return RawOffice(respond, scheme).port
 
 
 def make_folder(case):
     folder = new_folder({case.file: bytes(case.size)})
-    write_claims(folder, [claim(f"{case.claim_id}{n}", case.file, case.views) for n in range(CLAIMS)])
+    claims = [claim(f"{case.claim_id}{n}", case.file, case.views) for n in range(CLAIMS)]
+    write_claims(folder, claims)
     return folder
 
 
